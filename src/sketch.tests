@@ -1,4 +1,5 @@
 // Helpers for tests that need a small town.
+import random
 import ./grid { Junction, Lane, Link }
 import ./town { Street, Town }
 
@@ -28,5 +29,33 @@ pub fn town_of(links: [Link]) -> Town {
 pub fn strip(blocks: Int) -> Town {
   var drawn = town_of(List.filled_by(blocks, column => east(column, 0)))
   drawn.depots[0] = at(0, 0)
+  drawn
+}
+
+fn random_junction(edit rng: random.Rng) -> Junction {
+  at(rng.below(grid.columns), rng.below(grid.rows))
+}
+
+// Anything that could be drawn, from scattered streets to a full grid, with one-way traps and
+// depots that are off the road. The first district always has a depot.
+pub fn random_town(edit rng: random.Rng) -> Town {
+  var drawn = Town {}
+  density = 0.3 + 0.8 * rng.float()
+  one_way_share = 0.4 * rng.float()
+  for edit street in drawn.streets {
+    if not rng.chance(density) { continue }
+    street = Street {
+      is_main: rng.chance(0.1),
+      is_bus_route: rng.chance(0.2),
+      is_hill: rng.chance(0.2),
+      one_way: if rng.chance(one_way_share) { rng.choice(grid.Direction.all) } else { none },
+      homes: rng.below(town.max_homes + 1),
+    }
+  }
+
+  for index in 0..town.district_count {
+    if index == 0 or rng.chance(0.5) { drawn.depots[index] = random_junction(edit rng) }
+  }
+
   drawn
 }

@@ -1,0 +1,150 @@
+// Finds legal routes through a town, for plows and for cars.
+import ./grid { Lane, lane_count }
+import ./town { Town }
+
+// A flag for each lane.
+pub type LaneSet = [Bool; lane_count]
+
+pub const all_lanes: LaneSet = [true; lane_count]
+
+// A town whose legal turns have been worked out, so that it's quick to search.
+pub type Roads { pub readonly town: Town, exits: List<List<Lane>> }
+  claim @exits.size == lane_count
+  claim every from: Lane, to: Lane { @exits[from].has(to) == @town.may_follow(from, to) }
+
+pub fn Roads.new(take town: Town) -> Roads {
+  claim result.town == town
+
+  exits = List.filled_by(lane_count, from => lanes_where(to => town.may_follow(from, to)))
+  Roads { town, exits }
+}
+
+pub inline fn lanes_where(is_wanted: fn(Lane) -> Bool) -> List<Lane> {
+  List<Lane>.filled_by(lane_count, lane => lane).filter(lane => is_wanted(lane))
+}
+
+// Whether a route keeps to open lanes and makes only legal turns.
+pub spec fn is_drivable(town: Town, open: LaneSet, route: [Lane]) -> Bool {
+  (every i in 0..route.size { open[route[i]] })
+    and (every i in 1..route.size { town.may_follow(route[i - 1], route[i]) })
+}
+
+pub spec fn is_legal(town: Town, starts: [Lane], open: LaneSet, route: [Lane]) -> Bool {
+  route.size > 0 and starts.has(route[0]) and is_drivable(town, open, route)
+}
+
+// How a search first came to a lane. `blocks` counts the lanes that are driven before it.
+pub data Arrival { blocks: Size, from: Lane? }
+
+pub data Search { arrivals: [Arrival?; lane_count] }
+
+pub fn Search.reaches(self, lane: Lane) -> Bool { @arrivals[lane] is not none }
+
+// Each lane that was reached is a start, or is one legal turn on from a nearer lane.
+pub spec fn Search.is_sound(self, town: Town, starts: [Lane], open: LaneSet) -> Bool {
+  every lane: Lane {
+    if @arrivals[lane] is some(arrival) {
+      open[lane] and match arrival.from {
+        none => starts.has(lane)
+        some(from) => town.may_follow(from, lane)
+          and @arrivals[from] is some(before)
+          and before.blocks < arrival.blocks
+      }
+    }
+  }
+}
+
+spec fn Search.reaches_all(self, lanes: [Lane], open: LaneSet) -> Bool {
+  every lane in lanes {
+    if open[lane] { @reaches(lane) }
+  }
+}
+
+// Nothing that could be driven to has been missed.
+pub spec fn Search.is_complete(self, town: Town, starts: [Lane], open: LaneSet) -> Bool {
+  @reaches_all(starts, open) and every from: Lane, to: Lane {
+    if @reaches(from) and open[to] and town.may_follow(from, to) { @reaches(to) }
+  }
+}
+
+// Searches breadth first, so each lane is reached in the fewest blocks.
+pub fn Roads.search(self, starts: [Lane], open: LaneSet) -> Search {
+  claim result.is_sound(@town, starts, open)
+  claim result.is_complete(@town, starts, open)
+
+  var found = Search { arrivals: [none; lane_count] }, queue = List<Lane>()
+  for index, lane in starts {
+    invariant found.is_sound(@town, starts, open)
+    invariant every other: Lane { found.reaches(other) == queue.has(other) }
+    invariant found.reaches_all(starts[..index], open)
+
+    if open[lane] and not found.reaches(lane) {
+      found.arrivals[lane] = Arrival { blocks: 0, from: none }
+      queue.push(lane)
+    }
+  }
+
+  var done: Size = 0
+  while done < queue.size {
+    invariant done <= queue.size and found.is_sound(@town, starts, open)
+    invariant every other: Lane { found.reaches(other) == queue.has(other) }
+    invariant found.reaches_all(starts, open)
+    invariant every i in 0..done { found.reaches_all(@exits[queue[i]], open) }
+
+    from = queue[done]
+    arrival = found.arrivals[from] else panic("a queued lane has been reached")
+    for index, to in @exits[from] {
+      invariant done < queue.size and queue[done] == from and found.arrivals[from] == arrival
+      invariant found.is_sound(@town, starts, open)
+      invariant every other: Lane { found.reaches(other) == queue.has(other) }
+      invariant found.reaches_all(starts, open) and found.reaches_all(@exits[from][..index], open)
+      invariant every i in 0..done { found.reaches_all(@exits[queue[i]], open) }
+
+      if open[to] and not found.reaches(to) {
+        found.arrivals[to] = Arrival { blocks: arrival.blocks + 1, from }
+        queue.push(to)
+      }
+    }
+
+    done += 1
+  }
+
+  found
+}
+
+// The lanes to drive, in order, up to and including `goal`.
+pub fn Search.route_to(self, goal: Lane) -> List<Lane> {
+  require @reaches(goal)
+  claim result.last() == goal
+  claim every town: Town, starts: List<Lane>, open: LaneSet {
+    if @is_sound(town, starts, open) { is_legal(town, starts, open, result) }
+  }
+
+  var route: List<Lane> = [goal]
+  while @arrivals[route[0]]?.from is some(from) {
+    invariant route.size > 0 and route.last() == goal
+    invariant every town: Town, starts: List<Lane>, open: LaneSet {
+      if @is_sound(town, starts, open) { @reaches(route[0]) and is_drivable(town, open, route) }
+    }
+
+    route.insert(0, from)
+  }
+
+  route
+}
+
+// A complete search reaches the end of every legal route.
+pub proof fn finds_every_route(
+  found: Search,
+  town: Town,
+  starts: [Lane],
+  open: LaneSet,
+  route: [Lane],
+) {
+  require found.is_complete(town, starts, open), is_legal(town, starts, open, route)
+  claim found.reaches(route[route.size - 1])
+
+  if route.size > 1 {
+    finds_every_route(found, town, starts, open, route[..route.size - 1])
+  }
+}
