@@ -34,14 +34,14 @@ pub spec fn is_legal(town: Town, starts: [Lane], open: LaneSet, route: [Lane]) -
 }
 
 // How a search first came to a lane. `blocks` counts the lanes that are driven before it.
-pub data Arrival { blocks: Size, from: Lane? }
+data Arrival { blocks: Size, from: Lane? }
 
-pub data Search { arrivals: [Arrival?; lane_count] }
+data Search { arrivals: [Arrival?; lane_count] }
 
-pub fn Search.reaches(self, lane: Lane) -> Bool { @arrivals[lane] is not none }
+fn Search.reaches(self, lane: Lane) -> Bool { @arrivals[lane] is not none }
 
 // Each lane that was reached is a start, or is one legal turn on from a nearer lane.
-pub spec fn Search.is_sound(self, town: Town, starts: [Lane], open: LaneSet) -> Bool {
+spec fn Search.is_sound(self, town: Town, starts: [Lane], open: LaneSet) -> Bool {
   every lane: Lane {
     if @arrivals[lane] is some(arrival) {
       open[lane] and match arrival.from {
@@ -61,14 +61,14 @@ spec fn Search.reaches_all(self, lanes: [Lane], open: LaneSet) -> Bool {
 }
 
 // Nothing that could be driven to has been missed.
-pub spec fn Search.is_complete(self, town: Town, starts: [Lane], open: LaneSet) -> Bool {
+spec fn Search.is_complete(self, town: Town, starts: [Lane], open: LaneSet) -> Bool {
   @reaches_all(starts, open) and every from: Lane, to: Lane {
     if @reaches(from) and open[to] and town.may_follow(from, to) { @reaches(to) }
   }
 }
 
 // Searches breadth first, so each lane is reached in the fewest blocks.
-pub fn Roads.search(self, starts: [Lane], open: LaneSet) -> Search {
+fn Roads.search(self, starts: [Lane], open: LaneSet) -> Search {
   claim result.is_sound(@town, starts, open)
   claim result.is_complete(@town, starts, open)
 
@@ -113,7 +113,7 @@ pub fn Roads.search(self, starts: [Lane], open: LaneSet) -> Search {
 }
 
 // The lanes to drive, in order, up to and including `goal`.
-pub fn Search.route_to(self, goal: Lane) -> List<Lane> {
+fn Search.route_to(self, goal: Lane) -> List<Lane> {
   require @reaches(goal)
   claim result.last() == goal
   claim every town: Town, starts: List<Lane>, open: LaneSet {
@@ -134,7 +134,7 @@ pub fn Search.route_to(self, goal: Lane) -> List<Lane> {
 }
 
 // A complete search reaches the end of every legal route.
-pub proof fn finds_every_route(
+proof fn finds_every_route(
   found: Search,
   town: Town,
   starts: [Lane],
@@ -147,4 +147,58 @@ pub proof fn finds_every_route(
   if route.size > 1 {
     finds_every_route(found, town, starts, open, route[..route.size - 1])
   }
+}
+
+// How much each lane is wanted as the end of a route, if at all. A lower rank is wanted more.
+pub type Ranks = [Int?; lane_count]
+
+pub spec fn goal_of(route: [Lane]) -> Lane { route.last() else 0 }
+
+// A route to the best-ranked lane that can be reached. Among equals it takes the nearest, and then
+// the first in the grid's order.
+pub fn Roads.best_route(self, starts: [Lane], open: LaneSet, ranks: Ranks) -> List<Lane>? {
+  claim if result is some(route) {
+    is_legal(@town, starts, open, route) and ranks[goal_of(route)] is not none
+  }
+
+  claim every other: List<Lane> {
+    if is_legal(@town, starts, open, other) and ranks[goal_of(other)] is some(rank) {
+      result is some(route) and ranks[goal_of(route)] is some(best) and best <= rank
+    }
+  }
+
+  found = @search(starts, open)
+  prove every other: List<Lane> {
+    if is_legal(@town, starts, open, other) { found.reaches(goal_of(other)) }
+  } by {
+    finds_every_route(found, @town, starts, open, other)
+  }
+
+  found.route_to(try found.best_goal(ranks))
+}
+
+fn Search.best_goal(self, ranks: Ranks) -> Lane? {
+  claim if result is some(goal) { @reaches(goal) and ranks[goal] is not none }
+  claim every lane: Lane {
+    if @reaches(lane) and ranks[lane] is some(rank) {
+      result is some(goal) and ranks[goal] is some(best) and best <= rank
+    }
+  }
+
+  var best: (Int, Size, Lane)? = none
+  for lane in 0..lane_count {
+    invariant if best is some((rank, _, goal)) { @reaches(goal) and ranks[goal] == rank }
+    invariant every other in 0..lane {
+      if @reaches(other) and ranks[other] is some(rank) {
+        best is some(leader) and leader.0 <= rank
+      }
+    }
+
+    arrival = @arrivals[lane] else continue
+    rank = ranks[lane] else continue
+    if best is some(leader) and (leader.0, leader.1) <= (rank, arrival.blocks) { continue }
+    best = (rank, arrival.blocks, lane)
+  }
+
+  best.map(leader => leader.2)
 }

@@ -1,6 +1,8 @@
 // Helpers for tests that need a small town.
 import random
 import ./grid { Junction, Lane, Link }
+import ./storm
+import ./surface { Surface, Surfaces }
 import ./town { Street, Town }
 
 pub fn at(column: Int, row: Int) -> Junction { Junction { column, row } }
@@ -30,6 +32,11 @@ pub fn strip(blocks: Int) -> Town {
   var drawn = town_of(List.filled_by(blocks, column => east(column, 0)))
   drawn.depots[0] = at(0, 0)
   drawn
+}
+
+// The same depth of loose snow on every lane.
+pub fn snow_everywhere(millimeters: Size) -> Surfaces {
+  [Surface { snow: millimeters * storm.millimeter }; grid.lane_count]
 }
 
 fn random_junction(edit rng: random.Rng) -> Junction {

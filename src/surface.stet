@@ -1,4 +1,5 @@
 // What lies on one lane, and what snowfall, traffic, salt and the blade do to it.
+import ./grid { lane_count }
 import ./storm { Hour, Rate, hour_count, millimeter, ticks_per_minute }
 import ./town { Street }
 
@@ -26,6 +27,8 @@ pub data Surface {
   // How many more ticks the salt will work for.
   salt: Size = 0,
 }
+
+pub type Surfaces = [Surface; lane_count]
 
 pub fn Surface.ice(self) -> Size { @packed / snow_per_ice }
 
