@@ -1,0 +1,191 @@
+// One truck. It decides what to do at each junction, and can't change its mind in mid-block.
+import ./dispatch { Work }
+import ./grid { Junction, Lane, link_of }
+import ./odometer { Odometer }
+import ./roads { Roads, goal_of, lanes_where }
+import ./surface { Surfaces }
+import ./town { Town }
+
+pub const block_meters = 400
+pub type Meters = Int where 0 <= it <= block_meters
+
+// Salt is in kilograms. A plow goes for more when it couldn't salt a hill.
+pub const hopper_size = 1500
+const level_dose = 50
+const hill_dose = 100
+const load_per_tick = 50
+pub type Salt = Int where 0 <= it <= hopper_size
+
+// A plow is in a depot's yard, or some way along a lane.
+pub type Place = yard(Junction) | along(Lane, Meters)
+
+pub type Task =
+  | off_duty
+  | waiting  // It can't reach any work.
+  | heading(goal: Lane)
+  | plowing
+  | returning  // to a depot
+  | loading
+  | stranded  // It needs a depot, and can't reach one.
+
+pub type Plow {
+  pub readonly place: Place,
+  pub readonly task: Task = :off_duty,
+  pub readonly salt: Salt = hopper_size,
+  pub readonly salt_spread: Size = 0,
+  pub readonly odometer: Odometer = Odometer(),
+}
+  // A plow that's in the middle of a pass has the salt to finish it.
+  claim if @task is :plowing and @place is :along(_, meters) and meters < block_meters {
+    @salt >= hill_dose
+  }
+
+pub fn Plow.new(depot: Junction) -> Plow { Plow { place: :yard(depot) } }
+
+// In meters a tick: 12 km/h with the blade down and 24 with it raised, and a fifth less on a hill.
+table speed(is_blade_down: Bool, is_hill: Bool) -> Meters {
+  true  | false => 50
+  true  | true  => 40
+  false | false => 100
+  false | true  => 80
+}
+
+// The junction that the plow stands at, or none in mid-block.
+pub fn Place.junction(self, town: Town) -> Junction? {
+  match self {
+    :yard(junction) => junction
+    :along(lane, meters) => if meters == block_meters { town.end_of(lane) } else { none }
+  }
+}
+
+// The lanes that may be entered next.
+pub fn Place.exits(self, town: Town) -> List<Lane> {
+  claim every to: Lane {
+    result.has(to) == match self {
+      :yard(junction) => town.leaves_from(junction, to)
+      :along(lane, _) => town.may_follow(lane, to)
+    }
+  }
+
+  match self {
+    :yard(junction) => lanes_where(to => town.leaves_from(junction, to))
+    :along(lane, _) => lanes_where(to => town.may_follow(lane, to))
+  }
+}
+
+// The lane that the plow is heading for or plowing.
+pub fn Plow.goal(self) -> Lane? {
+  if @task is :heading(goal) { return goal }
+  if @task is :plowing and @place is :along(lane, _) { return lane }
+  none
+}
+
+// A plow that has begun to load fills right up.
+pub fn Plow.needs_salt(self) -> Bool {
+  @salt < hill_dose or (@task is :loading and @salt < hopper_size)
+}
+
+// At a junction, settles what to do next, and turns into the next lane if that means driving.
+pub fn Plow.decide(edit self, roads: Roads, is_on_duty: Bool, work: Work) {
+  // A plow that's free to work takes the first lane of the best route, and lowers the blade only if
+  // that lane is its goal. It waits only when it can't reach any work.
+  claim if (old @place).junction(roads.town) is not none
+      and is_on_duty
+      and not (old self).needs_salt() {
+    if @goal() is some(goal) {
+      any route: List<Lane> {
+        work.is_best(roads, (old @place).exits(roads.town), route)
+          and goal_of(route) == goal
+          and @place == :along(route[0], 0)
+          and (@task is :plowing) == (route[0] == goal)
+      }
+    } else {
+      work.is_out_of_reach(roads, (old @place).exits(roads.town))
+    }
+  }
+
+  // It stays put, pulls into a depot where it stands, or makes a legal turn at the end of its lane.
+  claim @place == old @place
+    or ((old @place).junction(roads.town) is some(junction) and match @place {
+      :yard(depot) => depot == junction and roads.town.has_depot(depot)
+      :along(lane, meters) => meters == 0 and (old @place).exits(roads.town).has(lane)
+    })
+
+  // Salt comes only from a depot, and deciding covers no distance.
+  claim @salt == old @salt or (@place is :yard(depot) and roads.town.has_depot(depot))
+  claim @odometer == old @odometer
+
+  junction = @place.junction(roads.town) else return
+  if is_on_duty and not @needs_salt() {
+    @seek_work(roads, work)
+  } else {
+    @seek_depot(roads, junction)
+  }
+}
+
+fn Plow.seek_work(edit self, roads: Roads, work: Work) {
+  require @salt >= hill_dose
+
+  route = dispatch.route_to_work(roads, @place.exits(roads.town), work) else {
+    @task = :waiting
+    return
+  }
+
+  goal = route[route.size - 1]
+  @place = :along(route[0], 0)
+  @task = if route[0] == goal { :plowing } else { :heading(goal) }
+}
+
+fn Plow.seek_depot(edit self, roads: Roads, junction: Junction) {
+  if roads.town.has_depot(junction) {
+    @place = :yard(junction)
+    @task = if @salt < hopper_size { :loading } else { :off_duty }
+    @salt = min(@salt + load_per_tick, hopper_size)
+  } else if dispatch.route_to_depot(roads, @place.exits(roads.town)) is some(route) {
+    @place = :along(route[0], 0)
+    @task = :returning
+  } else {
+    @task = :stranded
+  }
+}
+
+// Moves along the lane, if there's any of it left. The lane is cleared when the pass ends.
+pub fn Plow.drive(edit self, town: Town, edit surfaces: Surfaces) {
+  // Only the lane traveled can change, and only by a finished pass, which uses up salt.
+  claim every lane: Lane {
+    if @task is :plowing and @place == :along(lane, block_meters) and @place != old @place {
+      surfaces[lane] == (old surfaces)[lane].plowed() and @salt < old @salt
+    } else {
+      surfaces[lane] == (old surfaces)[lane]
+    }
+  }
+
+  // The plow keeps to its lane, and each meter is counted once, by the position of the blade.
+  claim match old @place {
+    :yard(_) => self == old self
+    :along(lane, before) => @place is :along(same, after)
+      and same == lane
+      and (after > before or after == block_meters)
+      and @odometer.total == (old @odometer).total + after - before
+      and @odometer.plowing
+        == (old @odometer).plowing + if @task is :plowing { after - before } else { 0 }
+  }
+
+  claim @task == old @task and @salt <= old @salt
+
+  :along(lane, done) = @place else return
+  if done == block_meters { return }
+
+  street = town.streets[link_of(lane)] else panic("a plow only enters a lane that exists")
+  is_blade_down = @task is :plowing
+  meters = min(speed(is_blade_down, street.is_hill), block_meters - done)
+  @place = :along(lane, done + meters)
+  @odometer.record(meters, is_blade_down)
+
+  if is_blade_down and done + meters == block_meters {
+    dose = if street.is_hill { hill_dose } else { level_dose }
+    surfaces[lane] = surfaces[lane].plowed()
+    @salt -= dose
+    @salt_spread += dose
+  }
+}

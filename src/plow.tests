@@ -1,0 +1,77 @@
+import ./orders { Orders }
+import ./sketch { at, backward, east, forward, snow_everywhere, strip }
+import ./town { Street }
+
+// One plow in a town where the snow has stopped.
+type Scene { roads: Roads, orders: Orders, surfaces: Surfaces, plow: Plow }
+
+fn scene_in(drawn: Town, salt: Salt = hopper_size) -> Scene {
+  plow = Plow { place: :yard(at(0, 0)), salt }
+  Scene { roads: Roads(drawn), orders: Orders {}, surfaces: snow_everywhere(50), plow }
+}
+
+fn Scene.run(edit self, ticks: Int, is_on_duty: Bool = true) {
+  for _ in 0..ticks {
+    work = Work { orders: @orders, surfaces: @surfaces, district: :a, taken: [] }
+    @plow.decide(@roads, is_on_duty, work)
+    @plow.drive(@roads.town, edit @surfaces)
+  }
+}
+
+fn Scene.cleared(self) -> List<Lane> { lanes_where(lane => @surfaces[lane].snow == 0) }
+
+test "a pass clears one side of the street, when it ends" {
+  var scene = scene_in(strip(1))
+  scene.run(7)
+  expect scene.cleared().is_empty()
+  scene.run(1)
+  expect scene.cleared() == [forward(east(0, 0))]
+  scene.run(20)
+  expect scene.cleared() == [forward(east(0, 0)), backward(east(0, 0))]
+  expect scene.plow.task == :waiting and scene.plow.odometer.total == 800
+}
+
+test "the blade is raised on the way to a lane of higher priority" {
+  var scene = scene_in(strip(3))
+  scene.orders.duties[east(2, 0)].priority = 1
+  scene.run(4 + 4 + 8)
+  expect scene.cleared() == [forward(east(2, 0))]
+  expect scene.plow.odometer.raised == 800 and scene.plow.odometer.plowing == 400
+}
+
+test "a hill takes longer, and twice the salt" {
+  var drawn = strip(1)
+  drawn.streets[east(0, 0)] = Street { is_hill: true }
+  var scene = scene_in(drawn)
+  scene.run(9)
+  expect scene.cleared().is_empty()
+  scene.run(1)
+  expect scene.plow.salt == hopper_size - 100 and scene.plow.salt_spread == 100
+}
+
+test "a plow that runs low returns, fills right up and carries on" {
+  var scene = scene_in(strip(1), salt: 100)
+  scene.run(8 + 1)
+  expect scene.plow.task == :returning
+  scene.run(3 + 29)
+  expect scene.plow.place == :yard(at(0, 0)) and scene.plow.salt == hopper_size
+  expect scene.cleared() == [forward(east(0, 0))]
+  scene.run(4 + 8)
+  expect scene.cleared().size == 2 and scene.plow.odometer.raised == 800
+}
+
+test "a plow that's taken off duty finishes its pass and goes in" {
+  var scene = scene_in(strip(1))
+  scene.run(3)
+  scene.run(20, is_on_duty: false)
+  expect scene.cleared() == [forward(east(0, 0))]
+  expect scene.plow.task == :off_duty and scene.plow.place == :yard(at(0, 0))
+}
+
+test "a plow in a one-way trap is stranded, and doesn't break the law to get out" {
+  var drawn = strip(2)
+  drawn.streets[east(0, 0)] = Street { one_way: :forward }
+  var scene = scene_in(drawn, salt: 150)
+  scene.run(100)
+  expect scene.plow.task == :stranded and scene.plow.odometer.total == 800
+}
