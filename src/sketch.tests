@@ -1,9 +1,11 @@
 // Helpers for tests that need a small town.
 import random
 import ./grid { Junction, Lane, Link }
+import ./orders { Crew, Duty }
+import ./plan { Plan }
 import ./storm
 import ./surface { Surface, Surfaces }
-import ./town { Street, Town }
+import ./town { District, Street, Town }
 
 pub fn at(column: Int, row: Int) -> Junction { Junction { column, row } }
 
@@ -65,4 +67,21 @@ pub fn random_town(edit rng: random.Rng) -> Town {
   }
 
   drawn
+}
+
+pub fn random_duty(edit rng: random.Rng) -> Duty {
+  Duty { district: District.all[rng.below(town.district_count)], priority: rng.between(1, 3) }
+}
+
+pub fn random_crew(edit rng: random.Rng) -> Crew {
+  Crew { district: random_duty(edit rng).district, start: rng.below(storm.morning / 2) }
+}
+
+pub fn random_plan(edit rng: random.Rng) -> Plan {
+  var made = Plan { town: random_town(edit rng) }
+  heaviest = rng.between(5, storm.max_rate)
+  for edit rate in made.storm.rates { rate = rng.between(0, heaviest) }
+  for edit duty in made.orders.duties { duty = random_duty(edit rng) }
+  for _ in 0..rng.between(1, orders.max_plows) { made.orders.crews.push(random_crew(edit rng)) }
+  made
 }

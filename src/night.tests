@@ -1,0 +1,164 @@
+import random
+import ./plow { Place }
+import ./sketch { at, backward, east, forward, random_crew, random_duty, random_plan, strip }
+import ./storm { millimeter, ticks_per_hour }
+import ./town { Town }
+
+// A strip of street on which 5 cm falls in the first hour.
+fn strip_plan(blocks: Int, crews: List<Crew>) -> Plan {
+  var made = Plan { town: strip(blocks), orders: Orders { crews } }
+  made.storm.rates[0] = 50
+  made
+}
+
+fn begun(made: Plan) -> Night { Night.begin(made) else panic("it has no depot") }
+
+test "with no plows, all that falls is still there in the morning" {
+  var night = begun(strip_plan(1, []))
+  night.advance(2 * morning)
+  lying = night.surfaces[forward(east(0, 0))]
+  expect night.is_over() and lying.packed > 0 and lying.snow + lying.packed == 50 * millimeter
+}
+
+test "a plow starts from its district's depot, or the first, and needs one" {
+  var made = strip_plan(2, [Crew { district: :c }, Crew { district: :b }])
+  made.town.depots[2] = at(2, 0)
+  expect begun(made).plows.map(truck => truck.place) == [:yard(at(2, 0)), :yard(at(0, 0))]
+  made.town.depots = [none; 4]
+  expect Night.begin(made) is none
+}
+
+test "a plow sets out at its start time, which can be brought forward" {
+  var night = begun(strip_plan(2, [Crew { start: 5 * ticks_per_hour }]))
+  night.advance(2 * ticks_per_hour)
+  expect night.plows[0].task == :off_duty
+  night.set_crew(0, Crew { start: night.now + 1 })
+  night.advance(1)
+  expect night.plows[0].task == :off_duty
+  night.advance(1)
+  expect night.plows[0].task == :plowing
+}
+
+test "a change of priority is obeyed at the next junction" {
+  var night = begun(strip_plan(4, [Crew { start: ticks_per_hour }]))
+  night.advance(ticks_per_hour + 1)
+  night.set_duty(east(3, 0), Duty { priority: 1 })
+  night.advance(7)
+  expect night.plows[0].goal() == forward(east(0, 0))
+  night.advance(1)
+  expect night.plows[0].goal() == forward(east(3, 0))
+}
+
+test "two plows that set out together share the work" {
+  crew = Crew { start: ticks_per_hour }
+  var night = begun(strip_plan(1, [crew, crew]))
+  night.advance(ticks_per_hour + 1)
+  expect night.plows.map(truck => truck.goal()) == [forward(east(0, 0)), backward(east(0, 0))]
+  night.advance(morning)
+  expect night.plows.sum(truck => truck.odometer.plowing) == 800
+}
+
+// Where a plow is, in meters east and south of the map's corner.
+fn coordinates(drawn: Town, place: Place) -> (Int, Int) {
+  (from, to, meters) = match place {
+    :yard(junction) => (junction, junction, 0)
+    :along(lane, done) => (drawn.start_of(lane), drawn.end_of(lane), done)
+  }
+
+  (
+    400 * from.column + meters * (to.column - from.column),
+    400 * from.row + meters * (to.row - from.row),
+  )
+}
+
+// The lanes that can be driven to from a place, found without the program's search.
+fn drivable_from(night: Night, place: Place) -> Set<Lane> {
+  drawn = night.roads.town
+  var seen = Set<Lane>(), stack = place.exits(drawn)
+  while stack.pop() is some(lane) {
+    if seen.has(lane) { continue }
+    seen.add(lane)
+    stack.append(Place.along(lane, 400).exits(drawn))
+  }
+
+  seen
+}
+
+// Checks the choice that a plow made in going from `before` to `after`.
+fn check_choice(before: Night, after: Night, index: Size) {
+  crew = before.orders.crews[index]
+  work = drivable_from(before, before.plows[index].place).keys().filter(lane => {
+    before.orders.duties[lane / 2].district == crew.district
+      and before.surfaces[lane].is_uncleared()
+      and every other in 0..before.plows.size {
+        other == index or before.plows[other].goal() != lane
+      }
+  })
+
+  goal = after.plows[index].goal()
+  expect goal.map(lane => before.orders.duties[lane / 2].priority)
+    == work.map(lane => before.orders.duties[lane / 2].priority).min()
+  if goal is some(lane) { expect work.has(lane) }
+}
+
+test "plows choose by priority in any town, whatever they've been doing" (seed: u32) {
+  var rng = random.new(seed), night = begun(random_plan(edit rng))
+  night.advance(rng.below(morning / 2))
+  for _ in 0..3 {
+    night.advance(rng.below(100))
+    for index in 0..night.plows.size {
+      before = copy night
+      night.move_plow(index)
+      truck = before.plows[index]
+      is_free = truck.salt >= 100
+        and truck.task != :loading
+        and night.now >= night.orders.crews[index].start
+      if is_free and truck.place.junction(night.roads.town) is not none {
+        check_choice(before, night, index)
+      }
+    }
+  }
+}
+
+// Follows a whole night from outside, as someone with a map and a ruler could.
+fn watch_night(seed: Int) {
+  var rng = random.new(seed), night = begun(random_plan(edit rng))
+  drawn = copy night.roads.town
+  var measured = List.filled(night.plows.size, 0)
+  while not night.is_over() {
+    if rng.chance(0.05) {
+      night.set_duty(rng.below(grid.link_count), random_duty(edit rng))
+    }
+
+    if rng.chance(0.005) {
+      night.set_crew(rng.below(night.plows.size), random_crew(edit rng))
+    }
+
+    plows_before = copy night.plows
+    surfaces_before = copy night.surfaces
+    night.advance(1)
+
+    var passes = List<Lane>()
+    for index, truck in night.plows {
+      was = plows_before[index]
+      (from, to) = (coordinates(drawn, was.place), coordinates(drawn, truck.place))
+      moved = (to.0 - from.0).abs() + (to.1 - from.1).abs()
+      measured[index] += moved
+      expect moved <= 100 and measured[index] == truck.odometer.plowing + truck.odometer.raised
+      if truck.salt < was.salt and truck.place is :along(lane, 400) { passes.push(lane) }
+    }
+
+    for lane, lying in night.surfaces {
+      expect (lying.salt > surfaces_before[lane].salt) == passes.has(lane)
+      was = surfaces_before[lane]
+      expect passes.has(lane) or lying.snow + lying.packed >= was.snow + was.packed or was.salt > 0
+    }
+
+    goals = night.plows.filter_map(truck => truck.goal())
+    expect Set.of(goals).size == goals.size
+  }
+}
+
+test "all night, odometers match the ground covered and only passes clear lanes" {
+  watch_night(each(0..12))
+}
