@@ -6,7 +6,7 @@ import ./plan { Plan }
 import ./plow { Plow }
 import ./roads { Roads }
 import ./storm { Storm, Tick, morning }
-import ./surface { Surface, Surfaces }
+import ./surface { Blockage, Surface, Surfaces }
 
 // The streets, depots, forecast and number of plows are fixed. The orders can still change.
 pub type Night {
@@ -30,6 +30,10 @@ pub fn Night.begin(plan: Plan) -> Night? {
 pub fn Night.plan(self) -> Plan { Plan { town: @roads.town, storm: @storm, orders: @orders } }
 
 pub fn Night.is_over(self) -> Bool { @now == morning }
+
+pub fn Night.blockage(self, lane: Lane) -> Blockage? {
+  @surfaces[lane].blockage(try @roads.town.streets[link_of(lane)])
+}
 
 pub fn Night.set_duty(edit self, link: Link, duty: Duty) { @orders.duties[link] = duty }
 pub fn Night.set_crew(edit self, index: Size, crew: Crew) { @orders.crews[index] = crew }

@@ -1,0 +1,100 @@
+// How the town stands: who can get out, whether the bus can run, and what it cost.
+import arrays
+import ./grid { Lane, Link, lane_on, link_count, link_of }
+import ./night { Night }
+import ./roads { LaneSet, Ranks, Roads, goal_of, is_legal, lanes_where }
+import ./town { Town }
+
+pub data Report {
+  homes: Int,
+  homes_cut_off: Int,
+  // The streets whose homes can't reach a main road.
+  cut_off: List<Link>,
+  bus_lanes: Size,
+  bus_lanes_blocked: Size,
+  lanes_iced: Size,
+  // The fleet's distances, in meters.
+  total: Int,
+  plowing: Int,
+  raised: Int,
+  salt_spread: Int,
+}
+
+pub fn Report.new(night: Night) -> Report {
+  claim result.total == result.plowing + result.raised
+  claim result.total == night.plows.sum(truck => truck.odometer.total)
+  claim result.raised == night.plows.sum(truck => truck.odometer.raised)
+  claim every link: Link {
+    result.cut_off.has(link)
+      == (homes_on(night.roads.town, link) > 0
+        and not has_way_out(night.roads.town, passable_lanes(night), link))
+  }
+
+  drawn = night.roads.town
+  passable = passable_lanes(night)
+  cut_off = streets_cut_off(night.roads, passable)
+  bus_lanes = lanes_where(lane => drawn.streets[link_of(lane)]?.is_bus_route == true)
+  Report {
+    homes: drawn.streets.sum(street => street?.homes else 0),
+    homes_cut_off: cut_off.sum(link => homes_on(drawn, link)),
+    cut_off,
+    bus_lanes: bus_lanes.size,
+    bus_lanes_blocked: bus_lanes.count(lane => not passable[lane]),
+    lanes_iced: lanes_where(lane => night.blockage(lane) == :ice).size,
+    total: night.plows.sum(truck => truck.odometer.total),
+    plowing: night.plows.sum(truck => truck.odometer.plowing),
+    raised: night.plows.sum(truck => truck.odometer.raised),
+    salt_spread: night.plows.sum(truck => truck.salt_spread),
+  }
+}
+
+fn homes_on(drawn: Town, link: Link) -> Int { drawn.streets[link]?.homes else 0 }
+
+fn passable_lanes(night: Night) -> LaneSet {
+  claim every lane: Lane {
+    result[lane]
+      == (night.roads.town.streets[link_of(lane)] is some(street)
+        and night.surfaces[lane].blockage(street) is none)
+  }
+
+  arrays.filled_by(lane => night.roads.town.has_lane(lane) and night.blockage(lane) is none)
+}
+
+// Whether a car could pull out onto either side of this street, and drive legally over passable
+// lanes until it's on a main road.
+spec fn has_way_out(drawn: Town, passable: LaneSet, link: Link) -> Bool {
+  any route: List<Lane> {
+    is_legal(drawn, [lane_on(link, :forward), lane_on(link, :backward)], passable, route)
+      and drawn.streets[link_of(goal_of(route))]?.is_main == true
+  }
+}
+
+pub fn streets_cut_off(roads: Roads, passable: LaneSet) -> List<Link> {
+  claim every link: Link {
+    result.has(link)
+      == (homes_on(roads.town, link) > 0 and not has_way_out(roads.town, passable, link))
+  }
+
+  List<Link>.filled_by(link_count, link => link).filter(link => {
+    homes_on(roads.town, link) > 0 and not can_get_out(roads, passable, link)
+  })
+}
+
+fn can_get_out(roads: Roads, passable: LaneSet, link: Link) -> Bool {
+  claim result == has_way_out(roads.town, passable, link)
+
+  main_roads: Ranks = arrays.filled_by(lane => {
+    if roads.town.streets[link_of(lane)]?.is_main == true { 0 } else { none }
+  })
+
+  roads.best_route([lane_on(link, :forward), lane_on(link, :backward)], passable, main_roads)
+    is not none
+}
+
+// The share of the driving that cleared nothing, to the nearest percent.
+pub fn Report.percent_raised(self) -> Int {
+  if @total == 0 { 0 } else { (200 * @raised + @total) / (2 * @total) }
+}
+
+// Every speed is a whole number of tens of meters, so two places lose nothing.
+pub fn kilometers(meters: Int) -> Text { "{meters / 1000}.{(meters % 1000 / 10).zero_pad(2)}" }

@@ -1,0 +1,98 @@
+import random
+import ./grid { Junction }
+import ./orders { Crew, Orders }
+import ./plan { Plan }
+import ./roads { all_lanes }
+import ./sketch { backward, east, forward, random_plan, strip }
+import ./storm { morning }
+import ./town { Street }
+
+// From west to east: a main road with 2 homes, a bus route with 3, and a hill with 4.
+fn village() -> Town {
+  var drawn = strip(3)
+  drawn.streets[east(0, 0)] = Street { is_main: true, homes: 2 }
+  drawn.streets[east(1, 0)] = Street { is_bus_route: true, homes: 3 }
+  drawn.streets[east(2, 0)] = Street { is_hill: true, homes: 4 }
+  drawn
+}
+
+fn cut_off_by(blocked: [Lane], drawn: Town = village()) -> List<Link> {
+  var passable = all_lanes
+  for lane in blocked { passable[lane] = false }
+  streets_cut_off(Roads(drawn), passable)
+}
+
+fn night_until(made: Plan, ticks: Size) -> Night {
+  var run = Night.begin(made) else panic("it has no depot")
+  run.advance(ticks)
+  run
+}
+
+test "only the side that leads to the main road matters" {
+  expect cut_off_by([forward(east(1, 0)), forward(east(2, 0))]).is_empty()
+  expect cut_off_by([backward(east(1, 0))]) == [east(1, 0), east(2, 0)]
+}
+
+test "a main road that's blocked is no way out, even for its own homes" {
+  expect cut_off_by([forward(east(0, 0)), backward(east(0, 0))]).size == 3
+}
+
+test "cars obey one-way streets, and need a main road to reach" {
+  var drawn = village()
+  drawn.streets[east(2, 0)] = Street { one_way: :forward, homes: 1 }
+  expect cut_off_by([], drawn) == [east(2, 0)]
+  drawn.streets[east(0, 0)] = Street {}
+  expect cut_off_by([], drawn) == [east(1, 0), east(2, 0)]
+}
+
+test "a plow makes the difference between a town that's snowed in and one that isn't" {
+  var made = Plan { town: village() }
+  made.storm.rates[0] = 100
+  made.storm.rates[1] = 100
+  neglected = Report(night_until(made, morning))
+  expect neglected.homes == 9 and neglected.homes_cut_off == 9 and neglected.percent_raised() == 0
+  expect neglected.bus_lanes == 2 and neglected.bus_lanes_blocked == 2
+
+  made.orders = Orders { crews: [Crew {}] }
+  plowed = Report(night_until(made, morning))
+  expect plowed.homes_cut_off == 0 and plowed.bus_lanes_blocked == 0 and plowed.lanes_iced == 0
+}
+
+// Spreads backward from the main roads, junction by junction. It needs no rule for U-turns, since a
+// car that would turn back could have set out the other way.
+fn homes_cut_off_by_flooding(run: Night) -> Int {
+  drawn = run.roads.town
+  var leads_out = Set<Lane>(), good_junctions = Set<Junction>(), size_before = -1
+  while leads_out.size > size_before {
+    size_before = leads_out.size
+    for lane, lying in run.surfaces {
+      street = drawn.streets[lane / 2] else continue
+      if lying.blockage(street) is none
+          and (street.is_main or good_junctions.has(drawn.end_of(lane))) {
+        leads_out.add(lane)
+        good_junctions.add(drawn.start_of(lane))
+      }
+    }
+  }
+
+  var homes = 0
+  for link, street in drawn.streets {
+    if not leads_out.has(2 * link) and not leads_out.has(2 * link + 1) {
+      homes += street?.homes else 0
+    }
+  }
+
+  homes
+}
+
+test "the report agrees with a flood from the main roads, and its kilometers add up" (seed: u32) {
+  var rng = random.new(seed)
+  run = night_until(random_plan(edit rng), rng.between(0, morning))
+  made = Report(run)
+  expect made.homes_cut_off == homes_cut_off_by_flooding(run)
+  for meters in [made.total, made.plowing, made.raised] {
+    expect "{kilometers(meters).replace(".", "")}0".to_int() == meters
+  }
+}
+
+expect kilometers(12_050) == "12.05"
