@@ -1,12 +1,72 @@
 // All that the foreman enters before the night begins.
-import ./grid { Junction }
-import ./orders { Orders }
+import ./grid { Direction, Junction, Link }
+import ./orders { Orders, Priority }
 import ./storm { Storm }
-import ./town { District, Town }
+import ./town { District, Homes, Street, Town }
 
 pub data Plan { town: Town = Town {}, storm: Storm = Storm {}, orders: Orders = Orders {} }
 
 // Where a district's plows start: at its own depot, or else at the town's first.
 pub fn Plan.base(self, district: District) -> Junction? {
   @town.depots[Int(district)] else @town.depots.filter_map(depot => depot).first()
+}
+
+// A change to one block of street.
+pub type Edit =
+  | draw
+  | erase
+  | main_road(Bool)
+  | bus_route(Bool)
+  | hill(Bool)
+  | one_way(Direction?)
+  | homes(Homes)
+  | priority(Priority)
+  | district(District)
+
+// Only `draw` does anything where there's no street, and it leaves one that's there as it is.
+pub fn Plan.apply(edit self, link: Link, change: Edit) {
+  edit street = @town.streets[link] else {
+    if change is :draw { @town.streets[link] = Street {} }
+    return
+  }
+
+  match change {
+    :draw => {}
+    :erase => @town.streets[link] = none
+    :main_road(is_on) => street.is_main = is_on
+    :bus_route(is_on) => street.is_bus_route = is_on
+    :hill(is_on) => street.is_hill = is_on
+    :one_way(way) => street.one_way = way
+    :homes(count) => street.homes = count
+    :priority(priority) => @orders.duties[link].priority = priority
+    :district(district) => @orders.duties[link].district = district
+  }
+}
+
+// Moves the district's depot to this junction, or removes it if it's there already.
+pub fn Plan.toggle_depot(edit self, district: District, junction: Junction) {
+  edit depot = @town.depots[Int(district)]
+  depot = if depot == junction { none } else { junction }
+}
+
+test "marks need a street, and drawing over one keeps them" {
+  var made = Plan {}
+  made.apply(0, :hill(true))
+  made.apply(0, :priority(1))
+  expect made == Plan {}
+
+  for change in [Edit.draw, :hill(true), :homes(4), :draw] { made.apply(0, change) }
+  expect made.town.streets[0] == Street { is_hill: true, homes: 4 }
+  made.apply(0, :erase)
+  expect made == Plan {}
+}
+
+test "a depot is placed, moved and removed" {
+  var made = Plan {}
+  (here, there) = (Junction { column: 1, row: 1 }, Junction { column: 2, row: 5 })
+  made.toggle_depot(:b, here)
+  made.toggle_depot(:b, there)
+  expect made.town.depots == [none, there, none, none]
+  made.toggle_depot(:b, there)
+  expect made == Plan {}
 }

@@ -1,0 +1,30 @@
+import ./night { Night }
+import ./report { Report }
+
+fn morning_after(made: Plan) -> Report {
+  var run = Night.begin(made) else panic("it has no depot")
+  run.advance(storm.morning)
+  Report(run)
+}
+
+test "every home could get out before the storm" {
+  expect Report(Night.begin(plan()) else panic("it has no depot")).homes_cut_off == 0
+}
+
+test "the sample's own plan leaves homes cut off and the bus stuck" {
+  outcome = morning_after(plan())
+  expect outcome.homes == 243 and outcome.homes_cut_off == 76 and outcome.bus_lanes_blocked == 2
+}
+
+test "the same three plows can get everyone out" {
+  var made = plan()
+  made.toggle_depot(:a, Junction { column: 2, row: 3 })
+  made.toggle_depot(:b, Junction { column: 6, row: 3 })
+  for edit crew in made.orders.crews { crew.start = ticks_per_hour }
+  made.orders.crews[2].district = :b
+  paint(edit made, [Area { from: (0, 0), to: (8, 6) }], [:priority(2)])
+
+  outcome = morning_after(made)
+  expect outcome.homes_cut_off == 0 and outcome.bus_lanes_blocked == 0
+  expect outcome.percent_raised() < morning_after(plan()).percent_raised()
+}
