@@ -7,6 +7,10 @@ const last_y = 2 * (grid.rows - 1)
 
 pub data Spot { x: Int, y: Int } where 0 <= x <= last_x and 0 <= y <= last_y
 
+pub fn Spot.of_junction(junction: Junction) -> Spot {
+  Spot { x: 2 * junction.column, y: 2 * junction.row }
+}
+
 pub fn Spot.of_link(link: Link) -> Spot {
   (near, far) = (grid.near_end(link), grid.far_end(link))
   Spot { x: near.column + far.column, y: near.row + far.row }

@@ -1,0 +1,29 @@
+// Runs the real view with no terminal, for the tests of the keys and of what's drawn.
+import extra/term_ui as ui
+import extra/tui { Frame }
+import ./app { App }
+import ./plan { Plan }
+import ./sample
+import ./view
+
+pub const up = "\x1b[A"
+pub const down = "\x1b[B"
+pub const right = "\x1b[C"
+pub const left = "\x1b[D"
+
+pub type Screen { pub app: App, pub session: ui.Session }
+
+pub fn Screen.new(made: Plan = sample.plan(), size: (Int, Int) = (80, 24)) -> Screen {
+  Screen { app: App(made), session: ui.Session.new(size) }
+}
+
+pub fn Screen.frame(edit self) -> Frame {
+  @session.render((edit provider) => with ui.View = edit provider { view.show(edit @app) })
+}
+
+pub fn Screen.press(edit self, keys: Str) {
+  @session.send_keys(keys, uses_alt: false)
+  _ = @frame()
+}
+
+pub fn Screen.shows(edit self, text: Str) -> Bool { @frame().text().contains(text) }
