@@ -2,9 +2,11 @@
 import extra/term_ui as ui
 import extra/tui { Style }
 import ./app { App }
-import ./grid
+import ./details
 import ./keys
+import ./legend
 import ./map
+import ./plan { Edit }
 
 const panel_width = 26
 
@@ -30,11 +32,37 @@ pub fn show(edit app: App) {
         map.draw(edit frame, scale, app.plan, app.layer, app.cursor)
       })
 
-      ui.column(width: :fill, () => ui.label(place_name(app)))
+      ui.column(width: :fill, () => details.show(app))
     })
+
+    status_line(app)
+    for line in keys.hints() { ui.label(line, style: Style { dim: true }) }
   })
 }
 
-fn place_name(app: App) -> Text {
-  if app.cursor.link() is some(link) { grid.link_name(link) } else { app.cursor.corner().name() }
+fn status_line(app: App) {
+  if not app.notice.is_empty() {
+    ui.label(app.notice, style: Style { color: :yellow, bold: true })
+  } else if app.is_pen_down {
+    message = "Pen down: {edit_name(app.last_edit)} wherever you move. Space lifts it."
+    ui.label(message, style: Style { color: :magenta, bold: true })
+  } else {
+    ui.styled_text(legend.runs(app.layer), wraps: false)
+  }
+}
+
+fn edit_name(change: Edit) -> Text {
+  match change {
+    :draw => "street"
+    :erase => "erase"
+    :main_road(is_on) => if is_on { "main road" } else { "side street" }
+    :bus_route(is_on) => if is_on { "bus route" } else { "no bus" }
+    :hill(is_on) => if is_on { "hill" } else { "level" }
+    :one_way(none) => "two-way"
+    :one_way(some(:forward)) => "one-way east or south"
+    :one_way(some(:backward)) => "one-way west or north"
+    :homes(count) => Int(count).with_noun("home", "homes")
+    :priority(priority) => "priority {priority}"
+    :district(district) => "district {district.letter}"
+  }
 }

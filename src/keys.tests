@@ -1,0 +1,68 @@
+import ./orders { Duty }
+import ./plan { Plan }
+import ./sample
+import ./screen { Screen, down, left, right, up }
+import ./sketch { at, east, south }
+
+// The cursor starts at this junction.
+const column = 4
+const row = 3
+
+fn streets_drawn(screen: Screen) -> Int {
+  screen.app.plan.town.streets.count(slot => slot is not none)
+}
+
+test "a street is drawn, marked and erased" {
+  var screen = Screen(Plan {})
+  screen.press(right + "smbho+++-")
+  expect screen.app.plan.town.streets[east(column, row)]
+    == Street { is_main: true, is_bus_route: true, is_hill: true, one_way: :forward, homes: 2 }
+  expect screen.shows("⌂2 main bus hill one-way")
+
+  screen.press("mbhoo---")
+  expect screen.app.plan.town.streets[east(column, row)] == Street {}
+  screen.press("x")
+  expect screen.app.plan == Plan {}
+}
+
+test "an edit that has nothing to apply to says why" {
+  var screen = Screen(Plan {})
+  screen.press("s")
+  expect screen.shows("This is a junction")
+  screen.press(right + "h")
+  expect screen.shows("There's no street here") and screen.app.plan == Plan {}
+}
+
+test "the pen repeats the last edit until it's lifted" {
+  var screen = Screen(Plan {})
+  screen.press(" " + right.repeat(4) + down.repeat(2))
+  expect screen.shows("Pen down: street")
+  screen.press(" " + down.repeat(2))
+  expect streets_drawn(screen) == 3
+
+  screen.press(up.repeat(3) + "1 " + up + left)
+  expect screen.app.plan.orders.duties.count(duty => duty.priority == 1) == 2
+}
+
+test "an edit inside a block applies to its four sides" {
+  var screen = Screen(Plan {})
+  screen.press(right + down + "sC2")
+  expect streets_drawn(screen) == 4 and screen.shows("C2")
+  expect screen.app.plan.orders.duties[south(column + 1, row)] == Duty { district: :c, priority: 2 }
+}
+
+test "a district's letter at a junction places its depot" {
+  var screen = Screen()
+  screen.press("A")
+  expect screen.app.plan.town.depots[0] == at(column, row) and screen.shows("Depot A")
+}
+
+test "u undoes every change, even a cleared map" {
+  var screen = Screen()
+  screen.press(right + "h1N")
+  expect streets_drawn(screen) == 0
+  screen.press("uuu")
+  expect screen.app.plan == sample.plan()
+  screen.press("u")
+  expect screen.shows("nothing to undo")
+}
