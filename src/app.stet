@@ -1,10 +1,17 @@
 // The state of the interface, and what the foreman can do to it. It knows nothing about the screen.
 import ./grid
 import ./map { Layer }
-import ./orders { Orders }
+import ./orders { Crew, Orders, max_plows }
 import ./plan { Edit, Plan }
 import ./spot { Spot }
+import ./storm { Hour, Rate, Tick }
 import ./town { District, Street }
+
+// The part of the screen that the keys go to.
+pub type Focus = map | forecast | fleet
+
+// Start times are set to the quarter hour.
+const start_step = 15 * storm.ticks_per_minute
 
 pub type App {
   pub readonly plan: Plan,
@@ -14,6 +21,9 @@ pub type App {
   pub readonly last_edit: Edit = :draw,
   pub readonly is_pen_down: Bool = false,
   pub readonly layer: Layer = :streets,
+  pub readonly focus: Focus = :map,
+  pub readonly hour: Hour = 0,
+  plow_row: Size = 0,
   // Shown until the next key.
   pub notice: Text = "",
 }
@@ -92,4 +102,58 @@ pub fn App.clear_map(edit self) {
   })
 
   @notice = "The map is blank. Press u to have it back."
+}
+
+pub fn App.next_focus(edit self) {
+  @is_pen_down = false
+  @focus = match @focus {
+    :map => :forecast
+    :forecast => :fleet
+    :fleet => :map
+  }
+}
+
+pub fn App.focus_map(edit self) { @focus = :map }
+
+pub fn App.move_hour(edit self, by: Int) { @hour = (@hour + by).clamp(0, storm.hour_count - 1) }
+
+pub fn App.set_snowfall(edit self, rate: Rate) {
+  hour = @hour
+  @revise((edit plan) => plan.storm.rates[hour] = rate)
+}
+
+// The position of the selected plow, unless there are none.
+pub fn App.selected_plow(self) -> Size? { Size.of(min(@plow_row, @plan.orders.crews.size - 1)) }
+
+pub fn App.move_selection(edit self, by: Int) {
+  row = @selected_plow() else return
+  @plow_row = (row + by).clamp(0, @plan.orders.crews.size - 1)
+}
+
+// The new plow gets the same orders as the selected one.
+pub fn App.add_plow(edit self) {
+  if @plan.orders.crews.size == max_plows {
+    @notice = "The garage only holds {max_plows} plows."
+    return
+  }
+
+  crew = if @selected_plow() is some(row) { @plan.orders.crews[row] } else { Crew {} }
+  @revise((edit plan) => plan.orders.crews.push(crew))
+  @plow_row = @plan.orders.crews.size - 1
+}
+
+pub fn App.remove_plow(edit self) {
+  row = @selected_plow() else return
+  @revise((edit plan) => _ = plan.orders.crews.remove(row))
+}
+
+pub fn App.assign_plow(edit self, district: District) {
+  row = @selected_plow() else return
+  @revise((edit plan) => plan.orders.crews[row].district = district)
+}
+
+pub fn App.shift_start(edit self, steps: Int) {
+  row = @selected_plow() else return
+  start: Tick = (@plan.orders.crews[row].start + steps * start_step).clamp(0, storm.morning)
+  @revise((edit plan) => plan.orders.crews[row].start = start)
 }

@@ -3,6 +3,7 @@ import extra/term_ui as ui
 import extra/tui { Key }
 import ./app { App }
 import ./grid { Direction }
+import ./storm { max_rate }
 import ./town { District, Street, max_homes }
 
 pub fn press(edit app: App, key: Key) {
@@ -11,16 +12,32 @@ pub fn press(edit app: App, key: Key) {
     :char('q') => ui.quit()
     :char('v') => app.next_layer()
     :char('u') => app.undo()
-    else => press_on_map(edit app, key)
+    :tab => app.next_focus()
+    :escape if app.focus is not :map => app.focus_map()
+    else => match app.focus {
+      :map => press_on_map(edit app, key)
+      :forecast => press_on_forecast(edit app, key)
+      :fleet => press_on_fleet(edit app, key)
+    }
   }
 }
 
 // The two lines of help below the map.
-pub fn hints() -> [Str; 2] {
-  [
-    "s street  x erase  m main  b bus  h hill  o one-way  +/- homes  1-3 priority",
-    "A-D district/depot  Space pen  v view  u undo  q quit",
-  ]
+pub fn hints(app: App) -> [Str; 2] {
+  match app.focus {
+    :map => [
+      "s street  x erase  m main  b bus  h hill  o one-way  +/- homes  1-3 priority",
+      "A-D district/depot  Space pen  Tab storm  v view  u undo  q quit",
+    ]
+    :forecast => [
+      "←→ hour  ↑↓ more or less snow  0-9 centimeters in this hour",
+      "Tab plows  v view  u undo  q quit",
+    ]
+    :fleet => [
+      "↑↓ plow  ←→ start time  A-D district  + add  - remove",
+      "Tab map  v view  u undo  q quit",
+    ]
+  }
 }
 
 fn district_for(key: Key) -> District? {
@@ -62,5 +79,35 @@ fn press_on_map(edit app: App, key: Key) {
     :char('3') => app.edit_streets(:priority(3))
     :char('N') => app.clear_map()
     else => if district_for(key) is some(district) { app.choose_district(district) }
+  }
+}
+
+// Up and Down change an hour's snow by this many millimeters.
+const rate_step = 5
+
+fn press_on_forecast(edit app: App, key: Key) {
+  rate = app.plan.storm.rates[app.hour]
+  match key {
+    :left => app.move_hour(-1)
+    :right => app.move_hour(1)
+    :up => app.set_snowfall(min(rate + rate_step, max_rate))
+    :down => app.set_snowfall(max(rate - rate_step, 0))
+    :char(typed) => if typed.to_digit(10) is some(centimeters) {
+      app.set_snowfall(10 * Int(centimeters))
+      app.move_hour(1)
+    }
+    else => {}
+  }
+}
+
+fn press_on_fleet(edit app: App, key: Key) {
+  match key {
+    :up => app.move_selection(-1)
+    :down => app.move_selection(1)
+    :left => app.shift_start(-1)
+    :right => app.shift_start(1)
+    :char('+' | '=') => app.add_plow()
+    :char('-') => app.remove_plow()
+    else => if district_for(key) is some(district) { app.assign_plow(district) }
   }
 }

@@ -66,3 +66,24 @@ test "u undoes every change, even a cleared map" {
   screen.press("u")
   expect screen.shows("nothing to undo")
 }
+
+test "a forecast is typed an hour at a time, and adjusted with the arrows" {
+  var screen = Screen(Plan {})
+  screen.press("\t309" + left + up.repeat(5) + left + down + left + down)
+  expect screen.app.plan.storm.rates == [25, 0, 100, 0, 0, 0, 0, 0, 0, 0]
+  expect screen.shows("12.5 cm") and screen.shows("2.5 cm from 21:00")
+}
+
+test "plows are added, ordered about and removed" {
+  var screen = Screen(Plan {})
+  screen.press("\t\t-B" + left + down)
+  expect screen.shows("No plows") and screen.app.plan == Plan {}
+
+  screen.press("+" + left + "+C" + right.repeat(3))
+  expect screen.shows("1 A 21:00") and screen.shows("2 C 21:45")
+  screen.press(up + "-")
+  expect screen.shows("1 C 21:45") and screen.app.plan.orders.crews.size == 1
+
+  screen.press("+".repeat(6))
+  expect screen.shows("only holds 6") and screen.app.plan.orders.crews.size == 6
+}

@@ -6,6 +6,7 @@ import ./details
 import ./keys
 import ./legend
 import ./map
+import ./panels
 import ./plan { Edit }
 
 const panel_width = 26
@@ -32,11 +33,15 @@ pub fn show(edit app: App) {
         map.draw(edit frame, scale, app.plan, app.layer, app.cursor)
       })
 
-      ui.column(width: :fill, () => details.show(app))
+      ui.column(width: :fill, gap: 1, () => {
+        ui.column(() => panels.forecast(app))
+        ui.column(() => panels.fleet(app))
+        ui.column(() => details.show(app))
+      })
     })
 
     status_line(app)
-    for line in keys.hints() { ui.label(line, style: Style { dim: true }) }
+    for line in keys.hints(app) { ui.label(line, style: Style { dim: true }) }
   })
 }
 

@@ -1,0 +1,75 @@
+// The forecast and the fleet, beside the map.
+import extra/term_ui as ui
+import extra/tui { Frame, Run, Style }
+import ./app { App }
+import ./map
+import ./storm { clock_text, depth_text, millimeter, ticks_per_hour }
+
+const bars = [' ', '▁', '▂', '▃', '▄', '▅', '▆', '▇', '█']
+const chart_rows = 3
+
+// The chart's top is at least this rate, so that a flurry doesn't look like a blizzard.
+const least_chart_top = 40
+
+fn title(name: Str, has_focus: Bool, summary: Str) {
+  style = Style { bold: true, reverse: has_focus }
+  ui.styled_text([Run { text: name, style }, Run { text: " {summary}" }], wraps: false)
+}
+
+pub fn forecast(app: App) {
+  expected = app.plan.storm
+  has_focus = app.focus is :forecast
+  summary = if has_focus {
+    "{depth_text(expected.rates[app.hour] * millimeter)} from {clock_text(app.hour * ticks_per_hour)}"
+  } else {
+    "by the hour"
+  }
+
+  title("Storm", has_focus, summary)
+  ui.canvas(height: :fixed(chart_rows + 1), (edit frame) => draw_chart(edit frame, app))
+  ui.label("{depth_text(expected.fallen_by(storm.morning))} expected")
+}
+
+fn draw_chart(edit frame: Frame, app: App) {
+  rates = app.plan.storm.rates
+  top = max(rates.max() else 0, least_chart_top)
+  for hour, rate in rates {
+    is_selected = app.focus is :forecast and hour == app.hour
+    style = Style { color: if is_selected { :magenta } else { :cyan } }
+    eighths = (8 * chart_rows * rate).ceil_div(top)
+    for row in 0..chart_rows {
+      bar = bars[(eighths - 8 * row).clamp(0, 8)]
+      frame.put(2 * hour, chart_rows - 1 - row, "{bar}{bar}", style)
+    }
+
+    if is_selected or hour % 2 == 0 {
+      label = clock_text(hour * ticks_per_hour)
+      frame.put(2 * hour, chart_rows, label[..2], Style {
+        dim: not is_selected,
+        reverse: is_selected,
+      })
+    }
+  }
+
+  frame.put(2 * storm.hour_count, chart_rows, "07", Style { dim: true })
+  frame.put(2 * storm.hour_count, 0, depth_text(top * millimeter).replace(" ", ""), Style {
+    dim: true,
+  })
+}
+
+pub fn fleet(app: App) {
+  has_focus = app.focus is :fleet
+  title("Plows", has_focus, "district, start")
+  if app.plan.orders.crews.is_empty() { ui.label("No plows") }
+  for index, crew in app.plan.orders.crews {
+    style = Style { reverse: has_focus and app.selected_plow() == index }
+    ui.styled_text(
+      [
+        Run { text: "{index + 1} ", style },
+        Run { text: "{crew.district.letter}", style: map.district_style(crew.district) },
+        Run { text: " {clock_text(crew.start)}", style },
+      ],
+      wraps: false,
+    )
+  }
+}
