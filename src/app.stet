@@ -1,6 +1,7 @@
 // The state of the interface, and what the foreman can do to it. It knows nothing about the screen.
 import ./grid
 import ./map { Layer }
+import ./night { Night }
 import ./orders { Crew, Orders, max_plows }
 import ./plan { Edit, Plan }
 import ./spot { Spot }
@@ -13,9 +14,17 @@ pub type Focus = map | forecast | fleet
 // Start times are set to the quarter hour.
 const start_step = 15 * storm.ticks_per_minute
 
+// How many ticks pass in each frame.
+const speeds = [1, 2, 4, 8, 16]
+type SpeedSetting = Int where 0 <= it < speeds.size
+
 pub type App {
   pub readonly plan: Plan,
   history: List<Frozen<Plan>> = [],
+  // This is none in the evening, before the night begins.
+  pub readonly night: Night? = none,
+  is_paused: Bool = false,
+  speed_setting: SpeedSetting = 1,
   pub readonly cursor: Spot = Spot { x: grid.columns - 1, y: grid.rows - 1 },
   // While the pen is down, the last edit is repeated wherever the cursor goes.
   pub readonly last_edit: Edit = :draw,
@@ -34,21 +43,36 @@ pub fn App.new(take plan: Plan) -> App { App { plan } }
 fn App.revise(edit self, change: fn(edit Plan)) {
   var revised = copy @plan
   change(edit revised)
-  if revised == @plan { return }
+  if revised == @plan or not @pass_to_night(revised) { return }
   @history.push(Frozen.of(replace(edit @plan, revised)))
 }
 
+// Gives a night that has begun its new orders. Returns false if it's too late for the change.
+fn App.pass_to_night(edit self, revised: Plan) -> Bool {
+  edit night = @night else return true
+  if night.follow(revised) { return true }
+  @notice = "Only districts, priorities and start times can change now. r goes back to 21:00."
+  false
+}
+
 pub fn App.undo(edit self) {
-  earlier = @history.pop() else {
+  earlier = @history.last() else {
     @notice = "There's nothing to undo."
     return
   }
 
-  @plan = earlier.value
+  if @pass_to_night(earlier.value) {
+    @plan = earlier.value
+    _ = @history.pop()
+  }
 }
 
 pub fn App.next_layer(edit self) {
-  @layer = if @layer is :streets { :orders } else { :streets }
+  @layer = match @layer {
+    :streets => :orders
+    :orders => if @night is none { :streets } else { :snow }
+    :snow => :streets
+  }
 }
 
 pub fn App.move_cursor(edit self, right: Int, down: Int) {
@@ -73,10 +97,13 @@ pub fn App.streets(self) -> List<Street> {
   @cursor.links().filter_map(link => @plan.town.streets[link])
 }
 
-// Edits the streets at the cursor, and turns to the layer that shows the change.
+// Edits the streets at the cursor. In the evening, it turns to the layer that shows the change.
 pub fn App.edit_streets(edit self, change: Edit) {
   @last_edit = change
-  @layer = if change is :priority(_) | :district(_) { :orders } else { :streets }
+  if @night is none {
+    @layer = if change is :priority(_) | :district(_) { :orders } else { :streets }
+  }
+
   if @cursor.links().is_empty() {
     @notice = "This is a junction. Move between two, or put the pen down with Space."
   } else if @streets().is_empty() and change is not :draw {
@@ -97,11 +124,10 @@ pub fn App.choose_district(edit self, district: District) {
 
 // Keeps the storm and the plows.
 pub fn App.clear_map(edit self) {
+  @notice = "The map is blank. Press u to have it back."
   @revise((edit plan) => {
     plan = Plan { storm: plan.storm, orders: Orders { crews: plan.orders.crews } }
   })
-
-  @notice = "The map is blank. Press u to have it back."
 }
 
 pub fn App.next_focus(edit self) {
@@ -152,8 +178,49 @@ pub fn App.assign_plow(edit self, district: District) {
   @revise((edit plan) => plan.orders.crews[row].district = district)
 }
 
+// Putting off a plow that's already out calls it in until the next quarter hour.
 pub fn App.shift_start(edit self, steps: Int) {
   row = @selected_plow() else return
-  start: Tick = (@plan.orders.crews[row].start + steps * start_step).clamp(0, storm.morning)
+  var from = @plan.orders.crews[row].start
+  if steps > 0 and @night is some(night) { from = max(from, night.now - night.now % start_step) }
+  start: Tick = (from + steps * start_step).clamp(0, storm.morning)
   @revise((edit plan) => plan.orders.crews[row].start = start)
+}
+
+pub fn App.is_running(self) -> Bool {
+  @night is some(night) and not night.is_over() and not @is_paused
+}
+
+pub fn App.speed(self) -> Size { speeds[@speed_setting] }
+
+pub fn App.change_speed(edit self, by: Int) {
+  @speed_setting = (@speed_setting + by).clamp(0, speeds.size - 1)
+}
+
+pub fn App.run_or_pause(edit self) {
+  if @night is none { @begin_night() } else { @is_paused = not @is_paused }
+}
+
+fn App.begin_night(edit self) {
+  @night = Night.begin(@plan) else {
+    @notice = "The plows need a depot. Move to a junction and press A."
+    return
+  }
+
+  (@is_paused, @is_pen_down, @layer) = (false, false, :snow)
+}
+
+pub fn App.advance(edit self, ticks: Size) {
+  if edit @night is some(night) { night.advance(ticks) }
+}
+
+pub fn App.skip_to_morning(edit self) {
+  if @night is none { @begin_night() }
+  @advance(storm.morning)
+}
+
+// The orders that were given in the night stay in the plan.
+pub fn App.back_to_evening(edit self) {
+  @night = none
+  if @layer is :snow { @layer = :orders }
 }

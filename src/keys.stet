@@ -1,7 +1,7 @@
 // What each key does.
 import extra/term_ui as ui
 import extra/tui { Key }
-import ./app { App }
+import ./app { App, Focus }
 import ./grid { Direction }
 import ./storm { max_rate }
 import ./town { District, Street, max_homes }
@@ -12,6 +12,11 @@ pub fn press(edit app: App, key: Key) {
     :char('q') => ui.quit()
     :char('v') => app.next_layer()
     :char('u') => app.undo()
+    :enter => app.run_or_pause()
+    :char('>' | '.') => app.change_speed(1)
+    :char('<' | ',') => app.change_speed(-1)
+    :char('e') => app.skip_to_morning()
+    :char('r') => app.back_to_evening()
     :tab => app.next_focus()
     :escape if app.focus is not :map => app.focus_map()
     else => match app.focus {
@@ -24,20 +29,23 @@ pub fn press(edit app: App, key: Key) {
 
 // The two lines of help below the map.
 pub fn hints(app: App) -> [Str; 2] {
-  match app.focus {
-    :map => [
-      "s street  x erase  m main  b bus  h hill  o one-way  +/- homes  1-3 priority",
-      "A-D district/depot  Space pen  Tab storm  v view  u undo  q quit",
-    ]
-    :forecast => [
-      "←→ hour  ↑↓ more or less snow  0-9 centimeters in this hour",
-      "Tab plows  v view  u undo  q quit",
-    ]
-    :fleet => [
-      "↑↓ plow  ←→ start time  A-D district  + add  - remove",
-      "Tab map  v view  u undo  q quit",
-    ]
+  is_evening = app.night is none
+  general = if is_evening {
+    "Enter start the night  Space pen  Tab panel  v view  u undo  q quit"
+  } else {
+    "Enter run/pause  <> speed  e end  r replan  Tab panel  v view  q quit"
   }
+
+  [focus_hint(app.focus, is_evening), general]
+}
+
+table focus_hint(focus: Focus, is_evening: Bool) -> Str {
+  :map      | true  => "s street  x erase  m main  b bus  h hill  o one-way  +- homes  1-3 A-D orders"
+  :map      | false => "←↑↓→ move  1-3 priority  A-D district  Space pen  u undo"
+  :forecast | true  => "←→ hour  ↑↓ more or less snow  0-9 centimeters in this hour"
+  :forecast | false => "←→ hour"
+  :fleet    | true  => "↑↓ plow  ←→ start time  A-D district  + add  - remove"
+  :fleet    | false => "↑↓ plow  ←→ start time  A-D district"
 }
 
 fn district_for(key: Key) -> District? {

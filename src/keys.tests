@@ -87,3 +87,47 @@ test "plows are added, ordered about and removed" {
   screen.press("+".repeat(6))
   expect screen.shows("only holds 6") and screen.app.plan.orders.crews.size == 6
 }
+
+test "Enter starts and pauses the night, which runs at the chosen speed" {
+  var screen = Screen()
+  screen.press("\r")
+  screen.wait(10)
+  expect screen.shows("21:05 speed 2")
+  screen.press(">>>>>")
+  screen.wait(10)
+  screen.press("\r")
+  screen.wait(10)
+  expect screen.shows("21:45 paused")
+}
+
+test "the night doesn't start without a depot" {
+  var screen = Screen()
+  screen.press("N\r")
+  expect screen.shows("need a depot") and screen.app.night is none
+}
+
+test "orders change in the night, and stay for the next one" {
+  var screen = Screen()
+  screen.press("\r" + right + "3D\t\tC" + left)
+  orders = screen.app.plan.orders
+  expect orders.duties[east(column, row)] == Duty { district: :d, priority: 3 }
+  expect screen.shows("1 C 22:45") and screen.app.night?.orders == orders
+  screen.press("r")
+  expect screen.shows("Evening") and screen.app.plan.orders == orders
+}
+
+test "streets, depots, the storm and the number of plows are fixed for the night" {
+  var screen = Screen()
+  screen.press(right + "h" + left + "\r")
+  before = copy screen.app.plan
+  screen.press(each(right + "x", right + "m", "A", "N", "\t9", "\t\t+", "\t\t-", "u"))
+  expect screen.app.plan == before and screen.shows("can change now")
+}
+
+test "putting off a plow that's out calls it in until the next quarter hour" {
+  var screen = Screen()
+  screen.press("\r")
+  screen.app.advance(5 * 240 + 1)
+  screen.press("\t\t" + right)
+  expect screen.shows("1 A 02:15")
+}

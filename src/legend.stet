@@ -1,6 +1,7 @@
 // The line that explains the map.
 import extra/tui { Run }
 import ./map { Cell, Layer }
+import ./night_map { Look }
 import ./orders { Duty }
 
 fn entry(cell: Cell, meaning: Str) -> List<Run> {
@@ -20,5 +21,8 @@ pub fn runs(layer: Layer) -> List<Run> {
       + [Run { text: "B3", style: map.duty_style(Duty { district: :b }) }]
       + [Run { text: " district B, plowed last  " }]
       + depot
+    :snow => Look.all.flat_map(look => entry(look.cell(), look.meaning))
+      + entry(Cell { glyph: '1', style: night_map.plow_style(true) }, "plowing")
+      + entry(Cell { glyph: '×', style: night_map.cut_off_style }, "cut off")
   }
 }

@@ -9,12 +9,13 @@ import ./town { District, Street }
 pub data Cell { glyph: Char, style: Style }
 
 // What the streets are colored by.
-pub type Layer = streets | orders
+pub type Layer = streets | orders | snow
 
 // The map paints its own ground, so that snow shows up on a light terminal too.
-const ground = Color.numbered(233)
+pub const ground = Color.numbered(233)
 const asphalt = Color.numbered(238)
 const main_asphalt = Color.numbered(241)
+const home_style = Style { color: :numbered(108), background: ground }
 const cursor_style = Style { color: :numbered(16), background: :numbered(213), bold: true }
 
 // A district's color at priorities 1, 2 and 3.
@@ -35,14 +36,12 @@ pub fn district_style(district: District) -> Style {
 }
 
 // How many rows apart the junctions are. They're twice as many columns apart.
-type Scale = Int where it >= 3
+pub type Scale = Int where it >= 3
 
 // The room that the map needs at a scale, with a margin for the cursor and the homes at its edges.
 pub fn size_at(scale: Scale) -> (Size, Size) {
   (2 * scale * (grid.columns - 1) + 5, scale * (grid.rows - 1) + 2)
 }
-
-pub const smallest_scale = 3
 
 // The largest scale that fits, if any does.
 pub fn scale_for(columns: Size, rows: Size) -> Scale? {
@@ -50,9 +49,9 @@ pub fn scale_for(columns: Size, rows: Size) -> Scale? {
 }
 
 // A rectangle of cells.
-data Area { left: Int, top: Int, width: Int, height: Int }
+pub data Area { left: Int, top: Int, width: Int, height: Int }
 
-fn area_of(spot: Spot, scale: Scale) -> Area {
+pub fn area_of(spot: Spot, scale: Scale) -> Area {
   corner = spot.corner()
   (is_between_columns, is_between_rows) = (spot.x % 2 == 1, spot.y % 2 == 1)
   Area {
@@ -64,12 +63,12 @@ fn area_of(spot: Spot, scale: Scale) -> Area {
 }
 
 // The map has a margin of one column, for the cursor's bracket on the west edge.
-fn put(edit frame: Frame, column: Int, row: Int, text: Str, style: Style) {
+pub fn put(edit frame: Frame, column: Int, row: Int, text: Str, style: Style) {
   frame.put(column + 1, row, text, style)
 }
 
 // Fills an area with a cell for each column and row in it.
-fn fill(edit frame: Frame, area: Area, cell_at: fn(Int, Int) -> Cell) {
+pub fn fill(edit frame: Frame, area: Area, cell_at: fn(Int, Int) -> Cell) {
   for row in 0..area.height {
     for column in 0..area.width {
       cell = cell_at(column, row)
@@ -78,7 +77,8 @@ fn fill(edit frame: Frame, area: Area, cell_at: fn(Int, Int) -> Cell) {
   }
 }
 
-pub fn draw(edit frame: Frame, scale: Scale, made: Plan, layer: Layer, cursor: Spot) {
+// For the snow layer, this draws the bare streets that the snow then covers.
+pub fn draw(edit frame: Frame, scale: Scale, made: Plan, layer: Layer) {
   for row in 0..frame.rows {
     frame.put(0, row, " ".repeat(frame.columns), Style { background: ground })
   }
@@ -93,14 +93,14 @@ pub fn draw(edit frame: Frame, scale: Scale, made: Plan, layer: Layer, cursor: S
     street = slot else continue
     area = area_of(Spot.of_link(link), scale)
     match layer {
-      :streets => draw_street(edit frame, area, link, street)
+      :streets | :snow => draw_street(edit frame, area, link, street)
       :orders => draw_duty(edit frame, area, made.orders.duties[link])
     }
 
-    draw_homes(edit frame, area, link, street.homes)
+    if street.homes > 0 {
+      label_homes(edit frame, scale, link, "⌂{street.homes}", home_style)
+    }
   }
-
-  draw_cursor(edit frame, area_of(cursor, scale))
 }
 
 fn draw_junction(edit frame: Frame, scale: Scale, made: Plan, junction: Junction) {
@@ -179,19 +179,20 @@ fn draw_duty(edit frame: Frame, area: Area, duty: Duty) {
 }
 
 // Homes stand to the south or east of their street.
-fn draw_homes(edit frame: Frame, area: Area, link: Link, homes: Int) {
-  if homes == 0 { return }
+pub fn label_homes(edit frame: Frame, scale: Scale, link: Link, text: Str, style: Style) {
+  area = area_of(Spot.of_link(link), scale)
   (column, row) = if is_east_west(link) {
     (area.left + area.width / 2 - 1, area.top + 1)
   } else {
     (area.left + 2, area.top + area.height / 2)
   }
 
-  put(edit frame, column, row, "⌂{homes}", Style { color: :numbered(108), background: ground })
+  put(edit frame, column, row, text, style)
 }
 
 // The cursor is a pair of brackets, so that it never hides what it points at.
-fn draw_cursor(edit frame: Frame, area: Area) {
+pub fn draw_cursor(edit frame: Frame, scale: Scale, cursor: Spot) {
+  area = area_of(cursor, scale)
   inset = if area.width > 2 and area.height > 1 { 1 } else { 0 }
   for row in area.top..area.top + area.height {
     put(edit frame, area.left - 1 + inset, row, "[", cursor_style)

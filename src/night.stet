@@ -1,7 +1,7 @@
 // One night's storm, from the evening until the school bus leaves.
 import ./dispatch { Work }
-import ./grid { Lane, Link, lane_count, link_of }
-import ./orders { Crew, Duty, Orders }
+import ./grid { Lane, lane_count, link_of }
+import ./orders { Orders }
 import ./plan { Plan }
 import ./plow { Plow }
 import ./roads { Roads }
@@ -26,17 +26,25 @@ pub fn Night.begin(plan: Plan) -> Night? {
   Night { roads: Roads(plan.town), storm: plan.storm, orders: plan.orders, plows }
 }
 
-// The plan with the orders as they now stand.
-pub fn Night.plan(self) -> Plan { Plan { town: @roads.town, storm: @storm, orders: @orders } }
-
 pub fn Night.is_over(self) -> Bool { @now == morning }
 
 pub fn Night.blockage(self, lane: Lane) -> Blockage? {
   @surfaces[lane].blockage(try @roads.town.streets[link_of(lane)])
 }
 
-pub fn Night.set_duty(edit self, link: Link, duty: Duty) { @orders.duties[link] = duty }
-pub fn Night.set_crew(edit self, index: Size, crew: Crew) { @orders.crews[index] = crew }
+// Takes the orders from a revised plan. Returns false, and takes nothing, if the plan also changes
+// what's fixed for the night.
+pub fn Night.follow(edit self, revised: Plan) -> Bool {
+  claim identical(self, Night {
+    ..old self,
+    orders: if result { revised.orders } else { old @orders },
+  })
+
+  if revised.town != @roads.town or revised.storm != @storm { return false }
+  if revised.orders.crews.size != @plows.size { return false }
+  @orders = revised.orders
+  true
+}
 
 // Runs the night on by some ticks, or as many as are left.
 pub fn Night.advance(edit self, ticks: Size) {

@@ -1,4 +1,6 @@
 import random
+import ./grid { Link }
+import ./orders { Crew, Duty }
 import ./plow { Place }
 import ./sketch { at, backward, east, forward, random_crew, random_duty, random_plan, strip }
 import ./storm { millimeter, ticks_per_hour }
@@ -12,6 +14,20 @@ fn strip_plan(blocks: Int, crews: List<Crew>) -> Plan {
 }
 
 fn begun(made: Plan) -> Night { Night.begin(made) else panic("it has no depot") }
+
+fn Night.plan(self) -> Plan { Plan { town: @roads.town, storm: @storm, orders: @orders } }
+
+fn Night.set_duty(edit self, link: Link, duty: Duty) {
+  var revised = @plan()
+  revised.orders.duties[link] = duty
+  expect @follow(revised)
+}
+
+fn Night.set_crew(edit self, index: Size, crew: Crew) {
+  var revised = @plan()
+  revised.orders.crews[index] = crew
+  expect @follow(revised)
+}
 
 test "with no plows, all that falls is still there in the morning" {
   var night = begun(strip_plan(1, []))

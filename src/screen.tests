@@ -26,4 +26,12 @@ pub fn Screen.press(edit self, keys: Str) {
   _ = @frame()
 }
 
+// Lets some frames go by.
+pub fn Screen.wait(edit self, frames: Int) {
+  for _ in 0..frames {
+    @session.advance(100ms)
+    _ = @frame()
+  }
+}
+
 pub fn Screen.shows(edit self, text: Str) -> Bool { @frame().text().contains(text) }

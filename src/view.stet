@@ -6,13 +6,18 @@ import ./details
 import ./keys
 import ./legend
 import ./map
+import ./night_map
 import ./panels
 import ./plan { Edit }
+import ./report { Report }
+import ./storm
 
 const panel_width = 26
 
 // The title, the legend and two lines of keys.
 const rows_around_map = 4
+
+const frame_time = 100ms
 
 // This runs again after every key or timer, so the state is changed only inside a handler.
 pub fn show(edit app: App) {
@@ -22,15 +27,25 @@ pub fn show(edit app: App) {
     true
   })
 
+  if app.is_running() and ui.every("frame", frame_time) { app.advance(app.speed()) }
+
   ui.with_size((columns, rows) => {
     scale = map.scale_for(max(columns - panel_width - 1, 0), max(rows - rows_around_map, 0))
       else return ui.text("Make the terminal at least 80 by 24, or press q to quit.")
 
     (width, height) = map.size_at(scale)
-    ui.label("Plows Before the School Bus", style: Style { bold: true })
+    standing = app.night.map(night => Report(night))
+    title_line(app, standing)
     ui.row(height: :fixed(height), gap: 1, () => {
       ui.canvas(width: :fixed(width), (edit frame) => {
-        map.draw(edit frame, scale, app.plan, app.layer, app.cursor)
+        map.draw(edit frame, scale, app.plan, app.layer)
+        if app.night is some(night) and standing is some(report) {
+          if app.layer is :snow { night_map.draw_snow(edit frame, scale, night) }
+          night_map.draw_cut_off(edit frame, scale, app.plan.town, report.cut_off)
+        }
+
+        map.draw_cursor(edit frame, scale, app.cursor)
+        if app.night is some(night) { night_map.draw_plows(edit frame, scale, night) }
       })
 
       ui.column(width: :fill, gap: 1, () => {
@@ -43,6 +58,41 @@ pub fn show(edit app: App) {
     status_line(app)
     for line in keys.hints(app) { ui.label(line, style: Style { dim: true }) }
   })
+}
+
+fn title_line(app: App, standing: Report?) {
+  ui.row(gap: 2, () => {
+    ui.label("Plows Before the School Bus", style: Style { bold: true })
+    ui.label(clock(app), style: Style { color: :cyan, bold: true })
+    ui.spacer()
+    if standing is some(report) {
+      verdict(
+        "{report.homes_cut_off.with_noun("home", "homes")} cut off",
+        report.homes_cut_off == 0,
+      )
+      if report.bus_lanes > 0 {
+        is_open = report.bus_lanes_blocked == 0
+        verdict(if is_open { "bus can run" } else { "bus blocked" }, is_open)
+      }
+    }
+  })
+}
+
+fn clock(app: App) -> Text {
+  night = app.night else return "Evening"
+  state = if app.is_running() {
+    "speed {app.speed()}"
+  } else if night.is_over() {
+    "morning"
+  } else {
+    "paused"
+  }
+
+  "{storm.clock_text(night.now)} {state}"
+}
+
+fn verdict(text: Str, is_good: Bool) {
+  ui.label(text, style: Style { color: if is_good { :green } else { :red } })
 }
 
 fn status_line(app: App) {

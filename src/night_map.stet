@@ -1,0 +1,113 @@
+// Draws the night over the map: the snow on each lane, the plows, and the homes that are cut off.
+import extra/tui { Color, Frame, Style }
+import ./grid { Lane, Link, is_east_west, lane_on, link_of }
+import ./map { Cell, Scale, area_of }
+import ./night { Night }
+import ./plow { block_meters }
+import ./spot { Spot }
+import ./storm { millimeter }
+import ./town { Town }
+
+// How a lane looks, from best to worst. The glyphs tell them apart where there's no color.
+pub table Look | glyph: Char | ink: u8 | paper: u8 | meaning: Str {
+  clear        | '·'         | 241     | 238       | "clear"
+  snowy        | '░'         | 250     | 245       | "needs a plow"
+  icy          | '~'         | 74      | 31        | "icy"
+  buried       | '█'         | 255     | 255       | "snowed in"
+  iced_up      | '#'         | 231     | 45        | "iced in"
+}
+
+// Ice shows from this depth.
+const visible_ice = 2 * millimeter
+
+pub const cut_off_style = Style { color: :numbered(203), background: map.ground, bold: true }
+
+pub fn Look.cell(self) -> Cell {
+  Cell { glyph: @glyph, style: Style { color: :numbered(@ink), background: :numbered(@paper) } }
+}
+
+pub fn plow_style(is_blade_down: Bool) -> Style {
+  (orange, black) = (Color.numbered(208), Color.numbered(16))
+  if is_blade_down {
+    Style { color: black, background: orange, bold: true }
+  } else {
+    Style { color: orange, background: black, bold: true }
+  }
+}
+
+fn look_of(night: Night, lane: Lane) -> Look {
+  lying = night.surfaces[lane]
+  match night.blockage(lane) {
+    some(:snow) => :buried
+    some(:ice) => :iced_up
+    none if lying.ice() >= visible_ice => :icy
+    none => if lying.is_uncleared() { :snowy } else { :clear }
+  }
+}
+
+// Two lanes in one cell, one above the other. The worse of them gets the ink.
+fn split_cell(upper: Look, lower: Look) -> Cell {
+  if upper == lower { return upper.cell() }
+  (glyph, worse, better) = if Int(upper) > Int(lower) {
+    ('▀', upper, lower)
+  } else {
+    ('▄', lower, upper)
+  }
+
+  Cell {
+    glyph,
+    style: Style { color: :numbered(worse.paper), background: :numbered(better.paper) },
+  }
+}
+
+// Traffic keeps to the right, so the forward side is the south or the west one.
+pub fn draw_snow(edit frame: Frame, scale: Scale, night: Night) {
+  for link, slot in night.roads.town.streets {
+    if slot is none { continue }
+    forward = look_of(night, lane_on(link, :forward))
+    backward = look_of(night, lane_on(link, :backward))
+    map.fill(edit frame, area_of(Spot.of_link(link), scale), (column, _) => {
+      if is_east_west(link) {
+        split_cell(backward, forward)
+      } else {
+        [forward, backward][column].cell()
+      }
+    })
+  }
+}
+
+pub fn draw_cut_off(edit frame: Frame, scale: Scale, drawn: Town, links: [Link]) {
+  for link in links {
+    street = drawn.streets[link] else panic("homes stand on a street")
+    map.label_homes(edit frame, scale, link, "×{street.homes}", cut_off_style)
+  }
+}
+
+pub fn draw_plows(edit frame: Frame, scale: Scale, night: Night) {
+  for index, truck in reverse night.plows {
+    (column, row) = match truck.place {
+      :yard(junction) => {
+        yard = area_of(Spot.of_junction(junction), scale)
+        (yard.left + 1, yard.top)
+      }
+      :along(lane, meters) => cell_along(night.roads.town, scale, lane, meters)
+    }
+
+    map.put(edit frame, column, row, "{index + 1}", plow_style(truck.task is :plowing))
+  }
+}
+
+// The cell for a place on a lane, counted from one junction to the next.
+fn cell_along(drawn: Town, scale: Scale, lane: Lane, meters: Int) -> (Int, Int) {
+  link = link_of(lane)
+  near = area_of(Spot.of_junction(grid.near_end(link)), scale)
+  from_near = if drawn.direction(lane) is :forward { meters } else { block_meters - meters }
+  if is_east_west(link) {
+    (near.left + 1 + ((2 * scale - 1) * from_near + block_meters / 2) / block_meters, near.top)
+  } else {
+    (
+      near.left + Int(grid.side_of(lane)),
+      near.top + (scale * from_near + block_meters / 2) / block_meters,
+    )
+  }
+}
