@@ -1,14 +1,20 @@
-// Describes what's under the cursor.
+// Describes the selected plow, or what's under the cursor.
 import extra/term_ui as ui
 import extra/tui { Style }
 import ./app { App }
-import ./grid { Junction, Link }
-import ./town { District }
+import ./grid { Direction, Junction, Lane, Link }
+import ./map
+import ./night { Night }
+import ./report { kilometers }
+import ./storm { depth_text, millimeter }
+import ./town { District, Town }
 
 const heading = Style { bold: true }
 
 pub fn show(app: App) {
-  if app.cursor.link() is some(link) {
+  if app.focus is :fleet and app.night is some(night) and app.selected_plow() is some(index) {
+    show_plow(night, index)
+  } else if app.cursor.link() is some(link) {
     show_link(app, link)
   } else if app.cursor.junction() is some(junction) {
     show_junction(app, junction)
@@ -40,4 +46,33 @@ fn show_link(app: App, link: Link) {
   if street.is_hill { marks.push("hill") }
   if street.one_way is not none { marks.push("one-way") }
   ui.label(marks.join(" "))
+
+  if app.night is some(night) {
+    for side in Direction.all { show_lane(night, grid.lane_on(link, side)) }
+  }
+}
+
+fn lane_arrow(drawn: Town, lane: Lane) -> Char {
+  map.arrow(grid.is_east_west(grid.link_of(lane)), drawn.direction(lane))
+}
+
+fn show_lane(night: Night, lane: Lane) {
+  lying = night.surfaces[lane]
+  ice = if lying.ice() >= millimeter { ", ice {lying.ice() / millimeter} mm" } else { "" }
+  salt = if lying.salt > 0 { " salt" } else { "" }
+  ui.label(
+    "{lane_arrow(night.roads.town, lane)} {depth_text(lying.snow)}{ice}{salt}",
+    style: Style { color: if night.blockage(lane) is none { :usual } else { :red } },
+  )
+}
+
+fn show_plow(night: Night, index: Size) {
+  truck = night.plows[index]
+  ui.label("Plow {index + 1}, {truck.salt} kg of salt", style: heading)
+  ui.label("{kilometers(truck.odometer.plowing)} km plowing")
+  ui.label("{kilometers(truck.odometer.raised)} km blade raised")
+  if truck.goal() is some(lane) {
+    ui.label("Goal, at priority {night.orders.duty(lane).priority}:")
+    ui.label("{lane_arrow(night.roads.town, lane)} {grid.link_name(grid.link_of(lane))}")
+  }
 }

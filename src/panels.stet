@@ -3,6 +3,7 @@ import extra/term_ui as ui
 import extra/tui { Frame, Run, Style }
 import ./app { App }
 import ./map
+import ./plow { Plow, Task, hopper_size }
 import ./storm { clock_text, depth_text, millimeter, ticks_per_hour }
 
 const bars = [' ', '▁', '▂', '▃', '▄', '▅', '▆', '▇', '█']
@@ -27,7 +28,12 @@ pub fn forecast(app: App) {
 
   title("Storm", has_focus, summary)
   ui.canvas(height: :fixed(chart_rows + 1), (edit frame) => draw_chart(edit frame, app))
-  ui.label("{depth_text(expected.fallen_by(storm.morning))} expected")
+  total = depth_text(expected.fallen_by(storm.morning))
+  if app.night is some(night) {
+    ui.label("{depth_text(expected.fallen_by(night.now))} of {total} fell")
+  } else {
+    ui.label("{total} expected")
+  }
 }
 
 fn draw_chart(edit frame: Frame, app: App) {
@@ -35,7 +41,8 @@ fn draw_chart(edit frame: Frame, app: App) {
   top = max(rates.max() else 0, least_chart_top)
   for hour, rate in rates {
     is_selected = app.focus is :forecast and hour == app.hour
-    style = Style { color: if is_selected { :magenta } else { :cyan } }
+    has_begun = app.night is some(night) and night.now > hour * ticks_per_hour
+    style = Style { color: if is_selected { :magenta } else if has_begun { :usual } else { :cyan } }
     eighths = (8 * chart_rows * rate).ceil_div(top)
     for row in 0..chart_rows {
       bar = bars[(eighths - 8 * row).clamp(0, 8)]
@@ -59,7 +66,7 @@ fn draw_chart(edit frame: Frame, app: App) {
 
 pub fn fleet(app: App) {
   has_focus = app.focus is :fleet
-  title("Plows", has_focus, "district, start")
+  title("Plows", has_focus, if app.night is none { "district, start" } else { "start, salt, task" })
   if app.plan.orders.crews.is_empty() { ui.label("No plows") }
   for index, crew in app.plan.orders.crews {
     style = Style { reverse: has_focus and app.selected_plow() == index }
@@ -68,8 +75,25 @@ pub fn fleet(app: App) {
         Run { text: "{index + 1} ", style },
         Run { text: "{crew.district.letter}", style: map.district_style(crew.district) },
         Run { text: " {clock_text(crew.start)}", style },
+        if app.night is some(night) { plow_state(night.plows[index]) } else { Run { text: "" } },
       ],
       wraps: false,
     )
   }
+}
+
+fn plow_state(truck: Plow) -> Run {
+  percent = "{100 * truck.salt / hopper_size}%"
+  style = Style { color: if truck.task is :stranded { :red } else { :usual } }
+  Run { text: " {percent.pad_start(4)} {task_name(truck.task)}", style }
+}
+
+table task_name(task: Task) -> Str {
+  :off_duty   => "off duty"
+  :waiting    => "waiting"
+  :heading(_) => "en route"
+  :plowing    => "plowing"
+  :returning  => "to depot"
+  :loading    => "loading"
+  :stranded   => "stranded"
 }

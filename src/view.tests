@@ -33,3 +33,17 @@ test "a screen of any size can be drawn" (columns: u8, rows: u8) {
   var screen = Screen(size: (Int(columns), Int(rows)))
   expect screen.frame().rows == rows
 }
+
+test "the panels follow the storm, each plow and each side of a street" {
+  var screen = Screen()
+  screen.press("\r" + right)
+  screen.app.advance(2 * 240)
+  expect screen.shows("2.0 cm of 20.5 cm fell") and screen.shows("3 A 03:00 100% off duty")
+  expect screen.shows("→ 2.0 cm") and screen.shows("← 2.0 cm")
+
+  // The main road has 2.5 cm twelve minutes later, and the first pass takes two more.
+  screen.app.advance(14 * 4)
+  screen.press("\t\t")
+  expect screen.shows("1 A 23:00  96% plowing") and screen.shows("Plow 1, 1450 kg of salt")
+  expect screen.shows("→ Dover St, 2nd-3rd")
+}
