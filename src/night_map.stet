@@ -1,12 +1,12 @@
 // Draws the night over the map: the snow on each lane, the plows, and the homes that are cut off.
 import extra/tui { Color, Frame, Style }
-import ./grid { Lane, Link, is_east_west, lane_on, link_of }
+import ./grid { Junction, Lane, Link, is_east_west, lane_on, link_of }
 import ./map { Cell, Scale, area_of }
 import ./night { Night }
 import ./plow { block_meters }
 import ./spot { Spot }
 import ./storm { millimeter }
-import ./town { Town }
+import ./town { Street, Town }
 
 // How a lane looks, from best to worst. The glyphs tell them apart where there's no color.
 pub table Look | glyph: Char | ink: u8 | paper: u8 | meaning: Str {
@@ -45,9 +45,8 @@ fn look_of(night: Night, lane: Lane) -> Look {
   }
 }
 
-// Two lanes in one cell, one above the other. The worse of them gets the ink.
+// Two different lanes in one cell, one above the other. The worse of them gets the ink.
 fn split_cell(upper: Look, lower: Look) -> Cell {
-  if upper == lower { return upper.cell() }
   (glyph, worse, better) = if Int(upper) > Int(lower) {
     ('▀', upper, lower)
   } else {
@@ -60,20 +59,37 @@ fn split_cell(upper: Look, lower: Look) -> Cell {
   }
 }
 
-// Traffic keeps to the right, so the forward side is the south or the west one.
 pub fn draw_snow(edit frame: Frame, scale: Scale, night: Night) {
-  for link, slot in night.roads.town.streets {
-    if slot is none { continue }
-    forward = look_of(night, lane_on(link, :forward))
-    backward = look_of(night, lane_on(link, :backward))
+  drawn = night.roads.town
+
+  // A junction has no snow of its own, so it looks like the best lane that meets it.
+  var junctions = Map<Junction, Look>()
+  for link, slot in drawn.streets {
+    street = slot else continue
+    sides = [look_of(night, lane_on(link, :forward)), look_of(night, lane_on(link, :backward))]
     map.fill(edit frame, area_of(Spot.of_link(link), scale), (column, _) => {
-      if is_east_west(link) {
-        split_cell(backward, forward)
-      } else {
-        [forward, backward][column].cell()
-      }
+      street_cell(street, is_east_west(link), sides, column)
     })
+
+    for end in [grid.near_end(link), grid.far_end(link)] {
+      edit best = junctions.get_or_insert(end, :iced_up)
+      for look in sides {
+        if Int(look) < Int(best) { best = look }
+      }
+    }
   }
+
+  for junction, look in junctions {
+    if look is :clear or drawn.has_depot(junction) { continue }
+    map.fill(edit frame, area_of(Spot.of_junction(junction), scale), (_, _) => look.cell())
+  }
+}
+
+// `sides` has the forward lane first. Traffic keeps to the right, so that's the south or west one.
+fn street_cell(street: Street, is_east_west: Bool, sides: [Look; 2], column: Int) -> Cell {
+  if is_east_west and sides[0] != sides[1] { return split_cell(sides[1], sides[0]) }
+  look = if is_east_west { sides[0] } else { sides[column] }
+  if look is :clear { map.center_line(street.is_main, is_east_west, column) } else { look.cell() }
 }
 
 pub fn draw_cut_off(edit frame: Frame, scale: Scale, drawn: Town, links: [Link]) {

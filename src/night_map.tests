@@ -23,10 +23,10 @@ test "a plow going east clears the south side, and then the north side coming ba
   expect going.shows("A▲██1█")
 
   var turned = screen_after(east(0, 0), 10), back = screen_after(east(0, 0), 20)
-  expect turned.shows("A▲▀▀▀▀1") and back.shows("A1····")
+  expect turned.shows("A▲▀▀▀▀1") and back.shows("A1────")
 }
 
 test "a plow going south clears the west side" {
   var screen = screen_after(south(0, 0), 10)
-  expect screen.shows("\n ·█×3")
+  expect screen.shows("\n ▕█×3")
 }
