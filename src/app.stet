@@ -1,15 +1,16 @@
 // The state of the interface, and what the foreman can do to it. It knows nothing about the screen.
-import ./grid
+import ./grid { Link }
 import ./map { Layer }
 import ./night { Night }
 import ./orders { Crew, Orders, max_plows }
 import ./plan { Edit, Plan }
+import ./report { Report }
 import ./spot { Spot }
 import ./storm { Hour, Rate, Tick }
 import ./town { District, Street }
 
 // The part of the screen that the keys go to.
-pub type Focus = map | forecast | fleet
+pub type Focus = map | forecast | fleet | report
 
 // Start times are set to the quarter hour.
 const start_step = 15 * storm.ticks_per_minute
@@ -23,6 +24,8 @@ pub type App {
   history: List<Frozen<Plan>> = [],
   // This is none in the evening, before the night begins.
   pub readonly night: Night? = none,
+  // The report of the last night that was run to its end, to compare with.
+  pub readonly previous_report: Report? = none,
   is_paused: Bool = false,
   speed_setting: SpeedSetting = 1,
   pub readonly cursor: Spot = Spot { x: grid.columns - 1, y: grid.rows - 1 },
@@ -135,7 +138,8 @@ pub fn App.next_focus(edit self) {
   @focus = match @focus {
     :map => :forecast
     :forecast => :fleet
-    :fleet => :map
+    :fleet => if @morning_report() is none { :map } else { :report }
+    :report => :map
   }
 }
 
@@ -211,7 +215,9 @@ fn App.begin_night(edit self) {
 }
 
 pub fn App.advance(edit self, ticks: Size) {
-  if edit @night is some(night) { night.advance(ticks) }
+  edit night = @night else return
+  night.advance(ticks)
+  if night.is_over() { (@focus, @is_pen_down) = (:report, false) }
 }
 
 pub fn App.skip_to_morning(edit self) {
@@ -221,6 +227,24 @@ pub fn App.skip_to_morning(edit self) {
 
 // The orders that were given in the night stay in the plan.
 pub fn App.back_to_evening(edit self) {
+  if @morning_report() is some(report) { @previous_report = report }
   @night = none
+  if @focus is :report { @focus = :map }
   if @layer is :snow { @layer = :orders }
+}
+
+fn App.morning_report(self) -> Report? {
+  if @night is some(night) and night.is_over() { Report(night) } else { none }
+}
+
+// Which of these links the cursor is on.
+pub fn App.cursor_among(self, links: [Link]) -> Int? { links.find(try @cursor.link()) }
+
+// Moves the cursor through the streets that are cut off in the morning.
+pub fn App.visit_cut_off(edit self, by: Int) {
+  report = @morning_report() else return
+  links = report.cut_off
+  if links.is_empty() { return }
+  next = if @cursor_among(links) is some(index) { (index + by).floor_mod(links.size) } else { 0 }
+  @cursor = Spot.of_link(links[next])
 }

@@ -23,6 +23,7 @@ pub fn press(edit app: App, key: Key) {
       :map => press_on_map(edit app, key)
       :forecast => press_on_forecast(edit app, key)
       :fleet => press_on_fleet(edit app, key)
+      :report => press_on_report(edit app, key)
     }
   }
 }
@@ -32,6 +33,8 @@ pub fn hints(app: App) -> [Str; 2] {
   is_evening = app.night is none
   general = if is_evening {
     "Enter start the night  Space pen  Tab panel  v view  u undo  q quit"
+  } else if app.night?.is_over() == true {
+    "r plan again  Tab panel  v view  q quit"
   } else {
     "Enter run/pause  <> speed  e end  r replan  Tab panel  v view  q quit"
   }
@@ -46,6 +49,7 @@ table focus_hint(focus: Focus, is_evening: Bool) -> Str {
   :forecast | false => "←→ hour"
   :fleet    | true  => "↑↓ plow  ←→ start time  A-D district  + add  - remove"
   :fleet    | false => "↑↓ plow  ←→ start time  A-D district"
+  :report   | _     => "↑↓ find the streets that are cut off  Tab inspect the map"
 }
 
 fn district_for(key: Key) -> District? {
@@ -117,5 +121,13 @@ fn press_on_fleet(edit app: App, key: Key) {
     :char('+' | '=') => app.add_plow()
     :char('-') => app.remove_plow()
     else => if district_for(key) is some(district) { app.assign_plow(district) }
+  }
+}
+
+fn press_on_report(edit app: App, key: Key) {
+  match key {
+    :up => app.visit_cut_off(-1)
+    :down => app.visit_cut_off(1)
+    else => {}
   }
 }

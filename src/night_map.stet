@@ -10,7 +10,7 @@ import ./town { Street, Town }
 
 // How a lane looks, from best to worst. The glyphs tell them apart where there's no color.
 pub table Look | glyph: Char | ink: u8 | paper: u8 | meaning: Str {
-  clear        | '·'         | 241     | 238       | "clear"
+  clear        | '─'         | 244     | 238       | "clear"
   snowy        | '░'         | 250     | 245       | "needs a plow"
   icy          | '~'         | 74      | 31        | "icy"
   buried       | '█'         | 255     | 255       | "snowed in"

@@ -1,6 +1,6 @@
 // The layout of the screen.
 import extra/term_ui as ui
-import extra/tui { Style }
+import extra/tui { Frame, Style }
 import ./app { App }
 import ./details
 import ./keys
@@ -10,6 +10,7 @@ import ./night_map
 import ./panels
 import ./plan { Edit }
 import ./report { Report }
+import ./report_view
 import ./storm
 
 const panel_width = 26
@@ -37,26 +38,35 @@ pub fn show(edit app: App) {
     standing = app.night.map(night => Report(night))
     title_line(app, standing)
     ui.row(height: :fixed(height), gap: 1, () => {
-      ui.canvas(width: :fixed(width), (edit frame) => {
-        map.draw(edit frame, scale, app.plan, app.layer)
-        if app.night is some(night) and standing is some(report) {
-          if app.layer is :snow { night_map.draw_snow(edit frame, scale, night) }
-          night_map.draw_cut_off(edit frame, scale, app.plan.town, report.cut_off)
-        }
-
-        map.draw_cursor(edit frame, scale, app.cursor)
-        if app.night is some(night) { night_map.draw_plows(edit frame, scale, night) }
-      })
-
-      ui.column(width: :fill, gap: 1, () => {
-        ui.column(() => panels.forecast(app))
-        ui.column(() => panels.fleet(app))
-        ui.column(() => details.show(app))
-      })
+      ui.canvas(width: :fixed(width), (edit frame) => draw_map(edit frame, scale, app, standing))
+      side_panel(app, standing)
     })
 
     status_line(app)
     for line in keys.hints(app) { ui.label(line, style: Style { dim: true }) }
+  })
+}
+
+fn draw_map(edit frame: Frame, scale: map.Scale, app: App, standing: Report?) {
+  map.draw(edit frame, scale, app.plan, app.layer)
+  if app.night is some(night) and standing is some(report) {
+    if app.layer is :snow { night_map.draw_snow(edit frame, scale, night) }
+    night_map.draw_cut_off(edit frame, scale, app.plan.town, report.cut_off)
+  }
+
+  map.draw_cursor(edit frame, scale, app.cursor)
+  if app.night is some(night) { night_map.draw_plows(edit frame, scale, night) }
+}
+
+fn side_panel(app: App, standing: Report?) {
+  if app.focus is :report and app.night is some(night) and standing is some(report) {
+    return ui.column(width: :fill, () => report_view.show(app, night, report))
+  }
+
+  ui.column(width: :fill, gap: 1, () => {
+    ui.column(() => panels.forecast(app))
+    ui.column(() => panels.fleet(app))
+    ui.column(() => details.show(app))
   })
 }
 
