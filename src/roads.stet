@@ -1,4 +1,5 @@
 // Finds legal routes through a town, for plows and for cars.
+import arrays
 import ./grid { Lane, lane_count }
 import ./town { Town }
 
@@ -147,6 +148,11 @@ proof fn finds_every_route(
   if route.size > 1 {
     finds_every_route(found, town, starts, open, route[..route.size - 1])
   }
+}
+
+// The lanes that can be driven to from any of `starts`, whatever lies on them.
+pub fn Roads.reachable(self, starts: [Lane]) -> LaneSet {
+  arrays.map(@search(starts, all_lanes).arrivals, arrival => arrival is not none)
 }
 
 // How much each lane is wanted as the end of a route, if at all. A lower rank is wanted more.

@@ -31,7 +31,7 @@ pub fn plan() -> Plan {
   var made = Plan { storm: Storm { rates: [5, 15, 25, 35, 40, 30, 20, 15, 10, 10] } }
   main_roads = [street(3, 0, 8), avenue(4, 0, 6)]
   bus_loop = [street(1, 1, 6), avenue(6, 1, 5), street(5, 1, 6), avenue(1, 1, 5)]
-  downtown = [street(2, 3, 5), street(4, 3, 5), avenue(3, 2, 4), avenue(5, 2, 4)]
+  downtown = [street(2, 3, 6), street(4, 2, 5), avenue(3, 2, 4), avenue(5, 2, 4)]
   heights = [street(0, 6, 8), street(1, 6, 8), avenue(6, 0, 1), avenue(8, 0, 3)]
   west_side = [street(0, 2, 4), avenue(2, 0, 1), street(1, 0, 1), street(4, 0, 2), avenue(0, 4, 6)]
   south_side = [street(6, 0, 2), avenue(2, 5, 6), street(5, 6, 8), avenue(7, 5, 6), street(6, 6, 7)]

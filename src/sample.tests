@@ -13,7 +13,7 @@ test "every home could get out before the storm" {
 
 test "the sample's own plan leaves homes cut off and the bus stuck" {
   outcome = morning_after(plan())
-  expect outcome.homes == 243 and outcome.homes_cut_off == 76 and outcome.bus_lanes_blocked == 2
+  expect outcome.homes == 259 and outcome.homes_cut_off == 107 and outcome.bus_lanes_blocked == 2
 }
 
 test "the same three plows can get everyone out" {

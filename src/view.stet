@@ -1,6 +1,7 @@
 // The layout of the screen.
 import extra/term_ui as ui
 import extra/tui { Frame, Style }
+import ./advice
 import ./app { App }
 import ./details
 import ./keys
@@ -111,6 +112,8 @@ fn status_line(app: App) {
   } else if app.is_pen_down {
     message = "Pen down: {edit_name(app.last_edit)} wherever you move. Space lifts it."
     ui.label(message, style: Style { color: :magenta, bold: true })
+  } else if app.night is none and advice.warning(app.plan) is some(problem) {
+    ui.label(problem, style: Style { color: :yellow })
   } else {
     ui.styled_text(legend.runs(app.layer), wraps: false)
   }

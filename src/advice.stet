@@ -1,0 +1,45 @@
+// Finds the mistakes in a plan that are easy to make and hard to see on the map.
+import ./dispatch
+import ./grid { link_name, link_of }
+import ./plan { Plan }
+import ./plow { Place }
+import ./report
+import ./roads { Roads, all_lanes, lanes_where }
+import ./town { District }
+
+// The first problem with the plan, if it has one. The night can be run anyway.
+pub fn warning(made: Plan) -> Text? {
+  if made.town.streets.all(slot => slot is none) { return none }
+  if made.base(:a) is none { return "There's no depot. Move to a junction and press A." }
+
+  network = Roads(made.town)
+  for district in District.all {
+    if district_warning(made, network, district) is some(problem) { return problem }
+  }
+
+  link = try report.streets_cut_off(network, all_lanes).first()
+  "Even with no snow, homes can't reach a main road from {link_name(link)}."
+}
+
+fn district_warning(made: Plan, network: Roads, district: District) -> Text? {
+  lanes =
+    lanes_where(lane => made.town.has_lane(lane) and made.orders.duty(lane).district == district)
+  if lanes.is_empty() { return none }
+  if not made.orders.crews.any(crew => crew.district == district) {
+    return "District {district.letter} has streets but no plow."
+  }
+
+  reached = network.reachable(Place.yard(try made.base(district)).exits(made.town))
+  for lane in lanes {
+    name = link_name(link_of(lane))
+    if not reached[lane] {
+      return "District {district.letter}'s plows have no legal way to {name}."
+    }
+
+    if dispatch.route_to_depot(network, [lane]) is none {
+      return "A plow on {name} has no legal way back to a depot."
+    }
+  }
+
+  none
+}
