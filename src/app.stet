@@ -12,6 +12,8 @@ import ./town { District, Street }
 // The part of the screen that the keys go to.
 pub type Focus = map | forecast | fleet | report
 
+pub type Dialog = unsaved_changes
+
 // Start times are set to the quarter hour.
 const start_step = 15 * storm.ticks_per_minute
 
@@ -21,6 +23,7 @@ type SpeedSetting = Int where 0 <= it < speeds.size
 
 pub type App {
   pub readonly plan: Plan,
+  saved: Frozen<Plan>,
   history: List<Frozen<Plan>> = [],
   // This is none in the evening, before the night begins.
   pub readonly night: Night? = none,
@@ -36,11 +39,15 @@ pub type App {
   pub readonly focus: Focus = :map,
   pub readonly hour: Hour = 0,
   plow_row: Size = 0,
+  pub dialog: Dialog? = none,
   // Shown until the next key.
   pub notice: Text = "",
 }
 
-pub fn App.new(take plan: Plan) -> App { App { plan } }
+pub fn App.new(take plan: Plan) -> App { App { saved: Frozen.of(plan), plan } }
+
+pub fn App.is_saved(self) -> Bool { @plan == @saved.value }
+pub fn App.mark_saved(edit self) { @saved = Frozen.of(@plan) }
 
 // Every change to the plan goes through here, so that it can be undone.
 fn App.revise(edit self, change: fn(edit Plan)) {
@@ -192,7 +199,7 @@ pub fn App.shift_start(edit self, steps: Int) {
 }
 
 pub fn App.is_running(self) -> Bool {
-  @night is some(night) and not night.is_over() and not @is_paused
+  @night is some(night) and not night.is_over() and not @is_paused and @dialog is none
 }
 
 pub fn App.speed(self) -> Size { speeds[@speed_setting] }

@@ -1,15 +1,19 @@
 // What each key does.
 import extra/term_ui as ui
 import extra/tui { Key }
-import ./app { App, Focus }
+import ./app { App, Dialog, Focus }
 import ./grid { Direction }
 import ./storm { max_rate }
 import ./town { District, Street, max_homes }
 
-pub fn press(edit app: App, key: Key) {
+// `save` marks the plan as saved, or leaves a notice of why it couldn't be.
+pub fn press(edit app: App, key: Key, save: fn(edit App)) {
   app.notice.clear()
+  if app.dialog.take() is some(dialog) { return answer(edit app, dialog, key, save) }
+
   match key {
-    :char('q') => ui.quit()
+    :char('q') => if app.is_saved() { ui.quit() } else { app.dialog = :unsaved_changes }
+    :char('w') => save(edit app)
     :char('v') => app.next_layer()
     :char('u') => app.undo()
     :enter => app.run_or_pause()
@@ -28,13 +32,25 @@ pub fn press(edit app: App, key: Key) {
   }
 }
 
+// Any key closes a dialog.
+fn answer(edit app: App, dialog: Dialog, key: Key, save: fn(edit App)) {
+  match (dialog, key) {
+    (:unsaved_changes, :char('y')) => {
+      save(edit app)
+      if app.is_saved() { ui.quit() }
+    }
+    (:unsaved_changes, :char('n')) => ui.quit()
+    else => {}
+  }
+}
+
 // The two lines of help below the map.
 pub fn hints(app: App) -> [Str; 2] {
   is_evening = app.night is none
   general = if is_evening {
-    "Enter start the night  Space pen  Tab panel  v view  u undo  q quit"
+    "Enter run  Space pen  Tab panel  v view  u undo  w save  q quit"
   } else if app.night?.is_over() == true {
-    "r plan again  Tab panel  v view  q quit"
+    "r plan again  Tab panel  v view  w save  q quit"
   } else {
     "Enter run/pause  <> speed  e end  r replan  Tab panel  v view  q quit"
   }

@@ -1,9 +1,12 @@
 // These tests run the real main on a fake terminal. Time is simulated, so waiting takes no time.
+import random
 import sockets { FakeSignals }
-import system { FakeEnv, FakeLog, FakeStdin, FakeStdout }
+import system { FakeDisk, FakeEnv, FakeLog, FakeStdin, FakeStdout }
 import unix { FakeTerminal }
+import ./sketch
 
 with Env = FakeEnv.new(),
+  Fs, Disk = FakeDisk.new(),
   Log = FakeLog.new(),
   Signals = FakeSignals.new(),
   Stdin = FakeStdin { input: [], stays_open: true },
@@ -34,4 +37,41 @@ test "the terminal is put back after SIGTERM" {
 test "it says so if there's no terminal" {
   Terminal.attached = false
   expect main() == 1 and Log.lines.any(line => line.contains("can't use the terminal"))
+}
+
+// Runs the program, and types each group of keys a second after the one before it.
+fn run_typing(groups: [Str]) -> u8 {
+  run_as_written()
+  for index, keys in groups { Stdin.after(1s * (index + 1), keys) }
+  main()
+}
+
+test "w saves the plan, and the next run starts from it" {
+  expect run_typing(["N", "w", "q"]) == 0 and Stdout.out.contains("Saved")
+  expect load("town.json").town.streets.all(slot => slot is none)
+  expect run_typing(["\x1b[Cs", "q", "y"]) == 0
+  expect load("town.json").town.streets.count(slot => slot is not none) == 1
+}
+
+test "quitting asks about unsaved changes, and n saves nothing" {
+  expect run_typing(["N", "q", "\x1b", "q", "n"]) == 0 and Stdout.out.contains("before you quit")
+  expect Fs.files.is_empty()
+}
+
+test "a save that fails doesn't quit" {
+  Fs.free_bytes = 0
+  expect run_typing(["N", "q", "y", "\x03"]) == 130 and Stdout.out.contains("Not saved")
+}
+
+test "a file that isn't a plan is refused, and left alone" {
+  text = each("shopping list", `{"name":"Ann"}`, `{"orders":{"crews":[{"start":9999}]}}`)
+  Fs.files["town.json"] = copy text.bytes
+  expect run_typing(["wq"]) == 1 and Fs.files["town.json"] == text.bytes
+  expect Log.lines.any(line => line.contains("doesn't hold a plan"))
+}
+
+test "any plan reads back as it was saved" (seed: u32) {
+  var rng = random.new(seed)
+  made = sketch.random_plan(edit rng)
+  expect json.decode_strict<Plan>(json.encode(made)) == made
 }

@@ -1,10 +1,13 @@
 // All that the foreman enters before the night begins.
+import json { Json }
 import ./grid { Direction, Junction, Link }
 import ./orders { Orders, Priority }
 import ./storm { Storm }
 import ./town { District, Homes, Street, Town }
 
 pub data Plan { town: Town = Town {}, storm: Storm = Storm {}, orders: Orders = Orders {} }
+
+pub Plan is Json { is_saved = true }
 
 // Where a district's plows start: at its own depot, or else at the town's first.
 pub fn Plan.base(self, district: District) -> Junction? {

@@ -18,7 +18,9 @@ pub fn Screen.new(made: Plan = sample.plan(), size: (Int, Int) = (80, 24)) -> Sc
 }
 
 pub fn Screen.frame(edit self) -> Frame {
-  @session.render((edit provider) => with ui.View = edit provider { view.show(edit @app) })
+  @session.render((edit provider) => with ui.View = edit provider {
+    view.show(edit @app, (edit state) => state.mark_saved())
+  })
 }
 
 pub fn Screen.press(edit self, keys: Str) {

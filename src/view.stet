@@ -22,10 +22,10 @@ const rows_around_map = 4
 const frame_time = 100ms
 
 // This runs again after every key or timer, so the state is changed only inside a handler.
-pub fn show(edit app: App) {
-  ui.on_event(event => {
+pub fn show(edit app: App, save: fn(edit App)) {
+  ui.intercept_keys(event => {
     :key(key, :plain) = event else return false
-    keys.press(edit app, key)
+    keys.press(edit app, key, save)
     true
   })
 
@@ -46,6 +46,12 @@ pub fn show(edit app: App) {
     status_line(app)
     for line in keys.hints(app) { ui.label(line, style: Style { dim: true }) }
   })
+
+  if app.dialog is some(:unsaved_changes) {
+    ui.dialog("quit", "Save the plan before you quit?", () => {
+      ui.text("y save and quit   n just quit   Esc stay")
+    })
+  }
 }
 
 fn draw_map(edit frame: Frame, scale: map.Scale, app: App, standing: Report?) {
