@@ -12,7 +12,7 @@ import ./town { District, Street }
 // The part of the screen that the keys go to.
 pub type Focus = map | forecast | fleet | report
 
-pub type Dialog = unsaved_changes
+pub type Dialog = help | unsaved_changes
 
 // Start times are set to the quarter hour.
 const start_step = 15 * storm.ticks_per_minute

@@ -13,6 +13,7 @@ pub fn press(edit app: App, key: Key, save: fn(edit App)) {
 
   match key {
     :char('q') => if app.is_saved() { ui.quit() } else { app.dialog = :unsaved_changes }
+    :char('?') => app.dialog = :help
     :char('w') => save(edit app)
     :char('v') => app.next_layer()
     :char('u') => app.undo()
@@ -48,11 +49,11 @@ fn answer(edit app: App, dialog: Dialog, key: Key, save: fn(edit App)) {
 pub fn hints(app: App) -> [Str; 2] {
   is_evening = app.night is none
   general = if is_evening {
-    "Enter run  Space pen  Tab panel  v view  u undo  w save  q quit"
+    "Enter run  Space pen  Tab panel  v view  u undo  w save  ? help  q quit"
   } else if app.night?.is_over() == true {
-    "r plan again  Tab panel  v view  w save  q quit"
+    "r plan again  Tab panel  v view  w save  ? help  q quit"
   } else {
-    "Enter run/pause  <> speed  e end  r replan  Tab panel  v view  q quit"
+    "Enter run/pause  <> speed  e end  r replan  Tab panel  v view  ? help  q quit"
   }
 
   [focus_hint(app.focus, is_evening), general]

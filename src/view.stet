@@ -4,6 +4,7 @@ import extra/tui { Frame, Style }
 import ./advice
 import ./app { App }
 import ./details
+import ./help
 import ./keys
 import ./legend
 import ./map
@@ -47,6 +48,7 @@ pub fn show(edit app: App, save: fn(edit App)) {
     for line in keys.hints(app) { ui.label(line, style: Style { dim: true }) }
   })
 
+  if app.dialog is some(:help) { help.show() }
   if app.dialog is some(:unsaved_changes) {
     ui.dialog("quit", "Save the plan before you quit?", () => {
       ui.text("y save and quit   n just quit   Esc stay")

@@ -1,4 +1,7 @@
+import random
+import ./sample
 import ./screen { Screen, down, left, right, up }
+import ./sketch
 
 test "the map shows streets, their marks, homes and depots" {
   var screen = Screen()
@@ -46,4 +49,28 @@ test "the panels follow the storm, each plow and each side of a street" {
   screen.press("\t\t")
   expect screen.shows("1 A 23:00  96% plowing") and screen.shows("Plow 1, 1450 kg of salt")
   expect screen.shows("→ Dover St, 2nd-3rd")
+}
+
+test "the help fits the screen, and holds the night still" {
+  var screen = Screen()
+  screen.press("\r?")
+  screen.wait(10)
+  expect screen.shows("save, quit") and not screen.shows("…") and screen.shows("21:00")
+  screen.press("x")
+  expect not screen.shows("save, quit") and not screen.shows("can change now")
+}
+
+test "no keys break the screen, or part a night from its plan" (seed: u32) {
+  keys = "sxmbho+-123ABCD90 \t\r\x1bvuerw?<>".char_list().map(key => "{key}")
+    + ["N", up, up, down, down, left, left, right, right].map(key => "{key}")
+  var rng = random.new(seed)
+  var screen = Screen(if rng.chance(0.5) { sample.plan() } else { sketch.random_plan(edit rng) })
+  for _ in 0..40 {
+    screen.press(keys[rng.below(keys.size)])
+    screen.wait(1)
+    expect not screen.shows("…")
+    if screen.app.night is some(night) {
+      expect night.orders == screen.app.plan.orders and night.roads.town == screen.app.plan.town
+    }
+  }
 }

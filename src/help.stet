@@ -1,0 +1,28 @@
+// The page that ? opens. It has to fit an 80 by 24 terminal.
+import extra/term_ui as ui
+
+const page = """
+  Get every home to a main road, and open the bus route, by 07:00.
+  A plow takes the most urgent lane in its district, one side at a time.
+  Snow that's left gets packed into ice, and only salt melts that.
+
+  Map     arrows  move to a junction, a street, or the middle of a block
+          s x     draw or erase a street     N      blank the map
+          m b h   main road, bus, hill       o      one-way
+          + -     more or fewer homes        1 2 3  priority, 1 first
+          A-D     in capitals: a street's district, or a junction's depot
+          Space   pen down: repeat the last edit wherever you move
+  Storm   ← →     choose an hour             ↑ ↓ or 0-9  its snow in cm
+  Plows   ↑ ↓     choose a plow              ← →    its start time
+          A-D     its district               + -    add or remove one
+  Night   Enter   run or pause               < >    slower, faster
+          e       skip to the morning        r      back to the evening
+  Always  Tab     map, storm, plows, report  v      streets, orders, snow
+          u       undo                       w q    save, quit
+  """
+
+pub fn show() {
+  ui.dialog("help", "Help (any key closes it)", width: :fixed(78), () => {
+    for line in page.lines() { ui.label(line) }
+  })
+}
