@@ -1,6 +1,6 @@
 // Types into the built program, PROGRAM, on a terminal of its own, and checks what it draws.
 //
-// Keep this to starting, a key or two and quitting. Test whole screens with a ui.Session.
+// It draws the largest town there can be, and runs the whole fleet through the heaviest storm.
 import exec
 import net
 import settings
@@ -10,12 +10,24 @@ import extra/tui
 // Plays the program's output on `screen`, which is a terminal emulator, until that shows `text`.
 fn wait_for(terminal: net.Conn, edit screen: tui.Pane, text: Str) {
   while not screen.frame(0).text().contains(text) {
-    output = tasks.limit_waits(10s, () => terminal.next()) catch _ { none }
+    output = tasks.limit_waits(30s, () => terminal.next()) catch _ { none }
     _ = screen.push(output else panic("it didn't show {text}, but {screen.frame(0).text()}"))
   }
 }
 
-fn main() {
+const up = "\x1b[A"
+const down = "\x1b[B"
+const right = "\x1b[C"
+const left = "\x1b[D"
+
+// Keys that take the pen over every street, from the northwest corner and back to it.
+fn sweep() -> Text {
+  row = right.repeat(16) + left.repeat(16) + down
+  " " + row.repeat(13) + up.repeat(12) + " "
+}
+
+// Runs the program on big.json. Each step types some keys, and waits for some text.
+fn play(steps: [(Text, Text)]) {
   program = settings.program("PROGRAM") else panic("PROGRAM isn't set")
   options = exec.Start {
     input: :terminal,
@@ -25,16 +37,32 @@ fn main() {
     input_permit: exec.any_input(),
   }
 
-  // To pass arguments, write "{program} ARG" in place of `program`.
-  :started(child) = exec.start(program, options) else panic("it didn't start")
+  :started(child) = exec.start("{program} big.json", options) else panic("it didn't start")
   terminal = Exec.stream(child, :input) else panic("it has no terminal")
   var screen = tui.Pane.new(80, 24, 0)
-  wait_for(terminal, edit screen, "Dover St at 5th Ave")
-  terminal.add("\x1b[C".bytes)
-  wait_for(terminal, edit screen, "Dover St, 5th-6th")
+  wait_for(terminal, edit screen, "Evening")
+  for (keys, text) in steps {
+    terminal.add(keys.bytes)
+    wait_for(terminal, edit screen, text)
+  }
+
   terminal.add("q".bytes)
 
   // Read to the end, since it can't end while the terminal's buffer is full.
   while tasks.limit_waits(10s, () => terminal.next()) is not none {}
   if not exec.wait_for_end(child) is :exited(0) { panic("it didn't end cleanly") }
+}
+
+fn main() {
+  play([
+    ("N" + left.repeat(8) + up.repeat(6), "Alder St at 1st Ave"),
+    ("A" + sweep() + right + "m", "⌂0 main"),
+    ("+".repeat(9) + left + sweep() + right, "⌂9 main"),
+    ("\t" + (up.repeat(20) + right).repeat(10), "100.0 cm expected"),
+    ("\t+++" + (left.repeat(24) + "A" + up).repeat(6), "2 A 21:00"),
+    ("w", "Saved the plan in big.json"),
+  ])
+
+  // A second run starts from the saved plan, and the clock moves by itself.
+  play([("\r", "21:1"), ("e", "of 990 homes can reach")])
 }
