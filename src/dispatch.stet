@@ -1,6 +1,5 @@
 // Where a plow goes next.
-import arrays
-import ./grid { Lane }
+import ./grid { Lane, by_lane }
 import ./orders { Orders }
 import ./roads { Ranks, Roads, all_lanes, goal_of, is_legal }
 import ./surface { Surfaces }
@@ -47,7 +46,7 @@ pub fn route_to_work(roads: Roads, starts: [Lane], work: Work) -> List<Lane>? {
     none => work.is_out_of_reach(roads, starts)
   }
 
-  ranks: Ranks = arrays.filled_by(lane => {
+  ranks: Ranks = by_lane(lane => {
     duty = work.orders.duty(lane)
     is_mine = duty.district == work.district and not work.taken.has(lane)
     if is_mine and work.surfaces[lane].is_uncleared() { duty.priority } else { none }
@@ -63,7 +62,7 @@ pub fn route_to_depot(roads: Roads, starts: [Lane]) -> List<Lane>? {
       and roads.town.has_depot(roads.town.end_of(goal_of(route)))
   }
 
-  ranks: Ranks = arrays.filled_by(lane => {
+  ranks: Ranks = by_lane(lane => {
     if roads.town.has_depot(roads.town.end_of(lane)) { 0 } else { none }
   })
 

@@ -61,6 +61,18 @@ pub fn lane_on(link: Link, side: Direction) -> Lane {
   2 * link + if side is :forward { 0 } else { 1 }
 }
 
+// An array with a value for each lane.
+pub inline fn by_lane<T: Plain>(value_for: fn(Lane) -> T) -> [T; lane_count] {
+  var values = [value_for(0); lane_count]
+  for lane in 1..lane_count {
+    invariant every done in 0..lane { values[done] == value_for(done) }
+
+    values[lane] = value_for(lane)
+  }
+
+  values
+}
+
 pub fn link_of(lane: Lane) -> Link { lane / 2 }
 
 pub fn side_of(lane: Lane) -> Direction {

@@ -1,6 +1,5 @@
 // How the town stands: who can get out, whether the bus can run, and what it cost.
-import arrays
-import ./grid { Lane, Link, lane_on, link_count, link_of }
+import ./grid { Lane, Link, by_lane, lane_on, link_count, link_of }
 import ./night { Night }
 import ./roads { LaneSet, Ranks, Roads, goal_of, is_legal, lanes_where }
 import ./town { Town }
@@ -57,7 +56,7 @@ fn passable_lanes(night: Night) -> LaneSet {
         and night.surfaces[lane].blockage(street) is none)
   }
 
-  arrays.filled_by(lane => night.roads.town.has_lane(lane) and night.blockage(lane) is none)
+  by_lane(lane => night.roads.town.has_lane(lane) and night.blockage(lane) is none)
 }
 
 // Whether a car could pull out onto either side of this street, and drive legally over passable
@@ -83,7 +82,7 @@ pub fn streets_cut_off(roads: Roads, passable: LaneSet) -> List<Link> {
 fn can_get_out(roads: Roads, passable: LaneSet, link: Link) -> Bool {
   claim result == has_way_out(roads.town, passable, link)
 
-  main_roads: Ranks = arrays.filled_by(lane => {
+  main_roads: Ranks = by_lane(lane => {
     if roads.town.streets[link_of(lane)]?.is_main == true { 0 } else { none }
   })
 

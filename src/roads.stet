@@ -1,6 +1,5 @@
 // Finds legal routes through a town, for plows and for cars.
-import arrays
-import ./grid { Lane, lane_count }
+import ./grid { Lane, by_lane, lane_count }
 import ./town { Town }
 
 // A flag for each lane.
@@ -152,7 +151,8 @@ proof fn finds_every_route(
 
 // The lanes that can be driven to from any of `starts`, whatever lies on them.
 pub fn Roads.reachable(self, starts: [Lane]) -> LaneSet {
-  arrays.map(@search(starts, all_lanes).arrivals, arrival => arrival is not none)
+  found = @search(starts, all_lanes)
+  by_lane(lane => found.reaches(lane))
 }
 
 // How much each lane is wanted as the end of a route, if at all. A lower rank is wanted more.
