@@ -62,6 +62,14 @@ pub fn route_to_depot(roads: Roads, starts: [Lane]) -> List<Lane>? {
       and roads.town.has_depot(roads.town.end_of(goal_of(route)))
   }
 
+  // No plow is left stranded while there's a way.
+  claim every route: List<Lane> {
+    if is_legal(roads.town, starts, all_lanes, route)
+        and roads.town.has_depot(roads.town.end_of(goal_of(route))) {
+      result is not none
+    }
+  }
+
   ranks: Ranks = by_lane(lane => {
     if roads.town.has_depot(roads.town.end_of(lane)) { 0 } else { none }
   })

@@ -35,6 +35,10 @@ pub fn Night.blockage(self, lane: Lane) -> Blockage? {
 // Takes the orders from a revised plan. Returns false, and takes nothing, if the plan also changes
 // what's fixed for the night.
 pub fn Night.follow(edit self, revised: Plan) -> Bool {
+  claim result
+    == (revised.town == @roads.town
+      and revised.storm == @storm
+      and revised.orders.crews.size == @plows.size)
   claim identical(self, Night {
     ..old self,
     orders: if result { revised.orders } else { old @orders },
