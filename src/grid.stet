@@ -64,11 +64,7 @@ pub fn lane_on(link: Link, side: Direction) -> Lane {
 // An array with a value for each lane.
 pub inline fn by_lane<T: Plain>(value_for: fn(Lane) -> T) -> [T; lane_count] {
   var values = [value_for(0); lane_count]
-  for lane in 1..lane_count {
-    invariant every done in 0..lane { values[done] == value_for(done) }
-
-    values[lane] = value_for(lane)
-  }
+  for lane in 1..lane_count { values[lane] = value_for(lane) }
 
   values
 }

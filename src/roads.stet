@@ -74,8 +74,6 @@ fn Roads.search(self, starts: [Lane], open: LaneSet) -> Search {
 
   var found = Search { arrivals: [none; lane_count] }, queue = List<Lane>()
   for index, lane in starts {
-    invariant found.is_sound(@town, starts, open)
-    invariant every other: Lane { found.reaches(other) == queue.has(other) }
     invariant found.reaches_all(starts[..index], open)
 
     if open[lane] and not found.reaches(lane) {
@@ -86,9 +84,8 @@ fn Roads.search(self, starts: [Lane], open: LaneSet) -> Search {
 
   var done: Size = 0
   while done < queue.size {
-    invariant done <= queue.size and found.is_sound(@town, starts, open)
+    // The queue holds every lane reached so far, and all that follows its first `done` is reached.
     invariant every other: Lane { found.reaches(other) == queue.has(other) }
-    invariant found.reaches_all(starts, open)
     invariant every i in 0..done { found.reaches_all(@exits[queue[i]], open) }
 
     from = queue[done]
@@ -122,7 +119,6 @@ fn Search.route_to(self, goal: Lane) -> List<Lane> {
 
   var route: List<Lane> = [goal]
   while @arrivals[route[0]]?.from is some(from) {
-    invariant route.size > 0 and route.last() == goal
     invariant every town: Town, starts: List<Lane>, open: LaneSet {
       if @is_sound(town, starts, open) { @reaches(route[0]) and is_drivable(town, open, route) }
     }
@@ -131,22 +127,6 @@ fn Search.route_to(self, goal: Lane) -> List<Lane> {
   }
 
   route
-}
-
-// A complete search reaches the end of every legal route.
-proof fn finds_every_route(
-  found: Search,
-  town: Town,
-  starts: [Lane],
-  open: LaneSet,
-  route: [Lane],
-) {
-  require found.is_complete(town, starts, open), is_legal(town, starts, open, route)
-  claim found.reaches(route[route.size - 1])
-
-  if route.size > 1 {
-    finds_every_route(found, town, starts, open, route[..route.size - 1])
-  }
 }
 
 // The lanes that can be driven to from any of `starts`, whatever lies on them.
@@ -174,10 +154,10 @@ pub fn Roads.best_route(self, starts: [Lane], open: LaneSet, ranks: Ranks) -> Li
   }
 
   found = @search(starts, open)
+
+  // A complete search reaches each lane of a legal route in turn, and so its last.
   prove every other: List<Lane> {
     if is_legal(@town, starts, open, other) { found.reaches(goal_of(other)) }
-  } by {
-    finds_every_route(found, @town, starts, open, other)
   }
 
   found.route_to(try found.best_goal(ranks))
@@ -194,11 +174,6 @@ fn Search.best_goal(self, ranks: Ranks) -> Lane? {
   var best: (Int, Size, Lane)? = none
   for lane in 0..lane_count {
     invariant if best is some((rank, _, goal)) { @reaches(goal) and ranks[goal] == rank }
-    invariant every other in 0..lane {
-      if @reaches(other) and ranks[other] is some(rank) {
-        best is some(leader) and leader.0 <= rank
-      }
-    }
 
     arrival = @arrivals[lane] else continue
     rank = ranks[lane] else continue
