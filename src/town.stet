@@ -73,6 +73,11 @@ pub fn Town.may_follow(self, from: Lane, to: Lane) -> Bool {
       == if way is :forward { grid.near_end(link_of(to)) } else { grid.far_end(link_of(to)) }
   }
 
+  // Any other street that leaves the junction may be taken.
+  claim if @has_lane(to) and @start_of(to) == @end_of(from) and link_of(to) != link_of(from) {
+    result
+  }
+
   if not @leaves_from(@end_of(from), to) { return false }
   link_of(to) != link_of(from) or @has_depot(@end_of(from)) or @is_dead_end(from)
 }
