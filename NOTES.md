@@ -16,3 +16,46 @@
 5. No plow plows without salt, and salt comes only from a depot.
 6. Snow never goes away by itself: it's plowed, or packed into ice that only salt melts.
 7. The report says that a home can reach a main road exactly when a car could drive there.
+
+## Other rules that a user would notice
+**The town**
+- The map is 9 by 7 junctions, 400 m apart. A block of street has up to 9 homes. There are four
+  districts, three priorities and up to six plows, so that it all fits an 80 by 24 screen.
+- A one-way street still has two sides to clear, and both run its way.
+- Marking a main road, a bus route or a hill doesn't change a street's priority. A new street is in
+  district A at priority 3, and one that's erased and redrawn keeps its district and priority.
+- In the evening, the first problem with the plan is shown in place of the legend. Only plows with no
+  depot at all stop the night from starting.
+
+**The night**
+- The forecast is exactly what falls, up to 10 cm in an hour. Nothing is random.
+- Once the night begins, only districts, priorities and start times can change. A plow obeys at its
+  next junction. The changes stay in the plan for the next run, and can be undone.
+- A lane is uncleared from 2.5 cm of snow, or from 2 mm of ice with no salt working on it.
+- Traffic packs the snow above 3 cm into a fifth as much ice. It's heaviest on main roads, then on bus
+  routes, and in the evening and the morning rush.
+- The blade takes all the loose snow and no ice. Each pass also spreads salt, which for 40 minutes
+  stops packing and melts ice, 4 mm in all.
+
+**Plows**
+- A plow starts at its district's depot, or at the first depot if its district has none.
+- Among lanes of equal priority it takes the one that's fewest blocks away. It may drive through any
+  district and any depth of snow. With nothing to do, it waits where it is.
+- It goes 12 km/h plowing and 24 km/h with the blade raised, and a fifth slower on a hill.
+- A lane is cleared when the pass ends. A pass that's unfinished at 07:00 counts as plowing distance,
+  but leaves its lane as it was.
+- It carries 1,500 kg of salt, and a pass takes 50 kg, or 100 kg on a hill. Below 100 kg it goes to the
+  nearest depot of any district, and fills up in about seven minutes. Depots never run out.
+- A plow that needs a depot and can't legally reach one is stranded. It doesn't look ahead to avoid that.
+- Putting off the start of a plow that's already out sends it to the nearest depot until then.
+
+**The report**
+- Cars and the bus are stopped by 10 cm of snow or 8 mm of ice, and on a hill by 6 cm or 4 mm.
+- A car may pull out onto either side of its street, and has to reach a passable lane of a main road.
+  So homes on a main road that's blocked on both sides are cut off.
+- The bus can run if both sides of every street marked as a bus route are passable.
+- Driving that cleared nothing is the distance with the blade raised.
+
+**Saving**
+- Only the plan is saved, and only when asked. `q` asks about unsaved changes, and Ctrl-C doesn't.
+- A file that isn't a valid plan is refused, and left as it is.
