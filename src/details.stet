@@ -28,7 +28,7 @@ fn show_junction(app: App, junction: Junction) {
   ui.label(junction.name(), style: heading)
   depots = District.all.filter(district => app.plan.town.depots[Int(district)] == junction)
   if depots.is_empty() {
-    ui.text("A-D puts that district's depot here.")
+    if app.night is none { ui.text("A-D puts that district's depot here.") }
   } else {
     ui.text("Depot {depots.map(district => "{district.letter}").join(", ")}")
   }

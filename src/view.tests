@@ -74,3 +74,10 @@ test "no keys break the screen, or part a night from its plan" (seed: u32) {
     }
   }
 }
+
+test "a junction offers a depot only in the evening" {
+  var screen = Screen()
+  expect screen.shows("depot here")
+  screen.press("\r")
+  expect not screen.shows("depot here")
+}
