@@ -40,6 +40,8 @@ pub fn link_south_of(junction: Junction) -> Link? {
 
 // The link's west or north end.
 pub fn near_end(link: Link) -> Junction {
+  claim link == if is_east_west(link) { link_east_of(result) } else { link_south_of(result) }
+
   if is_east_west(link) {
     Junction { column: link % (columns - 1), row: link / (columns - 1) }
   } else {
@@ -49,6 +51,9 @@ pub fn near_end(link: Link) -> Junction {
 
 // The link's east or south end.
 pub fn far_end(link: Link) -> Junction {
+  claim result.column - near_end(link).column == if is_east_west(link) { 1 } else { 0 }
+  claim result.row - near_end(link).row == if is_east_west(link) { 0 } else { 1 }
+
   near = near_end(link)
   if is_east_west(link) {
     Junction { ..near, column: near.column + 1 }
@@ -58,6 +63,11 @@ pub fn far_end(link: Link) -> Junction {
 }
 
 pub fn lane_on(link: Link, side: Direction) -> Lane {
+  claim link_of(result) == link and side_of(result) == side
+  claim every lane: Lane {
+    if link_of(lane) == link and side_of(lane) == side { lane == result }
+  }
+
   2 * link + if side is :forward { 0 } else { 1 }
 }
 

@@ -1,4 +1,5 @@
 import random
+import ./atlas { Atlas }
 import ./grid { Link }
 import ./orders { Crew, Duty }
 import ./plow { Place }
@@ -87,23 +88,21 @@ fn coordinates(drawn: Town, place: Place) -> (Int, Int) {
   )
 }
 
-// The lanes that can be driven to from a place, found without the program's search.
-fn drivable_from(night: Night, place: Place) -> Set<Lane> {
-  drawn = night.roads.town
-  var seen = Set<Lane>(), stack = place.exits(drawn)
-  while stack.pop() is some(lane) {
-    if seen.has(lane) { continue }
-    seen.add(lane)
-    stack.append(Place.along(lane, 400).exits(drawn))
+// The lanes that can be driven to from a place, found without the program's turns or its search.
+fn drivable_from(night: Night, place: Place) -> List<Lane> {
+  model = Atlas(night.roads.town)
+  starts = match place {
+    :yard(junction) => model.lanes_from(junction)
+    :along(lane, _) => model.turns(lane)
   }
 
-  seen
+  model.distances(starts).keys()
 }
 
 // Checks the choice that a plow made in going from `before` to `after`.
 fn check_choice(before: Night, after: Night, index: Size) {
   crew = before.orders.crews[index]
-  work = drivable_from(before, before.plows[index].place).keys().filter(lane => {
+  work = drivable_from(before, before.plows[index].place).filter(lane => {
     before.orders.duties[lane / 2].district == crew.district
       and before.surfaces[lane].is_uncleared()
       and every other in 0..before.plows.size {

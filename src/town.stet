@@ -30,6 +30,17 @@ pub data Town {
   depots: [Junction?; district_count] = [none; district_count],
 }
 
+// Whether the lane carries traffic from one junction to the other. A two-way street has a side for
+// each direction, and both sides of a one-way street run its way.
+pub spec fn Town.carries(self, lane: Lane, from: Junction, to: Junction) -> Bool {
+  street = @streets[link_of(lane)] else return false
+  ends = (grid.near_end(link_of(lane)), grid.far_end(link_of(lane)))
+  match street.one_way else grid.side_of(lane) {
+    :forward => ends == (from, to)
+    :backward => ends == (to, from)
+  }
+}
+
 pub fn Town.has_lane(self, lane: Lane) -> Bool { @streets[link_of(lane)] is not none }
 
 pub fn Town.direction(self, lane: Lane) -> Direction {
@@ -45,14 +56,22 @@ pub fn Town.start_of(self, lane: Lane) -> Junction {
 
 // Where traffic leaves the lane.
 pub fn Town.end_of(self, lane: Lane) -> Junction {
+  claim @has_lane(lane) == @carries(lane, @start_of(lane), result)
+
   link = link_of(lane)
   if @direction(lane) is :forward { grid.far_end(link) } else { grid.near_end(link) }
 }
 
-pub fn Town.has_depot(self, junction: Junction) -> Bool { @depots.any(depot => depot == junction) }
+pub fn Town.has_depot(self, junction: Junction) -> Bool {
+  claim result == any district: District { @depots[Int(district)] == junction }
+
+  @depots.any(depot => depot == junction)
+}
 
 // Whether a driver at this junction can enter the lane.
 pub fn Town.leaves_from(self, junction: Junction, lane: Lane) -> Bool {
+  claim result == @carries(lane, junction, @end_of(lane))
+
   @has_lane(lane) and @start_of(lane) == junction
 }
 
@@ -76,6 +95,21 @@ pub fn Town.may_follow(self, from: Lane, to: Lane) -> Bool {
   // Any other street that leaves the junction may be taken.
   claim if @has_lane(to) and @start_of(to) == @end_of(from) and link_of(to) != link_of(from) {
     result
+  }
+
+  // Turning back along the same street is allowed at a depot, or where no other street can be
+  // entered, and nowhere else.
+  claim if link_of(to) == link_of(from) {
+    result
+      == (@carries(to, @end_of(from), @start_of(from))
+        and (@has_depot(@end_of(from)) or every other: Lane {
+          link_of(other) == link_of(from) or not @carries(other, @end_of(from), @end_of(other))
+        }))
+  }
+
+  // So nobody turns round in a one-way street, or starts the same lane over again.
+  claim if result and link_of(to) == link_of(from) {
+    to != from and @streets[link_of(to)]?.one_way is none
   }
 
   if not @leaves_from(@end_of(from), to) { return false }
