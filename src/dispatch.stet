@@ -3,7 +3,7 @@ import ./grid { Lane, by_lane }
 import ./orders { Orders }
 import ./roads { Ranks, Roads, all_lanes, goal_of, is_legal }
 import ./surface { Surfaces }
-import ./town { District }
+import ./town { District, Town }
 
 // The lanes that one plow may choose among.
 pub data Work {
@@ -21,13 +21,14 @@ pub spec fn Work.includes(self, lane: Lane) -> Bool {
 }
 
 // Whether this is a legal route to a lane of the work, and no legal route leads to one of higher
-// priority.
+// priority, or in fewer blocks to one of the same.
 pub spec fn Work.is_best(self, roads: Roads, starts: [Lane], route: [Lane]) -> Bool {
   is_legal(roads.town, starts, all_lanes, route)
     and @includes(goal_of(route))
     and every other: List<Lane> {
       if is_legal(roads.town, starts, all_lanes, other) and @includes(goal_of(other)) {
-        @orders.duty(goal_of(route)).priority <= @orders.duty(goal_of(other)).priority
+        (@orders.duty(goal_of(route)).priority, route.size)
+          <= (@orders.duty(goal_of(other)).priority, other.size)
       }
     }
 }
@@ -55,18 +56,18 @@ pub fn route_to_work(roads: Roads, starts: [Lane], work: Work) -> List<Lane>? {
   roads.best_route(starts, all_lanes, ranks)
 }
 
+pub spec fn leads_to_depot(town: Town, starts: [Lane], route: [Lane]) -> Bool {
+  is_legal(town, starts, all_lanes, route) and town.has_depot(town.end_of(goal_of(route)))
+}
+
 // The way to the nearest depot, whichever district it belongs to.
 pub fn route_to_depot(roads: Roads, starts: [Lane]) -> List<Lane>? {
-  claim if result is some(route) {
-    is_legal(roads.town, starts, all_lanes, route)
-      and roads.town.has_depot(roads.town.end_of(goal_of(route)))
-  }
+  claim if result is some(route) { leads_to_depot(roads.town, starts, route) }
 
-  // No plow is left stranded while there's a way.
-  claim every route: List<Lane> {
-    if is_legal(roads.town, starts, all_lanes, route)
-        and roads.town.has_depot(roads.town.end_of(goal_of(route))) {
-      result is not none
+  // No plow is left stranded while there's a way, or sent the long way round.
+  claim every other: List<Lane> {
+    if leads_to_depot(roads.town, starts, other) {
+      result is some(route) and route.size <= other.size
     }
   }
 

@@ -1,6 +1,6 @@
 import ./orders { Duty }
 import ./sketch { at, backward, east, forward, snow_everywhere, strip }
-import ./town { Street, Town }
+import ./town { Street }
 
 // The lane that a plow of district A chooses from the west end of the strip.
 fn choice(drawn: Town, orders: Orders, surfaces: Surfaces, taken: [Lane] = []) -> Lane? {

@@ -40,31 +40,39 @@ data Search { arrivals: [Arrival?; lane_count] }
 
 fn Search.reaches(self, lane: Lane) -> Bool { @arrivals[lane] is not none }
 
+spec fn Search.blocks_to(self, lane: Lane) -> Int { @arrivals[lane]?.blocks else 0 }
+
 // Each lane that was reached is a start, or is one legal turn on from a nearer lane.
 spec fn Search.is_sound(self, town: Town, starts: [Lane], open: LaneSet) -> Bool {
   every lane: Lane {
     if @arrivals[lane] is some(arrival) {
       open[lane] and match arrival.from {
-        none => starts.has(lane)
+        none => starts.has(lane) and arrival.blocks == 0
         some(from) => town.may_follow(from, lane)
           and @arrivals[from] is some(before)
-          and before.blocks < arrival.blocks
+          and before.blocks + 1 == arrival.blocks
       }
     }
   }
 }
 
-spec fn Search.reaches_all(self, lanes: [Lane], open: LaneSet) -> Bool {
+spec fn Search.reaches_all(self, lanes: [Lane], open: LaneSet, within_blocks: Int) -> Bool {
   every lane in lanes {
-    if open[lane] { @reaches(lane) }
+    if open[lane] { @reaches(lane) and @blocks_to(lane) <= within_blocks }
   }
 }
 
-// Nothing that could be driven to has been missed.
+// No lane that could be driven to has been missed, and nor has a shorter way to one.
 spec fn Search.is_complete(self, town: Town, starts: [Lane], open: LaneSet) -> Bool {
-  @reaches_all(starts, open) and every from: Lane, to: Lane {
-    if @reaches(from) and open[to] and town.may_follow(from, to) { @reaches(to) }
+  @reaches_all(starts, open, 0) and every from: Lane, to: Lane {
+    if @reaches(from) and open[to] and town.may_follow(from, to) {
+      @reaches(to) and @blocks_to(to) <= @blocks_to(from) + 1
+    }
   }
+}
+
+spec fn Search.is_nearest_first(self, lanes: [Lane]) -> Bool {
+  every i in 1..lanes.size { @blocks_to(lanes[i - 1]) <= @blocks_to(lanes[i]) }
 }
 
 // Searches breadth first, so each lane is reached in the fewest blocks.
@@ -74,7 +82,8 @@ fn Roads.search(self, starts: [Lane], open: LaneSet) -> Search {
 
   var found = Search { arrivals: [none; lane_count] }, queue = List<Lane>()
   for index, lane in starts {
-    invariant found.reaches_all(starts[..index], open)
+    invariant found.reaches_all(starts[..index], open, 0)
+    invariant every other: Lane { found.blocks_to(other) == 0 }
 
     if open[lane] and not found.reaches(lane) {
       found.arrivals[lane] = Arrival { blocks: 0, from: none }
@@ -86,7 +95,15 @@ fn Roads.search(self, starts: [Lane], open: LaneSet) -> Search {
   while done < queue.size {
     // The queue holds every lane reached so far, and all that follows its first `done` is reached.
     invariant every other: Lane { found.reaches(other) == queue.has(other) }
-    invariant every i in 0..done { found.reaches_all(@exits[queue[i]], open) }
+    invariant every i in 0..done {
+      found.reaches_all(@exits[queue[i]], open, found.blocks_to(queue[i]) + 1)
+    }
+
+    // It's in order of distance, and what's waiting in it is at most one block apart.
+    invariant found.is_nearest_first(queue)
+    invariant if done < queue.size {
+      every other: Lane { found.blocks_to(other) <= found.blocks_to(queue[done]) + 1 }
+    }
 
     from = queue[done]
     arrival = found.arrivals[from] else panic("a queued lane has been reached")
@@ -94,8 +111,14 @@ fn Roads.search(self, starts: [Lane], open: LaneSet) -> Search {
       invariant done < queue.size and queue[done] == from and found.arrivals[from] == arrival
       invariant found.is_sound(@town, starts, open)
       invariant every other: Lane { found.reaches(other) == queue.has(other) }
-      invariant found.reaches_all(starts, open) and found.reaches_all(@exits[from][..index], open)
-      invariant every i in 0..done { found.reaches_all(@exits[queue[i]], open) }
+      invariant found.reaches_all(starts, open, 0)
+      invariant found.reaches_all(@exits[from][..index], open, arrival.blocks + 1)
+      invariant every i in 0..done {
+        found.reaches_all(@exits[queue[i]], open, found.blocks_to(queue[i]) + 1)
+      }
+
+      invariant found.is_nearest_first(queue)
+      invariant every other: Lane { found.blocks_to(other) <= arrival.blocks + 1 }
 
       if open[to] and not found.reaches(to) {
         found.arrivals[to] = Arrival { blocks: arrival.blocks + 1, from }
@@ -114,13 +137,19 @@ fn Search.route_to(self, goal: Lane) -> List<Lane> {
   require @reaches(goal)
   claim result.last() == goal
   claim every town: Town, starts: List<Lane>, open: LaneSet {
-    if @is_sound(town, starts, open) { is_legal(town, starts, open, result) }
+    if @is_sound(town, starts, open) {
+      is_legal(town, starts, open, result) and result.size == @blocks_to(goal) + 1
+    }
   }
 
   var route: List<Lane> = [goal]
   while @arrivals[route[0]]?.from is some(from) {
     invariant every town: Town, starts: List<Lane>, open: LaneSet {
-      if @is_sound(town, starts, open) { @reaches(route[0]) and is_drivable(town, open, route) }
+      if @is_sound(town, starts, open) {
+        @reaches(route[0])
+          and is_drivable(town, open, route)
+          and @blocks_to(route[0]) + route.size == @blocks_to(goal) + 1
+      }
     }
 
     route.insert(0, from)
@@ -149,15 +178,19 @@ pub fn Roads.best_route(self, starts: [Lane], open: LaneSet, ranks: Ranks) -> Li
 
   claim every other: List<Lane> {
     if is_legal(@town, starts, open, other) and ranks[goal_of(other)] is some(rank) {
-      result is some(route) and ranks[goal_of(route)] is some(best) and best <= rank
+      result is some(route)
+        and ranks[goal_of(route)] is some(best)
+        and (best, route.size) <= (rank, other.size)
     }
   }
 
   found = @search(starts, open)
 
-  // A complete search reaches each lane of a legal route in turn, and so its last.
+  // A complete search reaches each lane of a legal route in turn, and no later than the route does.
   prove every other: List<Lane> {
-    if is_legal(@town, starts, open, other) { found.reaches(goal_of(other)) }
+    if is_legal(@town, starts, open, other) {
+      every i in 0..other.size { found.reaches(other[i]) and found.blocks_to(other[i]) <= i }
+    }
   }
 
   found.route_to(try found.best_goal(ranks))
@@ -167,13 +200,17 @@ fn Search.best_goal(self, ranks: Ranks) -> Lane? {
   claim if result is some(goal) { @reaches(goal) and ranks[goal] is not none }
   claim every lane: Lane {
     if @reaches(lane) and ranks[lane] is some(rank) {
-      result is some(goal) and ranks[goal] is some(best) and best <= rank
+      result is some(goal)
+        and ranks[goal] is some(best)
+        and (best, @blocks_to(goal)) <= (rank, @blocks_to(lane))
     }
   }
 
   var best: (Int, Size, Lane)? = none
   for lane in 0..lane_count {
-    invariant if best is some((rank, _, goal)) { @reaches(goal) and ranks[goal] == rank }
+    invariant if best is some((rank, blocks, goal)) {
+      @reaches(goal) and ranks[goal] == rank and @blocks_to(goal) == blocks
+    }
 
     arrival = @arrivals[lane] else continue
     rank = ranks[lane] else continue
