@@ -1,5 +1,5 @@
 // One truck. It decides what to do at each junction, and can't change its mind in mid-block.
-import ./dispatch { Work }
+import ./dispatch { Work, leads_to_depot }
 import ./grid { Junction, Lane, link_of }
 import ./odometer { Odometer }
 import ./roads { Roads, goal_of, lanes_where }
@@ -40,6 +40,11 @@ pub type Plow {
     @salt >= hill_dose
   }
 
+  // The blade is never lowered or raised in mid-block, so the plowing distance is whole lanes, and
+  // the part of this one that's done.
+  claim @odometer.plowing % block_meters
+    == if @task is :plowing and @place is :along(_, meters) { meters % block_meters } else { 0 }
+
 pub fn Plow.new(depot: Junction) -> Plow { Plow { place: :yard(depot) } }
 
 // In meters a tick: 12 km/h with the blade down and 24 with it raised, and a fifth less on a hill.
@@ -52,6 +57,11 @@ table speed(is_blade_down: Bool, is_hill: Bool) -> Meters {
 
 // The junction that the plow stands at, or none in mid-block.
 pub fn Place.junction(self, town: Town) -> Junction? {
+  claim if self is :yard(junction) { result == junction }
+  claim if self is :along(lane, meters) {
+    if meters < 400 { result is none } else { result == town.end_of(lane) }
+  }
+
   match self {
     :yard(junction) => junction
     :along(lane, meters) => if meters == block_meters { town.end_of(lane) } else { none }
@@ -75,6 +85,11 @@ pub fn Place.exits(self, town: Town) -> List<Lane> {
 
 // The lane that the plow is heading for or plowing.
 pub fn Plow.goal(self) -> Lane? {
+  claim every lane: Lane {
+    (result == lane)
+      == (@task == :heading(lane) or (@task is :plowing and @place is :along(on, _) and on == lane))
+  }
+
   if @task is :heading(goal) { return goal }
   if @task is :plowing and @place is :along(lane, _) { return lane }
   none
@@ -82,26 +97,69 @@ pub fn Plow.goal(self) -> Lane? {
 
 // A plow that has begun to load fills right up.
 pub fn Plow.needs_salt(self) -> Bool {
+  claim result == (@salt < if @task is :loading { 1500 } else { 100 })
+
   @salt < hill_dose or (@task is :loading and @salt < hopper_size)
+}
+
+// Whether `next` is this plow once it has decided what to do, wherever it is and whatever its
+// state.
+pub spec fn Plow.decides(self, next: Plow, roads: Roads, is_on_duty: Bool, work: Work) -> Bool {
+  junction = @place.junction(roads.town) else return next == self
+  if next.odometer != @odometer or next.salt_spread != @salt_spread { return false }
+
+  if is_on_duty and not @needs_salt() {
+    next.salt == @salt and @heads_for_work(next, roads, work)
+  } else if roads.town.has_depot(junction) {
+    next.place == :yard(junction)
+      and next.salt == min(@salt + 50, 1500)
+      and next.task == if @salt < 1500 { :loading } else { :off_duty }
+  } else {
+    next.salt == @salt and @heads_for_depot(next, roads.town)
+  }
+}
+
+// It takes the first lane of the best route, and lowers the blade only if that lane is its goal. It
+// waits only when it can't reach any work.
+pub spec fn Plow.heads_for_work(self, next: Plow, roads: Roads, work: Work) -> Bool {
+  starts = @place.exits(roads.town)
+  goal = next.goal()
+    else return next.task is :waiting
+      and next.place == @place
+      and work.is_out_of_reach(roads, starts)
+
+  any route: List<Lane> {
+    work.is_best(roads, starts, route)
+      and goal_of(route) == goal
+      and next.place == :along(route[0], 0)
+      and (next.task is :plowing) == (route[0] == goal)
+  }
+}
+
+// It takes the first lane of a shortest route to a depot. It's stranded only when there's no route.
+pub spec fn Plow.heads_for_depot(self, next: Plow, town: Town) -> Bool {
+  starts = @place.exits(town)
+  if next.task is :stranded {
+    return next.place == @place
+      and every route: List<Lane> { not leads_to_depot(town, starts, route) }
+  }
+
+  next.task is :returning and any route: List<Lane> {
+    leads_to_depot(town, starts, route)
+      and next.place == :along(route[0], 0)
+      and every other: List<Lane> {
+        if leads_to_depot(town, starts, other) { route.size <= other.size }
+      }
+  }
 }
 
 // At a junction, settles what to do next, and turns into the next lane if that means driving.
 pub fn Plow.decide(edit self, roads: Roads, is_on_duty: Bool, work: Work) {
-  // A plow that's free to work takes the first lane of the best route, and lowers the blade only if
-  // that lane is its goal. It waits only when it can't reach any work.
-  claim if (old @place).junction(roads.town) is not none
-      and is_on_duty
-      and not (old self).needs_salt() {
-    if @goal() is some(goal) {
-      any route: List<Lane> {
-        work.is_best(roads, (old @place).exits(roads.town), route)
-          and goal_of(route) == goal
-          and @place == :along(route[0], 0)
-          and (@task is :plowing) == (route[0] == goal)
-      }
-    } else {
-      work.is_out_of_reach(roads, (old @place).exits(roads.town))
-    }
+  claim (old self).decides(self, roads, is_on_duty, work)
+
+  // A pass begins only at the start of a lane that's part of its work, on duty and with salt.
+  claim if @task is :plowing and self != old self {
+    @place is :along(lane, 0) and work.includes(lane) and is_on_duty and @salt >= hill_dose
   }
 
   // It stays put, pulls into a depot where it stands, or makes a legal turn at the end of its lane.
@@ -125,6 +183,7 @@ pub fn Plow.decide(edit self, roads: Roads, is_on_duty: Bool, work: Work) {
 
 fn Plow.seek_work(edit self, roads: Roads, work: Work) {
   require @salt >= hill_dose
+  proved require @place.junction(roads.town) is not none
 
   route = dispatch.route_to_work(roads, @place.exits(roads.town), work) else {
     @task = :waiting
@@ -137,6 +196,8 @@ fn Plow.seek_work(edit self, roads: Roads, work: Work) {
 }
 
 fn Plow.seek_depot(edit self, roads: Roads, junction: Junction) {
+  proved require @place.junction(roads.town) == junction
+
   if roads.town.has_depot(junction) {
     @place = :yard(junction)
     @task = if @salt < hopper_size { :loading } else { :off_duty }

@@ -75,3 +75,29 @@ test "a plow in a one-way trap is stranded, and doesn't break the law to get out
   scene.run(100)
   expect scene.plow.task == :stranded and scene.plow.odometer.total == 800
 }
+
+test "a pass that's under way is finished, though the lane goes to another district" {
+  var scene = scene_in(strip(1))
+  scene.run(3)
+  scene.orders.duties[east(0, 0)].district = :b
+  scene.run(20)
+  expect scene.cleared() == [forward(east(0, 0))] and scene.plow.odometer.total == 400
+}
+
+test "the blade stays up on a lane that becomes urgent in mid-block" {
+  var scene = scene_in(strip(2))
+  scene.orders.duties[east(1, 0)].priority = 2
+  scene.run(2)
+  scene.orders.duties[east(0, 0)].priority = 1
+  scene.run(2)
+  expect scene.cleared().is_empty() and scene.plow.odometer.raised == 400
+}
+
+test "a plow that's off duty or short of salt passes uncleared lanes with its blade up" {
+  (salt, is_on_duty) = each((hopper_size, false), (99, true), (0, false))
+  var scene = scene_in(strip(3))
+  scene.plow = Plow { place: :yard(at(3, 0)), salt }
+  scene.run(3 * 4 + 1, is_on_duty)
+  expect scene.cleared().is_empty() and scene.plow.odometer.raised == 1200
+  expect scene.plow.place == :yard(at(0, 0))
+}
