@@ -210,29 +210,42 @@ fn Plow.seek_depot(edit self, roads: Roads, junction: Junction) {
   }
 }
 
+// Whether `next` is this plow after a tick of driving. It keeps to its lane and never stalls there,
+// each meter is counted once, by the position of the blade, and a finished pass costs one dose.
+pub spec fn Plow.drives(self, next: Plow, town: Town) -> Bool {
+  :along(lane, before) = @place else return next == self
+  if before == block_meters { return next == self }
+
+  :along(same, after) = next.place else return false
+  is_hill = town.streets[link_of(lane)]?.is_hill == true
+  dose = if not @finishes_pass(next, lane) { 0 } else if is_hill { 100 } else { 50 }
+  same == lane
+    and next.task == @task
+    and min(before + 40, block_meters) <= after <= before + 100
+    and next.odometer.total == @odometer.total + after - before
+    and next.odometer.plowing
+      == @odometer.plowing + if @task is :plowing { after - before } else { 0 }
+    and next.salt == @salt - dose
+    and next.salt_spread == @salt_spread + dose
+}
+
+// Whether this plow came to the end of the lane with its blade down, in becoming `next`.
+pub spec fn Plow.finishes_pass(self, next: Plow, lane: Lane) -> Bool {
+  next.task is :plowing and next.place == :along(lane, block_meters) and next.place != @place
+}
+
 // Moves along the lane, if there's any of it left. The lane is cleared when the pass ends.
 pub fn Plow.drive(edit self, town: Town, edit surfaces: Surfaces) {
+  claim (old self).drives(self, town)
+
   // Only the lane traveled can change, and only by a finished pass, which uses up salt.
   claim every lane: Lane {
-    if @task is :plowing and @place == :along(lane, block_meters) and @place != old @place {
+    if (old self).finishes_pass(self, lane) {
       surfaces[lane] == (old surfaces)[lane].plowed() and @salt < old @salt
     } else {
       surfaces[lane] == (old surfaces)[lane]
     }
   }
-
-  // The plow keeps to its lane, and each meter is counted once, by the position of the blade.
-  claim match old @place {
-    :yard(_) => self == old self
-    :along(lane, before) => @place is :along(same, after)
-      and same == lane
-      and (after > before or after == block_meters)
-      and @odometer.total == (old @odometer).total + after - before
-      and @odometer.plowing
-        == (old @odometer).plowing + if @task is :plowing { after - before } else { 0 }
-  }
-
-  claim @task == old @task and @salt <= old @salt
 
   :along(lane, done) = @place else return
   if done == block_meters { return }
