@@ -18,9 +18,34 @@ pub type Night {
   pub readonly now: Tick = 0,
 }
   claim @plows.size == @orders.crews.size
+  claim every truck in @plows { truck.place.is_in(@roads.town) }
+
+  // No two plows are heading for or plowing the same lane.
+  claim every index, truck in @plows {
+    every other, rival in @plows {
+      if other != index and truck.goal() is not none { rival.goal() != truck.goal() }
+    }
+  }
 
 // Returns none if there are plows, but no depot for them to start from.
 pub fn Night.begin(plan: Plan) -> Night? {
+  claim (result is none)
+    == (plan.orders.crews.size > 0 and every depot in plan.town.depots { depot is none })
+  claim if result is some(night) {
+    night.roads.town == plan.town
+      and night.storm == plan.storm
+      and night.orders == plan.orders
+      and night.now == 0
+      and (every lying in night.surfaces { lying == Surface { snow: 0, packed: 0, salt: 0 } })
+      and every index, truck in night.plows {
+        truck.place is :yard(depot)
+          and depot == plan.base(plan.orders.crews[index].district)
+          and truck.task is :off_duty
+          and truck.salt == 1500
+          and truck.odometer.total == 0
+      }
+  }
+
   var plows = List<Plow>()
   for crew in plan.orders.crews { plows.push(Plow(try plan.base(crew.district))) }
   Night { roads: Roads(plan.town), storm: plan.storm, orders: plan.orders, plows }
@@ -75,7 +100,13 @@ fn Night.move_plow(edit self, index: Size) {
   @plows[index].drive(@roads.town, edit @surfaces)
 }
 
+spec fn Night.is_goal_of_another(self, index: Int, lane: Lane) -> Bool {
+  any other, truck in @plows { other != index and truck.goal() == lane }
+}
+
 fn Night.goals_of_others(self, index: Size) -> List<Lane> {
+  claim every lane: Lane { result.has(lane) == @is_goal_of_another(index, lane) }
+
   var goals = List<Lane>()
   for other, truck in @plows {
     if other != index and truck.goal() is some(goal) { goals.push(goal) }

@@ -11,6 +11,12 @@ pub Plan is Json { is_saved = true }
 
 // Where a district's plows start: at its own depot, or else at the town's first.
 pub fn Plan.base(self, district: District) -> Junction? {
+  claim if @town.depots[Int(district)] is some(own) { result == own }
+  claim match result {
+    some(depot) => @town.has_depot(depot)
+    none => every depot in @town.depots { depot is none }
+  }
+
   @town.depots[Int(district)] else @town.depots.filter_map(depot => depot).first()
 }
 

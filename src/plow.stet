@@ -68,6 +68,14 @@ pub fn Place.junction(self, town: Town) -> Junction? {
   }
 }
 
+// Whether this is one of the town's depots or lanes.
+pub spec fn Place.is_in(self, town: Town) -> Bool {
+  match self {
+    :yard(junction) => town.has_depot(junction)
+    :along(lane, _) => town.has_lane(lane)
+  }
+}
+
 // The lanes that may be entered next.
 pub fn Place.exits(self, town: Town) -> List<Lane> {
   claim every to: Lane {
