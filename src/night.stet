@@ -77,14 +77,73 @@ pub fn Night.follow(edit self, revised: Plan) -> Bool {
 
 // Runs the night on by some ticks, or as many as are left.
 pub fn Night.advance(edit self, ticks: Size) {
-  for _ in 0..min(ticks, morning - @now) {
-    @weather()
-    for index in 0..@plows.size { @move_plow(index) }
-    @now += 1
+  claim @now == min(old @now + ticks, morning)
+  claim (old self).becomes(self, @now - old @now)
+
+  for done in 0..min(ticks, morning - @now) {
+    invariant @now == old @now + done and (old self).becomes(self, done)
+
+    @tick()
   }
 }
 
+// Whether `next` follows from this night by that many ticks, and by nothing else.
+pub spec fn Night.becomes(self, next: Night, ticks: Int) -> Bool {
+  if ticks <= 0 { return next == self }
+  any earlier: Night { @becomes(earlier, ticks - 1) and earlier.ticks_to(next) }
+}
+
+// In a tick the weather acts, each plow takes one turn in the fleet's order, and the clock moves
+// on.
+pub spec fn Night.ticks_to(self, next: Night) -> Bool {
+  any weathered: Night, moved: Night {
+    @weathers_to(weathered)
+      and weathered.moves_plows(moved, @plows.size)
+      and @has_plan_of(next)
+      and next.plows == moved.plows
+      and next.surfaces == moved.surfaces
+      and next.now == @now + 1
+  }
+}
+
+spec fn Night.has_plan_of(self, other: Night) -> Bool {
+  other.roads == @roads and other.storm == @storm and other.orders == @orders
+}
+
+fn Night.tick(edit self) {
+  require @now < morning
+  claim (old self).ticks_to(self)
+
+  @weather()
+  spec weathered = self
+  for index in 0..@plows.size {
+    invariant weathered.moves_plows(self, index)
+    invariant weathered.has_plan_of(self) and @now == weathered.now
+
+    @move_plow(index)
+  }
+
+  @now += 1
+}
+
+// Whether `lying` is what this hour's snow and the street's own traffic make of a lane in one tick.
+spec fn Night.weathers_lane_to(self, lane: Lane, lying: Surface) -> Bool {
+  street = @roads.town.streets[link_of(lane)] else return lying == @surfaces[lane]
+  hour = @now / storm.ticks_per_hour
+  @now < morning
+    and @surfaces[lane].weathers_to(lying, @storm.rates[hour], surface.traffic(street, hour))
+}
+
+spec fn Night.weathers_to(self, next: Night) -> Bool {
+  @has_plan_of(next)
+    and next.now == @now
+    and next.plows == @plows
+    and every lane: Lane { @weathers_lane_to(lane, next.surfaces[lane]) }
+}
+
 fn Night.weather(edit self) {
+  claim (old self).weathers_to(self)
+
   hour = storm.hour_of(@now)
   for lane, edit lying in @surfaces {
     street = @roads.town.streets[link_of(lane)] else continue
@@ -92,7 +151,39 @@ fn Night.weather(edit self) {
   }
 }
 
+// Whether `next` follows from this night by a turn of each of its first `count` plows.
+spec fn Night.moves_plows(self, next: Night, count: Int) -> Bool {
+  if count <= 0 { return next == self }
+  any earlier: Night {
+    @moves_plows(earlier, count - 1) and earlier.moves_plow(next, count - 1)
+  }
+}
+
+// The plow takes its turn by its own district and start time, and passes over just the lanes that
+// are other plows' goals. Nothing else changes, but a lane whose pass it finishes.
+spec fn Night.moves_plow(self, next: Night, index: Int) -> Bool {
+  if not (0 <= index < @plows.size and @has_plan_of(next) and next.now == @now) { return false }
+
+  (truck, moved, crew) = (@plows[index], next.plows[index], @orders.crews[index])
+  obeys_orders = any taken: List<Lane> {
+    (every lane: Lane { taken.has(lane) == @is_goal_of_another(index, lane) })
+      and truck.takes_turn(moved, @roads, @now >= crew.start, Work {
+        orders: @orders,
+        surfaces: @surfaces,
+        district: crew.district,
+        taken,
+      })
+  }
+
+  obeys_orders and next.plows == @plows.with_item_at(index, moved) and every lane: Lane {
+    next.surfaces[lane]
+      == if truck.finishes_pass(moved, lane) { @surfaces[lane].plowed() } else { @surfaces[lane] }
+  }
+}
+
 fn Night.move_plow(edit self, index: Size) {
+  claim (old self).moves_plow(self, index)
+
   crew = @orders.crews[index]
   taken = @goals_of_others(index)
   work = Work { orders: @orders, surfaces: @surfaces, district: crew.district, taken }

@@ -237,6 +237,13 @@ pub spec fn Plow.drives(self, next: Plow, town: Town) -> Bool {
     and next.salt_spread == @salt_spread + dose
 }
 
+// Whether `next` is this plow after it has decided, and then driven for a tick.
+pub spec fn Plow.takes_turn(self, next: Plow, roads: Roads, is_on_duty: Bool, work: Work) -> Bool {
+  any decided: Plow {
+    @decides(decided, roads, is_on_duty, work) and decided.drives(next, roads.town)
+  }
+}
+
 // Whether this plow came to the end of the lane with its blade down, in becoming `next`.
 pub spec fn Plow.finishes_pass(self, next: Plow, lane: Lane) -> Bool {
   next.task is :plowing and next.place == :along(lane, block_meters) and next.place != @place

@@ -58,8 +58,25 @@ pub fn Surface.blockage(self, street: Street) -> Blockage? {
   none
 }
 
+// Traffic packs only the snow above 3 cm, and salt stops that and melts a tenth of a millimeter of
+// ice a minute.
+pub spec fn Surface.weathers_to(self, next: Surface, snowfall: Int, packing: Int) -> Bool {
+  newly_packed = if @salt > 0 {
+    0
+  } else {
+    min(packing, max(@snow + snowfall - 30 * millimeter, 0))
+  }
+
+  melted = if @salt > 0 { min(@packed, 5 * millimeter / (10 * ticks_per_minute)) } else { 0 }
+  next.snow == @snow + snowfall - newly_packed
+    and next.packed == @packed + newly_packed - melted
+    and next.salt == max(@salt - 1, 0)
+}
+
 // The surface one tick later.
 pub fn Surface.weathered(self, snowfall: Rate, packing: Size) -> Surface {
+  claim @weathers_to(result, snowfall, packing)
+
   // Without salt, all that falls stays on the lane, and ice only grows.
   claim if @salt == 0 {
     result.snow + result.packed == @snow + @packed + snowfall and result.packed >= @packed
