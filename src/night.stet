@@ -80,11 +80,48 @@ pub fn Night.advance(edit self, ticks: Size) {
   claim @now == min(old @now + ticks, morning)
   claim (old self).becomes(self, @now - old @now)
 
+  // No plow leaves its yard before its start time.
+  claim (old self).keeps_parked(self)
+
+  // Nothing clears a lane until a plow of its district is on duty. All that falls is still there.
+  claim (old self).keeps_snow(self)
+
   for done in 0..min(ticks, morning - @now) {
     invariant @now == old @now + done and (old self).becomes(self, done)
+    invariant (old self).has_plan_of(self)
+    invariant (old self).keeps_parked(self)
+    invariant (old self).keeps_snow(self)
 
+    proof storm.falls_evenly(@storm, @now)
     @tick()
   }
+}
+
+spec fn Night.keeps_parked(self, later: Night) -> Bool {
+  later.plows.size == @plows.size and every index, truck in @plows {
+    if truck.is_parked() and @orders.crews[index].start >= later.now { later.plows[index] == truck }
+  }
+}
+
+spec fn Night.keeps_snow(self, later: Night) -> Bool {
+  every lane: Lane {
+    if @is_untended(lane, later.now) {
+      later.is_untended(lane, later.now)
+        and later.surfaces[lane].depth() - @surfaces[lane].depth()
+          == @storm.fallen_by(later.now) - @storm.fallen_by(@now)
+    }
+  }
+}
+
+// The lane has no salt on it and no pass under way, and no plow of its district starts before
+// `until`.
+spec fn Night.is_untended(self, lane: Lane, until: Int) -> Bool {
+  @roads.town.has_lane(lane)
+    and @surfaces[lane].salt == 0
+    and (every truck in @plows { not truck.is_plowing(lane) })
+    and every crew in @orders.crews {
+      crew.district != @orders.duty(lane).district or crew.start >= until
+    }
 }
 
 // Whether `next` follows from this night by that many ticks, and by nothing else.
@@ -110,15 +147,51 @@ spec fn Night.has_plan_of(self, other: Night) -> Bool {
   other.roads == @roads and other.storm == @storm and other.orders == @orders
 }
 
+// Whether some plow finishes a pass along the lane, between this night and the next.
+spec fn Night.sees_pass(self, next: Night, lane: Lane) -> Bool {
+  next.plows.size == @plows.size
+    and any index, truck in @plows { truck.finishes_pass(next.plows[index], lane) }
+}
+
 fn Night.tick(edit self) {
   require @now < morning
   claim (old self).ticks_to(self)
+  claim (old self).keeps_parked(self)
+  claim (old self).keeps_snow(self)
 
+  // A lane changes only by the weather, and by a pass along it that ends in this tick.
+  claim every lane: Lane {
+    any lying: Surface {
+      (old self).weathers_lane_to(lane, lying)
+        and @surfaces[lane] == if (old self).sees_pass(self, lane) { lying.plowed() } else { lying }
+    }
+  }
+
+  proof storm.falls_evenly(@storm, @now)
   @weather()
   spec weathered = self
   for index in 0..@plows.size {
     invariant weathered.moves_plows(self, index)
     invariant weathered.has_plan_of(self) and @now == weathered.now
+    invariant every other in index..@plows.size { @plows[other] == weathered.plows[other] }
+    invariant every other, truck in weathered.plows {
+      if truck.is_parked() and @orders.crews[other].start > @now { @plows[other] == truck }
+    }
+
+    invariant every lane: Lane {
+      if weathered.is_untended(lane, @now + 1) {
+        @is_untended(lane, @now + 1) and @surfaces[lane] == weathered.surfaces[lane]
+      }
+    }
+
+    invariant every lane: Lane {
+      @surfaces[lane]
+        == if weathered.sees_pass(self, lane) {
+          weathered.surfaces[lane].plowed()
+        } else {
+          weathered.surfaces[lane]
+        }
+    }
 
     @move_plow(index)
   }

@@ -103,6 +103,15 @@ pub fn Plow.goal(self) -> Lane? {
   none
 }
 
+pub spec fn Plow.is_parked(self) -> Bool {
+  @place is :yard(_) and @task is :off_duty and @salt == hopper_size
+}
+
+// Whether a pass along this lane is under way.
+pub spec fn Plow.is_plowing(self, lane: Lane) -> Bool {
+  @task is :plowing and @place is :along(on, meters) and on == lane and meters < block_meters
+}
+
 // A plow that has begun to load fills right up.
 pub fn Plow.needs_salt(self) -> Bool {
   claim result == (@salt < if @task is :loading { 1500 } else { 100 })

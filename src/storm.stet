@@ -36,6 +36,12 @@ pub fn Storm.fallen_by(self, now: Tick) -> Int {
   depth
 }
 
+// Each tick adds its own hour's rate.
+pub proof fn falls_evenly(storm: Storm, now: Tick) {
+  require now < morning
+  claim storm.fallen_by(now + 1) == storm.fallen_by(now) + storm.rates[now / ticks_per_hour]
+}
+
 pub fn clock_text(now: Tick) -> Text {
   minutes = now / ticks_per_minute
   "{((first_hour + minutes / 60) % 24).zero_pad(2)}:{(minutes % 60).zero_pad(2)}"

@@ -32,6 +32,9 @@ pub type Surfaces = [Surface; lane_count]
 
 pub fn Surface.ice(self) -> Size { @packed / snow_per_ice }
 
+// All the snow on the lane, loose or packed.
+pub spec fn Surface.depth(self) -> Int { @snow + @packed }
+
 // The depth of snow that a street's traffic can pack in one tick.
 pub fn traffic(street: Street, hour: Hour) -> Size {
   weight = if street.is_main { 6 } else if street.is_bus_route { 4 } else { 3 }
