@@ -86,11 +86,27 @@ pub fn Night.advance(edit self, ticks: Size) {
   // Nothing clears a lane until a plow of its district is on duty. All that falls is still there.
   claim (old self).keeps_snow(self)
 
-  for done in 0..min(ticks, morning - @now) {
+  // A plow that needs salt has filled right up, if there was a legal way to a depot and the time.
+  claim every index, truck in old @plows {
+    if truck.needs_salt() and truck.could_refill(@roads.town, @now - old @now) {
+      @plows[index].salt_taken() >= truck.salt_spread + 1500
+    }
+  }
+
+  count = min(ticks, morning - @now)
+  for done in 0..count {
     invariant @now == old @now + done and (old self).becomes(self, done)
     invariant (old self).has_plan_of(self)
     invariant (old self).keeps_parked(self)
     invariant (old self).keeps_snow(self)
+    invariant every index, truck in old @plows {
+      if truck.needs_salt() and truck.could_refill(@roads.town, count) {
+        @plows[index].salt_taken() >= truck.salt_spread + 1500
+          or (@plows[index].salt_spread == truck.salt_spread
+            and @plows[index].needs_salt()
+            and @plows[index].could_refill(@roads.town, count - done))
+      }
+    }
 
     proof storm.falls_evenly(@storm, @now)
     @tick()
@@ -158,6 +174,7 @@ fn Night.tick(edit self) {
   claim (old self).ticks_to(self)
   claim (old self).keeps_parked(self)
   claim (old self).keeps_snow(self)
+  claim every index, truck in old @plows { truck.nears_refill(@plows[index], @roads.town) }
 
   // A lane changes only by the weather, and by a pass along it that ends in this tick.
   claim every lane: Lane {
@@ -173,6 +190,10 @@ fn Night.tick(edit self) {
   for index in 0..@plows.size {
     invariant weathered.moves_plows(self, index)
     invariant weathered.has_plan_of(self) and @now == weathered.now
+    invariant every other in 0..index {
+      weathered.plows[other].nears_refill(@plows[other], @roads.town)
+    }
+
     invariant every other in index..@plows.size { @plows[other] == weathered.plows[other] }
     invariant every other, truck in weathered.plows {
       if truck.is_parked() and @orders.crews[other].start > @now { @plows[other] == truck }
@@ -256,12 +277,21 @@ spec fn Night.moves_plow(self, next: Night, index: Int) -> Bool {
 
 fn Night.move_plow(edit self, index: Size) {
   claim (old self).moves_plow(self, index)
+  claim (old @plows)[index].nears_refill(@plows[index], @roads.town)
 
   crew = @orders.crews[index]
   taken = @goals_of_others(index)
   work = Work { orders: @orders, surfaces: @surfaces, district: crew.district, taken }
+  spec offered = work
   @plows[index].decide(@roads, @now >= crew.start, work)
   @plows[index].drive(@roads.town, edit @surfaces)
+  proof plow.salt_comes_first(
+    (old @plows)[index],
+    @plows[index],
+    @roads,
+    @now >= crew.start,
+    offered,
+  )
 }
 
 spec fn Night.is_goal_of_another(self, index: Int, lane: Lane) -> Bool {

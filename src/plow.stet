@@ -3,6 +3,7 @@ import ./dispatch { Work, leads_to_depot }
 import ./grid { Junction, Lane, link_of }
 import ./odometer { Odometer }
 import ./roads { Roads, goal_of, lanes_where }
+import ./storm { Tick }
 import ./surface { Surfaces }
 import ./town { Town }
 
@@ -39,6 +40,8 @@ pub type Plow {
   claim if @task is :plowing and @place is :along(_, meters) and meters < block_meters {
     @salt >= hill_dose
   }
+
+  claim if @task is :loading { @place is :yard(_) }
 
   // The blade is never lowered or raised in mid-block, so the plowing distance is whole lanes, and
   // the part of this one that's done.
@@ -285,5 +288,49 @@ pub fn Plow.drive(edit self, town: Town, edit surfaces: Surfaces) {
     surfaces[lane] = surfaces[lane].plowed()
     @salt -= dose
     @salt_spread += dose
+  }
+}
+
+// All the salt that the plow has been given, whether or not it's been spread.
+pub spec fn Plow.salt_taken(self) -> Int { @salt + @salt_spread }
+
+// Whether that many ticks are enough to finish this block, take some legal way to a depot and fill
+// up, even at the slowest speed, which is ten ticks to a block.
+pub spec fn Plow.could_refill(self, town: Town, ticks: Int) -> Bool {
+  (junction, meters_left) = match @place {
+    :yard(yard) => (yard, 0)
+    :along(lane, meters) => (town.end_of(lane), block_meters - meters)
+  }
+
+  spare = ticks - meters_left.ceil_div(40) - (1500 - @salt).ceil_div(50)
+  if town.has_depot(junction) { return spare >= 0 }
+  any route: List<Lane> {
+    leads_to_depot(town, @place.exits(town), route) and 10 * route.size <= spare
+  }
+}
+
+// Whether the plow, if it needs salt, has spent this tick on getting it.
+pub spec fn Plow.nears_refill(self, next: Plow, town: Town) -> Bool {
+  next.salt_taken() >= @salt_taken() and every ticks: Tick {
+    if @needs_salt() and @could_refill(town, ticks) {
+      next.salt_spread == @salt_spread
+        and (next.salt == 1500 or (next.needs_salt() and next.could_refill(town, ticks - 1)))
+    }
+  }
+}
+
+// No orders and no other work keep a plow from its salt.
+pub proof fn salt_comes_first(truck: Plow, next: Plow, roads: Roads, is_on_duty: Bool, work: Work) {
+  require truck.place.is_in(roads.town) and truck.takes_turn(next, roads, is_on_duty, work)
+  claim truck.nears_refill(next, roads.town)
+
+  // What's left of a way to a depot is a way to it from the next junction.
+  prove every route: List<Lane> {
+    if leads_to_depot(roads.town, truck.place.exits(roads.town), route)
+        and route.size > 1
+        and next.place is :along(lane, _)
+        and lane == route[0] {
+      leads_to_depot(roads.town, next.place.exits(roads.town), route[1..])
+    }
   }
 }
