@@ -1,5 +1,5 @@
 // How the town stands: who can get out, whether the bus can run, and what it cost.
-import ./grid { Lane, Link, by_lane, lane_on, link_count, link_of }
+import ./grid { Lane, Link, by_lane, lane_count, lane_on, link_count, link_of }
 import ./night { Night }
 import ./roads { LaneSet, Ranks, Roads, goal_of, is_legal, lanes_where }
 import ./town { Town }
@@ -29,6 +29,31 @@ pub fn Report.new(night: Night) -> Report {
         and not has_way_out(night.roads.town, passable_lanes(night), link))
   }
 
+  // Each home is counted once, as reaching a main road or as cut off.
+  claim every link: Link { result.cut_off.count_of(link) <= 1 }
+  claim result.homes == range_list(0, link_count).sum(link => homes_on(night.roads.town, link))
+  claim result.homes_cut_off == range_list(0, link_count).sum(link => {
+    if has_way_out(night.roads.town, passable_lanes(night), link) {
+      0
+    } else {
+      homes_on(night.roads.town, link)
+    }
+  })
+
+  claim 0 <= result.homes_reached() <= result.homes
+
+  // The bus can run exactly when both sides of every street on its route are passable.
+  claim result.can_bus_run() == every lane: Lane {
+    if is_bus_lane(night.roads.town, lane) { is_passable(night, lane) }
+  }
+
+  claim result.has_bus_route() == any lane: Lane { is_bus_lane(night.roads.town, lane) }
+  claim result.bus_lanes_blocked == range_list(0, lane_count)
+    .count(lane => is_bus_lane(night.roads.town, lane) and not is_passable(night, lane))
+
+  claim result.lanes_iced == range_list(0, lane_count).count(lane => night.blockage(lane) == :ice)
+  claim result.salt_spread == night.plows.sum(truck => truck.salt_spread)
+
   drawn = night.roads.town
   passable = passable_lanes(night)
   cut_off = streets_cut_off(night.roads, passable)
@@ -47,14 +72,32 @@ pub fn Report.new(night: Night) -> Report {
   }
 }
 
-fn homes_on(drawn: Town, link: Link) -> Int { drawn.streets[link]?.homes else 0 }
+pub fn Report.homes_reached(self) -> Int {
+  claim result + @homes_cut_off == @homes
+
+  @homes - @homes_cut_off
+}
+
+pub fn Report.has_bus_route(self) -> Bool { @bus_lanes > 0 }
+pub fn Report.can_bus_run(self) -> Bool { @bus_lanes_blocked == 0 }
+
+spec fn is_bus_lane(drawn: Town, lane: Lane) -> Bool {
+  drawn.streets[link_of(lane)] is some(street) and street.is_bus_route
+}
+
+fn homes_on(drawn: Town, link: Link) -> Int {
+  claim result == if drawn.streets[link] is some(street) { street.homes } else { 0 }
+
+  drawn.streets[link]?.homes else 0
+}
+
+spec fn is_passable(night: Night, lane: Lane) -> Bool {
+  night.roads.town.streets[link_of(lane)] is some(street)
+    and night.surfaces[lane].blockage(street) is none
+}
 
 fn passable_lanes(night: Night) -> LaneSet {
-  claim every lane: Lane {
-    result[lane]
-      == (night.roads.town.streets[link_of(lane)] is some(street)
-        and night.surfaces[lane].blockage(street) is none)
-  }
+  claim every lane: Lane { result[lane] == is_passable(night, lane) }
 
   by_lane(lane => night.roads.town.has_lane(lane) and night.blockage(lane) is none)
 }
@@ -92,6 +135,9 @@ fn can_get_out(roads: Roads, passable: LaneSet, link: Link) -> Bool {
 
 // The share of the driving that cleared nothing, to the nearest percent.
 pub fn Report.percent_raised(self) -> Int {
+  claim if @total > 0 and @raised >= 0 { 2 * (result * @total - 100 * @raised).abs() <= @total }
+  claim if @total == 0 { result == 0 }
+
   if @total == 0 { 0 } else { (200 * @raised + @total) / (2 * @total) }
 }
 

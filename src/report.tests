@@ -58,6 +58,19 @@ test "a plow makes the difference between a town that's snowed in and one that i
   expect plowed.homes_cut_off == 0 and plowed.bus_lanes_blocked == 0 and plowed.lanes_iced == 0
 }
 
+test "the bus waits for both sides of its route, and for no other street" {
+  var made = Plan { town: village(), orders: Orders { crews: [Crew { start: 240 }] } }
+  made.storm.rates[0] = 100
+  made.town.streets[east(1, 0)] = Street { is_bus_route: true, is_hill: true }
+  made.orders.duties[east(1, 0)].priority = 1
+
+  // The plow takes 4 ticks to get there, 10 for each side, and 10 between them to turn round.
+  (ticks, blocked) = each((13, 2), (14, 1), (33, 1), (34, 0))
+  standing = Report(night_until(made, 240 + ticks))
+  expect standing.bus_lanes_blocked == blocked and standing.can_bus_run() == (blocked == 0)
+  expect standing.has_bus_route() and standing.cut_off.has(east(2, 0))
+}
+
 // Spreads backward from the main roads, junction by junction. It needs no rule for U-turns, since a
 // car that would turn back could have set out the other way.
 fn homes_cut_off_by_flooding(run: Night) -> Int {

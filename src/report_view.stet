@@ -12,9 +12,8 @@ const faint = Style { dim: true }
 
 pub fn show(app: App, night: Night, report: Report) {
   ui.label("Morning report", style: Style { bold: true, reverse: true })
-  reached = report.homes - report.homes_cut_off
   ui.text(
-    "{reached} of {report.homes} homes can reach a main road.",
+    "{report.homes_reached()} of {report.homes} homes can reach a main road.",
     style: if report.homes_cut_off == 0 { good } else { bad },
   )
   show_bus(report)
@@ -24,7 +23,7 @@ pub fn show(app: App, night: Night, report: Report) {
   ui.label("Lanes iced in: {report.lanes_iced}")
   if app.previous_report is some(previous) {
     ui.label(
-      "Last run: {previous.homes - previous.homes_cut_off} homes, {previous.percent_raised()}%",
+      "Last run: {previous.homes_reached()} homes, {previous.percent_raised()}%",
       style: faint,
     )
   }
@@ -33,9 +32,9 @@ pub fn show(app: App, night: Night, report: Report) {
 }
 
 fn show_bus(report: Report) {
-  if report.bus_lanes == 0 {
+  if not report.has_bus_route() {
     ui.label("No bus route is marked.")
-  } else if report.bus_lanes_blocked == 0 {
+  } else if report.can_bus_run() {
     ui.label("The school bus can run.", style: good)
   } else {
     ui.label("Bus: {report.bus_lanes_blocked.with_noun("lane", "lanes")} blocked", style: bad)

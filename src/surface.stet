@@ -52,6 +52,10 @@ pub type Blockage = snow | ice
 
 // Why a car or a bus can't drive here, if it can't. A hill stops them sooner.
 pub fn Surface.blockage(self, street: Street) -> Blockage? {
+  claim (result == :snow) == (@snow >= (if street.is_hill { 60 } else { 100 }) * millimeter)
+  claim (result is none)
+    == (result != :snow and @packed / 5 < (if street.is_hill { 4 } else { 8 }) * millimeter)
+
   // Plows never regard a blocked lane as done, unless their salt is still working on its ice.
   claim if result is not none { @is_uncleared() or (result == :ice and @salt > 0) }
 

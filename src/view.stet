@@ -89,8 +89,8 @@ fn title_line(app: App, standing: Report?) {
         "{report.homes_cut_off.with_noun("home", "homes")} cut off",
         report.homes_cut_off == 0,
       )
-      if report.bus_lanes > 0 {
-        is_open = report.bus_lanes_blocked == 0
+      if report.has_bus_route() {
+        is_open = report.can_bus_run()
         verdict(if is_open { "bus can run" } else { "bus blocked" }, is_open)
       }
     }
