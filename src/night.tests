@@ -1,8 +1,9 @@
 import random
 import ./atlas { Atlas }
 import ./grid { Link }
+import ./model { Model, Truck }
 import ./orders { Crew, Duty }
-import ./plow { Place }
+import ./plow { Place, Task }
 import ./sketch { at, backward, east, forward, random_crew, random_duty, random_plan, strip }
 import ./storm { millimeter, ticks_per_hour }
 import ./town { Town }
@@ -176,4 +177,54 @@ fn watch_night(seed: Int) {
 
 test "all night, odometers match the ground covered and only passes clear lanes" {
   watch_night(each(0..12))
+}
+
+fn as_modeled(truck: Plow) -> Truck {
+  Truck {
+    place: truck.place,
+    task: truck.task,
+    salt: truck.salt,
+    spread: truck.salt_spread,
+    plowing: truck.odometer.plowing,
+    raised: truck.odometer.raised,
+  }
+}
+
+// Runs a night and its model side by side, with orders that keep changing. Returns every task that
+// was seen, with no goals.
+fn compare_night(seed: Int) -> Set<Task> {
+  var rng = random.new(seed), tasks = Set<Task>()
+  made = random_plan(edit rng)
+  var night = begun(made), model = Model(made)
+  while not night.is_over() {
+    if rng.chance(0.3) {
+      model.plan.orders.duties[rng.below(grid.link_count)] = random_duty(edit rng)
+    }
+
+    if rng.chance(0.05) {
+      crew = Crew { ..random_crew(edit rng), start: min(rng.below(night.now + 200), morning) }
+      model.plan.orders.crews[rng.below(night.plows.size)] = crew
+    }
+
+    expect night.follow(model.plan)
+    ticks = rng.between(0, 16)
+    night.advance(ticks)
+    for _ in 0..min(ticks, morning - model.now) { model.tick() }
+
+    expect night.now == model.now and night.plows.map(as_modeled) == model.trucks
+    for lane, lying in night.surfaces { expect lying == model.lying(lane) }
+    for truck in night.plows {
+      tasks.add(if truck.task is :heading(_) { :heading(0) } else { truck.task })
+    }
+  }
+
+  tasks
+}
+
+test "whole nights agree with the model, with plows at every kind of task" {
+  set_time_limit(120s)
+  var tasks = Set<Task>()
+  for seed in 0..8 { tasks.add_all(compare_night(seed)) }
+  expect tasks
+    == Set.of([Task.off_duty, :waiting, :heading(0), :plowing, :returning, :loading, :stranded])
 }
