@@ -43,6 +43,10 @@ pub type App {
   // Shown until the next key.
   pub notice: Text = "",
 }
+  // A night always runs by the plan that's on the screen.
+  claim if @night is some(night) {
+    night.roads.town == @plan.town and night.storm == @plan.storm and night.orders == @plan.orders
+  }
 
 pub fn App.new(take plan: Plan) -> App { App { saved: Frozen.of(plan), plan } }
 
@@ -53,16 +57,21 @@ pub fn App.mark_saved(edit self) { @saved = Frozen.of(@plan) }
 fn App.revise(edit self, change: fn(edit Plan)) {
   var revised = copy @plan
   change(edit revised)
-  if revised == @plan or not @pass_to_night(revised) { return }
-  @history.push(Frozen.of(replace(edit @plan, revised)))
+  if revised == @plan { return }
+  earlier = Frozen.of(@plan)
+  if @adopt(revised) { @history.push(earlier) }
 }
 
-// Gives a night that has begun its new orders. Returns false if it's too late for the change.
-fn App.pass_to_night(edit self, revised: Plan) -> Bool {
-  edit night = @night else return true
-  if night.follow(revised) { return true }
-  @notice = "Only districts, priorities and start times can change now. r goes back to 21:00."
-  false
+// Replaces the plan, and gives a night that has begun its new orders. Returns false if it's too
+// late for the change.
+fn App.adopt(edit self, take revised: Plan) -> Bool {
+  if edit @night is some(night) and not night.follow(revised) {
+    @notice = "Only districts, priorities and start times can change now. r goes back to 21:00."
+    return false
+  }
+
+  @plan = revised
+  true
 }
 
 pub fn App.undo(edit self) {
@@ -71,10 +80,7 @@ pub fn App.undo(edit self) {
     return
   }
 
-  if @pass_to_night(earlier.value) {
-    @plan = earlier.value
-    _ = @history.pop()
-  }
+  if @adopt(earlier.value) { _ = @history.pop() }
 }
 
 pub fn App.next_layer(edit self) {

@@ -116,6 +116,12 @@ test "orders change in the night, and stay for the next one" {
   expect screen.shows("Evening") and screen.app.plan.orders == orders
 }
 
+test "an order that's undone in the night is taken back from the plows too" {
+  var screen = Screen()
+  screen.press("\r" + right + "3D\t\tC" + "uuu")
+  expect screen.app.plan == sample.plan() and screen.app.night?.orders == sample.plan().orders
+}
+
 test "streets, depots, the storm and the number of plows are fixed for the night" {
   var screen = Screen()
   screen.press(right + "h" + left + "\r")
