@@ -1,5 +1,9 @@
+import random
+import ./orders { Crew, Orders }
 import ./plan { Plan }
 import ./screen { Screen, down, up }
+import ./sketch { east, random_plan, strip }
+import ./town { Street }
 
 test "the report appears when the night ends, and its distances add up" {
   var screen = Screen()
@@ -32,4 +36,54 @@ test "an empty town has a report too" {
   var screen = Screen(Plan {})
   screen.press("e" + down)
   expect screen.shows("0 of 0 homes") and screen.shows("No bus route")
+}
+
+// Whether these words are on a line of the screen, with any spaces between them.
+fn Screen.shows_words(edit self, words: Str) -> Bool {
+  @frame().text().lines().any(line => " {line.words().list().join(" ")} ".contains(" {words} "))
+}
+
+fn km(meters: Int) -> Text { (F64(meters) / 1000.0).to_fixed(2) }
+
+test "the screen shows the report's own figures, in any town" (seed: u32) {
+  var rng = random.new(seed), screen = Screen(random_plan(edit rng))
+  screen.press("e")
+  night = copy (screen.app.night else panic("a random plan has a depot"))
+  made = Report(night)
+  expect screen.shows_words("{made.homes - made.homes_cut_off} of {made.homes} homes")
+  expect screen.shows_words("{made.homes_cut_off.with_noun("home", "homes")} cut off")
+  expect screen.shows_words("all {km(made.plowing)} {km(made.raised)} {km(made.total)}")
+  expect screen.shows_words("Salt spread: {made.salt_spread.with_commas()} kg")
+  expect screen.shows_words("Lanes iced in: {made.lanes_iced}")
+  for index, truck in night.plows {
+    driven = truck.odometer
+    expect screen.shows_words(
+      "{index + 1} {km(driven.plowing)} {km(driven.raised)} {km(driven.total)}"
+    )
+  }
+}
+
+test "the title and the report agree on the bus" {
+  (is_bus_route, rate, title, verdict) = each(
+    (true, 0, "bus can run", "The school bus can run."),
+    (true, 100, "bus blocked", "Bus: 2 lanes blocked"),
+    (false, 100, "0 homes cut off", "No bus route is marked."),
+  )
+
+  var made = Plan { town: strip(1) }
+  made.town.streets[east(0, 0)] = Street { is_bus_route, is_hill: true }
+  made.storm.rates[0] = rate
+  var screen = Screen(made)
+  screen.press("e")
+  expect screen.frame().text().lines()[0].trim().ends_with(title) and screen.shows(verdict)
+}
+
+test "a plow that can't get back for salt is shown as stranded" {
+  var made = Plan { town: strip(2), orders: Orders { crews: [Crew {}] } }
+  made.town.streets[east(0, 0)] = Street { one_way: :forward }
+  made.town.streets[east(2, 0)] = Street {}
+  made.storm.rates = [100; 10]
+  var screen = Screen(made)
+  screen.press("e\t")
+  expect screen.shows_words("1 A 21:00 3% stranded")
 }
