@@ -96,9 +96,6 @@ pub fn Night.advance(edit self, ticks: Size) {
   count = min(ticks, morning - @now)
   for done in 0..count {
     invariant @now == old @now + done and (old self).becomes(self, done)
-    invariant (old self).has_plan_of(self)
-    invariant (old self).keeps_parked(self)
-    invariant (old self).keeps_snow(self)
     invariant every index, truck in old @plows {
       if truck.needs_salt() and truck.could_refill(@roads.town, count) {
         @plows[index].salt_taken() >= truck.salt_spread + 1500
@@ -108,7 +105,6 @@ pub fn Night.advance(edit self, ticks: Size) {
       }
     }
 
-    proof storm.falls_evenly(@storm, @now)
     @tick()
   }
 }

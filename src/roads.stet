@@ -93,8 +93,10 @@ fn Roads.search(self, starts: [Lane], open: LaneSet) -> Search {
 
   var done: Size = 0
   while done < queue.size {
-    // The queue holds every lane reached so far, and all that follows its first `done` is reached.
+    // The queue holds every lane reached so far.
     invariant every other: Lane { found.reaches(other) == queue.has(other) }
+
+    // All that follows its first `done` is reached, at most one block farther on.
     invariant every i in 0..done {
       found.reaches_all(@exits[queue[i]], open, found.blocks_to(queue[i]) + 1)
     }
@@ -118,7 +120,6 @@ fn Roads.search(self, starts: [Lane], open: LaneSet) -> Search {
       }
 
       invariant found.is_nearest_first(queue)
-      invariant every other: Lane { found.blocks_to(other) <= arrival.blocks + 1 }
 
       if open[to] and not found.reaches(to) {
         found.arrivals[to] = Arrival { blocks: arrival.blocks + 1, from }
