@@ -1,4 +1,6 @@
 // One truck. It decides what to do at each junction, and can't change its mind in mid-block.
+part plow_rules
+
 import ./dispatch { Work, leads_to_depot }
 import ./grid { Junction, Lane, link_of }
 import ./odometer { Odometer }
@@ -71,14 +73,6 @@ pub fn Place.junction(self, town: Town) -> Junction? {
   }
 }
 
-// Whether this is one of the town's depots or lanes.
-pub spec fn Place.is_in(self, town: Town) -> Bool {
-  match self {
-    :yard(junction) => town.has_depot(junction)
-    :along(lane, _) => town.has_lane(lane)
-  }
-}
-
 // The lanes that may be entered next.
 pub fn Place.exits(self, town: Town) -> List<Lane> {
   claim every to: Lane {
@@ -106,71 +100,11 @@ pub fn Plow.goal(self) -> Lane? {
   none
 }
 
-pub spec fn Plow.is_parked(self) -> Bool {
-  @place is :yard(_) and @task is :off_duty and @salt == hopper_size
-}
-
-// Whether a pass along this lane is under way.
-pub spec fn Plow.is_plowing(self, lane: Lane) -> Bool {
-  @task is :plowing and @place is :along(on, meters) and on == lane and meters < block_meters
-}
-
 // A plow that has begun to load fills right up.
 pub fn Plow.needs_salt(self) -> Bool {
   claim result == (@salt < if @task is :loading { 1500 } else { 100 })
 
   @salt < hill_dose or (@task is :loading and @salt < hopper_size)
-}
-
-// Whether `next` is this plow once it has decided what to do, wherever it is and whatever its
-// state.
-pub spec fn Plow.decides(self, next: Plow, roads: Roads, is_on_duty: Bool, work: Work) -> Bool {
-  junction = @place.junction(roads.town) else return next == self
-  if next.odometer != @odometer or next.salt_spread != @salt_spread { return false }
-
-  if is_on_duty and not @needs_salt() {
-    next.salt == @salt and @heads_for_work(next, roads, work)
-  } else if roads.town.has_depot(junction) {
-    next.place == :yard(junction)
-      and next.salt == min(@salt + 50, 1500)
-      and next.task == if @salt < 1500 { :loading } else { :off_duty }
-  } else {
-    next.salt == @salt and @heads_for_depot(next, roads.town)
-  }
-}
-
-// It takes the first lane of the best route, and lowers the blade only if that lane is its goal. It
-// waits only when it can't reach any work.
-pub spec fn Plow.heads_for_work(self, next: Plow, roads: Roads, work: Work) -> Bool {
-  starts = @place.exits(roads.town)
-  goal = next.goal()
-    else return next.task is :waiting
-      and next.place == @place
-      and work.is_out_of_reach(roads, starts)
-
-  any route: List<Lane> {
-    work.is_best(roads, starts, route)
-      and goal_of(route) == goal
-      and next.place == :along(route[0], 0)
-      and (next.task is :plowing) == (route[0] == goal)
-  }
-}
-
-// It takes the first lane of a shortest route to a depot. It's stranded only when there's no route.
-pub spec fn Plow.heads_for_depot(self, next: Plow, town: Town) -> Bool {
-  starts = @place.exits(town)
-  if next.task is :stranded {
-    return next.place == @place
-      and every route: List<Lane> { not leads_to_depot(town, starts, route) }
-  }
-
-  next.task is :returning and any route: List<Lane> {
-    leads_to_depot(town, starts, route)
-      and next.place == :along(route[0], 0)
-      and every other: List<Lane> {
-        if leads_to_depot(town, starts, other) { route.size <= other.size }
-      }
-  }
 }
 
 // At a junction, settles what to do next, and turns into the next lane if that means driving.
@@ -230,37 +164,6 @@ fn Plow.seek_depot(edit self, roads: Roads, junction: Junction) {
   }
 }
 
-// Whether `next` is this plow after a tick of driving. It keeps to its lane and never stalls there,
-// each meter is counted once, by the position of the blade, and a finished pass costs one dose.
-pub spec fn Plow.drives(self, next: Plow, town: Town) -> Bool {
-  :along(lane, before) = @place else return next == self
-  if before == block_meters { return next == self }
-
-  :along(same, after) = next.place else return false
-  is_hill = town.streets[link_of(lane)]?.is_hill == true
-  dose = if not @finishes_pass(next, lane) { 0 } else if is_hill { 100 } else { 50 }
-  same == lane
-    and next.task == @task
-    and min(before + 40, block_meters) <= after <= before + 100
-    and next.odometer.total == @odometer.total + after - before
-    and next.odometer.plowing
-      == @odometer.plowing + if @task is :plowing { after - before } else { 0 }
-    and next.salt == @salt - dose
-    and next.salt_spread == @salt_spread + dose
-}
-
-// Whether `next` is this plow after it has decided, and then driven for a tick.
-pub spec fn Plow.takes_turn(self, next: Plow, roads: Roads, is_on_duty: Bool, work: Work) -> Bool {
-  any decided: Plow {
-    @decides(decided, roads, is_on_duty, work) and decided.drives(next, roads.town)
-  }
-}
-
-// Whether this plow came to the end of the lane with its blade down, in becoming `next`.
-pub spec fn Plow.finishes_pass(self, next: Plow, lane: Lane) -> Bool {
-  next.task is :plowing and next.place == :along(lane, block_meters) and next.place != @place
-}
-
 // Moves along the lane, if there's any of it left. The lane is cleared when the pass ends.
 pub fn Plow.drive(edit self, town: Town, edit surfaces: Surfaces) {
   claim (old self).drives(self, town)
@@ -288,49 +191,5 @@ pub fn Plow.drive(edit self, town: Town, edit surfaces: Surfaces) {
     surfaces[lane] = surfaces[lane].plowed()
     @salt -= dose
     @salt_spread += dose
-  }
-}
-
-// All the salt that the plow has been given, whether or not it's been spread.
-pub spec fn Plow.salt_taken(self) -> Int { @salt + @salt_spread }
-
-// Whether that many ticks are enough to finish this block, take some legal way to a depot and fill
-// up, even at the slowest speed, which is ten ticks to a block.
-pub spec fn Plow.could_refill(self, town: Town, ticks: Int) -> Bool {
-  (junction, meters_left) = match @place {
-    :yard(yard) => (yard, 0)
-    :along(lane, meters) => (town.end_of(lane), block_meters - meters)
-  }
-
-  spare = ticks - meters_left.ceil_div(40) - (1500 - @salt).ceil_div(50)
-  if town.has_depot(junction) { return spare >= 0 }
-  any route: List<Lane> {
-    leads_to_depot(town, @place.exits(town), route) and 10 * route.size <= spare
-  }
-}
-
-// Whether the plow, if it needs salt, has spent this tick on getting it.
-pub spec fn Plow.nears_refill(self, next: Plow, town: Town) -> Bool {
-  next.salt_taken() >= @salt_taken() and every ticks: Tick {
-    if @needs_salt() and @could_refill(town, ticks) {
-      next.salt_spread == @salt_spread
-        and (next.salt == 1500 or (next.needs_salt() and next.could_refill(town, ticks - 1)))
-    }
-  }
-}
-
-// No orders and no other work keep a plow from its salt.
-pub proof fn salt_comes_first(truck: Plow, next: Plow, roads: Roads, is_on_duty: Bool, work: Work) {
-  require truck.place.is_in(roads.town) and truck.takes_turn(next, roads, is_on_duty, work)
-  claim truck.nears_refill(next, roads.town)
-
-  // What's left of a way to a depot is a way to it from the next junction.
-  prove every route: List<Lane> {
-    if leads_to_depot(roads.town, truck.place.exits(roads.town), route)
-        and route.size > 1
-        and next.place is :along(lane, _)
-        and lane == route[0] {
-      leads_to_depot(roads.town, next.place.exits(roads.town), route[1..])
-    }
   }
 }
