@@ -56,6 +56,12 @@ pub fn Night.begin(plan: Plan) -> Night? {
 pub fn Night.is_over(self) -> Bool { @now == morning }
 
 pub fn Night.blockage(self, lane: Lane) -> Blockage? {
+  claim if @roads.town.streets[link_of(lane)] is some(street) {
+    result == @surfaces[lane].blockage(street)
+  } else {
+    result is none
+  }
+
   @surfaces[lane].blockage(try @roads.town.streets[link_of(lane)])
 }
 

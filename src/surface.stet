@@ -30,7 +30,11 @@ pub data Surface {
 
 pub type Surfaces = [Surface; lane_count]
 
-pub fn Surface.ice(self) -> Size { @packed / snow_per_ice }
+pub fn Surface.ice(self) -> Size {
+  claim result == @packed / 5
+
+  @packed / snow_per_ice
+}
 
 // All the snow on the lane, loose or packed.
 pub spec fn Surface.depth(self) -> Int { @snow + @packed }
@@ -54,7 +58,7 @@ pub type Blockage = snow | ice
 pub fn Surface.blockage(self, street: Street) -> Blockage? {
   claim (result == :snow) == (@snow >= (if street.is_hill { 60 } else { 100 }) * millimeter)
   claim (result is none)
-    == (result != :snow and @packed / 5 < (if street.is_hill { 4 } else { 8 }) * millimeter)
+    == (result != :snow and @ice() < (if street.is_hill { 4 } else { 8 }) * millimeter)
 
   // Plows never regard a blocked lane as done, unless their salt is still working on its ice.
   claim if result is not none { @is_uncleared() or (result == :ice and @salt > 0) }
@@ -108,6 +112,7 @@ pub fn Surface.weathered(self, snowfall: Rate, packing: Size) -> Surface {
 // The surface after a pass. The blade takes the loose snow and rides over the ice.
 pub fn Surface.plowed(self) -> Surface {
   claim result.snow == 0 and result.packed == @packed and not result.is_uncleared()
+  claim result.salt == 40 * ticks_per_minute
 
   Surface { packed: @packed, salt: salt_ticks }
 }
