@@ -7,6 +7,8 @@
   is passed over, so the second plow may take a lane of lower priority.
 - Does a plow clear the lanes that it crosses on the way? Decided: no. It lowers the blade only on
   the lane that it chose.
+- Must the bus route join up? Decided: no. The bus can run if the marked streets are passable, even if
+  they have gaps between them, or one-way streets that a bus couldn't string together.
 
 ## Rules that must always hold
 1. A plow heads for the highest-priority uncleared lane in its district that it can legally reach.
@@ -16,6 +18,10 @@
 5. No plow plows without salt, and salt comes only from a depot.
 6. Snow never goes away by itself: it's plowed, or packed into ice that only salt melts.
 7. The report says that a home can reach a main road exactly when a car could drive there.
+8. A plow that runs low goes back for salt and fills up, if it can legally reach a depot.
+9. No plow sets out before its start time, and no two are heading for or plowing the same lane.
+10. The report says that the bus can run exactly when both sides of every street marked as a bus route
+    are passable.
 
 ## Other rules that a user would notice
 **The town**
@@ -41,7 +47,9 @@
 - A plow starts at its district's depot, or at the first depot if its district has none.
 - Among lanes of equal priority it takes the one that's fewest blocks away. It may drive through any
   district and any depth of snow. With nothing to do, it waits where it is.
-- It goes 12 km/h plowing and 24 km/h with the blade raised, and a fifth slower on a hill.
+- Plows choose in the fleet's order. A tie between lanes goes to east-west streets first, and then to
+  the one farthest north, and then west. A tie between routes is settled the same way, by their first lanes.
+- A plow goes 12 km/h plowing and 24 km/h with the blade raised, and a fifth slower on a hill.
 - A lane is cleared when the pass ends. A pass that's unfinished at 07:00 counts as plowing distance,
   but leaves its lane as it was.
 - It carries 1,500 kg of salt, and a pass takes 50 kg, or 100 kg on a hill. Below 100 kg it goes to the
@@ -53,7 +61,6 @@
 - Cars and the bus are stopped by 10 cm of snow or 8 mm of ice, and on a hill by 6 cm or 4 mm.
 - A car may pull out onto either side of its street, and has to reach a passable lane of a main road.
   So homes on a main road that's blocked on both sides are cut off.
-- The bus can run if both sides of every street marked as a bus route are passable.
 - Driving that cleared nothing is the distance with the blade raised.
 
 **Saving**

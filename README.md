@@ -22,31 +22,61 @@ plan leaves 107 of 259 homes cut off, and the same three plows can get everyone 
 | Night | Enter runs or pauses, `<` and `>` set the speed, `e` skips to the morning, and `r` goes back to the evening. |
 
 ## What's proved
-For any town and any state of the snow:
+For any town, any storm and any orders, however they change in the night:
+
+**The night**
+- It runs by the plan that's on the screen. In each 15-second tick the weather acts, each plow takes
+  one turn by its own district and start time, and nothing else happens.
+- A lane changes only by the weather, and by a pass along it. A pass has the blade down from one end
+  of the lane to the other, and uses up salt. A plow gets salt only in a depot.
+- A plow stays in its yard until its start time. A lane that's unsalted and has no pass under way keeps
+  all that falls on it, as snow or ice, until a plow of its district is on duty.
+- Weather and traffic never make an uncleared lane count as cleared. A blocked lane always counts as
+  uncleared, unless salt is working on its ice.
+
+**Plows**
 - At a junction, a plow that's on duty and isn't due for salt turns onto a legal route to an uncleared
-  lane of its district, and no such lane that it could legally reach has a higher priority. Lanes
-  that other plows have taken are left out. It waits only if it can reach none.
-- Driving changes no lane but the one traveled, and that one only at the end of a pass with the blade
-  down, which uses up salt. A plow gets salt only in a depot.
+  lane of its district. No such lane that it could legally reach has a higher priority, or has the same
+  priority and is fewer blocks away. It waits only if it can reach none.
+- The lanes left out of that choice are exactly those that other plows are heading for or plowing, and
+  no two plows ever have the same one.
+- In mid-block a plow keeps its task, and keeps moving. It begins a pass only on duty, in its own
+  district, and with the salt for it.
+- A plow that's off duty or below 100 kg of salt takes a shortest legal way to a depot, with its blade
+  up. It's stranded only if there's none. One that's short of salt is full again within 2.5 minutes for
+  each block of that way, counting the one that it's on, and 7.5 minutes to load, unless the night
+  ends first.
+- A plow is always on a street or in a depot. It turns only into a lane that starts where it stands,
+  and never against one-way traffic. It may take any other street that it can enter, and may turn
+  back along a two-way street exactly at a depot, or where there's no other to enter.
 - Each meter driven is counted once, as plowing or with the blade raised, and the total is exactly
   their sum, for each plow and for the fleet.
-- From a street, a plow turns only into a lane that starts where it stands, and never against one-way
-  traffic.
-- Weather and traffic never make snow vanish from an unsalted lane, or make an uncleared lane count
-  as cleared. A blocked lane always counts as uncleared, unless salt is working on its ice.
-- The report lists a street's homes as cut off exactly when no legal route over passable lanes leads
-  from it to a main road.
+
+**The report**
+- It lists a street's homes as cut off exactly when no legal route over passable lanes leads from it to
+  a main road. The number of homes cut off is the sum over those streets, and the rest can get out.
+- The bus can run exactly when both sides of every street marked as a bus route are passable.
+- A lane is passable below the depths in NOTES.md. The counts of blocked bus lanes, iced lanes and salt
+  are exact, and the share of driving that cleared nothing is right to the nearest percent.
+
+## Where the proofs stop
+- They're about calls that return. Nothing proves that the program never panics or hangs. Indexes and
+  arithmetic that aren't proved safe are checked as it runs.
+- They end at the report's figures, and begin at the plan. The screen and the keys are outside them.
+- They take a few short definitions as given, such as how streets and lanes are numbered, which orders
+  belong to a lane, and how heavy the traffic is.
+- A plow chooses afresh at each junction, so nothing says that a given lane is ever cleared.
 
 ## What's only tested
-- The loop that runs the night, which gives each plow its district, its start time and the lanes that
-  the others have taken. Whole nights in random towns are checked against a ruler and plainer searches.
-- What the proofs take as given: the grid's geometry, where U-turns are allowed, when a plow is due for
-  salt, and the depths that block a lane.
-- That a plow takes the nearest of equal lanes, and the report's counts of homes, bus lanes and salt.
-- The screen, the keys, and saving and loading. Indexes and arithmetic that aren't proved safe are
-  checked as the program runs.
+- Those definitions, the plows' exact speeds, which depot a district without one starts from,
+  and which of two equally good lanes or routes is taken. Whole nights in random towns are compared
+  with a plain model, which has its own rules of the road, and checked against a ruler.
+- That the screen shows the report's figures, and the rest of what it draws.
+- The keys, undo, the warnings about a plan, and saving and loading.
 
 ## Where things are
 The rules are in src/, and know nothing of the screen: `town` and `roads` (legal routes), `surface`
 (snow, ice and salt), `dispatch` and `plow` (one truck), `night` and `report`. `app` is the state of the
-interface, `keys` changes it, and `view` draws it. NOTES.md has the simulation's numbers.
+interface, `keys` changes it, and `view` draws it. `plow_rules` and `night_rules` define the terms of
+the claims, and `atlas.tests` and `model.tests` are the plain model. NOTES.md has the simulation's
+numbers.
