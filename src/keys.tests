@@ -137,3 +137,9 @@ test "putting off a plow that's out calls it in until the next quarter hour" {
   screen.press("\t\t" + right)
   expect screen.shows("1 A 02:15")
 }
+
+test "a plow can't be added to a night that began with none" {
+  var screen = Screen()
+  screen.press("\t\t---\r+")
+  expect screen.shows("No plows") and screen.shows("can change now")
+}
