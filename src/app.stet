@@ -1,11 +1,13 @@
 // The state of the interface, and what the foreman can do to it. It knows nothing about the screen.
+must only panic explicitly
+
 import ./grid { Link }
 import ./map { Layer }
 import ./night { Night }
 import ./orders { Crew, Orders, max_plows }
 import ./plan { Edit, Plan }
 import ./report { Report }
-import ./spot { Spot }
+import ./spot { Spot, Step }
 import ./storm { Hour, Rate, Tick }
 import ./town { District, Street }
 
@@ -91,7 +93,7 @@ pub fn App.next_layer(edit self) {
   }
 }
 
-pub fn App.move_cursor(edit self, right: Int, down: Int) {
+pub fn App.move_cursor(edit self, right: Step, down: Step) {
   @cursor = @cursor.moved(right, down)
   if @is_pen_down { @repeat_edit() }
 }
@@ -158,7 +160,7 @@ pub fn App.next_focus(edit self) {
 
 pub fn App.focus_map(edit self) { @focus = :map }
 
-pub fn App.move_hour(edit self, by: Int) { @hour = (@hour + by).clamp(0, storm.hour_count - 1) }
+pub fn App.move_hour(edit self, by: Step) { @hour = (@hour + by).clamp(0, storm.hour_count - 1) }
 
 pub fn App.set_snowfall(edit self, rate: Rate) {
   hour = @hour
@@ -168,7 +170,7 @@ pub fn App.set_snowfall(edit self, rate: Rate) {
 // The position of the selected plow, unless there are none.
 pub fn App.selected_plow(self) -> Size? { Size.of(min(@plow_row, @plan.orders.crews.size - 1)) }
 
-pub fn App.move_selection(edit self, by: Int) {
+pub fn App.move_selection(edit self, by: Step) {
   row = @selected_plow() else return
   @plow_row = (row + by).clamp(0, @plan.orders.crews.size - 1)
 }
@@ -196,7 +198,7 @@ pub fn App.assign_plow(edit self, district: District) {
 }
 
 // Putting off a plow that's already out calls it in until the next quarter hour.
-pub fn App.shift_start(edit self, steps: Int) {
+pub fn App.shift_start(edit self, steps: Step) {
   row = @selected_plow() else return
   var from = @plan.orders.crews[row].start
   if steps > 0 and @night is some(night) { from = max(from, night.now - night.now % start_step) }
@@ -210,7 +212,7 @@ pub fn App.is_running(self) -> Bool {
 
 pub fn App.speed(self) -> Size { speeds[@speed_setting] }
 
-pub fn App.change_speed(edit self, by: Int) {
+pub fn App.change_speed(edit self, by: Step) {
   @speed_setting = (@speed_setting + by).clamp(0, speeds.size - 1)
 }
 
@@ -254,7 +256,7 @@ fn App.morning_report(self) -> Report? {
 pub fn App.cursor_among(self, links: [Link]) -> Int? { links.find(try @cursor.link()) }
 
 // Moves the cursor through the streets that are cut off in the morning.
-pub fn App.visit_cut_off(edit self, by: Int) {
+pub fn App.visit_cut_off(edit self, by: Step) {
   report = @morning_report() else return
   links = report.cut_off
   if links.is_empty() { return }

@@ -1,4 +1,6 @@
 // What each key does.
+must only panic explicitly
+
 import extra/term_ui as ui
 import extra/tui { Key }
 import ./app { App, Dialog, Focus }

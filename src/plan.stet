@@ -1,4 +1,6 @@
 // All that the foreman enters before the night begins.
+must only panic explicitly
+
 import json { Json }
 import ./grid { Direction, Junction, Link }
 import ./orders { Orders, Priority }

@@ -1,9 +1,14 @@
 // Where the cursor can be. It moves in half blocks, so it stops on junctions, on the streets
 // between them, and in the middle of each block.
+must only panic explicitly
+
 import ./grid { Junction, Link }
 
 const last_x = 2 * (grid.columns - 1)
 const last_y = 2 * (grid.rows - 1)
+
+// What one press of a key moves something by.
+pub type Step = Int where -1 <= it <= 1
 
 pub data Spot { x: Int, y: Int } where 0 <= x <= last_x and 0 <= y <= last_y
 
@@ -17,7 +22,7 @@ pub fn Spot.of_link(link: Link) -> Spot {
 }
 
 // The cursor stops at the edge of the map.
-pub fn Spot.moved(self, right: Int, down: Int) -> Spot {
+pub fn Spot.moved(self, right: Step, down: Step) -> Spot {
   Spot { x: (@x + right).clamp(0, last_x), y: (@y + down).clamp(0, last_y) }
 }
 
