@@ -143,3 +143,16 @@ test "a plow can't be added to a night that began with none" {
   screen.press("\t\t---\r+")
   expect screen.shows("No plows") and screen.shows("can change now")
 }
+
+test "a refused + leaves the same plow selected for the next order" {
+  var screen = Screen()
+  screen.press("\r\t\t+D")
+  expect screen.app.plan.orders.crews.map(crew => crew.district) == [:d, :b, :a]
+}
+
+test "a refused x doesn't turn the pen into an eraser" {
+  var screen = Screen()
+  before = streets_drawn(screen)
+  screen.press("\r" + right + "1 xr" + right.repeat(4))
+  expect streets_drawn(screen) == before
+}
