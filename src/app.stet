@@ -50,6 +50,9 @@ pub type App {
     night.roads.town == @plan.town and night.storm == @plan.storm and night.orders == @plan.orders
   }
 
+  // The pen never holds an edit that it's too late to make.
+  claim if @night is not none and @is_pen_down { @last_edit is :priority(_) | :district(_) }
+
 pub fn App.new(take plan: Plan) -> App { App { saved: Frozen.of(plan), plan } }
 
 pub fn App.is_saved(self) -> Bool { @plan == @saved.value }

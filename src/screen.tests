@@ -1,4 +1,5 @@
 // Runs the real view with no terminal, for the tests of the keys and of what's drawn.
+import random
 import extra/term_ui as ui
 import extra/tui { Frame }
 import ./app { App }
@@ -10,6 +11,11 @@ pub const up = "\x1b[A"
 pub const down = "\x1b[B"
 pub const right = "\x1b[C"
 pub const left = "\x1b[D"
+
+// A key of every kind but q.
+pub const all_keys: List<Text> = "sxmbhoN+-123ABCD90 \t\r\x1bvuerw?<>".char_list()
+    .map(key => "{key}")
+  + [up, down, left, right].map(key => "{key}")
 
 pub type Screen { pub app: App, pub session: ui.Session }
 
@@ -26,6 +32,12 @@ pub fn Screen.frame(edit self) -> Frame {
 pub fn Screen.press(edit self, keys: Str) {
   @session.send_keys(keys, uses_alt: false)
   _ = @frame()
+}
+
+// The arrows come up twice as often as the rest.
+pub fn Screen.press_at_random(edit self, edit rng: random.Rng, count: Int) {
+  keys = all_keys + all_keys.last_items(4)
+  for _ in 0..count { @press(keys[rng.below(keys.size)]) }
 }
 
 // Lets some frames go by.

@@ -61,12 +61,10 @@ test "the help fits the screen, and holds the night still" {
 }
 
 test "no keys break the screen, or part a night from its plan" (seed: u32) {
-  keys = "sxmbho+-123ABCD90 \t\r\x1bvuerw?<>".char_list().map(key => "{key}")
-    + ["N", up, up, down, down, left, left, right, right].map(key => "{key}")
   var rng = random.new(seed)
   var screen = Screen(if rng.chance(0.5) { sample.plan() } else { sketch.random_plan(edit rng) })
   for _ in 0..40 {
-    screen.press(keys[rng.below(keys.size)])
+    screen.press_at_random(edit rng, 1)
     screen.wait(1)
     expect not screen.shows("…")
     if screen.app.night is some(night) {
