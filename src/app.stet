@@ -71,13 +71,19 @@ fn App.revise(edit self, change: fn(edit Plan)) {
 // late for the change.
 fn App.adopt(edit self, take revised: Plan) -> Bool {
   if edit @night is some(night) and not night.follow(revised) {
-    @notice = "Only districts, priorities and start times can change now. r goes back to 21:00."
+    @say_too_late()
     return false
   }
 
   @plan = revised
   true
 }
+
+fn App.say_too_late(edit self) {
+  @notice = "Only districts, priorities and start times can change now. r goes back to 21:00."
+}
+
+fn App.is_too_late_for(self, change: Edit) -> Bool { @night is not none and not change.is_order() }
 
 pub fn App.undo(edit self) {
   earlier = @history.last() else {
@@ -102,6 +108,7 @@ pub fn App.move_cursor(edit self, right: Step, down: Step) {
 }
 
 pub fn App.toggle_pen(edit self) {
+  if @is_too_late_for(@last_edit) { return @say_too_late() }
   @is_pen_down = not @is_pen_down
   if @is_pen_down { @repeat_edit() }
 }
@@ -120,9 +127,10 @@ pub fn App.streets(self) -> List<Street> {
 
 // Edits the streets at the cursor. In the evening, it turns to the layer that shows the change.
 pub fn App.edit_streets(edit self, change: Edit) {
+  if @is_too_late_for(change) { return @say_too_late() }
   @last_edit = change
   if @night is none {
-    @layer = if change is :priority(_) | :district(_) { :orders } else { :streets }
+    @layer = if change.is_order() { :orders } else { :streets }
   }
 
   if @cursor.links().is_empty() {
@@ -180,14 +188,16 @@ pub fn App.move_selection(edit self, by: Step) {
 
 // The new plow gets the same orders as the selected one.
 pub fn App.add_plow(edit self) {
-  if @plan.orders.crews.size == max_plows {
+  if @night is not none { return @say_too_late() }
+  new_row = @plan.orders.crews.size
+  if new_row == max_plows {
     @notice = "The garage only holds {max_plows} plows."
     return
   }
 
   crew = if @selected_plow() is some(row) { @plan.orders.crews[row] } else { Crew {} }
   @revise((edit plan) => plan.orders.crews.push(crew))
-  @plow_row = @plan.orders.crews.size - 1
+  @plow_row = new_row
 }
 
 pub fn App.remove_plow(edit self) {

@@ -125,7 +125,7 @@ fn press_on_forecast(edit app: App, key: Key) {
     :down => app.set_snowfall(max(rate - rate_step, 0))
     :char(typed) => if typed.to_digit(10) is some(centimeters) {
       app.set_snowfall(10 * Int(centimeters))
-      app.move_hour(1)
+      if app.night is none { app.move_hour(1) }
     }
     else => {}
   }

@@ -34,6 +34,9 @@ pub type Edit =
   | priority(Priority)
   | district(District)
 
+// Only the orders can change once the night has begun.
+pub fn Edit.is_order(self) -> Bool { self is :priority(_) | :district(_) }
+
 // Only `draw` does anything where there's no street, and it leaves one that's there as it is.
 pub fn Plan.apply(edit self, link: Link, change: Edit) {
   edit street = @town.streets[link] else {
