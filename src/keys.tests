@@ -156,3 +156,9 @@ test "a refused x doesn't turn the pen into an eraser" {
   screen.press("\r" + right + "1 xr" + right.repeat(4))
   expect streets_drawn(screen) == before
 }
+
+test "after the morning report, Right puts a start off by a quarter hour" {
+  var screen = Screen()
+  screen.press("e\t\t\t" + right)
+  expect screen.shows("1 A 23:15")
+}
