@@ -212,6 +212,15 @@ pub fn App.assign_plow(edit self, district: District) {
 
 // Putting off a plow that's already out calls it in until the next quarter hour.
 pub fn App.shift_start(edit self, steps: Step) {
+  // Unless a night is under way, the selected plow's start moves by a quarter hour, and no other.
+  claim if @night is none or @night?.now == storm.morning {
+    every row, crew in old @plan.orders.crews {
+      minutes = if (old self).selected_plow() == row { 15 * steps } else { 0 }
+      @plan.orders.crews[row].start
+        == (crew.start + minutes * storm.ticks_per_minute).clamp(0, storm.morning)
+    }
+  }
+
   row = @selected_plow() else return
   var from = @plan.orders.crews[row].start
   if steps > 0 and @night is some(night) { from = max(from, night.now - night.now % start_step) }
