@@ -223,7 +223,10 @@ pub fn App.shift_start(edit self, steps: Step) {
 
   row = @selected_plow() else return
   var from = @plan.orders.crews[row].start
-  if steps > 0 and @night is some(night) { from = max(from, night.now - night.now % start_step) }
+  if steps > 0 and @night is some(night) and not night.is_over() {
+    from = max(from, night.now - night.now % start_step)
+  }
+
   start: Tick = (from + steps * start_step).clamp(0, storm.morning)
   @revise((edit plan) => plan.orders.crews[row].start = start)
 }
