@@ -162,3 +162,11 @@ test "after the morning report, Right puts a start off by a quarter hour" {
   screen.press("e\t\t\t" + right)
   expect screen.shows("1 A 23:15")
 }
+
+test "+ inside a block adds a home to each of its sides" {
+  var screen = Screen()
+  screen.press(right + down)
+  expect screen.app.streets().map(street => street.homes) == [0, 0, 8, 8]
+  screen.press("+")
+  expect screen.app.streets().map(street => street.homes) == [1, 1, 9, 9]
+}
