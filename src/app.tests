@@ -19,3 +19,18 @@ test "a key that's refused in the night changes nothing" (seed: u32) {
     }
   }
 }
+
+test "+ and - change each street at the cursor by one home, and nothing else" (seed: u32) {
+  var rng = random.new(seed), expected = random_plan(edit rng), screen = Screen(expected)
+  for _ in 0..20 {
+    (key, by) = if rng.chance(0.5) { ("+", 1) } else { ("-", -1) }
+    screen.app.cursor = Spot { x: rng.between(0, 16), y: rng.between(0, 12) }
+    screen.press(key)
+    for link in screen.app.cursor.links() {
+      edit street = expected.town.streets[link] else continue
+      street.homes = (street.homes + by).clamp(0, 9)
+    }
+
+    expect screen.app.plan == expected
+  }
+}
