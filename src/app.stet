@@ -9,7 +9,7 @@ import ./plan { Edit, Plan }
 import ./report { Report }
 import ./spot { Spot, Step }
 import ./storm { Hour, Rate, Tick }
-import ./town { District, Street }
+import ./town { District, Street, max_homes }
 
 // The part of the screen that the keys go to.
 pub type Focus = map | forecast | fleet | report
@@ -125,9 +125,32 @@ pub fn App.streets(self) -> List<Street> {
   @cursor.links().filter_map(link => @plan.town.streets[link])
 }
 
-// Edits the streets at the cursor. In the evening, it turns to the layer that shows the change.
+// Edits the streets at the cursor.
 pub fn App.edit_streets(edit self, change: Edit) {
-  if @is_too_late_for(change) { return @say_too_late() }
+  if @choose_edit(change) { @repeat_edit() }
+}
+
+// Each street at the cursor gains or loses a home. The pen goes on with the first one's count.
+pub fn App.change_homes(edit self, by: Step) {
+  if not @choose_edit(homes_edit(@streets().first(), by)) { return }
+  links = @cursor.links()
+  @revise(
+    (edit plan) => for link in links { plan.apply(link, homes_edit(plan.town.streets[link], by)) }
+  )
+}
+
+fn homes_edit(street: Street?, by: Step) -> Edit {
+  :homes(((street?.homes else 0) + by).clamp(0, max_homes))
+}
+
+// Makes this the edit for the pen to repeat, unless it's too late for it. In the evening, it turns
+// to the layer that shows the change.
+fn App.choose_edit(edit self, change: Edit) -> Bool {
+  if @is_too_late_for(change) {
+    @say_too_late()
+    return false
+  }
+
   @last_edit = change
   if @night is none {
     @layer = if change.is_order() { :orders } else { :streets }
@@ -139,7 +162,7 @@ pub fn App.edit_streets(edit self, change: Edit) {
     @notice = "There's no street here. Press s to draw one."
   }
 
-  @repeat_edit()
+  true
 }
 
 // At a junction, a district's letter places its depot.

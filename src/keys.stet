@@ -6,7 +6,7 @@ import extra/tui { Key }
 import ./app { App, Dialog, Focus }
 import ./grid { Direction }
 import ./storm { max_rate }
-import ./town { District, Street, max_homes }
+import ./town { District, Street }
 
 // `save` marks the plan as saved, or leaves a notice of why it couldn't be.
 pub fn press(edit app: App, key: Key, save: fn(edit App)) {
@@ -87,9 +87,8 @@ fn toggled(streets: [Street], has_mark: fn(Street) -> Bool) -> Bool {
 }
 
 fn press_on_map(edit app: App, key: Key) {
-  // Inside a block, the first street sets the direction or the number of homes for the rest.
+  // Inside a block, the first street sets the direction for the rest.
   streets = app.streets()
-  homes = streets.first()?.homes else 0
   match key {
     :left => app.move_cursor(-1, 0)
     :right => app.move_cursor(1, 0)
@@ -103,8 +102,8 @@ fn press_on_map(edit app: App, key: Key) {
     :char('b') => app.edit_streets(:bus_route(toggled(streets, street => street.is_bus_route)))
     :char('h') => app.edit_streets(:hill(toggled(streets, street => street.is_hill)))
     :char('o') => app.edit_streets(:one_way(next_one_way(streets.first()?.one_way)))
-    :char('+' | '=') => app.edit_streets(:homes(min(homes + 1, max_homes)))
-    :char('-') => app.edit_streets(:homes(max(homes - 1, 0)))
+    :char('+' | '=') => app.change_homes(1)
+    :char('-') => app.change_homes(-1)
     :char('1') => app.edit_streets(:priority(1))
     :char('2') => app.edit_streets(:priority(2))
     :char('3') => app.edit_streets(:priority(3))
