@@ -30,3 +30,10 @@ test "a warning is shown until it's dealt with" {
   screen.press("\t\t+")
   expect screen.shows("═ main road")
 }
+
+test "a street that plows can't get back to after they fill up is warned of" {
+  var made = sample.plan()
+  made.apply(east(0, 3), :one_way(:forward))
+  expect warning(made)
+    == "A plow that fills up at depot B has no legal way back to Dover St, 1st-2nd."
+}
