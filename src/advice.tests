@@ -1,7 +1,11 @@
+import random
+import ./atlas { Atlas }
+import ./night { Night }
 import ./orders { Crew, Orders }
 import ./sample
 import ./screen { Screen, right }
-import ./sketch { east, strip }
+import ./sketch { at, east, south, strip }
+import ./storm
 
 fn plan_with(link: Int, changes: [plan.Edit]) -> Plan {
   var made = Plan { town: strip(2), orders: Orders { crews: [Crew {}] } }
@@ -36,4 +40,44 @@ test "a street that plows can't get back to after they fill up is warned of" {
   made.apply(east(0, 3), :one_way(:forward))
   expect warning(made)
     == "A plow that fills up at depot B has no legal way back to Dover St, 1st-2nd."
+}
+
+// Two districts of a few blocks, each with a depot and a plow, in a storm that takes much salt.
+fn random_village(edit rng: random.Rng) -> Plan {
+  var made = Plan { orders: Orders { crews: [Crew { district: :a }, Crew { district: :b }] } }
+  made.storm.rates = [60; 10]
+  for column in 0..4 {
+    for link in [east(column, 0), east(column, 1), south(column, 0)] {
+      if rng.chance(0.8) { made.apply(link, :draw) }
+      if rng.chance(0.15) { made.apply(link, :one_way(rng.choice(grid.Direction.all))) }
+      if column >= 2 { made.apply(link, :district(:b)) }
+    }
+  }
+
+  for district in 0..2 { made.town.depots[district] = at(rng.below(5), rng.below(2)) }
+  made
+}
+
+test "a plan with no warning never shuts a plow out of a lane of its district" {
+  var rng = random.new(1), sound_plans = 0
+  for _ in 0..500 {
+    made = random_village(edit rng)
+    if warning(made) is not none { continue }
+    sound_plans += 1
+
+    var run = Night.begin(made) else panic("a village has depots")
+    run.advance(storm.morning)
+    model = Atlas(made.town)
+    for index, truck in run.plows {
+      reached = model.distances(model.exits(truck.place))
+      for lane, _ in model.sides {
+        if made.orders.duty(lane).district == made.orders.crews[index].district {
+          expect reached.has(lane) and truck.task != :stranded
+        }
+      }
+    }
+  }
+
+  // Warning of everything isn't a way to pass.
+  expect sound_plans >= 40
 }

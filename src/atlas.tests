@@ -1,6 +1,7 @@
 // A plain model of the rules of the road, written from NOTES.md. It calls nothing in `grid`, `town`
 // or `roads`, so that a mistake in those isn't repeated in the tests that check them.
 import ./grid { Junction, Lane }
+import ./plow { Place }
 import ./town { Street, Town }
 
 // One side of a street, and the way that its traffic goes.
@@ -52,6 +53,13 @@ pub fn Atlas.turns(self, lane: Lane) -> List<Lane> {
   all = @lanes_from(came.to)
   onward = all.filter(next => @side(next).to != came.from)
   if onward.is_empty() or @has_depot(came.to) { all } else { onward }
+}
+
+pub fn Atlas.exits(self, place: Place) -> List<Lane> {
+  match place {
+    :yard(junction) => @lanes_from(junction)
+    :along(lane, _) => @turns(lane)
+  }
 }
 
 // For each lane that can be reached, the fewest lanes to drive, counting the first and itself.

@@ -92,12 +92,7 @@ fn coordinates(drawn: Town, place: Place) -> (Int, Int) {
 // The lanes that can be driven to from a place, found without the program's turns or its search.
 fn drivable_from(night: Night, place: Place) -> List<Lane> {
   model = Atlas(night.roads.town)
-  starts = match place {
-    :yard(junction) => model.lanes_from(junction)
-    :along(lane, _) => model.turns(lane)
-  }
-
-  model.distances(starts).keys()
+  model.distances(model.exits(place)).keys()
 }
 
 // Checks the choice that a plow made in going from `before` to `after`.
