@@ -1,10 +1,10 @@
 // Finds the mistakes in a plan that are easy to make and hard to see on the map.
 import ./dispatch
-import ./grid { link_name, link_of }
+import ./grid { Junction, link_name, link_of }
 import ./plan { Plan }
 import ./plow { Place }
 import ./report
-import ./roads { Roads, all_lanes, lanes_where }
+import ./roads { LaneSet, Roads, all_lanes, lanes_where }
 import ./town { District }
 
 // The first problem with the plan, if it has one. The night can be run anyway.
@@ -29,17 +29,33 @@ fn district_warning(made: Plan, network: Roads, district: District) -> Text? {
     return "District {district.letter} has streets but no plow."
   }
 
-  reached = network.reachable(Place.yard(try made.base(district)).exits(made.town))
+  reached = reachable_from(network, made.base(district) else panic("the town has a depot"))
+  var refills = Set<Junction>()
   for lane in lanes {
     name = link_name(link_of(lane))
     if not reached[lane] {
       return "District {district.letter}'s plows have no legal way to {name}."
     }
 
-    if dispatch.route_to_depot(network, [lane]) is none {
-      return "A plow on {name} has no legal way back to a depot."
+    route = dispatch.route_to_depot(network, [lane])
+      else return "A plow on {name} has no legal way back to a depot."
+    refills.add(made.town.end_of(route[route.size - 1]))
+  }
+
+  // The nearest depot may be another district's, with no way back from it.
+  for owner in District.all {
+    depot = made.town.depots[Int(owner)] else continue
+    if not refills.has(depot) { continue }
+    regained = reachable_from(network, depot)
+    if lanes.first_where(lane => not regained[lane]) is some(lane) {
+      name = link_name(link_of(lane))
+      return "A plow that fills up at depot {owner.letter} has no legal way back to {name}."
     }
   }
 
   none
+}
+
+fn reachable_from(network: Roads, depot: Junction) -> LaneSet {
+  network.reachable(Place.yard(depot).exits(network.town))
 }
