@@ -170,3 +170,14 @@ test "+ inside a block adds a home to each of its sides" {
   screen.press("+")
   expect screen.app.streets().map(street => street.homes) == [1, 1, 9, 9]
 }
+
+test "a notice doesn't suggest a key that would be of no use" {
+  (keys, text, bad_advice) = each(
+    (" B", "Pen down: district B", "put the pen down"),
+    ("\r" + right + "1", "no street here", "Press s"),
+  )
+
+  var screen = Screen(Plan {})
+  screen.press(keys)
+  expect screen.shows(text) and not screen.shows(bad_advice)
+}
