@@ -34,3 +34,17 @@ test "+ and - change each street at the cursor by one home, and nothing else" (s
     expect screen.app.plan == expected
   }
 }
+
+test "a key that a notice suggests does what the notice says" (seed: u32) {
+  var rng = random.new(seed), screen = Screen(Plan {})
+  for _ in 0..100 {
+    screen.press_at_random(edit rng, 1)
+    if screen.app.notice.contains("put the pen down") {
+      screen.press(" ")
+      expect screen.app.is_pen_down
+    } else if screen.app.notice.contains("Press s to draw") {
+      screen.press("s")
+      expect not screen.app.streets().is_empty()
+    }
+  }
+}
