@@ -157,9 +157,12 @@ fn App.choose_edit(edit self, change: Edit) -> Bool {
   }
 
   if @cursor.links().is_empty() {
-    @notice = "This is a junction. Move between two, or put the pen down with Space."
+    if not @is_pen_down {
+      @notice = "This is a junction. Move between two, or put the pen down with Space."
+    }
   } else if @streets().is_empty() and change is not :draw {
-    @notice = "There's no street here. Press s to draw one."
+    @notice = "There's no street here."
+    if @night is none { @notice.add(" Press s to draw one.") }
   }
 
   true
