@@ -3,6 +3,7 @@ import random
 import sockets { FakeSignals }
 import system { FakeDisk, FakeEnv, FakeLog, FakeStdin, FakeStdout }
 import unix { FakeTerminal }
+import ./screen { Screen }
 import ./sketch
 
 with Env = FakeEnv.new(),
@@ -74,4 +75,11 @@ test "any plan reads back as it was saved" (seed: u32) {
   var rng = random.new(seed)
   made = sketch.random_plan(edit rng)
   expect json.decode_strict<Plan>(json.encode(made)) == made
+}
+
+test "a save that fails says why, however long the file's name" {
+  Fs.free_bytes = 0
+  var screen = Screen()
+  save("./{"x".repeat(each(1, 40, 70, 200))}.json", edit screen.app)
+  expect screen.shows("Not saved") and screen.shows("full")
 }
