@@ -30,7 +30,7 @@ fn load(path: Path) -> Plan {
 
 fn save(path: Path, edit app: App) {
   io.save(path, json.encode(app.plan)) catch e {
-    app.notice = "Not saved: {e}"
+    app.notice = "Not saved ({e.reason}): {e.path}"
     return
   }
 
