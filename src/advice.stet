@@ -9,6 +9,8 @@ import ./town { District }
 
 // The first problem with the plan, if it has one. The night can be run anyway.
 pub fn warning(made: Plan) -> Text? {
+  claim terminates
+
   if made.town.streets.all(slot => slot is none) { return none }
   if made.base(:a) is none { return "There's no depot. Move to a junction and press A." }
 

@@ -85,6 +85,7 @@ pub fn Night.follow(edit self, revised: Plan) -> Bool {
 
 // Runs the night on by some ticks, or as many as are left.
 pub fn Night.advance(edit self, ticks: Size) {
+  claim terminates
   claim @now == min(old @now + ticks, morning)
   claim (old self).becomes(self, @now - old @now)
 

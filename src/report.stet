@@ -20,6 +20,7 @@ pub data Report {
 }
 
 pub fn Report.new(night: Night) -> Report {
+  claim terminates
   claim result.total == result.plowing + result.raised
   claim result.total == night.plows.sum(truck => truck.odometer.total)
   claim result.raised == night.plows.sum(truck => truck.odometer.raised)

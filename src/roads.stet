@@ -42,6 +42,8 @@ fn Search.reaches(self, lane: Lane) -> Bool { @arrivals[lane] is not none }
 
 spec fn Search.blocks_to(self, lane: Lane) -> Int { @arrivals[lane]?.blocks else 0 }
 
+spec fn Search.lanes_reached(self) -> Int { @arrivals.count(arrival => arrival is not none) }
+
 // Each lane that was reached is a start, or is one legal turn on from a nearer lane.
 spec fn Search.is_sound(self, town: Town, starts: [Lane], open: LaneSet) -> Bool {
   every lane: Lane {
@@ -82,6 +84,7 @@ fn Roads.search(self, starts: [Lane], open: LaneSet) -> Search {
 
   var found = Search { arrivals: [none; lane_count] }, queue = List<Lane>()
   for index, lane in starts {
+    invariant queue.size == found.lanes_reached()
     invariant found.reaches_all(starts[..index], open, 0)
     invariant every other: Lane { found.blocks_to(other) == 0 }
 
@@ -93,6 +96,9 @@ fn Roads.search(self, starts: [Lane], open: LaneSet) -> Search {
 
   var done: Size = 0
   while done < queue.size {
+    decreases lane_count - done
+    invariant queue.size == found.lanes_reached()
+
     // The queue holds every lane reached so far.
     invariant every other: Lane { found.reaches(other) == queue.has(other) }
 
@@ -110,6 +116,7 @@ fn Roads.search(self, starts: [Lane], open: LaneSet) -> Search {
     from = queue[done]
     arrival = found.arrivals[from] else panic("a queued lane has been reached")
     for index, to in @exits[from] {
+      invariant queue.size == found.lanes_reached()
       invariant done < queue.size and queue[done] == from and found.arrivals[from] == arrival
       invariant found.is_sound(@town, starts, open)
       invariant every other: Lane { found.reaches(other) == queue.has(other) }
@@ -133,9 +140,17 @@ fn Roads.search(self, starts: [Lane], open: LaneSet) -> Search {
   found
 }
 
+// Each lane was come to from a nearer one, so the way back never goes round in a circle.
+spec fn Search.leads_back(self) -> Bool {
+  every lane: Lane {
+    if @arrivals[lane]?.from is some(from) { @blocks_to(from) < @blocks_to(lane) }
+  }
+}
+
 // The lanes to drive, in order, up to and including `goal`.
 fn Search.route_to(self, goal: Lane) -> List<Lane> {
   require @reaches(goal)
+  proved require @leads_back()
   claim result.last() == goal
   claim every town: Town, starts: List<Lane>, open: LaneSet {
     if @is_sound(town, starts, open) {
@@ -145,6 +160,7 @@ fn Search.route_to(self, goal: Lane) -> List<Lane> {
 
   var route: List<Lane> = [goal]
   while @arrivals[route[0]]?.from is some(from) {
+    decreases @blocks_to(route[0])
     invariant every town: Town, starts: List<Lane>, open: LaneSet {
       if @is_sound(town, starts, open) {
         @reaches(route[0])
