@@ -131,6 +131,26 @@ test "plows choose by priority in any town, whatever they've been doing" (seed: 
   }
 }
 
+test "once a light snow has stopped, the plows clear all that they can reach, and rest" (
+  seed: u32,
+) {
+  var rng = random.new(seed), made = random_plan(edit rng)
+  made.storm.rates = [30, 0, 0, 0, 0, 0, 0, 0, 0, 0]
+  for edit crew in made.orders.crews { crew.start = rng.below(ticks_per_hour) }
+
+  var night = begun(made)
+  night.advance(morning)
+  for index, truck in night.plows {
+    expect truck.task is :waiting | :stranded
+    if truck.task is :stranded { continue }
+    for lane in drivable_from(night, truck.place) {
+      if made.orders.duties[lane / 2].district == made.orders.crews[index].district {
+        expect night.surfaces[lane].snow < 25 * millimeter
+      }
+    }
+  }
+}
+
 // Follows a whole night from outside, as someone with a map and a ruler could.
 fn watch_night(seed: Int) {
   var rng = random.new(seed), night = begun(random_plan(edit rng))
