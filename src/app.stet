@@ -70,6 +70,14 @@ fn App.revise(edit self, change: fn(edit Plan)) {
 // Replaces the plan, and gives a night that has begun its new orders. Returns false if it's too
 // late for the change.
 fn App.adopt(edit self, take revised: Plan) -> Bool {
+  // Giving an order, or undoing one, moves no plow, no snow and no clock.
+  claim if old @night is some(before) {
+    @night is some(after)
+      and after.now == before.now
+      and after.plows == before.plows
+      and after.surfaces == before.surfaces
+  }
+
   if edit @night is some(night) and not night.follow(revised) {
     @say_too_late()
     return false
