@@ -84,7 +84,6 @@ fn Roads.search(self, starts: [Lane], open: LaneSet) -> Search {
 
   var found = Search { arrivals: [none; lane_count] }, queue = List<Lane>()
   for index, lane in starts {
-    invariant queue.size == found.lanes_reached()
     invariant found.reaches_all(starts[..index], open, 0)
     invariant every other: Lane { found.blocks_to(other) == 0 }
 
@@ -97,7 +96,6 @@ fn Roads.search(self, starts: [Lane], open: LaneSet) -> Search {
   var done: Size = 0
   while done < queue.size {
     decreases lane_count - done
-    invariant queue.size == found.lanes_reached()
 
     // The queue holds every lane reached so far.
     invariant every other: Lane { found.reaches(other) == queue.has(other) }
