@@ -4,14 +4,24 @@
 - What makes a route legal? Decided: a plow keeps to its side, obeys one-way streets, and turns
   round only at a dead end or a depot.
 - May two plows head for one lane? Decided: no. A lane that another plow is heading for or plowing
-  is passed over, so the second plow may take a lane of lower priority.
+  is passed over, so the second plow may take a lane of lower priority. The spec has no such
+  exception. Without it, plows that set out together would follow each other down the same lanes.
+- Which depot does a plow return to for salt? Decided: the nearest, of any district, even if one-way
+  streets leave it no way back, which can cost its district the rest of the night. The evening warns of
+  that. It could go to its own instead, or to the nearest that it can get back from.
+- Should a plow stay out of a one-way trap? Decided: no, since the spec sends it to any lane that it
+  can legally reach. The evening warns of that too. It could leave such lanes until last.
+- Is a pass that only salts bare ice "driving that cleared nothing"? Decided: no, that figure is the
+  distance with the blade raised. After a storm that stops early, many passes move no snow.
 - Does a plow clear the lanes that it crosses on the way? Decided: no. It lowers the blade only on
   the lane that it chose.
 - Must the bus route join up? Decided: no. The bus can run if the marked streets are passable, even if
-  they have gaps between them, or one-way streets that a bus couldn't string together.
+  they have gaps between them, or one-way streets that a bus couldn't string together. It could ask
+  for a legal round of them all.
 
 ## Rules that must always hold
-1. A plow heads for the highest-priority uncleared lane in its district that it can legally reach.
+1. A plow heads for the highest-priority uncleared lane in its district that it can legally reach,
+   apart from those that rule 9 leaves to another plow.
 2. A pass clears only the lane traveled, and a raised blade clears nothing.
 3. Total distance is exactly the plowing distance plus the travel with the blade raised.
 4. No plow leaves the streets, jumps, or drives the wrong way.
@@ -30,13 +40,15 @@
 - A one-way street still has two sides to clear, and both run its way.
 - Marking a main road, a bus route or a hill doesn't change a street's priority. A new street is in
   district A at priority 3, and one that's erased and redrawn keeps its district and priority.
+- An edit inside a block applies to its four sides. `+` and `-` change each one's homes by one.
 - In the evening, the first problem with the plan is shown in place of the legend. Only plows with no
   depot at all stop the night from starting.
 
 **The night**
 - The forecast is exactly what falls, up to 10 cm in an hour. Nothing is random.
 - Once the night begins, only districts, priorities and start times can change. A plow obeys at its
-  next junction. The changes stay in the plan for the next run, and can be undone.
+  next junction. The changes stay in the plan for the next run, and can be undone. Any other edit is
+  refused and changes nothing, and the pen goes down only if the last edit was a district or a priority.
 - A lane is uncleared from 2.5 cm of snow, or from 2 mm of ice with no salt working on it.
 - Traffic packs the snow above 3 cm into a fifth as much ice. It's heaviest on main roads, then on bus
   routes, and in the evening and the morning rush.
@@ -54,14 +66,14 @@
   but leaves its lane as it was.
 - It carries 1,500 kg of salt, and a pass takes 50 kg, or 100 kg on a hill. Below 100 kg it goes to the
   nearest depot of any district, and fills up in about seven minutes. Depots never run out.
-- A plow that needs a depot and can't legally reach one is stranded. It doesn't look ahead to avoid that.
-- Putting off the start of a plow that's already out sends it to the nearest depot until then.
+- A plow that needs a depot and can't legally reach one is stranded.
+- Putting off the start of a plow that's already out sends it to the nearest depot until then. While
+  the night runs, a start is put off to the next quarter hour at least. Otherwise it moves by 15 minutes.
 
 **The report**
 - Cars and the bus are stopped by 10 cm of snow or 8 mm of ice, and on a hill by 6 cm or 4 mm.
 - A car may pull out onto either side of its street, and has to reach a passable lane of a main road.
   So homes on a main road that's blocked on both sides are cut off.
-- Driving that cleared nothing is the distance with the blade raised.
 
 **Saving**
 - Only the plan is saved, and only when asked. `q` asks about unsaved changes, and Ctrl-C doesn't.

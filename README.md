@@ -16,7 +16,7 @@ plan leaves 107 of 259 homes cut off, and the same three plows can get everyone 
 | Where | Keys |
 |-|-|
 | Anywhere | Tab moves between the map, the storm and the plows. `v` changes what the map shows. `u` undoes, `w` saves, `?` lists the keys, and `q` quits. |
-| Map | The arrows move. `s` draws a street and `x` erases it. `m`, `b`, `h` and `o` mark a main road, a bus route, a hill and one-way traffic. `+` and `-` set its homes, `1` to `3` its priority, and `A` to `D` its district. At a junction, `A` to `D` place a depot. Space puts the pen down, which repeats the last edit as you move. `N` blanks the map. |
+| Map | The arrows move. `s` draws a street and `x` erases it. `m`, `b`, `h` and `o` mark a main road, a bus route, a hill and one-way traffic. `+` and `-` add or remove a home, `1` to `3` set its priority, and `A` to `D` its district. At a junction, `A` to `D` place a depot. Space puts the pen down, which repeats the last edit as you move. `N` blanks the map. |
 | Storm | Left and Right choose an hour. Up, Down or a digit sets its snow in centimeters. |
 | Plows | Up and Down choose one. Left and Right move its start time, `A` to `D` set its district, and `+` and `-` add or remove one. |
 | Night | Enter runs or pauses, `<` and `>` set the speed, `e` skips to the morning, and `r` goes back to the evening. |
@@ -26,11 +26,12 @@ For any town, any storm and any orders, however they change in the night:
 
 **The night**
 - It runs by the plan that's on the screen. In each 15-second tick the weather acts, each plow takes
-  one turn by its own district and start time, and nothing else happens.
+  one turn by its own district and start time, and nothing else happens. Giving an order, or undoing
+  one, moves no plow, no snow and no clock.
 - A lane changes only by the weather, and by a pass along it. A pass has the blade down from one end
   of the lane to the other, and uses up salt. A plow gets salt only in a depot.
-- A plow stays in its yard until its start time. A lane that's unsalted and has no pass under way keeps
-  all that falls on it, as snow or ice, until a plow of its district is on duty.
+- A plow that's parked stays in its yard until its start time. A lane that's unsalted and has no pass
+  under way keeps all that falls on it, as snow or ice, until a plow of its district is on duty.
 - Weather and traffic never make an uncleared lane count as cleared. A blocked lane always counts as
   uncleared, unless salt is working on its ice.
 
@@ -57,12 +58,19 @@ For any town, any storm and any orders, however they change in the night:
   a main road. The number of homes cut off is the sum over those streets, and the rest can get out.
 - The bus can run exactly when both sides of every street marked as a bus route are passable.
 - A lane is passable below the depths in NOTES.md. The counts of blocked bus lanes, iced lanes and salt
-  are exact, and the share of driving that cleared nothing is right to the nearest percent.
+  are exact, and the share of driving with the blade raised is right to the nearest percent.
+
+**Editing**
+- Before and after the night, a step in a start time is a quarter hour, within 21:00 to 07:00, and
+  moves only the selected plow's. In the night, the pen holds only a district or a priority.
 
 ## Where the proofs stop
-- They're about calls that return. Nothing proves that the program never panics or hangs. Indexes and
-  arithmetic that aren't proved safe are checked as it runs.
-- They end at the report's figures, and begin at the plan. The screen and the keys are outside them.
+- They're about calls that return. Running the night, making its report and checking a plan are proved
+  to end. Indexes, ranges and arithmetic are proved safe in `keys`, `app`, `plan` and `spot`. Elsewhere
+  some are only checked as it runs, so nothing proves that the whole program never panics.
+- They end at the report's figures. The screen, and which key does what, are outside them.
+- The time to refill is proved for one stretch of ticks, as when `e` skips to the morning. Across frames
+  and changes of orders, what's proved is that each tick leaves the plow a tick nearer to being full.
 - They take a few short definitions as given, such as how streets and lanes are numbered, which orders
   belong to a lane, and how heavy the traffic is.
 - A plow chooses afresh at each junction, so nothing says that a given lane is ever cleared.
@@ -71,8 +79,10 @@ For any town, any storm and any orders, however they change in the night:
 - Those definitions, the plows' exact speeds, which depot a district without one starts from,
   and which of two equally good lanes or routes is taken. Whole nights in random towns are compared
   with a plain model, which has its own rules of the road, and checked against a ruler.
+- That the plows clear all that they can reach once a light snow has stopped, and that a plan with no
+  warning shuts no plow out of a lane of its district, while its orders stay the same.
 - That the screen shows the report's figures, and the rest of what it draws.
-- The keys, undo, the warnings about a plan, and saving and loading.
+- The keys, undo, the other warnings about a plan, and saving and loading.
 
 ## Where things are
 The rules are in src/, and know nothing of the screen: `town` and `roads` (legal routes), `surface`
