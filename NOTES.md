@@ -1,18 +1,9 @@
 # Notes
 
 ## Open questions about the spec
-- What makes a route legal? Decided: a plow keeps to its side, obeys one-way streets, and turns
-  round only at a dead end or a depot.
-- May two plows head for one lane? Decided: no. A lane that another plow is heading for or plowing
-  is passed over, so the second plow may take a lane of lower priority. The spec has no such
-  exception. Without it, plows that set out together would follow each other down the same lanes.
 - Which depot does a plow return to for salt? Decided: the nearest, of any district, even if one-way
   streets leave it no way back, which can cost its district the rest of the night. The evening warns of
   that. It could go to its own instead, or to the nearest that it can get back from.
-- Should a plow stay out of a one-way trap? Decided: no, since the spec sends it to any lane that it
-  can legally reach. The evening warns of that too. It could leave such lanes until last.
-- Is a pass that only salts bare ice "driving that cleared nothing"? Decided: no, that figure is the
-  distance with the blade raised. After a storm that stops early, many passes move no snow.
 - Does a plow clear the lanes that it crosses on the way? Decided: no. It lowers the blade only on
   the lane that it chose.
 - Must the bus route join up? Decided: no. The bus can run if the marked streets are passable, even if
@@ -57,6 +48,9 @@
 
 **Plows**
 - A plow starts at its district's depot, or at the first depot if its district has none.
+- A legal route keeps to its side, obeys one-way streets, and turns round only at a dead end or a depot.
+- A plow passes over a lane that another is heading for or plowing, even for one of lower priority.
+- It enters a one-way trap that has work in it. The evening warns of that.
 - Among lanes of equal priority it takes the one that's fewest blocks away. It may drive through any
   district and any depth of snow. With nothing to do, it waits where it is.
 - Plows choose in the fleet's order. A tie between lanes goes to east-west streets first, and then to
@@ -74,6 +68,7 @@
 - Cars and the bus are stopped by 10 cm of snow or 8 mm of ice, and on a hill by 6 cm or 4 mm.
 - A car may pull out onto either side of its street, and has to reach a passable lane of a main road.
   So homes on a main road that's blocked on both sides are cut off.
+- The driving that "cleared nothing" is the distance with the blade raised. A pass on bare ice is plowing.
 
 **Saving**
 - Only the plan is saved, and only when asked. `q` asks about unsaved changes, and Ctrl-C doesn't.
