@@ -2,8 +2,8 @@ import random
 import ./orders { Crew, Orders }
 import ./plan { Plan }
 import ./screen { Screen, down, up }
-import ./sketch { east, random_plan, strip }
-import ./town { Street }
+import ./sketch { alder_street, at, east, random_plan, strip }
+import ./town { District, Street }
 
 test "the report appears when the night ends, and its distances add up" {
   var screen = Screen()
@@ -76,6 +76,40 @@ test "the title and the report agree on the bus" {
   var screen = Screen(made)
   screen.press("e")
   expect screen.frame().text().lines()[0].trim().ends_with(title) and screen.shows(verdict)
+}
+
+// The two ends of Alder St are bus routes, and the block between them isn't.
+fn split_bus_route() -> Plan {
+  var made = alder_street()
+  for link in [east(0, 0), east(2, 0)] { made.apply(link, :bus_route(true)) }
+  made
+}
+
+test "the bus needs the unmarked block between two marked ones to be plowed" {
+  (district, title, verdict) = each(
+    (District.b, "bus blocked", "Bus: no way round"),
+    (District.a, "bus can run", "The school bus can run."),
+  )
+
+  var made = split_bus_route()
+  made.apply(east(1, 0), :district(district))
+  made.storm.rates = [30; 10]
+  var screen = Screen(made)
+  expect screen.shows(if district is :a { "═ main road" } else { "B has streets but no plow" })
+  screen.press("e")
+  expect screen.shows(verdict) and screen.frame().text().lines()[0].trim().ends_with(title)
+}
+
+test "a bus route in two parts that don't join is warned of, and can't be run" {
+  var made = split_bus_route()
+  made.apply(east(1, 0), :erase)
+  made.apply(east(2, 0), :district(:b))
+  made.toggle_depot(:b, at(3, 0))
+  made.orders.crews.push(Crew { district: :b })
+  var screen = Screen(made)
+  expect screen.shows("Even with no snow, the bus has no way round its route.")
+  screen.press("e")
+  expect screen.shows("Bus: no way round") and screen.shows("bus blocked")
 }
 
 test "a plow that can't get back for salt is shown as stranded" {

@@ -1,7 +1,7 @@
 // Helpers for tests that need a small town.
 import random
 import ./grid { Junction, Lane, Link }
-import ./orders { Crew, Duty }
+import ./orders { Crew, Duty, Orders }
 import ./plan { Plan }
 import ./storm
 import ./surface { Surface, Surfaces }
@@ -35,6 +35,9 @@ pub fn strip(blocks: Int) -> Town {
   drawn.depots[0] = at(0, 0)
   drawn
 }
+
+// Alder St from 1st to 4th Ave, with depot A at 1st and one plow from 21:00. No snow falls.
+pub fn alder_street() -> Plan { Plan { town: strip(3), orders: Orders { crews: [Crew {}] } } }
 
 // The same depth of loose snow on every lane.
 pub fn snow_everywhere(millimeters: Size) -> Surfaces {
