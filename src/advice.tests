@@ -4,7 +4,7 @@ import ./night { Night }
 import ./orders { Crew, Orders }
 import ./sample
 import ./screen { Screen, right }
-import ./sketch { at, east, south, strip }
+import ./sketch { east, random_village, strip }
 import ./storm
 
 fn plan_with(link: Int, changes: [plan.Edit]) -> Plan {
@@ -40,22 +40,6 @@ test "a street that plows can't get back to after they fill up is warned of" {
   made.apply(east(0, 3), :one_way(:forward))
   expect warning(made)
     == "A plow that fills up at depot B has no legal way back to Dover St, 1st-2nd."
-}
-
-// Two districts of a few blocks, each with a depot and a plow, in a storm that takes much salt.
-fn random_village(edit rng: random.Rng) -> Plan {
-  var made = Plan { orders: Orders { crews: [Crew { district: :a }, Crew { district: :b }] } }
-  made.storm.rates = [60; 10]
-  for column in 0..4 {
-    for link in [east(column, 0), east(column, 1), south(column, 0)] {
-      if rng.chance(0.8) { made.apply(link, :draw) }
-      if rng.chance(0.15) { made.apply(link, :one_way(rng.choice(grid.Direction.all))) }
-      if column >= 2 { made.apply(link, :district(:b)) }
-    }
-  }
-
-  for district in 0..2 { made.town.depots[district] = at(rng.below(5), rng.below(2)) }
-  made
 }
 
 test "a plan with no warning never shuts a plow out of a lane of its district" {

@@ -1,4 +1,5 @@
 // How the town stands: who can get out, whether the bus can run, and what it cost.
+import ./bus
 import ./grid { Lane, Link, by_lane, lane_count, lane_on, link_count, link_of }
 import ./night { Night }
 import ./roads { LaneSet, Ranks, Roads, goal_of, is_legal, lanes_where }
@@ -43,10 +44,13 @@ pub fn Report.new(night: Night) -> Report {
 
   claim 0 <= result.homes_reached() <= result.homes
 
-  // The bus can run exactly when both sides of every street on its route are passable.
-  claim result.can_bus_run() == every lane: Lane {
-    if is_bus_lane(night.roads.town, lane) { is_passable(night, lane) }
-  }
+  // The bus can run exactly when both sides of every street on its route are passable, and a
+  // passable round takes them all in.
+  claim result.can_bus_run()
+    == ((not result.has_bus_route() or bus.has_round(night.roads.town, passable_lanes(night)))
+      and every lane: Lane {
+        if is_bus_lane(night.roads.town, lane) { is_passable(night, lane) }
+      })
 
   claim result.has_bus_route() == any lane: Lane { is_bus_lane(night.roads.town, lane) }
   claim result.bus_lanes_blocked == range_list(0, lane_count)

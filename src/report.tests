@@ -1,9 +1,10 @@
 import random
+import ./atlas { Atlas }
 import ./grid { Junction }
 import ./orders { Crew, Orders }
 import ./plan { Plan }
 import ./roads { all_lanes }
-import ./sketch { backward, east, forward, random_plan, strip }
+import ./sketch { backward, east, forward, random_plan, random_village, strip }
 import ./storm { morning }
 import ./town { Street }
 
@@ -106,6 +107,49 @@ test "the report agrees with a flood from the main roads, and its kilometers add
   for meters in [made.total, made.plowing, made.raised] {
     expect "{kilometers(meters).replace(".", "")}0".to_int() == meters
   }
+}
+
+// Tries every drive from `start` over the open lanes, keeping a bit for each marked street that it
+// has been along, until one is back at `start` with them all.
+fn drives_round(model: Atlas, open: [Lane], marked: [Link], start: Lane) -> Bool {
+  var tried = Set<(Lane, Int)>(), drives: List<(Lane, Int)> = [(start, 0)]
+  while drives.pop() is some((lane, seen)) {
+    for next in model.turns(lane) {
+      drive = (next, if marked.find(next / 2) is some(bit) { seen | (1 << bit) } else { seen })
+      if open.has(next) and not tried.has(drive) {
+        tried.add(drive)
+        drives.push(drive)
+      }
+    }
+  }
+
+  tried.has((start, (1 << marked.size) - 1))
+}
+
+test "the bus's verdict agrees with trying every drive, in random villages" {
+  var rng = random.new(1), rounds = 0, gaps = 0
+  for _ in 0..200 {
+    var made = random_village(edit rng), marked = List<Link>()
+    model = Atlas(made.town)
+    for link in model.sides.keys().filter(lane => lane % 2 == 0).map(link_of) {
+      if marked.is_empty() or rng.chance(0.2) {
+        made.apply(link, :bus_route(true))
+        marked.push(link)
+      } else if rng.chance(0.2) {
+        made.apply(link, :district(:c))  // It has no plow.
+      }
+    }
+
+    run = night_until(made, rng.below(morning / 3))
+    open = model.sides.keys().filter(lane => run.blockage(lane) is none)
+    is_clear = marked.all(link => open.has(2 * link) and open.has(2 * link + 1))
+    has_round = open.any(start => drives_round(model, open, marked, start))
+    expect Report(run).can_bus_run() == (is_clear and has_round)
+    if is_clear and has_round { rounds += 1 }
+    if is_clear and not has_round { gaps += 1 }
+  }
+
+  expect rounds >= 40 and gaps >= 40
 }
 
 expect kilometers(12_050) == "12.05"

@@ -88,3 +88,19 @@ pub fn random_plan(edit rng: random.Rng) -> Plan {
   for _ in 0..rng.between(1, orders.max_plows) { made.orders.crews.push(random_crew(edit rng)) }
   made
 }
+
+// Two districts of a few blocks, each with a depot and a plow, in a storm that takes much salt.
+pub fn random_village(edit rng: random.Rng) -> Plan {
+  var made = Plan { orders: Orders { crews: [Crew { district: :a }, Crew { district: :b }] } }
+  made.storm.rates = [60; 10]
+  for column in 0..4 {
+    for link in [east(column, 0), east(column, 1), south(column, 0)] {
+      if rng.chance(0.8) { made.apply(link, :draw) }
+      if rng.chance(0.15) { made.apply(link, :one_way(rng.choice(grid.Direction.all))) }
+      if column >= 2 { made.apply(link, :district(:b)) }
+    }
+  }
+
+  for district in 0..2 { made.town.depots[district] = at(rng.below(5), rng.below(2)) }
+  made
+}
