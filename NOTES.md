@@ -6,9 +6,6 @@
   that. It could go to its own instead, or to the nearest that it can get back from.
 - Does a plow clear the lanes that it crosses on the way? Decided: no. It lowers the blade only on
   the lane that it chose.
-- Must the bus route join up? Decided: no. The bus can run if the marked streets are passable, even if
-  they have gaps between them, or one-way streets that a bus couldn't string together. It could ask
-  for a legal round of them all.
 
 ## Rules that must always hold
 1. A plow heads for the highest-priority uncleared lane in its district that it can legally reach,
@@ -22,7 +19,7 @@
 8. A plow that runs low goes back for salt and fills up, if it can legally reach a depot.
 9. No plow sets out before its start time, and no two are heading for or plowing the same lane.
 10. The report says that the bus can run exactly when both sides of every street marked as a bus route
-    are passable.
+    are passable, and a passable round takes them all in.
 
 ## Other rules that a user would notice
 **The town**
@@ -33,7 +30,8 @@
   district A at priority 3, and one that's erased and redrawn keeps its district and priority.
 - An edit inside a block applies to its four sides. `+` and `-` change each one's homes by one.
 - In the evening, the first problem with the plan is shown in place of the legend. Only plows with no
-  depot at all stop the night from starting.
+  depot at all stop the night from starting. A bus route with no round even on bare streets is the last
+  problem to be shown.
 
 **The night**
 - The forecast is exactly what falls, up to 10 cm in an hour. Nothing is random.
@@ -68,6 +66,10 @@
 - Cars and the bus are stopped by 10 cm of snow or 8 mm of ice, and on a hill by 6 cm or 4 mm.
 - A car may pull out onto either side of its street, and has to reach a passable lane of a main road.
   So homes on a main road that's blocked on both sides are cut off.
+- A round is a closed legal drive, which a bus could repeat, along at least one side of every marked
+  street. It may use unmarked streets, and a lane more than once. It turns as a car does, so a street
+  that's snowed in doesn't make a dead end to turn at.
+- Blocked bus lanes are reported first. Only if there are none does it say "Bus: no way round".
 - The driving that "cleared nothing" is the distance with the blade raised. A pass on bare ice is plowing.
 
 **Saving**

@@ -56,7 +56,8 @@ For any town, any storm and any orders, however they change in the night:
 **The report**
 - It lists a street's homes as cut off exactly when no legal route over passable lanes leads from it to
   a main road. The number of homes cut off is the sum over those streets, and the rest can get out.
-- The bus can run exactly when both sides of every street marked as a bus route are passable.
+- The bus can run exactly when both sides of every street marked as a bus route are passable, and
+  there's a round: a closed legal drive over passable lanes, along a side of each of those streets.
 - A lane is passable below the depths in NOTES.md. The counts of blocked bus lanes, iced lanes and salt
   are exact, and the share of driving with the blade raised is right to the nearest percent.
 
@@ -86,7 +87,7 @@ For any town, any storm and any orders, however they change in the night:
 
 ## Where things are
 The rules are in src/, and know nothing of the screen: `town` and `roads` (legal routes), `surface`
-(snow, ice and salt), `dispatch` and `plow` (one truck), `night` and `report`. `app` is the state of the
-interface, `keys` changes it, and `view` draws it. `plow_rules` and `night_rules` define the terms of
-the claims, and `atlas.tests` and `model.tests` are the plain model. NOTES.md has the simulation's
-numbers.
+(snow, ice and salt), `dispatch` and `plow` (one truck), `night`, `bus` (its round) and `report`. `app`
+is the state of the interface, `keys` changes it, and `view` draws it. `plow_rules` and `night_rules`
+define the terms of the claims, and `atlas.tests` and `model.tests` are the plain model. NOTES.md has
+the simulation's numbers.

@@ -1,4 +1,5 @@
 // Finds the mistakes in a plan that are easy to make and hard to see on the map.
+import ./bus
 import ./dispatch
 import ./grid { Junction, link_name, link_of }
 import ./plan { Plan }
@@ -19,8 +20,15 @@ pub fn warning(made: Plan) -> Text? {
     if district_warning(made, network, district) is some(problem) { return problem }
   }
 
-  link = try report.streets_cut_off(network, all_lanes).first()
-  "Even with no snow, homes can't reach a main road from {link_name(link)}."
+  if report.streets_cut_off(network, all_lanes).first() is some(link) {
+    return "Even with no snow, homes can't reach a main road from {link_name(link)}."
+  }
+
+  if bus.has_no_way_round(network, all_lanes) {
+    return "Even with no snow, the bus has no way round its route."
+  }
+
+  none
 }
 
 fn district_warning(made: Plan, network: Roads, district: District) -> Text? {
@@ -59,5 +67,5 @@ fn district_warning(made: Plan, network: Roads, district: District) -> Text? {
 }
 
 fn reachable_from(network: Roads, depot: Junction) -> LaneSet {
-  network.reachable(Place.yard(depot).exits(network.town))
+  network.reachable(Place.yard(depot).exits(network.town), all_lanes)
 }

@@ -4,7 +4,7 @@ import ./night { Night }
 import ./orders { Crew, Orders }
 import ./sample
 import ./screen { Screen, right }
-import ./sketch { east, random_village, strip }
+import ./sketch { at, east, random_village, strip }
 import ./storm
 
 fn plan_with(link: Int, changes: [plan.Edit]) -> Plan {
@@ -24,6 +24,19 @@ expect warning(plan_with(east(1, 0), [:one_way(:forward)]))
 
 expect warning(plan_with(east(1, 0), [:homes(1)]))
   == "Even with no snow, homes can't reach a main road from Alder St, 2nd-3rd."
+
+test "the bus's warning comes after the others" {
+  var made = plan_with(east(3, 0), [:draw, :bus_route(true), :district(:b), :homes(1)])
+  made.apply(east(0, 0), :bus_route(true))
+  made.toggle_depot(:b, at(3, 0))
+  expect warning(made) == "District B has streets but no plow."
+  made.orders.crews.push(Crew { district: :b })
+  expect warning(made) == "Even with no snow, homes can't reach a main road from Alder St, 4th-5th."
+  made.apply(east(3, 0), :homes(0))
+  expect warning(made) == "Even with no snow, the bus has no way round its route."
+  made.apply(east(2, 0), :draw)
+  expect warning(made) is none
+}
 
 test "a warning is shown until it's dealt with" {
   var screen = Screen(Plan {})

@@ -1,5 +1,5 @@
 // How the town stands: who can get out, whether the bus can run, and what it cost.
-import ./bus
+import ./bus { is_bus_lane }
 import ./grid { Lane, Link, by_lane, lane_count, lane_on, link_count, link_of }
 import ./night { Night }
 import ./roads { LaneSet, Ranks, Roads, goal_of, is_legal, lanes_where }
@@ -12,6 +12,8 @@ pub data Report {
   cut_off: List<Link>,
   bus_lanes: Size,
   bus_lanes_blocked: Size,
+  // Streets are marked for the bus, and no passable round takes them all in.
+  has_no_way_round: Bool,
   lanes_iced: Size,
   // The fleet's distances, in meters.
   total: Int,
@@ -63,12 +65,17 @@ pub fn Report.new(night: Night) -> Report {
   passable = passable_lanes(night)
   cut_off = streets_cut_off(night.roads, passable)
   bus_lanes = lanes_where(lane => drawn.streets[link_of(lane)]?.is_bus_route == true)
+  prove (bus_lanes.count(lane => not passable[lane]) == 0) == every lane: Lane {
+    if is_bus_lane(drawn, lane) { is_passable(night, lane) }
+  }
+
   Report {
     homes: drawn.streets.sum(street => street?.homes else 0),
     homes_cut_off: cut_off.sum(link => homes_on(drawn, link)),
     cut_off,
     bus_lanes: bus_lanes.size,
     bus_lanes_blocked: bus_lanes.count(lane => not passable[lane]),
+    has_no_way_round: bus.has_no_way_round(night.roads, passable),
     lanes_iced: lanes_where(lane => night.blockage(lane) == :ice).size,
     total: night.plows.sum(truck => truck.odometer.total),
     plowing: night.plows.sum(truck => truck.odometer.plowing),
@@ -84,11 +91,7 @@ pub fn Report.homes_reached(self) -> Int {
 }
 
 pub fn Report.has_bus_route(self) -> Bool { @bus_lanes > 0 }
-pub fn Report.can_bus_run(self) -> Bool { @bus_lanes_blocked == 0 }
-
-spec fn is_bus_lane(drawn: Town, lane: Lane) -> Bool {
-  drawn.streets[link_of(lane)] is some(street) and street.is_bus_route
-}
+pub fn Report.can_bus_run(self) -> Bool { @bus_lanes_blocked == 0 and not @has_no_way_round }
 
 fn homes_on(drawn: Town, link: Link) -> Int {
   claim result == if drawn.streets[link] is some(street) { street.homes } else { 0 }

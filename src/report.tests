@@ -4,7 +4,7 @@ import ./grid { Junction }
 import ./orders { Crew, Orders }
 import ./plan { Plan }
 import ./roads { all_lanes }
-import ./sketch { backward, east, forward, random_plan, random_village, strip }
+import ./sketch { at, backward, east, forward, random_plan, random_village, strip }
 import ./storm { morning }
 import ./town { Street }
 
@@ -59,16 +59,26 @@ test "a plow makes the difference between a town that's snowed in and one that i
   expect plowed.homes_cut_off == 0 and plowed.bus_lanes_blocked == 0 and plowed.lanes_iced == 0
 }
 
-test "the bus waits for both sides of its route, and for no other street" {
+test "the bus waits for both sides of its route, and for no street that its round can avoid" {
   var made = Plan { town: village(), orders: Orders { crews: [Crew { start: 240 }] } }
   made.storm.rates[0] = 100
   made.town.streets[east(1, 0)] = Street { is_bus_route: true, is_hill: true }
   made.orders.duties[east(1, 0)].priority = 1
 
-  // The plow takes 4 ticks to get there, 10 for each side, and 10 between them to turn round.
-  (ticks, blocked) = each((13, 2), (14, 1), (33, 1), (34, 0))
+  // The plow takes 4 ticks to get there, and 10 for each side. With no depot at 3rd Ave, it needs
+  // 10 more between them to turn round on the hill, where the bus can't follow.
+  (depot, ticks, blocked, can_run) = each<(Junction?, Int, Int, Bool)>(
+    (none, 13, 2, false),
+    (none, 14, 1, false),
+    (none, 33, 1, false),
+    (none, 34, 0, false),
+    (at(2, 0), 23, 1, false),
+    (at(2, 0), 24, 0, true),
+  )
+
+  made.town.depots[1] = depot
   standing = Report(night_until(made, 240 + ticks))
-  expect standing.bus_lanes_blocked == blocked and standing.can_bus_run() == (blocked == 0)
+  expect standing.bus_lanes_blocked == blocked and standing.can_bus_run() == can_run
   expect standing.has_bus_route() and standing.cut_off.has(east(2, 0))
 }
 

@@ -36,6 +36,8 @@ fn show_bus(report: Report) {
     ui.label("No bus route is marked.")
   } else if report.can_bus_run() {
     ui.label("The school bus can run.", style: good)
+  } else if report.bus_lanes_blocked == 0 {
+    ui.label("Bus: no way round", style: bad)
   } else {
     ui.label("Bus: {report.bus_lanes_blocked.with_noun("lane", "lanes")} blocked", style: bad)
   }

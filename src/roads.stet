@@ -173,10 +173,82 @@ fn Search.route_to(self, goal: Lane) -> List<Lane> {
   route
 }
 
-// The lanes that can be driven to from any of `starts`, whatever lies on them.
-pub fn Roads.reachable(self, starts: [Lane]) -> LaneSet {
-  found = @search(starts, all_lanes)
+// A complete search reaches each lane of a legal route in turn, and no later than the route does.
+proof fn finds_every_route(found: Search, town: Town, starts: [Lane], open: LaneSet) {
+  require found.is_complete(town, starts, open)
+  claim every route: List<Lane> {
+    if is_legal(town, starts, open, route) {
+      every i in 0..route.size { found.reaches(route[i]) and found.blocks_to(route[i]) <= i }
+    }
+  }
+}
+
+// A route of any length. A claim about every List leaves out those that are too long to store, so
+// two of them can't always be joined.
+pub spec data Drive { lanes: List<Lane> }
+
+pub spec fn can_reach(town: Town, starts: [Lane], open: LaneSet, goal: Lane) -> Bool {
+  any drive: Drive {
+    is_legal(town, starts, open, drive.lanes) and goal_of(drive.lanes) == goal
+  }
+}
+
+proof fn finds_only_routes(found: Search, town: Town, starts: [Lane], open: LaneSet, goal: Lane) {
+  require found.is_sound(town, starts, open) and found.reaches(goal)
+  claim can_reach(town, starts, open, goal)
+  decreases found.blocks_to(goal)
+
+  if found.arrivals[goal]?.from is some(from) {
+    finds_only_routes(found, town, starts, open, from)
+    prove every drive: Drive {
+      if is_legal(town, starts, open, drive.lanes) and goal_of(drive.lanes) == from {
+        can_reach(town, starts, open, goal)
+      }
+    } by {
+      reaches_by(town, starts, open, Drive { lanes: drive.lanes + [goal] })
+    }
+  } else {
+    reaches_by(town, starts, open, Drive { lanes: [goal] })
+  }
+}
+
+pub proof fn reaches_by(town: Town, starts: [Lane], open: LaneSet, drive: Drive) {
+  require is_legal(town, starts, open, drive.lanes)
+  claim can_reach(town, starts, open, goal_of(drive.lanes))
+}
+
+// The lanes that can be driven to from any of `starts`, over open lanes.
+pub fn Roads.reachable(self, starts: [Lane], open: LaneSet) -> LaneSet {
+  claim every lane: Lane { result[lane] == can_reach(@town, starts, open, lane) }
+
+  found = @search(starts, open)
+  proof finds_every_route(found, @town, starts, open)
+  prove every lane: Lane {
+    if found.reaches(lane) { can_reach(@town, starts, open, lane) }
+  } by {
+    finds_only_routes(found, @town, starts, open, lane)
+  }
+
   by_lane(lane => found.reaches(lane))
+}
+
+// Whether this is a legal drive over open lanes, from the end of `from` to the end of `to`.
+pub spec fn is_way(town: Town, open: LaneSet, from: Lane, route: [Lane], to: Lane) -> Bool {
+  route.size > 0
+    and town.may_follow(from, route[0])
+    and is_drivable(town, open, route)
+    and goal_of(route) == to
+}
+
+pub spec fn has_way(town: Town, open: LaneSet, from: Lane, to: Lane) -> Bool {
+  any drive: Drive { is_way(town, open, from, drive.lanes, to) }
+}
+
+// The lanes that can be driven to from the end of this one, which may include itself.
+pub fn Roads.beyond(self, from: Lane, open: LaneSet) -> LaneSet {
+  claim every to: Lane { result[to] == has_way(@town, open, from, to) }
+
+  @reachable(@exits[from], open)
 }
 
 // How much each lane is wanted as the end of a route, if at all. A lower rank is wanted more.
@@ -200,14 +272,7 @@ pub fn Roads.best_route(self, starts: [Lane], open: LaneSet, ranks: Ranks) -> Li
   }
 
   found = @search(starts, open)
-
-  // A complete search reaches each lane of a legal route in turn, and no later than the route does.
-  prove every other: List<Lane> {
-    if is_legal(@town, starts, open, other) {
-      every i in 0..other.size { found.reaches(other[i]) and found.blocks_to(other[i]) <= i }
-    }
-  }
-
+  proof finds_every_route(found, @town, starts, open)
   found.route_to(try found.best_goal(ranks))
 }
 
