@@ -13,7 +13,7 @@ pub fn warning(made: Plan) -> Text? {
   claim terminates
 
   if made.town.streets.all(slot => slot is none) { return none }
-  if made.base(:a) is none { return "There's no depot. Move to a junction and press A." }
+  if made.town.base(:a) is none { return "There's no depot. Move to a junction and press A." }
 
   network = Roads(made.town)
   for district in District.all {
@@ -39,7 +39,7 @@ fn district_warning(made: Plan, network: Roads, district: District) -> Text? {
     return "District {district.letter} has streets but no plow."
   }
 
-  reached = reachable_from(network, made.base(district) else panic("the town has a depot"))
+  reached = reachable_from(network, made.town.base(district) else panic("the town has a depot"))
   var refills = Set<Junction>()
   for lane in lanes {
     name = link_name(link_of(lane))

@@ -41,7 +41,7 @@ pub fn Night.begin(plan: Plan) -> Night? {
       and (every lying in night.surfaces { lying == Surface { snow: 0, packed: 0, salt: 0 } })
       and every index, truck in night.plows {
         truck.place is :yard(depot)
-          and depot == plan.base(plan.orders.crews[index].district)
+          and depot == plan.town.base(plan.orders.crews[index].district)
           and truck.task is :off_duty
           and truck.salt == 1500
           and truck.odometer.total == 0
@@ -49,7 +49,7 @@ pub fn Night.begin(plan: Plan) -> Night? {
   }
 
   var plows = List<Plow>()
-  for crew in plan.orders.crews { plows.push(Plow(try plan.base(crew.district))) }
+  for crew in plan.orders.crews { plows.push(Plow(try plan.town.base(crew.district))) }
   Night { roads: Roads(plan.town), storm: plan.storm, orders: plan.orders, plows }
 }
 

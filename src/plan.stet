@@ -11,17 +11,6 @@ pub data Plan { town: Town = Town {}, storm: Storm = Storm {}, orders: Orders = 
 
 pub Plan is Json { is_saved = true }
 
-// Where a district's plows start: at its own depot, or else at the town's first.
-pub fn Plan.base(self, district: District) -> Junction? {
-  claim if @town.depots[Int(district)] is some(own) { result == own }
-  claim match result {
-    some(depot) => @town.has_depot(depot)
-    none => every depot in @town.depots { depot is none }
-  }
-
-  @town.depots[Int(district)] else @town.depots.filter_map(depot => depot).first()
-}
-
 // A change to one block of street.
 pub type Edit =
   | draw

@@ -68,6 +68,17 @@ pub fn Town.has_depot(self, junction: Junction) -> Bool {
   @depots.any(depot => depot == junction)
 }
 
+// Where a district's plows start: at its own depot, or else at the town's first.
+pub fn Town.base(self, district: District) -> Junction? {
+  claim if @depots[Int(district)] is some(own) { result == own }
+  claim match result {
+    some(depot) => @has_depot(depot)
+    none => every depot in @depots { depot is none }
+  }
+
+  @depots[Int(district)] else @depots.filter_map(depot => depot).first()
+}
+
 // Whether a driver at this junction can enter the lane.
 pub fn Town.leaves_from(self, junction: Junction, lane: Lane) -> Bool {
   claim result == @carries(lane, junction, @end_of(lane))
