@@ -1,10 +1,14 @@
 import random
+import ./advice
 import ./atlas { Atlas }
 import ./grid { Link }
 import ./model { Model, Truck }
 import ./orders { Crew, Duty }
 import ./plow { Place, Task }
-import ./sketch { at, backward, east, forward, random_crew, random_duty, random_plan, strip }
+import ./report { Report }
+import ./sketch {
+  alder_street, at, backward, east, forward, random_crew, random_duty, random_plan, south, strip,
+}
 import ./storm { millimeter, ticks_per_hour }
 import ./town { Town }
 
@@ -74,6 +78,37 @@ test "two plows that set out together share the work" {
   expect night.plows.map(truck => truck.goal()) == [forward(east(0, 0)), backward(east(0, 0))]
   night.advance(morning)
   expect night.plows.sum(truck => truck.odometer.plowing) == 800
+}
+
+// Depot B is just past the east end of district A, but down a one-way street.
+fn depot_down_one_way() -> Plan {
+  var made = alder_street()
+  made.storm.rates = [30; 10]
+  for column in 0..3 { made.apply(east(column, 0), :homes(5)) }
+  made.apply(east(0, 0), :main_road(true))
+  made.apply(south(3, 0), :draw)
+  for link in [east(3, 0), east(4, 0)] {
+    made.apply(link, :draw)
+    made.apply(link, :district(:b))
+  }
+
+  made.apply(east(3, 0), :one_way(:forward))
+  made.toggle_depot(:b, at(4, 0))
+  made
+}
+
+test "a plow fills up at its own depot, and not at a nearer one with no way back" {
+  made = depot_down_one_way()
+  var night = begun(made), refills = Set<Place>()
+  while not night.is_over() {
+    night.advance(1)
+    if night.plows[0].task is :loading { refills.add(night.plows[0].place) }
+  }
+
+  expect refills.keys() == [:yard(at(0, 0))]
+  outcome = Report(night)
+  expect outcome.homes_reached() == 15
+  expect advice.warning(made) == "District B has streets but no plow."
 }
 
 // Where a plow is, in meters east and south of the map's corner.
