@@ -1,7 +1,7 @@
 // Where a plow goes next.
 import ./grid { Lane, by_lane }
 import ./orders { Orders }
-import ./roads { Ranks, Roads, all_lanes, goal_of, is_legal }
+import ./roads { Drive, Ranks, Roads, all_lanes, goal_of, is_drivable, is_legal }
 import ./surface { Surfaces }
 import ./town { District, Town }
 
@@ -54,6 +54,19 @@ pub fn route_to_work(roads: Roads, starts: [Lane], work: Work) -> List<Lane>? {
   })
 
   roads.best_route(starts, all_lanes, ranks)
+}
+
+// Whether this is a legal route to the depot that the district's plows start from.
+pub spec fn leads_home(town: Town, district: District, route: [Lane]) -> Bool {
+  route.size > 0
+    and is_drivable(town, all_lanes, route)
+    and town.base(district) == town.end_of(goal_of(route))
+}
+
+pub spec fn can_get_home(town: Town, district: District, starts: [Lane]) -> Bool {
+  any drive: Drive {
+    leads_home(town, district, drive.lanes) and starts.has(drive.lanes[0])
+  }
 }
 
 pub spec fn leads_to_depot(town: Town, starts: [Lane], route: [Lane]) -> Bool {

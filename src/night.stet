@@ -183,6 +183,14 @@ fn Night.move_plow(edit self, index: Size) {
   claim (old self).moves_plow(self, index)
   claim (old @plows)[index].nears_refill(@plows[index], @roads.town)
 
+  // A plow never loses the way to its own depot by going for salt or being called in.
+  claim (old @plows)[index].keeps_way_home(
+    @plows[index],
+    @roads.town,
+    @now >= @orders.crews[index].start,
+    @orders.crews[index].district,
+  )
+
   crew = @orders.crews[index]
   taken = @goals_of_others(index)
   work = Work { orders: @orders, surfaces: @surfaces, district: crew.district, taken }

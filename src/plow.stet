@@ -1,13 +1,13 @@
 // One truck. It decides what to do at each junction, and can't change its mind in mid-block.
 part plow_rules
 
-import ./dispatch { Work, leads_to_depot }
+import ./dispatch { Work, can_get_home, leads_to_depot }
 import ./grid { Junction, Lane, link_of }
 import ./odometer { Odometer }
 import ./roads { Roads, goal_of, lanes_where }
 import ./storm { Tick }
 import ./surface { Surfaces }
-import ./town { Town }
+import ./town { District, Town }
 
 pub const block_meters = 400
 pub type Meters = Int where 0 <= it <= block_meters

@@ -102,6 +102,29 @@ pub spec fn Place.is_in(self, town: Town) -> Bool {
   }
 }
 
+// Whether the district's own depot is here, at the end of this lane, or some legal way on.
+pub spec fn Place.has_way_home(self, town: Town, district: District) -> Bool {
+  junction = match self {
+    :yard(yard) => yard
+    :along(lane, _) => town.end_of(lane)
+  }
+
+  town.base(district) == junction or can_get_home(town, district, @exits(town))
+}
+
+// Whether the plow, if it needs salt or has been called in, can still reach its own depot as
+// `next`.
+pub spec fn Plow.keeps_way_home(
+  self,
+  next: Plow,
+  town: Town,
+  is_on_duty: Bool,
+  district: District,
+) -> Bool {
+  if is_on_duty and not @needs_salt() { return true }
+  next.place.has_way_home(town, district) or not @place.has_way_home(town, district)
+}
+
 // All the salt that the plow has been given, whether or not it's been spread.
 pub spec fn Plow.salt_taken(self) -> Int { @salt + @salt_spread }
 
