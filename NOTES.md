@@ -1,9 +1,6 @@
 # Notes
 
 ## Open questions about the spec
-- Which depot does a plow return to for salt? Decided: the nearest, of any district, even if one-way
-  streets leave it no way back, which can cost its district the rest of the night. The evening warns of
-  that. It could go to its own instead, or to the nearest that it can get back from.
 - Does a plow clear the lanes that it crosses on the way? Decided: no. It lowers the blade only on
   the lane that it chose.
 
@@ -20,6 +17,7 @@
 9. No plow sets out before its start time, and no two are heading for or plowing the same lane.
 10. The report says that the bus can run exactly when both sides of every street marked as a bus route
     are passable, and a passable round takes them all in.
+11. A plow that can reach its own depot never loses the way to it by going for salt or being called in.
 
 ## Other rules that a user would notice
 **The town**
@@ -56,10 +54,13 @@
 - A plow goes 12 km/h plowing and 24 km/h with the blade raised, and a fifth slower on a hill.
 - A lane is cleared when the pass ends. A pass that's unfinished at 07:00 counts as plowing distance,
   but leaves its lane as it was.
-- It carries 1,500 kg of salt, and a pass takes 50 kg, or 100 kg on a hill. Below 100 kg it goes to the
-  nearest depot of any district, and fills up in about seven minutes. Depots never run out.
+- It carries 1,500 kg of salt, and a pass takes 50 kg, or 100 kg on a hill. Below 100 kg it goes to a
+  depot, and fills up in about seven minutes. Depots never run out.
+- A plow's own depot is the one that plows of its present district start from. For salt, or when it's
+  called in, it takes the nearest depot that's its own or has a legal way to its own. Only if it can
+  reach none of those does it take the nearest of any.
 - A plow that needs a depot and can't legally reach one is stranded.
-- Putting off the start of a plow that's already out sends it to the nearest depot until then. While
+- Putting off the start of a plow that's already out calls it in to a depot until then. While
   the night runs, a start is put off to the next quarter hour at least. Otherwise it moves by 15 minutes.
 
 **The report**

@@ -43,10 +43,12 @@ For any town, any storm and any orders, however they change in the night:
   no two plows ever have the same one.
 - In mid-block a plow keeps its task, and keeps moving. It begins a pass only on duty, in its own
   district, and with the salt for it.
-- A plow that's off duty or below 100 kg of salt takes a shortest legal way to a depot, with its blade
-  up. It's stranded only if there's none. One that's short of salt is full again within 2.5 minutes for
-  each block of that way, counting the one that it's on, and 7.5 minutes to load, unless the night
-  ends first.
+- A plow that's off duty or below 100 kg of salt takes a shortest legal way, with its blade up, to a depot
+  that's its own or has a legal way to its own. If it can reach none of those, any depot will do, and
+  it's stranded only if it can reach none at all. One that's short of salt is full again within 2.5
+  minutes for each block of that way, counting the one that it's on, and 7.5 minutes to load, unless
+  the night ends or its district changes first.
+- A plow that can reach its own depot never loses the way to it by going for salt or being called in.
 - A plow is always on a street or in a depot. It turns only into a lane that starts where it stands,
   and never against one-way traffic. It may take any other street that it can enter, and may turn
   back along a two-way street exactly at a depot, or where there's no other to enter.
@@ -71,7 +73,8 @@ For any town, any storm and any orders, however they change in the night:
   some are only checked as it runs, so nothing proves that the whole program never panics.
 - They end at the report's figures. The screen, and which key does what, are outside them.
 - The time to refill is proved for one stretch of ticks, as when `e` skips to the morning. Across frames
-  and changes of orders, what's proved is that each tick leaves the plow a tick nearer to being full.
+  and changes of orders, what's proved is that each tick leaves the plow a tick nearer to being full,
+  by the depots that suit its district in that tick.
 - They take a few short definitions as given, such as how streets and lanes are numbered, which orders
   belong to a lane, and how heavy the traffic is.
 - A plow chooses afresh at each junction, so nothing says that a given lane is ever cleared.

@@ -47,12 +47,12 @@ fn district_warning(made: Plan, network: Roads, district: District) -> Text? {
       return "District {district.letter}'s plows have no legal way to {name}."
     }
 
-    route = dispatch.route_to_depot(network, [lane])
+    route = dispatch.route_to_depot(network, [lane], district)
       else return "A plow on {name} has no legal way back to a depot."
     refills.add(made.town.end_of(route[route.size - 1]))
   }
 
-  // The nearest depot may be another district's, with no way back from it.
+  // A plow that can't reach its own depot takes another, which may have no way back.
   for owner in District.all {
     depot = made.town.depots[Int(owner)] else continue
     if not refills.has(depot) { continue }

@@ -79,3 +79,7 @@ pub fn Atlas.distances(self, starts: [Lane]) -> Map<Lane, Int> {
 
   found
 }
+
+pub fn Atlas.leads_to(self, starts: [Lane], junction: Junction) -> Bool {
+  @distances(starts).keys().any(lane => @side(lane).to == junction)
+}

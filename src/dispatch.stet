@@ -1,7 +1,11 @@
 // Where a plow goes next.
-import ./grid { Lane, by_lane }
+part dispatch_proofs
+
+import ./grid { Junction, Lane, by_lane }
 import ./orders { Orders }
-import ./roads { Drive, Ranks, Roads, all_lanes, goal_of, is_drivable, is_legal }
+import ./roads {
+  Drive, Ranks, Roads, all_lanes, goal_of, is_drivable, is_legal, lanes_where, reaches_by,
+}
 import ./surface { Surfaces }
 import ./town { District, Town }
 
@@ -73,20 +77,76 @@ pub spec fn leads_to_depot(town: Town, starts: [Lane], route: [Lane]) -> Bool {
   is_legal(town, starts, all_lanes, route) and town.has_depot(town.end_of(goal_of(route)))
 }
 
-// The way to the nearest depot, whichever district it belongs to.
-pub fn route_to_depot(roads: Roads, starts: [Lane]) -> List<Lane>? {
-  claim if result is some(route) { leads_to_depot(roads.town, starts, route) }
+// Whether this is the district's own depot, or has a legal way to it.
+pub spec fn is_safe(town: Town, district: District, depot: Junction) -> Bool {
+  town.base(district) == depot or any drive: Drive {
+    leads_home(town, district, drive.lanes) and town.leaves_from(depot, drive.lanes[0])
+  }
+}
+
+// Whether the route leads to a safe depot. Any will do for a plow that has no way home to lose.
+pub spec fn leads_to_fit_depot(
+  town: Town,
+  district: District,
+  starts: [Lane],
+  route: [Lane],
+) -> Bool {
+  leads_to_depot(town, starts, route)
+    and (is_safe(town, district, town.end_of(goal_of(route)))
+      or not can_get_home(town, district, starts))
+}
+
+// The way to the nearest depot that's the district's own, or has a legal way to it. If none of
+// those can be reached, it's the way to the nearest of any.
+pub fn route_to_depot(roads: Roads, starts: [Lane], district: District) -> List<Lane>? {
+  claim if result is some(route) { leads_to_fit_depot(roads.town, district, starts, route) }
 
   // No plow is left stranded while there's a way, or sent the long way round.
   claim every other: List<Lane> {
-    if leads_to_depot(roads.town, starts, other) {
+    if leads_to_depot(roads.town, starts, other) { result is not none }
+  }
+
+  claim every other: List<Lane> {
+    if leads_to_fit_depot(roads.town, district, starts, other) {
       result is some(route) and route.size <= other.size
     }
   }
 
+  prove every other: List<Lane> {
+    if leads_to_depot(roads.town, starts, other)
+        and is_safe(roads.town, district, roads.town.end_of(goal_of(other))) {
+      can_get_home(roads.town, district, starts)
+    }
+  } by {
+    gets_home_by_depot(roads.town, district, starts, other)
+  }
+
+  safe =
+    roads.town.depots.filter(slot => slot is some(depot) and has_way_home(roads, district, depot))
   ranks: Ranks = by_lane(lane => {
-    if roads.town.has_depot(roads.town.end_of(lane)) { 0 } else { none }
+    end = roads.town.end_of(lane)
+    if not roads.town.has_depot(end) { none } else if safe.has(end) { 0 } else { 1 }
   })
 
   roads.best_route(starts, all_lanes, ranks)
+}
+
+fn has_way_home(roads: Roads, district: District, depot: Junction) -> Bool {
+  claim result == is_safe(roads.town, district, depot)
+
+  home = roads.town.base(district)
+  if home == depot { return true }
+  exits = lanes_where(lane => roads.town.leaves_from(depot, lane))
+  prove every lane: Lane { exits.has(lane) == roads.town.leaves_from(depot, lane) }
+
+  reached = roads.reachable(exits, all_lanes)
+  prove every drive: Drive {
+    if leads_home(roads.town, district, drive.lanes) and exits.has(drive.lanes[0]) {
+      reached[goal_of(drive.lanes)]
+    }
+  } by {
+    reaches_by(roads.town, exits, all_lanes, drive)
+  }
+
+  any lane in 0..grid.lane_count { reached[lane] and home == roads.town.end_of(lane) }
 }

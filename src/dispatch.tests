@@ -1,5 +1,5 @@
 import ./orders { Duty }
-import ./sketch { at, backward, east, forward, snow_everywhere, strip }
+import ./sketch { at, backward, east, forward, snow_everywhere, south, strip }
 import ./town { Street }
 
 // The lane that a plow of district A chooses from the west end of the strip.
@@ -44,6 +44,24 @@ test "a dusting isn't work" {
 test "salt is fetched from the nearest depot" {
   var drawn = strip(4)
   drawn.depots[2] = at(3, 0)
-  expect route_to_depot(Roads(drawn), [forward(east(1, 0))])
+  expect route_to_depot(Roads(drawn), [forward(east(1, 0))], :a)
     == [forward(east(1, 0)), forward(east(2, 0))]
+}
+
+test "a depot with no way back is only for its own plows, and those that can reach no better" {
+  var drawn = strip(4)
+  drawn.streets[south(3, 0)] = Street {}
+  drawn.streets[east(3, 0)] = Street { one_way: :forward }
+  drawn.depots[1] = at(4, 0)
+
+  // District C has no depot, so its plows start from A.
+  (district, from, depot) = each(
+    (District.a, east(2, 0), at(0, 0)),
+    (District.b, east(2, 0), at(4, 0)),
+    (District.c, east(2, 0), at(0, 0)),
+    (District.a, east(3, 0), at(4, 0)),
+  )
+
+  route = route_to_depot(Roads(drawn), [forward(from)], district) else panic("there's a way")
+  expect route.last().map(lane => drawn.end_of(lane)) == depot
 }

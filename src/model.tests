@@ -96,17 +96,34 @@ fn Model.decide(self, edit truck: Truck, crew: Crew) {
     (first, goal) = @way_to(exits, work, lane => @plan.orders.duties[lane / 2].priority) else return
     truck.place = :along(first, 0)
     truck.task = if first == goal { :plowing } else { :heading(goal) }
-  } else if @atlas.has_depot(junction) {
+    return
+  }
+
+  depots = @depots_for(crew, junction, exits)
+  if depots.has(junction) {
     truck.place = :yard(junction)
     truck.task = if truck.salt == 1500 { :off_duty } else { :loading }
     truck.salt = min(truck.salt + 50, 1500)
   } else {
     truck.task = :stranded
-    approaches = @atlas.sides.keys().filter(lane => @atlas.has_depot(@atlas.side(lane).to))
+    approaches = @atlas.sides.keys().filter(lane => depots.has(@atlas.side(lane).to))
     (first, _) = @way_to(exits, approaches, _ => 0) else return
     truck.place = :along(first, 0)
     truck.task = :returning
   }
+}
+
+// The depots that a plow at this junction may stop at: those within its reach that are its own or
+// lead to it, or if there are none, then any.
+fn Model.depots_for(self, crew: Crew, junction: Junction, exits: [Lane]) -> List<Junction> {
+  depots = @plan.town.depots.filter_map(depot => depot)
+  own = @plan.town.depots[Int(crew.district)] else depots[0]
+  safe = depots.filter(depot => {
+    (depot == junction or @atlas.leads_to(exits, depot))
+      and (depot == own or @atlas.leads_to(@atlas.lanes_from(depot), own))
+  })
+
+  if safe.is_empty() { depots } else { safe }
 }
 
 // The best goal that can be reached, after the exit that leads to it soonest. A tie goes to the

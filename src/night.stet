@@ -95,9 +95,10 @@ pub fn Night.advance(edit self, ticks: Size) {
   // Nothing clears a lane until a plow of its district is on duty. All that falls is still there.
   claim (old self).keeps_snow(self)
 
-  // A plow that needs salt has filled right up, if there was a legal way to a depot and the time.
+  // A plow that needs salt has filled right up, given a legal way to a fit depot and the time.
   claim every index, truck in old @plows {
-    if truck.needs_salt() and truck.could_refill(@roads.town, @now - old @now) {
+    if truck.needs_salt()
+        and truck.could_refill(@roads.town, @orders.crews[index].district, @now - old @now) {
       @plows[index].salt_taken() >= truck.salt_spread + 1500
     }
   }
@@ -106,11 +107,16 @@ pub fn Night.advance(edit self, ticks: Size) {
   for done in 0..count {
     invariant @now == old @now + done and (old self).becomes(self, done)
     invariant every index, truck in old @plows {
-      if truck.needs_salt() and truck.could_refill(@roads.town, count) {
+      if truck.needs_salt()
+          and truck.could_refill(@roads.town, @orders.crews[index].district, count) {
         @plows[index].salt_taken() >= truck.salt_spread + 1500
           or (@plows[index].salt_spread == truck.salt_spread
             and @plows[index].needs_salt()
-            and @plows[index].could_refill(@roads.town, count - done))
+            and @plows[index].could_refill(
+              @roads.town,
+              @orders.crews[index].district,
+              count - done,
+            ))
       }
     }
 
@@ -123,7 +129,9 @@ fn Night.tick(edit self) {
   claim (old self).ticks_to(self)
   claim (old self).keeps_parked(self)
   claim (old self).keeps_snow(self)
-  claim every index, truck in old @plows { truck.nears_refill(@plows[index], @roads.town) }
+  claim every index, truck in old @plows {
+    truck.nears_refill(@plows[index], @roads.town, @orders.crews[index].district)
+  }
 
   // A lane changes only by the weather, and by a pass along it that ends in this tick.
   claim every lane: Lane {
@@ -140,7 +148,7 @@ fn Night.tick(edit self) {
     invariant weathered.moves_plows(self, index)
     invariant weathered.has_plan_of(self) and @now == weathered.now
     invariant every other in 0..index {
-      weathered.plows[other].nears_refill(@plows[other], @roads.town)
+      weathered.plows[other].nears_refill(@plows[other], @roads.town, @orders.crews[other].district)
     }
 
     invariant every other in index..@plows.size { @plows[other] == weathered.plows[other] }
@@ -181,7 +189,7 @@ fn Night.weather(edit self) {
 
 fn Night.move_plow(edit self, index: Size) {
   claim (old self).moves_plow(self, index)
-  claim (old @plows)[index].nears_refill(@plows[index], @roads.town)
+  claim (old @plows)[index].nears_refill(@plows[index], @roads.town, @orders.crews[index].district)
 
   // A plow never loses the way to its own depot by going for salt or being called in.
   claim (old @plows)[index].keeps_way_home(
@@ -198,6 +206,13 @@ fn Night.move_plow(edit self, index: Size) {
   @plows[index].decide(@roads, @now >= crew.start, work)
   @plows[index].drive(@roads.town, edit @surfaces)
   proof plow.salt_comes_first(
+    (old @plows)[index],
+    @plows[index],
+    @roads,
+    @now >= crew.start,
+    offered,
+  )
+  proof plow.depot_trip_is_safe(
     (old @plows)[index],
     @plows[index],
     @roads,

@@ -10,7 +10,7 @@ import ./sketch {
   alder_street, at, backward, east, forward, random_crew, random_duty, random_plan, south, strip,
 }
 import ./storm { millimeter, ticks_per_hour }
-import ./town { Town }
+import ./town { District, Town }
 
 // A strip of street on which 5 cm falls in the first hour.
 fn strip_plan(blocks: Int, crews: List<Crew>) -> Plan {
@@ -109,6 +109,16 @@ test "a plow fills up at its own depot, and not at a nearer one with no way back
   outcome = Report(night)
   expect outcome.homes_reached() == 15
   expect advice.warning(made) == "District B has streets but no plow."
+}
+
+test "a plow that's called in keeps its way to the depot of its present district" {
+  (district, depot) = each((District.a, at(0, 0)), (District.b, at(4, 0)))
+  var night = begun(depot_down_one_way())
+  night.advance(200 + 2 * 8)
+  expect night.plows[0].place == :along(forward(east(2, 0)), 50)
+  night.set_crew(0, Crew { district, start: morning })
+  night.advance(100)
+  expect night.plows[0].place == :yard(depot) and night.plows[0].task == :off_duty
 }
 
 // Where a plow is, in meters east and south of the map's corner.
@@ -242,10 +252,8 @@ fn as_modeled(truck: Plow) -> Truck {
 
 // Runs a night and its model side by side, with orders that keep changing. Returns every task that
 // was seen, with no goals.
-fn compare_night(seed: Int) -> Set<Task> {
-  var rng = random.new(seed), tasks = Set<Task>()
-  made = random_plan(edit rng)
-  var night = begun(made), model = Model(made)
+fn compare_night(made: Plan, edit rng: random.Rng) -> Set<Task> {
+  var night = begun(made), model = Model(made), tasks = Set<Task>()
   while not night.is_over() {
     if rng.chance(0.3) {
       model.plan.orders.duties[rng.below(grid.link_count)] = random_duty(edit rng)
@@ -274,7 +282,19 @@ fn compare_night(seed: Int) -> Set<Task> {
 test "whole nights agree with the model, with plows at every kind of task" {
   set_time_limit(120s)
   var tasks = Set<Task>()
-  for seed in 0..8 { tasks.add_all(compare_night(seed)) }
+  for seed in 0..8 {
+    var rng = random.new(seed)
+    made = random_plan(edit rng)
+    tasks.add_all(compare_night(made, edit rng))
+  }
+
   expect tasks
     == Set.of([Task.off_duty, :waiting, :heading(0), :plowing, :returning, :loading, :stranded])
+}
+
+test "whole nights agree with the model, in villages with no way back from their east end" {
+  var rng = random.new(each(0..12)), made = sketch.random_village(edit rng)
+  for row in 0..2 { made.apply(east(2, row), :one_way(:forward)) }
+  made.town.depots = [at(0, 0), at(3, 0), none, at(rng.below(5), 1)]
+  _ = compare_night(made, edit rng)
 }

@@ -1,10 +1,10 @@
 // One truck. It decides what to do at each junction, and can't change its mind in mid-block.
 part plow_rules
 
-import ./dispatch { Work, can_get_home, leads_to_depot }
+import ./dispatch { Work, can_get_home, is_safe, leads_home, leads_to_depot, leads_to_fit_depot }
 import ./grid { Junction, Lane, link_of }
 import ./odometer { Odometer }
-import ./roads { Roads, goal_of, lanes_where }
+import ./roads { Drive, Roads, goal_of, lanes_where }
 import ./storm { Tick }
 import ./surface { Surfaces }
 import ./town { District, Town }
@@ -131,7 +131,7 @@ pub fn Plow.decide(edit self, roads: Roads, is_on_duty: Bool, work: Work) {
   if is_on_duty and not @needs_salt() {
     @seek_work(roads, work)
   } else {
-    @seek_depot(roads, junction)
+    @seek_depot(roads, junction, work.district)
   }
 }
 
@@ -149,14 +149,15 @@ fn Plow.seek_work(edit self, roads: Roads, work: Work) {
   @task = if route[0] == goal { :plowing } else { :heading(goal) }
 }
 
-fn Plow.seek_depot(edit self, roads: Roads, junction: Junction) {
+fn Plow.seek_depot(edit self, roads: Roads, junction: Junction, district: District) {
   proved require @place.junction(roads.town) == junction
 
+  // A depot where it stands will always do. If that has no way to its own, no depot beyond it has.
   if roads.town.has_depot(junction) {
     @place = :yard(junction)
     @task = if @salt < hopper_size { :loading } else { :off_duty }
     @salt = min(@salt + load_per_tick, hopper_size)
-  } else if dispatch.route_to_depot(roads, @place.exits(roads.town)) is some(route) {
+  } else if dispatch.route_to_depot(roads, @place.exits(roads.town), district) is some(route) {
     @place = :along(route[0], 0)
     @task = :returning
   } else {

@@ -23,7 +23,7 @@ pub spec fn Plow.decides(self, next: Plow, roads: Roads, is_on_duty: Bool, work:
       and next.salt == min(@salt + 50, 1500)
       and next.task == if @salt < 1500 { :loading } else { :off_duty }
   } else {
-    next.salt == @salt and @heads_for_depot(next, roads.town)
+    next.salt == @salt and @heads_for_depot(next, roads.town, work.district)
   }
 }
 
@@ -44,8 +44,9 @@ pub spec fn Plow.heads_for_work(self, next: Plow, roads: Roads, work: Work) -> B
   }
 }
 
-// It takes the first lane of a shortest route to a depot. It's stranded only when there's no route.
-pub spec fn Plow.heads_for_depot(self, next: Plow, town: Town) -> Bool {
+// It takes the first lane of a shortest route to a fit depot. It's stranded only when there's no
+// route to any depot.
+pub spec fn Plow.heads_for_depot(self, next: Plow, town: Town, district: District) -> Bool {
   starts = @place.exits(town)
   if next.task is :stranded {
     return next.place == @place
@@ -53,10 +54,10 @@ pub spec fn Plow.heads_for_depot(self, next: Plow, town: Town) -> Bool {
   }
 
   next.task is :returning and any route: List<Lane> {
-    leads_to_depot(town, starts, route)
+    leads_to_fit_depot(town, district, starts, route)
       and next.place == :along(route[0], 0)
       and every other: List<Lane> {
-        if leads_to_depot(town, starts, other) { route.size <= other.size }
+        if leads_to_fit_depot(town, district, starts, other) { route.size <= other.size }
       }
   }
 }
@@ -128,9 +129,9 @@ pub spec fn Plow.keeps_way_home(
 // All the salt that the plow has been given, whether or not it's been spread.
 pub spec fn Plow.salt_taken(self) -> Int { @salt + @salt_spread }
 
-// Whether that many ticks are enough to finish this block, take some legal way to a depot and fill
-// up, even at the slowest speed, which is ten ticks to a block.
-pub spec fn Plow.could_refill(self, town: Town, ticks: Int) -> Bool {
+// Whether that many ticks are enough to finish this block, take some legal way to a fit depot and
+// fill up, even at the slowest speed, which is ten ticks to a block.
+pub spec fn Plow.could_refill(self, town: Town, district: District, ticks: Int) -> Bool {
   (junction, meters_left) = match @place {
     :yard(yard) => (yard, 0)
     :along(lane, meters) => (town.end_of(lane), block_meters - meters)
@@ -139,16 +140,47 @@ pub spec fn Plow.could_refill(self, town: Town, ticks: Int) -> Bool {
   spare = ticks - meters_left.ceil_div(40) - (1500 - @salt).ceil_div(50)
   if town.has_depot(junction) { return spare >= 0 }
   any route: List<Lane> {
-    leads_to_depot(town, @place.exits(town), route) and 10 * route.size <= spare
+    leads_to_fit_depot(town, district, @place.exits(town), route) and 10 * route.size <= spare
   }
 }
 
 // Whether the plow, if it needs salt, has spent this tick on getting it.
-pub spec fn Plow.nears_refill(self, next: Plow, town: Town) -> Bool {
+pub spec fn Plow.nears_refill(self, next: Plow, town: Town, district: District) -> Bool {
   next.salt_taken() >= @salt_taken() and every ticks: Tick {
-    if @needs_salt() and @could_refill(town, ticks) {
+    if @needs_salt() and @could_refill(town, district, ticks) {
       next.salt_spread == @salt_spread
-        and (next.salt == 1500 or (next.needs_salt() and next.could_refill(town, ticks - 1)))
+        and (next.salt == 1500
+          or (next.needs_salt() and next.could_refill(town, district, ticks - 1)))
+    }
+  }
+}
+
+// A plow that's sent to a depot keeps its way home, because the depot has one.
+pub proof fn depot_trip_is_safe(
+  truck: Plow,
+  next: Plow,
+  roads: Roads,
+  is_on_duty: Bool,
+  work: Work,
+) {
+  require truck.place.is_in(roads.town) and truck.takes_turn(next, roads, is_on_duty, work)
+  claim truck.keeps_way_home(next, roads.town, is_on_duty, work.district)
+
+  prove every route: List<Lane> {
+    if leads_to_depot(roads.town, truck.place.exits(roads.town), route)
+        and is_safe(roads.town, work.district, roads.town.end_of(goal_of(route)))
+        and next.place is :along(lane, _)
+        and lane == route[0] {
+      next.place.has_way_home(roads.town, work.district)
+    }
+  } by {
+    if route.size > 1 {
+      dispatch.gets_home_by_depot(
+        roads.town,
+        work.district,
+        next.place.exits(roads.town),
+        route[1..],
+      )
     }
   }
 }
@@ -156,15 +188,26 @@ pub spec fn Plow.nears_refill(self, next: Plow, town: Town) -> Bool {
 // No orders and no other work keep a plow from its salt.
 pub proof fn salt_comes_first(truck: Plow, next: Plow, roads: Roads, is_on_duty: Bool, work: Work) {
   require truck.place.is_in(roads.town) and truck.takes_turn(next, roads, is_on_duty, work)
-  claim truck.nears_refill(next, roads.town)
+  claim truck.nears_refill(next, roads.town, work.district)
+
+  starts = truck.place.exits(roads.town)
+  if next.place is :along(entered, _) and starts.has(entered) {
+    dispatch.gets_home_by_lane(
+      roads.town,
+      work.district,
+      starts,
+      entered,
+      next.place.exits(roads.town),
+    )
+  }
 
   // What's left of a way to a depot is a way to it from the next junction.
   prove every route: List<Lane> {
-    if leads_to_depot(roads.town, truck.place.exits(roads.town), route)
+    if leads_to_fit_depot(roads.town, work.district, truck.place.exits(roads.town), route)
         and route.size > 1
         and next.place is :along(lane, _)
         and lane == route[0] {
-      leads_to_depot(roads.town, next.place.exits(roads.town), route[1..])
+      leads_to_fit_depot(roads.town, work.district, next.place.exits(roads.town), route[1..])
     }
   }
 }

@@ -271,6 +271,12 @@ pub fn Roads.best_route(self, starts: [Lane], open: LaneSet, ranks: Ranks) -> Li
     }
   }
 
+  claim every other: Drive {
+    if is_legal(@town, starts, open, other.lanes) and ranks[goal_of(other.lanes)] is some(rank) {
+      result is some(route) and ranks[goal_of(route)] is some(best) and best <= rank
+    }
+  }
+
   found = @search(starts, open)
   proof finds_every_route(found, @town, starts, open)
   found.route_to(try found.best_goal(ranks))
