@@ -121,6 +121,47 @@ test "a plow that's called in keeps its way to the depot of its present district
   expect night.plows[0].place == :yard(depot) and night.plows[0].task == :off_duty
 }
 
+// The far block of Alder St is the most urgent. 3 cm falls, and then the plows set out.
+fn urgent_far_end(plows: Int) -> Plan {
+  var made = alder_street()
+  made.apply(east(2, 0), :priority(1))
+  made.storm.rates[0] = 30
+  made.orders.crews = List.filled(plows, Crew { start: ticks_per_hour })
+  made
+}
+
+fn finished(made: Plan) -> Night {
+  var night = begun(made)
+  night.advance(morning)
+  night
+}
+
+// Each plow's meters, plowing and with the blade raised.
+fn Night.distances(self) -> List<(Int, Int)> {
+  @plows.map(truck => (truck.odometer.plowing, truck.odometer.raised))
+}
+
+test "a plow clears its own lanes on the way to a more urgent one" {
+  night = finished(urgent_far_end(1))
+  expect night.distances() == [(2400, 0)] and night.plows[0].salt_spread == 300
+}
+
+test "a plow crosses another district's lanes with its blade up" {
+  var made = urgent_far_end(1)
+  made.apply(east(1, 0), :district(:b))
+  night = finished(made)
+  expect night.distances() == [(1600, 800)] and night.plows[0].salt_spread == 200
+  for lane in [forward(east(1, 0)), backward(east(1, 0))] {
+    expect night.surfaces[lane].snow == 30 * millimeter
+  }
+}
+
+test "two plows that go the same way plow no lane twice" {
+  night = finished(urgent_far_end(2))
+  expect night.distances() == [(1200, 800), (1200, 1200)]
+  expect night.surfaces.all(lying => lying.snow == 0)
+}
+
 // Where a plow is, in meters east and south of the map's corner.
 fn coordinates(drawn: Town, place: Place) -> (Int, Int) {
   (from, to, meters) = match place {
