@@ -199,6 +199,16 @@ fn Night.move_plow(edit self, index: Size) {
     @orders.crews[index].district,
   )
 
+  // A plow that's heading for work never enters, with its blade up, an uncleared lane of its
+  // district that no other plow is heading for or plowing.
+  claim if (old @plows)[index].place.junction(@roads.town) is not none
+      and @plows[index].task is :heading(_)
+      and @plows[index].place is :along(lane, _)
+      and @orders.duty(lane).district == @orders.crews[index].district
+      and (old @surfaces)[lane].is_uncleared() {
+    (old self).is_goal_of_another(index, lane)
+  }
+
   crew = @orders.crews[index]
   taken = @goals_of_others(index)
   work = Work { orders: @orders, surfaces: @surfaces, district: crew.district, taken }
