@@ -1,8 +1,7 @@
 # Notes
 
 ## Open questions about the spec
-- Does a plow clear the lanes that it crosses on the way? Decided: no. It lowers the blade only on
-  the lane that it chose.
+None.
 
 ## Rules that must always hold
 1. A plow heads for the highest-priority uncleared lane in its district that it can legally reach,
@@ -18,6 +17,8 @@
 10. The report says that the bus can run exactly when both sides of every street marked as a bus route
     are passable, and a passable round takes them all in.
 11. A plow that can reach its own depot never loses the way to it by going for salt or being called in.
+12. A plow that's heading for work never enters, with its blade up, an uncleared lane of its district
+    that no other plow is heading for or plowing.
 
 ## Other rules that a user would notice
 **The town**
@@ -46,7 +47,13 @@
 - A plow starts at its district's depot, or at the first depot if its district has none.
 - A legal route keeps to its side, obeys one-way streets, and turns round only at a dead end or a depot.
 - A plow passes over a lane that another is heading for or plowing, even for one of lower priority.
-- It enters a one-way trap that has work in it. The evening warns of that.
+- Where the next lane of its route is an uncleared one of its district, of any priority, that no other
+  plow is heading for or plowing, it makes an ordinary pass there. Meanwhile others leave alone both
+  that lane and its goal, and the panels show it as plowing, with the goal that it's heading for.
+  On the way to a depot the blade stays up.
+- The route takes no account of what could be plowed along it. So on a one-way street a plow may drive
+  the cleared side, beside one that isn't.
+- A plow enters a one-way trap that has work in it. The evening warns of that.
 - Among lanes of equal priority it takes the one that's fewest blocks away. It may drive through any
   district and any depth of snow. With nothing to do, it waits where it is.
 - Plows choose in the fleet's order. A tie between lanes goes to east-west streets first, and then to

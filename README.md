@@ -11,7 +11,7 @@ morning report shows which homes can reach a main road, and how much driving cle
 
 It needs a terminal of at least 80 by 24. If the file isn't there yet, you start with a sample town.
 Press Enter to run the night, or `e` to skip to the report, and then `r` to plan again. The sample's
-plan leaves 107 of 259 homes cut off, and the same three plows can get everyone out.
+plan leaves 56 of 259 homes cut off, and the same three plows can get everyone out.
 
 | Where | Keys |
 |-|-|
@@ -41,6 +41,8 @@ For any town, any storm and any orders, however they change in the night:
   priority and is fewer blocks away. It waits only if it can reach none.
 - The lanes left out of that choice are exactly those that other plows are heading for or plowing, and
   no two plows ever have the same one.
+- On that route it lowers the blade exactly where the next lane is an uncleared one of its district, of
+  any priority, that no other plow is heading for or plowing. It's still heading for the lane it chose.
 - In mid-block a plow keeps its task, and keeps moving. It begins a pass only on duty, in its own
   district, and with the salt for it.
 - A plow that's off duty or below 100 kg of salt takes a shortest legal way, with its blade up, to a depot

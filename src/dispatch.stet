@@ -24,6 +24,13 @@ pub spec fn Work.includes(self, lane: Lane) -> Bool {
     and not @taken.has(lane)
 }
 
+pub fn Work.has(self, lane: Lane) -> Bool {
+  claim result == @includes(lane)
+
+  is_mine = @orders.duty(lane).district == @district and not @taken.has(lane)
+  is_mine and @surfaces[lane].is_uncleared()
+}
+
 // Whether this is a legal route to a lane of the work, and no legal route leads to one of higher
 // priority, or in fewer blocks to one of the same.
 pub spec fn Work.is_best(self, roads: Roads, starts: [Lane], route: [Lane]) -> Bool {
@@ -52,10 +59,16 @@ pub fn route_to_work(roads: Roads, starts: [Lane], work: Work) -> List<Lane>? {
   }
 
   ranks: Ranks = by_lane(lane => {
-    duty = work.orders.duty(lane)
-    is_mine = duty.district == work.district and not work.taken.has(lane)
-    if is_mine and work.surfaces[lane].is_uncleared() { duty.priority } else { none }
+    if work.has(lane) { work.orders.duty(lane).priority } else { none }
   })
+
+  prove every lane: Lane {
+    if work.includes(lane) {
+      ranks[lane] == work.orders.duty(lane).priority
+    } else {
+      ranks[lane] is none
+    }
+  }
 
   roads.best_route(starts, all_lanes, ranks)
 }

@@ -72,7 +72,9 @@ fn weather(edit lying: Surface, street: Street, snowfall: Int, hours_in: Int) {
 pub fn Model.lying(self, lane: Lane) -> Surface { @lanes.get(lane) else Surface {} }
 
 fn Truck.holds(self, lane: Lane) -> Bool {
-  @task == :heading(lane) or (@task is :plowing and @place is :along(on, _) and on == lane)
+  @task == :heading(lane)
+    or @task == :plowing(lane)
+    or (@task is :plowing(_) and @place is :along(on, _) and on == lane)
 }
 
 fn Model.is_work(self, lane: Lane, crew: Crew) -> Bool {
@@ -95,7 +97,7 @@ fn Model.decide(self, edit truck: Truck, crew: Crew) {
     work = @lanes.keys().filter(lane => @is_work(lane, crew))
     (first, goal) = @way_to(exits, work, lane => @plan.orders.duties[lane / 2].priority) else return
     truck.place = :along(first, 0)
-    truck.task = if first == goal { :plowing } else { :heading(goal) }
+    truck.task = if work.has(first) { :plowing(goal) } else { :heading(goal) }
     return
   }
 
@@ -141,10 +143,10 @@ fn Model.drive(edit self, edit truck: Truck) {
   if done == 400 { return }
 
   is_hill = @atlas.side(lane).street.is_hill
-  meters_an_hour = if truck.task is :plowing { 12_000 } else { 24_000 }
+  meters_an_hour = if truck.task is :plowing(_) { 12_000 } else { 24_000 }
   meters = min(meters_an_hour / hour * (if is_hill { 4 } else { 5 }) / 5, 400 - done)
   truck.place = :along(lane, done + meters)
-  if truck.task is not :plowing {
+  if truck.task is not :plowing(_) {
     truck.raised += meters
     return
   }

@@ -25,7 +25,7 @@ pub type Night {
   // No two plows are heading for or plowing the same lane.
   claim every index, truck in @plows {
     every other, rival in @plows {
-      if other != index and truck.goal() is not none { rival.goal() != truck.goal() }
+      other == index or every lane: Lane { not (truck.holds(lane) and rival.holds(lane)) }
     }
   }
 
@@ -206,11 +206,11 @@ fn Night.move_plow(edit self, index: Size) {
       and @plows[index].place is :along(lane, _)
       and @orders.duty(lane).district == @orders.crews[index].district
       and (old @surfaces)[lane].is_uncleared() {
-    (old self).is_goal_of_another(index, lane)
+    (old self).is_held_by_another(index, lane)
   }
 
   crew = @orders.crews[index]
-  taken = @goals_of_others(index)
+  taken = @held_by_others(index)
   work = Work { orders: @orders, surfaces: @surfaces, district: crew.district, taken }
   spec offered = work
   @plows[index].decide(@roads, @now >= crew.start, work)
@@ -231,13 +231,13 @@ fn Night.move_plow(edit self, index: Size) {
   )
 }
 
-fn Night.goals_of_others(self, index: Size) -> List<Lane> {
-  claim every lane: Lane { result.has(lane) == @is_goal_of_another(index, lane) }
+fn Night.held_by_others(self, index: Size) -> List<Lane> {
+  claim every lane: Lane { result.has(lane) == @is_held_by_another(index, lane) }
 
-  var goals = List<Lane>()
+  var lanes = List<Lane>()
   for other, truck in @plows {
-    if other != index and truck.goal() is some(goal) { goals.push(goal) }
+    if other != index { lanes.append(truck.held_lanes()) }
   }
 
-  goals
+  lanes
 }

@@ -58,7 +58,7 @@ test "a plow sets out at its start time, which can be brought forward" {
   night.advance(1)
   expect night.plows[0].task == :off_duty
   night.advance(1)
-  expect night.plows[0].task == :plowing
+  expect night.plows[0].task == :plowing(forward(east(0, 0)))
 }
 
 test "a change of priority is obeyed at the next junction" {
@@ -107,7 +107,7 @@ test "a plow fills up at its own depot, and not at a nearer one with no way back
 
   expect refills.keys() == [:yard(at(0, 0))]
   outcome = Report(night)
-  expect outcome.homes_reached() == 15
+  expect outcome.homes_reached() == 15 and (outcome.plowing, outcome.raised) == (34_800, 6_800)
   expect advice.warning(made) == "District B has streets but no plow."
 }
 
@@ -188,7 +188,7 @@ fn check_choice(before: Night, after: Night, index: Size) {
     before.orders.duties[lane / 2].district == crew.district
       and before.surfaces[lane].is_uncleared()
       and every other in 0..before.plows.size {
-        other == index or before.plows[other].goal() != lane
+        other == index or not before.plows[other].held_lanes().has(lane)
       }
   })
 
@@ -271,8 +271,8 @@ fn watch_night(seed: Int) {
       expect passes.has(lane) or lying.snow + lying.packed >= was.snow + was.packed or was.salt > 0
     }
 
-    goals = night.plows.filter_map(truck => truck.goal())
-    expect Set.of(goals).size == goals.size
+    held = night.plows.flat_map(truck => truck.held_lanes())
+    expect Set.of(held).size == held.size
   }
 }
 
@@ -313,7 +313,11 @@ fn compare_night(made: Plan, edit rng: random.Rng) -> Set<Task> {
     expect night.now == model.now and night.plows.map(as_modeled) == model.trucks
     for lane, lying in night.surfaces { expect lying == model.lying(lane) }
     for truck in night.plows {
-      tasks.add(if truck.task is :heading(_) { :heading(0) } else { truck.task })
+      tasks.add(match truck.task {
+        :heading(_) => :heading(0)
+        :plowing(_) => :plowing(0)
+        else => truck.task
+      })
     }
   }
 
@@ -330,7 +334,7 @@ test "whole nights agree with the model, with plows at every kind of task" {
   }
 
   expect tasks
-    == Set.of([Task.off_duty, :waiting, :heading(0), :plowing, :returning, :loading, :stranded])
+    == Set.of([Task.off_duty, :waiting, :heading(0), :plowing(0), :returning, :loading, :stranded])
 }
 
 test "whole nights agree with the model, in villages with no way back from their east end" {

@@ -109,7 +109,7 @@ pub fn draw_plows(edit frame: Frame, scale: Scale, night: Night) {
       :along(lane, meters) => cell_along(night.roads.town, scale, lane, meters)
     }
 
-    map.put(edit frame, column, row, "{index + 1}", plow_style(truck.task is :plowing))
+    map.put(edit frame, column, row, "{index + 1}", plow_style(truck.task is :plowing(_)))
   }
 }
 

@@ -49,13 +49,13 @@ spec fn Night.moves_plows(self, next: Night, count: Int) -> Bool {
 }
 
 // The plow takes its turn by its own district and start time, and passes over just the lanes that
-// are other plows' goals. Nothing else changes, but a lane whose pass it finishes.
+// other plows hold. Nothing else changes, but a lane whose pass it finishes.
 spec fn Night.moves_plow(self, next: Night, index: Int) -> Bool {
   if not (0 <= index < @plows.size and @has_plan_of(next) and next.now == @now) { return false }
 
   (truck, moved, crew) = (@plows[index], next.plows[index], @orders.crews[index])
   obeys_orders = any taken: List<Lane> {
-    (every lane: Lane { taken.has(lane) == @is_goal_of_another(index, lane) })
+    (every lane: Lane { taken.has(lane) == @is_held_by_another(index, lane) })
       and truck.takes_turn(moved, @roads, @now >= crew.start, Work {
         orders: @orders,
         surfaces: @surfaces,
@@ -70,8 +70,8 @@ spec fn Night.moves_plow(self, next: Night, index: Int) -> Bool {
   }
 }
 
-spec fn Night.is_goal_of_another(self, index: Int, lane: Lane) -> Bool {
-  any other, truck in @plows { other != index and truck.goal() == lane }
+spec fn Night.is_held_by_another(self, index: Int, lane: Lane) -> Bool {
+  any other, truck in @plows { other != index and truck.holds(lane) }
 }
 
 // Whether some plow finishes a pass along the lane, between this night and the next.

@@ -92,7 +92,7 @@ table task_name(task: Task) -> Str {
   :off_duty   => "off duty"
   :waiting    => "waiting"
   :heading(_) => "en route"
-  :plowing    => "plowing"
+  :plowing(_) => "plowing"
   :returning  => "to depot"
   :loading    => "loading"
   :stranded   => "stranded"

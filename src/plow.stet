@@ -24,10 +24,10 @@ pub type Place = yard(Junction) | along(Lane, Meters)
 
 pub type Task =
   | off_duty
-  | waiting  // It can't reach any work.
-  | heading(goal: Lane)
-  | plowing
-  | returning  // to a depot
+  | waiting              // It can't reach any work.
+  | heading(goal: Lane)  // with the blade up
+  | plowing(goal: Lane)  // It's plowing its goal, or a lane on the way there.
+  | returning            // to a depot
   | loading
   | stranded  // It needs a depot, and can't reach one.
 
@@ -39,7 +39,7 @@ pub type Plow {
   pub readonly odometer: Odometer = Odometer(),
 }
   // A plow that's in the middle of a pass has the salt to finish it.
-  claim if @task is :plowing and @place is :along(_, meters) and meters < block_meters {
+  claim if @task is :plowing(_) and @place is :along(_, meters) and meters < block_meters {
     @salt >= hill_dose
   }
 
@@ -48,7 +48,7 @@ pub type Plow {
   // The blade is never lowered or raised in mid-block, so the plowing distance is whole lanes, and
   // the part of this one that's done.
   claim @odometer.plowing % block_meters
-    == if @task is :plowing and @place is :along(_, meters) { meters % block_meters } else { 0 }
+    == if @task is :plowing(_) and @place is :along(_, meters) { meters % block_meters } else { 0 }
 
 pub fn Plow.new(depot: Junction) -> Plow { Plow { place: :yard(depot) } }
 
@@ -88,16 +88,22 @@ pub fn Place.exits(self, town: Town) -> List<Lane> {
   }
 }
 
-// The lane that the plow is heading for or plowing.
+// The lane that the plow chose at its last junction.
 pub fn Plow.goal(self) -> Lane? {
   claim every lane: Lane {
-    (result == lane)
-      == (@task == :heading(lane) or (@task is :plowing and @place is :along(on, _) and on == lane))
+    (result == lane) == (@task == :heading(lane) or @task == :plowing(lane))
   }
 
-  if @task is :heading(goal) { return goal }
-  if @task is :plowing and @place is :along(lane, _) { return lane }
-  none
+  if @task is :heading(goal) | :plowing(goal) { goal } else { none }
+}
+
+// The lanes that other plows leave alone: its goal, and the one that it's plowing.
+pub fn Plow.held_lanes(self) -> List<Lane> {
+  claim every lane: Lane { result.has(lane) == @holds(lane) }
+
+  goal = @goal() else return []
+  if @task is :plowing(_) and @place is :along(lane, _) and lane != goal { return [goal, lane] }
+  [goal]
 }
 
 // A plow that has begun to load fills right up.
@@ -112,7 +118,7 @@ pub fn Plow.decide(edit self, roads: Roads, is_on_duty: Bool, work: Work) {
   claim (old self).decides(self, roads, is_on_duty, work)
 
   // A pass begins only at the start of a lane that's part of its work, on duty and with salt.
-  claim if @task is :plowing and self != old self {
+  claim if @task is :plowing(_) and self != old self {
     @place is :along(lane, 0) and work.includes(lane) and is_on_duty and @salt >= hill_dose
   }
 
@@ -146,7 +152,7 @@ fn Plow.seek_work(edit self, roads: Roads, work: Work) {
 
   goal = route[route.size - 1]
   @place = :along(route[0], 0)
-  @task = if route[0] == goal { :plowing } else { :heading(goal) }
+  @task = if work.has(route[0]) { :plowing(goal) } else { :heading(goal) }
 }
 
 fn Plow.seek_depot(edit self, roads: Roads, junction: Junction, district: District) {
@@ -182,7 +188,7 @@ pub fn Plow.drive(edit self, town: Town, edit surfaces: Surfaces) {
   if done == block_meters { return }
 
   street = town.streets[link_of(lane)] else panic("a plow only enters a lane that exists")
-  is_blade_down = @task is :plowing
+  is_blade_down = @task is :plowing(_)
   meters = min(speed(is_blade_down, street.is_hill), block_meters - done)
   @place = :along(lane, done + meters)
   @odometer.record(meters, is_blade_down)

@@ -1,5 +1,6 @@
-import ./orders { Orders }
+import ./orders { Duty, Orders }
 import ./sketch { at, backward, east, forward, snow_everywhere, strip }
+import ./storm { millimeter }
 import ./town { Street }
 
 // One plow in a town where the snow has stopped.
@@ -31,9 +32,34 @@ test "a pass clears one side of the street, when it ends" {
   expect scene.plow.task == :waiting and scene.plow.odometer.total == 800
 }
 
-test "the blade is raised on the way to a lane of higher priority" {
+test "a lane on the way gets an ordinary pass, and is held along with the goal" {
+  var drawn = strip(2)
+  drawn.streets[east(0, 0)] = Street { is_hill: true }
+  var scene = scene_in(drawn)
+  scene.orders.duties[east(1, 0)].priority = 1
+  scene.run(9)
+  expect scene.cleared().is_empty() and scene.plow.goal() == forward(east(1, 0))
+  expect scene.plow.held_lanes() == [forward(east(1, 0)), forward(east(0, 0))]
+  scene.run(1)
+  expect scene.cleared() == [forward(east(0, 0))] and scene.plow.salt_spread == 100
+  expect scene.plow.odometer.plowing == 400 and scene.plow.odometer.raised == 0
+}
+
+test "a plow that runs low on the way gives up its goal, and raises its blade" {
+  var scene = scene_in(strip(3), salt: 100)
+  scene.orders.duties[east(2, 0)].priority = 1
+  scene.run(8 + 5 * 4)
+  expect scene.cleared() == [forward(east(0, 0))]
+  expect scene.plow.task == :returning and scene.plow.held_lanes().is_empty()
+}
+
+test "the blade is raised over a dusting, on the way to a lane that needs it" {
   var scene = scene_in(strip(3))
   scene.orders.duties[east(2, 0)].priority = 1
+  for column in 0..2 {
+    scene.surfaces[forward(east(column, 0))].snow = 24 * millimeter
+  }
+
   scene.run(4 + 4 + 8)
   expect scene.cleared() == [forward(east(2, 0))]
   expect scene.plow.odometer.raised == 800 and scene.plow.odometer.plowing == 400
@@ -87,8 +113,9 @@ test "a pass that's under way is finished, though the lane goes to another distr
 test "the blade stays up on a lane that becomes urgent in mid-block" {
   var scene = scene_in(strip(2))
   scene.orders.duties[east(1, 0)].priority = 2
+  scene.orders.duties[east(0, 0)].district = :b
   scene.run(2)
-  scene.orders.duties[east(0, 0)].priority = 1
+  scene.orders.duties[east(0, 0)] = Duty { district: :a, priority: 1 }
   scene.run(2)
   expect scene.cleared().is_empty() and scene.plow.odometer.raised == 400
 }

@@ -27,8 +27,8 @@ pub spec fn Plow.decides(self, next: Plow, roads: Roads, is_on_duty: Bool, work:
   }
 }
 
-// It takes the first lane of the best route, and lowers the blade only if that lane is its goal. It
-// waits only when it can't reach any work.
+// It takes the first lane of the best route, and lowers the blade exactly if that lane is part of
+// its work. It waits only when it can't reach any work.
 pub spec fn Plow.heads_for_work(self, next: Plow, roads: Roads, work: Work) -> Bool {
   starts = @place.exits(roads.town)
   goal = next.goal()
@@ -40,7 +40,7 @@ pub spec fn Plow.heads_for_work(self, next: Plow, roads: Roads, work: Work) -> B
     work.is_best(roads, starts, route)
       and goal_of(route) == goal
       and next.place == :along(route[0], 0)
-      and (next.task is :plowing) == (route[0] == goal)
+      and (next.task is :plowing(_)) == work.includes(route[0])
   }
 }
 
@@ -76,19 +76,28 @@ pub spec fn Plow.drives(self, next: Plow, town: Town) -> Bool {
     and min(before + 40, block_meters) <= after <= before + 100
     and next.odometer.total == @odometer.total + after - before
     and next.odometer.plowing
-      == @odometer.plowing + if @task is :plowing { after - before } else { 0 }
+      == @odometer.plowing + if @task is :plowing(_) { after - before } else { 0 }
     and next.salt == @salt - dose
     and next.salt_spread == @salt_spread + dose
 }
 
 // Whether this plow came to the end of the lane with its blade down, in becoming `next`.
 pub spec fn Plow.finishes_pass(self, next: Plow, lane: Lane) -> Bool {
-  next.task is :plowing and next.place == :along(lane, block_meters) and next.place != @place
+  next.task is :plowing(_) and next.place == :along(lane, block_meters) and next.place != @place
 }
 
 // Whether a pass along this lane is under way.
 pub spec fn Plow.is_plowing(self, lane: Lane) -> Bool {
-  @task is :plowing and @place is :along(on, meters) and on == lane and meters < block_meters
+  @task is :plowing(_) and @place is :along(on, meters) and on == lane and meters < block_meters
+}
+
+// Whether the plow is heading for this lane, or plowing it.
+pub spec fn Plow.holds(self, lane: Lane) -> Bool {
+  match @task {
+    :heading(goal) => goal == lane
+    :plowing(goal) => goal == lane or (@place is :along(on, _) and on == lane)
+    else => false
+  }
 }
 
 pub spec fn Plow.is_parked(self) -> Bool {

@@ -64,6 +64,7 @@ test "the bus waits for both sides of its route, and for no street that its roun
   made.storm.rates[0] = 100
   made.town.streets[east(1, 0)] = Street { is_bus_route: true, is_hill: true }
   made.orders.duties[east(1, 0)].priority = 1
+  for link in [east(0, 0), east(2, 0)] { made.orders.duties[link].district = :b }
 
   // The plow takes 4 ticks to get there, and 10 for each side. With no depot at 3rd Ave, it needs
   // 10 more between them to turn round on the hill, where the bus can't follow.

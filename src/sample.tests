@@ -13,7 +13,9 @@ test "every home could get out before the storm" {
 
 test "the sample's own plan leaves homes cut off and the bus stuck" {
   outcome = morning_after(plan())
-  expect outcome.homes == 259 and outcome.homes_cut_off == 107 and outcome.bus_lanes_blocked == 2
+  expect outcome.homes == 259 and outcome.homes_cut_off == 56 and outcome.cut_off.size == 11
+  expect outcome.bus_lanes_blocked == 2
+  expect (outcome.plowing, outcome.raised, outcome.salt_spread) == (137_400, 150_700, 19_000)
 }
 
 test "the same three plows can get everyone out" {

@@ -51,6 +51,17 @@ test "the panels follow the storm, each plow and each side of a street" {
   expect screen.shows("→ Dover St, 2nd-3rd")
 }
 
+test "a plow that's clearing a lane on its way is shown as plowing, with the goal beyond" {
+  var made = sketch.alder_street()
+  made.apply(sketch.east(2, 0), :priority(1))
+  made.storm.rates[0] = 30
+  var screen = Screen(made)
+  screen.press("\r\t\t")
+  screen.app.advance(200)  // That's when 2.5 cm has fallen.
+  expect screen.shows("1 A 21:00 100% plowing") and screen.shows("Goal, at priority 1")
+  expect screen.shows("→ Alder St, 3rd-4th")
+}
+
 test "the help fits the screen, and holds the night still" {
   var screen = Screen()
   screen.press("\r?")
