@@ -40,7 +40,6 @@ pub fn has_no_way_round(roads: Roads, open: LaneSet) -> Bool {
   prove every lane: Lane { is_bus_lane(roads.town, lane) == marked.has(link_of(lane)) }
 
   first = marked.first() else return false
-  prove is_bus_lane(roads.town, lane_on(first, :forward))
   proof round_needs_just_a_hub(roads.town, open, marked)
   not sides(first).any(hub => serves_all(roads, open, hub, marked))
 }

@@ -41,9 +41,6 @@ proof fn round_needs_just_a_hub(town: Town, open: LaneSet, marked: [Link]) {
     } by {
       round_leads_on(town, open, drive.lanes, i, j)
     }
-
-    prove every hub in drive.lanes { is_hub(town, open, hub, marked) }
-    prove takes_in(drive.lanes, marked[0])
   }
 }
 
@@ -60,15 +57,6 @@ spec fn is_tour(town: Town, open: LaneSet, hub: Lane, links: [Link], drive: Driv
   is_way(town, open, hub, drive.lanes, hub) and every link in links { takes_in(drive.lanes, link) }
 }
 
-proof fn ways_join(town: Town, open: LaneSet, from: Lane, first: [Lane], second: [Lane], to: Lane) {
-  require is_way(town, open, from, first, goal_of(first))
-  require is_way(town, open, goal_of(first), second, to)
-  claim is_way(town, open, from, first + second, to)
-  claim every link: Link {
-    if takes_in(first, link) or takes_in(second, link) { takes_in(first + second, link) }
-  }
-}
-
 proof fn trips_make_round(town: Town, open: LaneSet, hub: Lane, links: [Link]) {
   require links.size > 0 and is_hub(town, open, hub, links)
   claim any drive: Drive { is_tour(town, open, hub, links, drive) }
@@ -81,8 +69,6 @@ proof fn trips_make_round(town: Town, open: LaneSet, hub: Lane, links: [Link]) {
           and is_way(town, open, lane, back.lanes, hub) {
         is_tour(town, open, hub, links, Drive { lanes: out.lanes + back.lanes })
       }
-    } by {
-      ways_join(town, open, hub, out.lanes, back.lanes, hub)
     }
   } else {
     trips_make_round(town, open, hub, links[..1])
@@ -92,8 +78,6 @@ proof fn trips_make_round(town: Town, open: LaneSet, hub: Lane, links: [Link]) {
           and is_tour(town, open, hub, links[1..], rest) {
         is_tour(town, open, hub, links, Drive { lanes: first.lanes + rest.lanes })
       }
-    } by {
-      ways_join(town, open, hub, first.lanes, rest.lanes, hub)
     }
   }
 }

@@ -3,9 +3,7 @@ part dispatch_proofs
 
 import ./grid { Junction, Lane, by_lane }
 import ./orders { Orders }
-import ./roads {
-  Drive, Ranks, Roads, all_lanes, goal_of, is_drivable, is_legal, lanes_where, reaches_by,
-}
+import ./roads { Drive, Ranks, Roads, all_lanes, goal_of, is_drivable, is_legal, lanes_where }
 import ./surface { Surfaces }
 import ./town { District, Town }
 
@@ -153,13 +151,5 @@ fn has_way_home(roads: Roads, district: District, depot: Junction) -> Bool {
   prove every lane: Lane { exits.has(lane) == roads.town.leaves_from(depot, lane) }
 
   reached = roads.reachable(exits, all_lanes)
-  prove every drive: Drive {
-    if leads_home(roads.town, district, drive.lanes) and exits.has(drive.lanes[0]) {
-      reached[goal_of(drive.lanes)]
-    }
-  } by {
-    reaches_by(roads.town, exits, all_lanes, drive)
-  }
-
   any lane in 0..grid.lane_count { reached[lane] and home == roads.town.end_of(lane) }
 }

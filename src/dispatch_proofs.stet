@@ -8,9 +8,7 @@ pub proof fn gets_home_by_depot(town: Town, district: District, starts: [Lane], 
   claim can_get_home(town, district, starts)
 
   depot = town.end_of(goal_of(route))
-  if town.base(district) == depot {
-    gets_home_by(town, district, starts, Drive { lanes: route })
-  } else {
+  if town.base(district) != depot {
     prove every onward: Drive {
       if leads_home(town, district, onward.lanes) and town.leaves_from(depot, onward.lanes[0]) {
         can_get_home(town, district, starts)
@@ -55,11 +53,4 @@ proof fn gets_home_in_two(
   claim can_get_home(town, district, starts)
 
   prove is_drivable(town, all_lanes, first + second) and goal_of(first + second) == goal_of(second)
-
-  gets_home_by(town, district, starts, Drive { lanes: first + second })
-}
-
-proof fn gets_home_by(town: Town, district: District, starts: [Lane], drive: Drive) {
-  require leads_home(town, district, drive.lanes) and starts.has(drive.lanes[0])
-  claim can_get_home(town, district, starts)
 }

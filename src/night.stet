@@ -146,22 +146,25 @@ fn Night.tick(edit self) {
   spec weathered = self
   for index in 0..@plows.size {
     invariant weathered.moves_plows(self, index)
-    invariant weathered.has_plan_of(self) and @now == weathered.now
     invariant every other in 0..index {
       weathered.plows[other].nears_refill(@plows[other], @roads.town, @orders.crews[other].district)
     }
 
     invariant every other in index..@plows.size { @plows[other] == weathered.plows[other] }
+
+    // No turn moves a parked plow before its start.
     invariant every other, truck in weathered.plows {
       if truck.is_parked() and @orders.crews[other].start > @now { @plows[other] == truck }
     }
 
+    // No turn touches a lane whose district has no plow on duty.
     invariant every lane: Lane {
       if weathered.is_untended(lane, @now + 1) {
         @is_untended(lane, @now + 1) and @surfaces[lane] == weathered.surfaces[lane]
       }
     }
 
+    // The lanes that have changed are those whose passes have ended so far.
     invariant every lane: Lane {
       @surfaces[lane]
         == if weathered.sees_pass(self, lane) {

@@ -1,10 +1,10 @@
 // One truck. It decides what to do at each junction, and can't change its mind in mid-block.
 part plow_rules
 
-import ./dispatch { Work, can_get_home, is_safe, leads_home, leads_to_depot, leads_to_fit_depot }
+import ./dispatch { Work, can_get_home, is_safe, leads_to_depot, leads_to_fit_depot }
 import ./grid { Junction, Lane, link_of }
 import ./odometer { Odometer }
-import ./roads { Drive, Roads, goal_of, lanes_where }
+import ./roads { Roads, goal_of, lanes_where }
 import ./storm { Tick }
 import ./surface { Surfaces }
 import ./town { District, Town }

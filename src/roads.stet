@@ -85,7 +85,6 @@ fn Roads.search(self, starts: [Lane], open: LaneSet) -> Search {
   var found = Search { arrivals: [none; lane_count] }, queue = List<Lane>()
   for index, lane in starts {
     invariant found.reaches_all(starts[..index], open, 0)
-    invariant every other: Lane { found.blocks_to(other) == 0 }
 
     if open[lane] and not found.reaches(lane) {
       found.arrivals[lane] = Arrival { blocks: 0, from: none }
@@ -212,7 +211,7 @@ proof fn finds_only_routes(found: Search, town: Town, starts: [Lane], open: Lane
   }
 }
 
-pub proof fn reaches_by(town: Town, starts: [Lane], open: LaneSet, drive: Drive) {
+proof fn reaches_by(town: Town, starts: [Lane], open: LaneSet, drive: Drive) {
   require is_legal(town, starts, open, drive.lanes)
   claim can_reach(town, starts, open, goal_of(drive.lanes))
 }
@@ -222,6 +221,8 @@ pub fn Roads.reachable(self, starts: [Lane], open: LaneSet) -> LaneSet {
   claim every lane: Lane { result[lane] == can_reach(@town, starts, open, lane) }
 
   found = @search(starts, open)
+
+  // The search misses no lane that can be reached, and finds no other.
   proof finds_every_route(found, @town, starts, open)
   prove every lane: Lane {
     if found.reaches(lane) { can_reach(@town, starts, open, lane) }
