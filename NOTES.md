@@ -1,7 +1,8 @@
 # Notes
 
 ## Open questions about the spec
-None.
+- Should a district whose only plow comes by a timed order get the warnings about legal ways? For now
+  it does, judged from the depot that its plows would start from, though this plow starts elsewhere.
 
 ## Rules that must always hold
 1. A plow heads for the highest-priority uncleared lane in its district that it can legally reach,
@@ -19,6 +20,9 @@ None.
 11. A plow that can reach its own depot never loses the way to it by going for salt or being called in.
 12. A plow that's heading for work never enters, with its blade up, an uncleared lane of its district
     that no other plow is heading for or plowing.
+13. The night on the screen is exactly what a fresh run of the plan gives at that time, however it was
+    reached: by running, skipping, winding, giving orders, changing them or undoing.
+14. An order changes nothing before its time.
 
 ## Other rules that a user would notice
 **The town**
@@ -35,16 +39,34 @@ None.
 **The night**
 - The forecast is exactly what falls, up to 10 cm in an hour. Nothing is random.
 - Once the night begins, only districts, priorities and start times can change. A plow obeys at its
-  next junction. The changes stay in the plan for the next run, and can be undone. Any other edit is
-  refused and changes nothing, and the pen goes down only if the last edit was a district or a priority.
+  next junction. Any other edit is refused and changes nothing, and so is undoing one. The pen goes down
+  only if the last edit was a district or a priority. At 07:00 new orders and the pen are refused too.
 - A lane is uncleared from 2.5 cm of snow, or from 2 mm of ice with no salt working on it.
 - Traffic packs the snow above 3 cm into a fifth as much ice. It's heaviest on main roads, then on bus
   routes, and in the evening and the morning rush.
 - The blade takes all the loose snow and no ice. Each pass also spreads salt, which for 40 minutes
   stops packing and melts ice, 4 mm in all.
 
+**Timed orders**
+- An order given in the night sets one thing for one street or plow, and is kept with the clock's time.
+  Every run carries it out as the clock reaches that time, before anything moves. One given at 21:00,
+  once the night has begun, is a timed order too.
+- Times are kept to the 15-second tick, and shown to the minute, as the clock is.
+- Changing the same thing again at the same time replaces the order, and the new one counts as given
+  last. Setting it to what it was just before that time leaves none. An order that comes to change
+  nothing, because it was moved or an earlier one changed, is kept.
+- The list is by time, and then in the order given, which a move doesn't alter. A move stays within
+  21:00 to 06:45, so Right does nothing from 06:45 on. It's refused if another order sets the same thing
+  at that time.
+- The list takes the map's place. Besides its own keys, only `u`, `w`, `?` and `q` work while it's open.
+- Undoing one of the evening's orders in the night works the night out again from 21:00.
+- Erasing a street, blanking the map or removing a plow removes the timed orders of what's gone. A new
+  plow has none.
+- The evening's warnings go by the evening's orders, but a district that a timed order sends a plow to
+  isn't said to have no plow.
+
 **Plows**
-- A plow starts at its district's depot, or at the first depot if its district has none.
+- A plow starts at its evening district's depot, or at the first depot if that district has none.
 - A legal route keeps to its side, obeys one-way streets, and turns round only at a dead end or a depot.
 - A plow passes over a lane that another is heading for or plowing, even for one of lower priority.
 - Where the next lane of its route is an uncleared one of its district, of any priority, that no other
@@ -79,7 +101,10 @@ None.
   that's snowed in doesn't make a dead end to turn at.
 - Blocked bus lanes are reported first. Only if there are none does it say "Bus: no way round".
 - The driving that "cleared nothing" is the distance with the blade raised. A pass on bare ice is plowing.
+- "Last run" is the report as it stood when `r` was last pressed at 07:00. Winding doesn't change it.
 
 **Saving**
 - Only the plan is saved, and only when asked. `q` asks about unsaved changes, and Ctrl-C doesn't.
-- A file that isn't a valid plan is refused, and left as it is.
+- A file that isn't a valid plan is refused, and left as it is. That includes one with a timed order
+  that's for a missing street or plow, is before 21:00 or from 07:00 on, or shares its time with another
+  for the same thing.
