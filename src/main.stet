@@ -25,7 +25,9 @@ const time_to_stop = 5s
 // Starts from the sample town if there's no file yet.
 fn load(path: Path) -> Plan {
   bytes = io.read(path) catch io.Error { reason: :missing, .. } { return sample.plan() }
-  json.decode_strict<Plan>(bytes)
+  loaded = json.decode_strict<Plan>(bytes)
+  if loaded.flaw() is some(flaw) { fail flaw }
+  loaded
 }
 
 fn save(path: Path, edit app: App) {
@@ -59,6 +61,7 @@ fn main() -> u8 {
     return match e {
       io.Error(reason) => io.report(1, "plows: can't read the plan: {reason}")
       json.Error(reason) => io.report(1, "plows: that file doesn't hold a plan: {reason}")
+      plan.Flaw(flaw) => io.report(1, "plows: that file doesn't hold a plan: {flaw.message}")
     }
   }
 

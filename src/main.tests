@@ -72,9 +72,39 @@ test "a file that isn't a plan is refused, and left alone" {
 }
 
 test "any plan reads back as it was saved" (seed: u32) {
-  var rng = random.new(seed)
-  made = sketch.random_plan(edit rng)
-  expect json.decode_strict<Plan>(json.encode(made)) == made
+  var rng = random.new(seed), made = sketch.random_plan(edit rng)
+  sketch.add_random_orders(edit made, edit rng, each(0, 30))
+  expect json.decode_strict<Plan>(json.encode(made)) == made and made.flaw() is none
+}
+
+// Writes the sample's file, with this text in place of its timed orders.
+fn write_sample(member: Str) {
+  (before, some(after)) =
+    json.encode(sample.plan()).cut_text(`,"timed_orders":[]`) else panic("it has no timed orders")
+  Fs.files["town.json"] = concat([before, member, after])
+}
+
+test "a file from before there were timed orders opens with none" {
+  run_as_written()
+  write_sample("")
+  expect load("town.json") == sample.plan()
+}
+
+test "a file with a timed order that couldn't have been given is refused, and left alone" {
+  (second, reason) = each(
+    (`{"time":9,"order":{"street_priority":[0,1]}}`, "isn't there"),
+    (`{"time":9,"order":{"street_district":[0,"b"]}}`, "isn't there"),
+    (`{"time":9,"order":{"plow_district":[3,"b"]}}`, "isn't there"),
+    (`{"time":9,"order":{"plow_start":[3,0]}}`, "isn't there"),
+    (`{"time":-1,"order":{"plow_start":[2,0]}}`, "timed_orders[1].time"),
+    (`{"time":2400,"order":{"plow_start":[2,0]}}`, "timed_orders[1].time"),
+    (`{"time":2399,"order":{"plow_district":[2,"c"]}}`, "at the same time"),
+  )
+
+  write_sample(`,"timed_orders":[{"time":2399,"order":{"plow_district":[2,"b"]}},` + second + "]")
+  before = copy Fs.files
+  expect run_typing(["wq"]) == 1 and Fs.files == before
+  expect Log.lines.any(line => line.contains("doesn't hold a plan") and line.contains(reason))
 }
 
 test "a save that fails says why, however long the file's name" {

@@ -1,6 +1,6 @@
 // What the foreman decides, and can still change while the night runs.
-import ./grid { Lane, link_count, link_of }
-import ./storm { Tick }
+import ./grid { Lane, Link, link_count, link_of }
+import ./storm { Tick, morning }
 import ./town { District }
 
 // Priority 1 is the highest.
@@ -19,3 +19,45 @@ pub type Crews = List<Crew> where it.size <= max_plows
 pub data Orders { duties: [Duty; link_count] = [Duty {}; link_count], crews: Crews = [] }
 
 pub fn Orders.duty(self, lane: Lane) -> Duty { @duties[link_of(lane)] }
+
+// An order sets one thing, for one street or for the plow at one position in the fleet.
+pub type Order =
+  | street_district(Link, District)
+  | street_priority(Link, Priority)
+  | plow_district(Size, District)
+  | plow_start(Size, Tick)
+
+// The thing that an order sets.
+pub type Subject =
+  | street_district(Link)
+  | street_priority(Link)
+  | plow_district(Size)
+  | plow_start(Size)
+
+pub fn Order.subject(self) -> Subject {
+  match self {
+    :street_district(link, _) => :street_district(link)
+    :street_priority(link, _) => :street_priority(link)
+    :plow_district(index, _) => :plow_district(index)
+    :plow_start(index, _) => :plow_start(index)
+  }
+}
+
+pub fn Order.street(self) -> Link? {
+  if self is :street_district(link, _) | :street_priority(link, _) { link } else { none }
+}
+
+pub fn Order.plow(self) -> Size? {
+  if self is :plow_district(index, _) | :plow_start(index, _) { index } else { none }
+}
+
+// At 07:00 it's too late for an order.
+pub type OrderTime = Int where 0 <= it < morning
+
+// An order that's carried out as the clock reaches its time, before anything moves.
+pub data TimedOrder { time: OrderTime, order: Order }
+
+// A plan has at most one order in each slot.
+pub data Slot { time: OrderTime, subject: Subject }
+
+pub fn TimedOrder.slot(self) -> Slot { Slot { time: @time, subject: @order.subject() } }

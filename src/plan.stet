@@ -1,15 +1,48 @@
-// All that the foreman enters before the night begins.
+// All that the foreman enters, which settles how the whole night goes.
 must only panic explicitly
 
 import json { Json }
 import ./grid { Direction, Junction, Link }
-import ./orders { Orders, Priority }
+import ./orders { Order, Orders, Priority, Slot, TimedOrder }
 import ./storm { Storm }
 import ./town { District, Homes, Street, Town }
 
-pub data Plan { town: Town = Town {}, storm: Storm = Storm {}, orders: Orders = Orders {} }
+pub data Plan {
+  town: Town = Town {},
+  storm: Storm = Storm {},
+  // The evening's orders, which hold until a timed order changes them.
+  orders: Orders = Orders {},
+  // These are in the order that they were given, whatever their times.
+  timed_orders: List<TimedOrder> = [],
+}
 
 pub Plan is Json { is_saved = true }
+
+// What can be wrong with the timed orders in a file, beyond what their types rule out.
+pub table Flaw    | message: LogLine {
+  missing_subject | "a timed order is for a street or a plow that isn't there"
+  shared_slot     | "two timed orders set the same thing at the same time"
+}
+
+pub fn Plan.flaw(self) -> Flaw? {
+  if not @timed_orders.all(timed => @has_subject_of(timed.order)) { return :missing_subject }
+
+  var slots = Set<Slot>()
+  for timed in @timed_orders {
+    if slots.has(timed.slot()) { return :shared_slot }
+    slots.add(timed.slot())
+  }
+
+  none
+}
+
+// Whether the street or the plow that the order is for is there.
+fn Plan.has_subject_of(self, order: Order) -> Bool {
+  match order {
+    :street_district(link, _) | :street_priority(link, _) => @town.streets[link] is not none
+    :plow_district(index, _) | :plow_start(index, _) => index < @orders.crews.size
+  }
+}
 
 // A change to one block of street.
 pub type Edit =

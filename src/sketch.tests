@@ -1,7 +1,7 @@
 // Helpers for tests that need a small town.
 import random
 import ./grid { Junction, Lane, Link }
-import ./orders { Crew, Duty, Orders }
+import ./orders { Crew, Duty, Order, Orders, TimedOrder }
 import ./plan { Plan }
 import ./storm
 import ./surface { Surface, Surfaces }
@@ -87,6 +87,28 @@ pub fn random_plan(edit rng: random.Rng) -> Plan {
   for edit duty in made.orders.duties { duty = random_duty(edit rng) }
   for _ in 0..rng.between(1, orders.max_plows) { made.orders.crews.push(random_crew(edit rng)) }
   made
+}
+
+// Adds up to `count` timed orders to a plan that has plows. Half of them fall on the hour.
+pub fn add_random_orders(edit made: Plan, edit rng: random.Rng, count: Int) {
+  for _ in 0..count {
+    tick = rng.below(storm.morning)
+    time = if rng.chance(0.5) { tick } else { tick - tick % storm.ticks_per_hour }
+    (link, index) = (rng.below(grid.link_count), rng.below(made.orders.crews.size))
+    duty = random_duty(edit rng)
+    order: Order = match rng.below(14) {
+      0 => :plow_district(index, duty.district)
+      1 => :plow_start(index, min(rng.below(time + 200), storm.morning))
+      2..=7 => :street_district(link, duty.district)
+      else => :street_priority(link, duty.priority)
+    }
+
+    given = TimedOrder { time, order }
+    if order.street() == link and made.town.streets[link] is none { continue }
+    if made.timed_orders.all(timed => timed.slot() != given.slot()) {
+      made.timed_orders.push(given)
+    }
+  }
 }
 
 // Two districts of a few blocks, each with a depot and a plow, in a storm that takes much salt.
