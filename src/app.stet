@@ -4,7 +4,7 @@ must only panic explicitly
 import ./grid { Link }
 import ./map { Layer }
 import ./night { Night }
-import ./orders { Crew, Orders, max_plows }
+import ./orders { Crew, max_plows }
 import ./plan { Edit, Plan }
 import ./report { Report }
 import ./spot { Spot, Step }
@@ -185,12 +185,9 @@ pub fn App.choose_district(edit self, district: District) {
   }
 }
 
-// Keeps the storm and the plows.
 pub fn App.clear_map(edit self) {
   @notice = "The map is blank. Press u to have it back."
-  @revise((edit plan) => {
-    plan = Plan { storm: plan.storm, orders: Orders { crews: plan.orders.crews } }
-  })
+  @revise((edit plan) => plan.clear_map())
 }
 
 pub fn App.next_focus(edit self) {
@@ -236,7 +233,7 @@ pub fn App.add_plow(edit self) {
 
 pub fn App.remove_plow(edit self) {
   row = @selected_plow() else return
-  @revise((edit plan) => _ = plan.orders.crews.remove(row))
+  @revise((edit plan) => plan.remove_plow(row))
 }
 
 pub fn App.assign_plow(edit self, district: District) {

@@ -51,6 +51,15 @@ pub fn Order.plow(self) -> Size? {
   if self is :plow_district(index, _) | :plow_start(index, _) { index } else { none }
 }
 
+// The order as it reads once a plow has left the fleet, or none if it was for that plow.
+pub fn Order.without_plow(self, removed: Size) -> Order? {
+  match self {
+    :plow_district(index, district) if index > removed => :plow_district(index - 1, district)
+    :plow_start(index, start) if index > removed => :plow_start(index - 1, start)
+    else => if @plow() == removed { none } else { self }
+  }
+}
+
 // At 07:00 it's too late for an order.
 pub type OrderTime = Int where 0 <= it < morning
 

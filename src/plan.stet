@@ -68,7 +68,10 @@ pub fn Plan.apply(edit self, link: Link, change: Edit) {
 
   match change {
     :draw => {}
-    :erase => @town.streets[link] = none
+    :erase => {
+      @town.streets[link] = none
+      @timed_orders.retain(timed => timed.order.street() != link)
+    }
     :main_road(is_on) => street.is_main = is_on
     :bus_route(is_on) => street.is_bus_route = is_on
     :hill(is_on) => street.is_hill = is_on
@@ -83,6 +86,23 @@ pub fn Plan.apply(edit self, link: Link, change: Edit) {
 pub fn Plan.toggle_depot(edit self, district: District, junction: Junction) {
   edit depot = @town.depots[Int(district)]
   depot = if depot == junction { none } else { junction }
+}
+
+// Keeps the storm, and the plows with their timed orders.
+pub fn Plan.clear_map(edit self) {
+  @town = Town {}
+  @orders = Orders { crews: @orders.crews }
+  @timed_orders.retain(timed => timed.order.street() is none)
+}
+
+// The other plows keep their timed orders, under their new numbers.
+pub fn Plan.remove_plow(edit self, index: Size) {
+  require index < @orders.crews.size
+
+  _ = @orders.crews.remove(index)
+  @timed_orders = @timed_orders.filter_map(timed => {
+    TimedOrder { ..timed, order: try timed.order.without_plow(index) }
+  })
 }
 
 test "marks need a street, and drawing over one keeps them" {
