@@ -8,16 +8,13 @@ import ./orders { Crew, max_plows }
 import ./plan { Edit, Plan }
 import ./report { Report }
 import ./spot { Spot, Step }
-import ./storm { Hour, Rate, Tick }
+import ./storm { Hour, Rate, Tick, quarter_hour }
 import ./town { District, Street, max_homes }
 
 // The part of the screen that the keys go to.
 pub type Focus = map | forecast | fleet | report
 
 pub type Dialog = help | unsaved_changes
-
-// Start times are set to the quarter hour.
-const start_step = 15 * storm.ticks_per_minute
 
 // How many ticks pass in each frame.
 const speeds = [1, 2, 4, 8, 16]
@@ -255,10 +252,10 @@ pub fn App.shift_start(edit self, steps: Step) {
   row = @selected_plow() else return
   var from = @plan.orders.crews[row].start
   if steps > 0 and @night is some(night) and not night.is_over() {
-    from = max(from, night.now - night.now % start_step)
+    from = max(from, night.now - night.now % quarter_hour)
   }
 
-  start: Tick = (from + steps * start_step).clamp(0, storm.morning)
+  start: Tick = (from + steps * quarter_hour).clamp(0, storm.morning)
   @revise((edit plan) => plan.orders.crews[row].start = start)
 }
 

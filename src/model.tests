@@ -36,7 +36,23 @@ pub fn Model.new(plan: Plan) -> Model {
     place: :yard(plan.town.depots[Int(crew.district)] else depots[0]),
   })
 
-  Model { plan, trucks, lanes: Map.of(atlas.sides.keys(), lane => (lane, Surface {})), atlas }
+  lanes = Map.of(atlas.sides.keys(), lane => (lane, Surface {}))
+  var model = Model { plan, trucks, lanes, atlas }
+  model.carry_out_orders()
+  model
+}
+
+// The model writes the orders that are due into its own copy of the plan.
+fn Model.carry_out_orders(edit self) {
+  for timed in @plan.timed_orders {
+    if timed.time != @now { continue }
+    match timed.order {
+      :street_district(link, district) => @plan.orders.duties[link].district = district
+      :street_priority(link, priority) => @plan.orders.duties[link].priority = priority
+      :plow_district(index, district) => @plan.orders.crews[index].district = district
+      :plow_start(index, start) => @plan.orders.crews[index].start = start
+    }
+  }
 }
 
 pub fn Model.tick(edit self) {
@@ -54,6 +70,7 @@ pub fn Model.tick(edit self) {
   }
 
   @now += 1
+  @carry_out_orders()
 }
 
 fn weather(edit lying: Surface, street: Street, snowfall: Int, hours_in: Int) {

@@ -3,7 +3,7 @@ part night_rules
 
 import ./dispatch { Work }
 import ./grid { Lane, lane_count, link_of }
-import ./orders { Orders }
+import ./orders { Order, Orders }
 import ./plan { Plan }
 import ./plow { Plow }
 import ./roads { Roads }
@@ -81,6 +81,10 @@ pub fn Night.follow(edit self, revised: Plan) -> Bool {
   if revised.orders.crews.size != @plows.size { return false }
   @orders = revised.orders
   true
+}
+
+pub fn Night.carry_out(edit self, due: [Order]) {
+  for order in due { @orders.carry_out(order) }
 }
 
 // Runs the night on by some ticks, or as many as are left.

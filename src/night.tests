@@ -10,6 +10,7 @@ import ./sketch {
   alder_street, at, backward, east, forward, random_crew, random_duty, random_plan, south, strip,
 }
 import ./storm { millimeter, ticks_per_hour }
+import ./timeline { Timeline }
 import ./town { District, Town }
 
 // A strip of street on which 5 cm falls in the first hour.
@@ -293,23 +294,18 @@ fn as_modeled(truck: Plow) -> Truck {
 
 // Runs a night and its model side by side, with orders that keep changing. Returns every task that
 // was seen, with no goals.
-fn compare_night(made: Plan, edit rng: random.Rng) -> Set<Task> {
-  var night = begun(made), model = Model(made), tasks = Set<Task>()
-  while not night.is_over() {
-    if rng.chance(0.3) {
-      model.plan.orders.duties[rng.below(grid.link_count)] = random_duty(edit rng)
-    }
+fn compare_night(evening: Plan, edit rng: random.Rng) -> Set<Task> {
+  var made = copy evening
+  sketch.add_random_orders(edit made, edit rng, 400)
+  var run = Timeline.begin(made) else panic("it has no depot")
+  var model = Model(made), tasks = Set<Task>()
+  while not run.night.is_over() {
+    time = min(run.night.now + rng.between(0, 16), morning)
+    run.go_to(time)
+    while model.now < time { model.tick() }
 
-    if rng.chance(0.05) {
-      crew = Crew { ..random_crew(edit rng), start: min(rng.below(night.now + 200), morning) }
-      model.plan.orders.crews[rng.below(night.plows.size)] = crew
-    }
-
-    expect night.follow(model.plan)
-    ticks = rng.between(0, 16)
-    night.advance(ticks)
-    for _ in 0..min(ticks, morning - model.now) { model.tick() }
-
+    night = run.night
+    expect night.orders == model.plan.orders
     expect night.now == model.now and night.plows.map(as_modeled) == model.trucks
     for lane, lying in night.surfaces { expect lying == model.lying(lane) }
     for truck in night.plows {

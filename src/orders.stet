@@ -27,6 +27,15 @@ pub type Order =
   | plow_district(Size, District)
   | plow_start(Size, Tick)
 
+pub fn Orders.carry_out(edit self, order: Order) {
+  match order {
+    :street_district(link, district) => @duties[link].district = district
+    :street_priority(link, priority) => @duties[link].priority = priority
+    :plow_district(index, district) => @crews[index].district = district
+    :plow_start(index, start) => @crews[index].start = start
+  }
+}
+
 // The thing that an order sets.
 pub type Subject =
   | street_district(Link)

@@ -4,7 +4,7 @@ must only panic explicitly
 import json { Json }
 import ./grid { Direction, Junction, Link }
 import ./orders { Order, Orders, Priority, Slot, TimedOrder }
-import ./storm { Storm }
+import ./storm { Storm, Tick }
 import ./town { District, Homes, Street, Town }
 
 pub data Plan {
@@ -42,6 +42,15 @@ fn Plan.has_subject_of(self, order: Order) -> Bool {
     :street_district(link, _) | :street_priority(link, _) => @town.streets[link] is not none
     :plow_district(index, _) | :plow_start(index, _) => index < @orders.crews.size
   }
+}
+
+pub fn Plan.due_at(self, time: Tick) -> List<Order> {
+  @timed_orders.filter(timed => timed.time == time).map(timed => timed.order)
+}
+
+// The plan without the orders that come after this time.
+pub fn Plan.until(self, time: Int) -> Plan {
+  Plan { ..self, timed_orders: @timed_orders.filter(timed => timed.time <= time) }
 }
 
 // A change to one block of street.

@@ -4,6 +4,7 @@
 const first_hour = 21
 pub const hour_count = 10
 pub const ticks_per_minute = 4
+pub const quarter_hour = 15 * ticks_per_minute
 pub const ticks_per_hour = 60 * ticks_per_minute
 pub const morning = hour_count * ticks_per_hour
 

@@ -1,0 +1,47 @@
+import random
+import ./orders { TimedOrder }
+import ./sample
+import ./sketch { add_random_orders, random_crew, random_plan }
+import ./storm { morning }
+
+fn run_to(made: Plan, time: Tick) -> Timeline {
+  var run = Timeline.begin(made) else panic("it has no depot")
+  run.go_to(time)
+  run
+}
+
+test "an order at 21:00 is in force at once, but its plow starts from the evening's depot" {
+  var made = sample.plan()
+  made.timed_orders = [TimedOrder { time: 0, order: :plow_district(0, :b) }]
+  night = run_to(made, 0).night
+  expect night.orders.crews[0].district == :b and night.plows[0].place == :yard(sketch.at(0, 3))
+}
+
+test "however the clock and the plan change, the night is a fresh run's" (seed: u32) {
+  var rng = random.new(seed), made = random_plan(edit rng), run = run_to(made, 0), time = 0
+  for _ in 0..6 {
+    match rng.below(4) {
+      0 => made.orders.crews[0] = random_crew(edit rng)
+      1 => _ = made.timed_orders.pop()
+      else => add_random_orders(edit made, edit rng, 5)
+    }
+
+    expect run.follow(made) and run.night == run_to(made, time).night
+    time = rng.between(0, morning)
+    run.go_to(time)
+    expect run.night == run_to(made, time).night
+  }
+}
+
+test "an order changes nothing before its time, and at its time nothing has moved" (seed: u32) {
+  var rng = random.new(seed), made = random_plan(edit rng)
+  add_random_orders(edit made, edit rng, 30)
+  with_order = copy made
+  time = (made.timed_orders.pop() else return).time
+  if time > 0 {
+    expect run_to(with_order, time - 1).night == run_to(made, time - 1).night
+  }
+
+  (ordered, left_alone) = (run_to(with_order, time).night, run_to(made, time).night)
+  expect ordered.plows == left_alone.plows and ordered.surfaces == left_alone.surfaces
+}
