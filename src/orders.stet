@@ -27,6 +27,16 @@ pub type Order =
   | plow_district(Size, District)
   | plow_start(Size, Tick)
 
+// Whether the thing that the order sets is already as it says.
+pub fn Orders.has(self, order: Order) -> Bool {
+  match order {
+    :street_district(link, district) => @duties[link].district == district
+    :street_priority(link, priority) => @duties[link].priority == priority
+    :plow_district(index, district) => @crews.get(index)?.district == district
+    :plow_start(index, start) => @crews.get(index)?.start == start
+  }
+}
+
 pub fn Orders.carry_out(edit self, order: Order) {
   match order {
     :street_district(link, district) => @duties[link].district = district

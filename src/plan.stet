@@ -53,6 +53,24 @@ pub fn Plan.until(self, time: Int) -> Plan {
   Plan { ..self, timed_orders: @timed_orders.filter(timed => timed.time <= time) }
 }
 
+// Keeps an order, in place of any for the same thing at the same time. One that sets the thing to
+// what it was just before that time leaves none.
+pub fn Plan.give(edit self, given: TimedOrder) {
+  is_needed = not @holds_before(given.time, given.order)
+  if is_needed and @timed_orders.has(given) { return }
+
+  @timed_orders.retain(timed => timed.slot() != given.slot())
+  if is_needed { @timed_orders.push(given) }
+}
+
+// Whether the thing that the order sets is as it says, just before this time.
+fn Plan.holds_before(self, time: Tick, order: Order) -> Bool {
+  earlier =
+    @timed_orders.filter(timed => timed.time < time and timed.order.subject() == order.subject())
+  latest = earlier.max_by(timed => timed.time) else return @orders.has(order)
+  latest.order == order
+}
+
 // A change to one block of street.
 pub type Edit =
   | draw

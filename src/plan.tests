@@ -45,3 +45,30 @@ test "removing a plow removes its timed orders, and the others keep theirs" {
 }
 
 test "a new plow has no timed orders" { expect left_after("\t\t+") == given }
+
+fn priority_at(time: Int, priority: Priority) -> TimedOrder {
+  TimedOrder { time, order: :street_priority(cedar_street, priority) }
+}
+
+// Cedar St starts in district B, at priority 3.
+fn kept_of(all: [TimedOrder]) -> List<TimedOrder> {
+  var made = sample.plan()
+  for timed in all { made.give(timed) }
+  made.timed_orders
+}
+
+test "an order replaces one for the same thing at the same time, and no other" {
+  district = TimedOrder { time: 9, order: :street_district(cedar_street, :a) }
+  expect kept_of([priority_at(9, 1), district, priority_at(10, 3), priority_at(9, 2)])
+    == [district, priority_at(10, 3), priority_at(9, 2)]
+  expect kept_of([priority_at(9, 1), district, priority_at(9, 1)]) == [priority_at(9, 1), district]
+}
+
+test "setting a thing to what it was just before that time leaves no order" {
+  expect kept_of([priority_at(0, 1), priority_at(0, 3)]) == []
+
+  // It's the latest earlier order that counts, and not the one that was given last.
+  earlier: List<TimedOrder> = [priority_at(8, 1), priority_at(5, 2)]
+  expect kept_of(earlier + [priority_at(9, 3), priority_at(9, 1)]) == earlier
+  expect kept_of(earlier + [priority_at(9, each(2, 3))]).size == 3
+}
