@@ -4,11 +4,12 @@ must only panic explicitly
 import ./grid { Link }
 import ./map { Layer }
 import ./night { Night }
-import ./orders { Crew, max_plows }
+import ./orders { Crew, Order, OrderTime, Orders, TimedOrder, max_plows }
 import ./plan { Edit, Plan }
 import ./report { Report }
 import ./spot { Spot, Step }
 import ./storm { Hour, Rate, Tick, quarter_hour }
+import ./timeline { Timeline }
 import ./town { District, Street, max_homes }
 
 // The part of the screen that the keys go to.
@@ -25,7 +26,7 @@ pub type App {
   saved: Frozen<Plan>,
   history: List<Frozen<Plan>> = [],
   // This is none in the evening, before the night begins.
-  pub readonly night: Night? = none,
+  timeline: Timeline? = none,
   // The report of the last night that was run to its end, to compare with.
   pub readonly previous_report: Report? = none,
   is_paused: Bool = false,
@@ -43,14 +44,19 @@ pub type App {
   pub notice: Text = "",
 }
   // A night always runs by the plan that's on the screen.
-  claim if @night is some(night) {
-    night.roads.town == @plan.town and night.storm == @plan.storm and night.orders == @plan.orders
-  }
+  claim if @timeline is some(run) { run.plan == @plan }
 
   // The pen never holds an edit that it's too late to make.
-  claim if @night is not none and @is_pen_down { @last_edit is :priority(_) | :district(_) }
+  claim if @timeline is not none and @is_pen_down { @last_edit is :priority(_) | :district(_) }
 
 pub fn App.new(take plan: Plan) -> App { App { saved: Frozen.of(plan), plan } }
+
+pub fn App.night(self) -> read Night? { @timeline?.night }
+
+// The orders in force at the time shown.
+pub fn App.orders(self) -> read Orders { @night()?.orders else @plan.orders }
+
+pub fn App.is_morning(self) -> Bool { @night() is some(night) and night.is_over() }
 
 pub fn App.is_saved(self) -> Bool { @plan == @saved.value }
 pub fn App.mark_saved(edit self) { @saved = Frozen.of(@plan) }
@@ -64,18 +70,13 @@ fn App.revise(edit self, change: fn(edit Plan)) {
   if @adopt(revised) { @history.push(earlier) }
 }
 
-// Replaces the plan, and gives a night that has begun its new orders. Returns false if it's too
+// Replaces the plan, and brings a night that has begun into line with it. Returns false if it's too
 // late for the change.
 fn App.adopt(edit self, take revised: Plan) -> Bool {
-  // Giving an order, or undoing one, moves no plow, no snow and no clock.
-  claim if old @night is some(before) {
-    @night is some(after)
-      and after.now == before.now
-      and after.plows == before.plows
-      and after.surfaces == before.surfaces
-  }
+  // No change to the plan moves the clock.
+  claim @night()?.now == (old self).night()?.now
 
-  if edit @night is some(night) and not night.follow(revised) {
+  if edit @timeline is some(run) and not run.follow(revised) {
     @say_too_late()
     return false
   }
@@ -85,10 +86,34 @@ fn App.adopt(edit self, take revised: Plan) -> Bool {
 }
 
 fn App.say_too_late(edit self) {
-  @notice = "Only districts, priorities and start times can change now. r goes back to 21:00."
+  @notice = if @is_morning() {
+    "The night is over. r goes back to the evening."
+  } else {
+    "Only districts, priorities and start times can change now. r goes back to 21:00."
+  }
 }
 
-fn App.is_too_late_for(self, change: Edit) -> Bool { @night is not none and not change.is_order() }
+fn App.is_too_late_for(self, change: Edit) -> Bool {
+  @is_morning() or (@timeline is not none and not change.is_order())
+}
+
+// In the evening this changes the evening's orders. In the night they're kept with the clock's
+// time.
+fn App.give(edit self, given: [Order]) {
+  // Giving an order moves no plow, no snow and no clock.
+  claim if (old self).night() is some(before) {
+    @night() is some(after)
+      and after.now == before.now
+      and after.plows == before.plows
+      and after.surfaces == before.surfaces
+  }
+
+  now = @night()?.now
+    else return @revise((edit plan) => for order in given { plan.orders.carry_out(order) })
+
+  time = OrderTime.of(now) else return @say_too_late()
+  @revise((edit plan) => for order in given { plan.give(TimedOrder { time, order }) })
+}
 
 pub fn App.undo(edit self) {
   earlier = @history.last() else {
@@ -102,7 +127,7 @@ pub fn App.undo(edit self) {
 pub fn App.next_layer(edit self) {
   @layer = match @layer {
     :streets => :orders
-    :orders => if @night is none { :streets } else { :snow }
+    :orders => if @timeline is none { :streets } else { :snow }
     :snow => :streets
   }
 }
@@ -122,7 +147,12 @@ pub fn App.lift_pen(edit self) { @is_pen_down = false }
 
 fn App.repeat_edit(edit self) {
   (links, change) = (@cursor.links(), @last_edit)
-  @revise((edit plan) => for link in links { plan.apply(link, change) })
+  if change.is_order() {
+    drawn = links.filter(link => @plan.town.streets[link] is not none)
+    @give(drawn.filter_map(link => change.order_for(link)))
+  } else {
+    @revise((edit plan) => for link in links { plan.apply(link, change) })
+  }
 }
 
 // The streets at the cursor.
@@ -157,7 +187,7 @@ fn App.choose_edit(edit self, change: Edit) -> Bool {
   }
 
   @last_edit = change
-  if @night is none {
+  if @timeline is none {
     @layer = if change.is_order() { :orders } else { :streets }
   }
 
@@ -167,7 +197,7 @@ fn App.choose_edit(edit self, change: Edit) -> Bool {
     }
   } else if @streets().is_empty() and change is not :draw {
     @notice = "There's no street here."
-    if @night is none { @notice.add(" Press s to draw one.") }
+    if @timeline is none { @notice.add(" Press s to draw one.") }
   }
 
   true
@@ -216,7 +246,7 @@ pub fn App.move_selection(edit self, by: Step) {
 
 // The new plow gets the same orders as the selected one.
 pub fn App.add_plow(edit self) {
-  if @night is not none { return @say_too_late() }
+  if @timeline is not none { return @say_too_late() }
   new_row = @plan.orders.crews.size
   if new_row == max_plows {
     @notice = "The garage only holds {max_plows} plows."
@@ -235,13 +265,13 @@ pub fn App.remove_plow(edit self) {
 
 pub fn App.assign_plow(edit self, district: District) {
   row = @selected_plow() else return
-  @revise((edit plan) => plan.orders.crews[row].district = district)
+  @give([:plow_district(row, district)])
 }
 
 // Putting off a plow that's already out calls it in until the next quarter hour.
 pub fn App.shift_start(edit self, steps: Step) {
-  // Unless a night is under way, the selected plow's start moves by a quarter hour, and no other.
-  claim if @night is none or @night?.now == storm.morning {
+  // In the evening, the selected plow's start moves by a quarter hour, and no other.
+  claim if @timeline is none {
     every row, crew in old @plan.orders.crews {
       minutes = if (old self).selected_plow() == row { 15 * steps } else { 0 }
       @plan.orders.crews[row].start
@@ -250,17 +280,17 @@ pub fn App.shift_start(edit self, steps: Step) {
   }
 
   row = @selected_plow() else return
-  var from = @plan.orders.crews[row].start
-  if steps > 0 and @night is some(night) and not night.is_over() {
+  var from = @orders().crews[row].start
+  if steps > 0 and @night() is some(night) {
     from = max(from, night.now - night.now % quarter_hour)
   }
 
   start: Tick = (from + steps * quarter_hour).clamp(0, storm.morning)
-  @revise((edit plan) => plan.orders.crews[row].start = start)
+  @give([:plow_start(row, start)])
 }
 
 pub fn App.is_running(self) -> Bool {
-  @night is some(night) and not night.is_over() and not @is_paused and @dialog is none
+  @night() is some(night) and not night.is_over() and not @is_paused and @dialog is none
 }
 
 pub fn App.speed(self) -> Size { speeds[@speed_setting] }
@@ -270,11 +300,11 @@ pub fn App.change_speed(edit self, by: Step) {
 }
 
 pub fn App.run_or_pause(edit self) {
-  if @night is none { @begin_night() } else { @is_paused = not @is_paused }
+  if @timeline is none { @begin_night() } else { @is_paused = not @is_paused }
 }
 
 fn App.begin_night(edit self) {
-  @night = Night.begin(@plan) else {
+  @timeline = Timeline.begin(@plan) else {
     @notice = "The plows need a depot. Move to a junction and press A."
     return
   }
@@ -283,26 +313,25 @@ fn App.begin_night(edit self) {
 }
 
 pub fn App.advance(edit self, ticks: Size) {
-  edit night = @night else return
-  night.advance(ticks)
-  if night.is_over() { (@focus, @is_pen_down) = (:report, false) }
+  edit run = @timeline else return
+  run.go_to(min(run.night.now + ticks, storm.morning))
+  if @is_morning() { (@focus, @is_pen_down) = (:report, false) }
 }
 
 pub fn App.skip_to_morning(edit self) {
-  if @night is none { @begin_night() }
+  if @timeline is none { @begin_night() }
   @advance(storm.morning)
 }
 
-// The orders that were given in the night stay in the plan.
 pub fn App.back_to_evening(edit self) {
   if @morning_report() is some(report) { @previous_report = report }
-  @night = none
+  @timeline = none
   if @focus is :report { @focus = :map }
   if @layer is :snow { @layer = :orders }
 }
 
 fn App.morning_report(self) -> Report? {
-  if @night is some(night) and night.is_over() { Report(night) } else { none }
+  if @night() is some(night) and night.is_over() { Report(night) } else { none }
 }
 
 // Which of these links the cursor is on.

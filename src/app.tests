@@ -7,14 +7,14 @@ test "a key that's refused in the night changes nothing" (seed: u32) {
   made.orders.crews.truncate(rng.below(max_plows))
   var screen = Screen(made)
   screen.press_at_random(edit rng, 6)
-  screen.press("\r")
+  screen.press(each("\r", "e\t"))
   screen.press_at_random(edit rng, 6)
 
   before = copy screen.app
   for key in all_keys {
     screen.app = before
     screen.press(key)
-    if screen.app.notice.contains("can change now") {
+    if screen.app.notice.contains("r goes back") {
       expect App { ..screen.app, notice: before.notice } == before
     }
   }

@@ -12,7 +12,7 @@ import ./town { District, Town }
 const heading = Style { bold: true }
 
 pub fn show(app: App) {
-  if app.focus is :fleet and app.night is some(night) and app.selected_plow() is some(index) {
+  if app.focus is :fleet and app.night() is some(night) and app.selected_plow() is some(index) {
     show_plow(night, index)
   } else if app.cursor.link() is some(link) {
     show_link(app, link)
@@ -28,7 +28,7 @@ fn show_junction(app: App, junction: Junction) {
   ui.label(junction.name(), style: heading)
   depots = District.all.filter(district => app.plan.town.depots[Int(district)] == junction)
   if depots.is_empty() {
-    if app.night is none { ui.text("A-D puts that district's depot here.") }
+    if app.night() is none { ui.text("A-D puts that district's depot here.") }
   } else {
     ui.text("Depot {depots.map(district => "{district.letter}").join(", ")}")
   }
@@ -37,7 +37,7 @@ fn show_junction(app: App, junction: Junction) {
 fn show_link(app: App, link: Link) {
   ui.label(grid.link_name(link), style: heading)
   street = app.plan.town.streets[link] else return ui.label("No street")
-  duty = app.plan.orders.duties[link]
+  duty = app.orders().duties[link]
   ui.label("District {duty.district.letter}, priority {duty.priority}")
 
   var marks: List<Text> = ["⌂{street.homes}"]
@@ -47,7 +47,7 @@ fn show_link(app: App, link: Link) {
   if street.one_way is not none { marks.push("one-way") }
   ui.label(marks.join(" "))
 
-  if app.night is some(night) {
+  if app.night() is some(night) {
     for side in Direction.all { show_lane(night, grid.lane_on(link, side)) }
   }
 }

@@ -47,28 +47,37 @@ fn answer(edit app: App, dialog: Dialog, key: Key, save: fn(edit App)) {
   }
 }
 
+type Phase = evening | night | morning
+
 // The two lines of help below the map.
 pub fn hints(app: App) -> [Str; 2] {
-  is_evening = app.night is none
-  general = if is_evening {
-    "Enter run  Space pen  Tab panel  v view  u undo  w save  ? help  q quit"
-  } else if app.night?.is_over() == true {
-    "r plan again  Tab panel  v view  w save  ? help  q quit"
+  phase: Phase = if app.night() is none {
+    :evening
+  } else if app.is_morning() {
+    :morning
   } else {
-    "Enter run/pause  <> speed  e end  r replan  Tab panel  v view  ? help  q quit"
+    :night
   }
 
-  [focus_hint(app.focus, is_evening), general]
+  [focus_hint(app.focus, phase), general_hint(phase)]
 }
 
-table focus_hint(focus: Focus, is_evening: Bool) -> Str {
-  :map      | true  => "s street  x erase  m main  b bus  h hill  o one-way  +- homes  1-3 A-D orders"
-  :map      | false => "←↑↓→ move  1-3 priority  A-D district  Space pen  u undo"
-  :forecast | true  => "←→ hour  ↑↓ more or less snow  0-9 centimeters in this hour"
-  :forecast | false => "←→ hour"
-  :fleet    | true  => "↑↓ plow  ←→ start time  A-D district  + add  - remove"
-  :fleet    | false => "↑↓ plow  ←→ start time  A-D district"
-  :report   | _     => "↑↓ find the streets that are cut off  Tab inspect the map"
+table focus_hint(focus: Focus, phase: Phase) -> Str {
+  :map      | :evening => "s street  x erase  m main  b bus  h hill  o one-way  +- homes  1-3 A-D orders"
+  :map      | :night   => "←↑↓→ move  1-3 priority  A-D district  Space pen  u undo"
+  :map      | :morning => "←↑↓→ move  u undo"
+  :forecast | :evening => "←→ hour  ↑↓ more or less snow  0-9 centimeters in this hour"
+  :forecast | _        => "←→ hour"
+  :fleet    | :evening => "↑↓ plow  ←→ start time  A-D district  + add  - remove"
+  :fleet    | :night   => "↑↓ plow  ←→ start time  A-D district"
+  :fleet    | :morning => "↑↓ plow"
+  :report   | _        => "↑↓ find the streets that are cut off  Tab inspect the map"
+}
+
+table general_hint(phase: Phase) -> Str {
+  :evening => "Enter run  Space pen  Tab panel  v view  u undo  w save  ? help  q quit"
+  :night   => "Enter run/pause  <> speed  e end  r replan  Tab panel  v view  ? help  q quit"
+  :morning => "r plan again  Tab panel  v view  w save  ? help  q quit"
 }
 
 fn district_for(key: Key) -> District? {
@@ -124,7 +133,7 @@ fn press_on_forecast(edit app: App, key: Key) {
     :down => app.set_snowfall(max(rate - rate_step, 0))
     :char(typed) => if typed.to_digit(10) is some(centimeters) {
       app.set_snowfall(10 * Int(centimeters))
-      if app.night is none { app.move_hour(1) }
+      if app.night() is none { app.move_hour(1) }
     }
     else => {}
   }

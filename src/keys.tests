@@ -103,23 +103,51 @@ test "Enter starts and pauses the night, which runs at the chosen speed" {
 test "the night doesn't start without a depot" {
   var screen = Screen()
   screen.press("N\r")
-  expect screen.shows("need a depot") and screen.app.night is none
+  expect screen.shows("need a depot") and screen.app.night() is none
 }
 
-test "orders change in the night, and stay for the next one" {
+test "orders given in the night act at once, and are kept apart from the evening's" {
   var screen = Screen()
-  screen.press("\r" + right + "3D\t\tC" + left)
-  orders = screen.app.plan.orders
+  screen.press("\r")
+  screen.app.advance(7)
+  screen.press(right + "3Dvv")
+  expect screen.shows("District D, priority 3") and screen.shows("[ D3 ]")
+  screen.press("\t\tC" + left)
+  orders = copy screen.app.orders()
   expect orders.duties[east(column, row)] == Duty { district: :d, priority: 3 }
-  expect screen.shows("1 C 22:45") and screen.app.night?.orders == orders
+  expect screen.shows("1 C 22:45") and screen.app.night()?.orders == orders
+  expect screen.app.plan.timed_orders.map(timed => timed.time) == [7, 7, 7, 7]
+
   screen.press("r")
-  expect screen.shows("Evening") and screen.app.plan.orders == orders
+  expect screen.shows("Evening") and screen.app.plan.orders == sample.plan().orders
+  expect screen.shows("1 A 23:00") and screen.shows("[ B1 ]") and not screen.app.is_saved()
+
+  screen.press("\r")
+  screen.app.advance(6)
+  expect screen.app.orders() == sample.plan().orders
+  screen.app.advance(1)
+  expect screen.app.orders() == orders
+}
+
+test "in the night, an order inside a block is for each side that has a street" {
+  var screen = Screen()
+  screen.press("\r" + right.repeat(5) + down + "D")
+  expect screen.app.plan.timed_orders.map(timed => timed.order)
+    == [:street_district(east(6, 3), :d), :street_district(south(6, 3), :d)]
+  screen.press("u")
+  expect screen.app.is_saved()
+}
+
+test "undoing one of the evening's orders in the night works it out again from the start" {
+  var screen = Screen()
+  screen.press("\t\tBeu")
+  expect screen.shows("203 of 259 homes") and screen.shows("all 137.40  150.70")
 }
 
 test "an order that's undone in the night is taken back from the plows too" {
   var screen = Screen()
   screen.press("\r" + right + "3D\t\tC" + "uuu")
-  expect screen.app.plan == sample.plan() and screen.app.night?.orders == sample.plan().orders
+  expect screen.app.plan == sample.plan() and screen.app.night()?.orders == sample.plan().orders
 }
 
 test "streets, depots, the storm and the number of plows are fixed for the night" {
@@ -147,7 +175,7 @@ test "a plow can't be added to a night that began with none" {
 test "a refused + leaves the same plow selected for the next order" {
   var screen = Screen()
   screen.press("\r\t\t+D")
-  expect screen.app.plan.orders.crews.map(crew => crew.district) == [:d, :b, :a]
+  expect screen.app.orders().crews.map(crew => crew.district) == [:d, :b, :a]
 }
 
 test "a refused x doesn't turn the pen into an eraser" {
@@ -157,10 +185,11 @@ test "a refused x doesn't turn the pen into an eraser" {
   expect streets_drawn(screen) == before
 }
 
-test "after the morning report, Right puts a start off by a quarter hour" {
+test "at 07:00 new orders are refused, with a notice of how to go back" {
   var screen = Screen()
-  screen.press("e\t\t\t" + right)
-  expect screen.shows("1 A 23:15")
+  screen.press(right + "1e\t" + each("2", "D", " ", "\t\tD", "\t\t" + left, "\t\t" + right))
+  expect screen.app.plan == sample.plan() and not screen.app.is_pen_down
+  expect screen.shows("1 A 23:00") and screen.shows("r goes back")
 }
 
 test "+ inside a block adds a home to each of its sides" {

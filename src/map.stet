@@ -1,10 +1,9 @@
 // Draws the town. A street is one row tall or two columns wide, which looks about the same.
 import extra/tui { Color, Frame, Style }
 import ./grid { Junction, Link, is_east_west }
-import ./orders { Duty }
-import ./plan { Plan }
+import ./orders { Duty, Orders }
 import ./spot { Spot }
-import ./town { District, Street }
+import ./town { District, Street, Town }
 
 pub data Cell { glyph: Char, style: Style }
 
@@ -78,23 +77,23 @@ pub fn fill(edit frame: Frame, area: Area, cell_at: fn(Int, Int) -> Cell) {
 }
 
 // For the snow layer, this draws the bare streets that the snow then covers.
-pub fn draw(edit frame: Frame, scale: Scale, made: Plan, layer: Layer) {
+pub fn draw(edit frame: Frame, scale: Scale, drawn: Town, in_force: Orders, layer: Layer) {
   for row in 0..frame.rows {
     frame.put(0, row, " ".repeat(frame.columns), Style { background: ground })
   }
 
   for row in 0..grid.rows {
     for column in 0..grid.columns {
-      draw_junction(edit frame, scale, made, Junction { column, row })
+      draw_junction(edit frame, scale, drawn, Junction { column, row })
     }
   }
 
-  for link, slot in made.town.streets {
+  for link, slot in drawn.streets {
     street = slot else continue
     area = area_of(Spot.of_link(link), scale)
     match layer {
       :streets | :snow => draw_street(edit frame, area, link, street)
-      :orders => draw_duty(edit frame, area, made.orders.duties[link])
+      :orders => draw_duty(edit frame, area, in_force.duties[link])
     }
 
     if street.homes > 0 {
@@ -103,13 +102,13 @@ pub fn draw(edit frame: Frame, scale: Scale, made: Plan, layer: Layer) {
   }
 }
 
-fn draw_junction(edit frame: Frame, scale: Scale, made: Plan, junction: Junction) {
+fn draw_junction(edit frame: Frame, scale: Scale, drawn: Town, junction: Junction) {
   here = Spot.of_junction(junction)
   area = area_of(here, scale)
   meeting = [here.moved(-1, 0), here.moved(1, 0), here.moved(0, -1), here.moved(0, 1)].filter_map(
-    side => made.town.streets[try side.link()]
+    side => drawn.streets[try side.link()]
   )
-  depots = District.all.filter(district => made.town.depots[Int(district)] == junction)
+  depots = District.all.filter(district => drawn.depots[Int(district)] == junction)
 
   if depots.first() is some(district) {
     put(edit frame, area.left, area.top, "{district.letter}▲", district_style(district))

@@ -65,24 +65,6 @@ pub fn Night.blockage(self, lane: Lane) -> Blockage? {
   @surfaces[lane].blockage(try @roads.town.streets[link_of(lane)])
 }
 
-// Takes the orders from a revised plan. Returns false, and takes nothing, if the plan also changes
-// what's fixed for the night.
-pub fn Night.follow(edit self, revised: Plan) -> Bool {
-  claim result
-    == (revised.town == @roads.town
-      and revised.storm == @storm
-      and revised.orders.crews.size == @plows.size)
-  claim identical(self, Night {
-    ..old self,
-    orders: if result { revised.orders } else { old @orders },
-  })
-
-  if revised.town != @roads.town or revised.storm != @storm { return false }
-  if revised.orders.crews.size != @plows.size { return false }
-  @orders = revised.orders
-  true
-}
-
 pub fn Night.carry_out(edit self, due: [Order]) {
   for order in due { @orders.carry_out(order) }
 }

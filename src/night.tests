@@ -22,18 +22,12 @@ fn strip_plan(blocks: Int, crews: List<Crew>) -> Plan {
 
 fn begun(made: Plan) -> Night { Night.begin(made) else panic("it has no depot") }
 
-fn Night.plan(self) -> Plan { Plan { town: @roads.town, storm: @storm, orders: @orders } }
-
 fn Night.set_duty(edit self, link: Link, duty: Duty) {
-  var revised = @plan()
-  revised.orders.duties[link] = duty
-  expect @follow(revised)
+  @carry_out([:street_district(link, duty.district), :street_priority(link, duty.priority)])
 }
 
 fn Night.set_crew(edit self, index: Size, crew: Crew) {
-  var revised = @plan()
-  revised.orders.crews[index] = crew
-  expect @follow(revised)
+  @carry_out([:plow_district(index, crew.district), :plow_start(index, crew.start)])
 }
 
 test "with no plows, all that falls is still there in the morning" {

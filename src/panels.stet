@@ -29,7 +29,7 @@ pub fn forecast(app: App) {
   title("Storm", has_focus, summary)
   ui.canvas(height: :fixed(chart_rows + 1), (edit frame) => draw_chart(edit frame, app))
   total = depth_text(expected.fallen_by(storm.morning))
-  if app.night is some(night) {
+  if app.night() is some(night) {
     ui.label("{depth_text(expected.fallen_by(night.now))} of {total} fell")
   } else {
     ui.label("{total} expected")
@@ -41,7 +41,7 @@ fn draw_chart(edit frame: Frame, app: App) {
   top = max(rates.max() else 0, least_chart_top)
   for hour, rate in rates {
     is_selected = app.focus is :forecast and hour == app.hour
-    has_begun = app.night is some(night) and night.now > hour * ticks_per_hour
+    has_begun = app.night() is some(night) and night.now > hour * ticks_per_hour
     style = Style { color: if is_selected { :magenta } else if has_begun { :usual } else { :cyan } }
     eighths = (8 * chart_rows * rate).ceil_div(top)
     for row in 0..chart_rows {
@@ -66,16 +66,20 @@ fn draw_chart(edit frame: Frame, app: App) {
 
 pub fn fleet(app: App) {
   has_focus = app.focus is :fleet
-  title("Plows", has_focus, if app.night is none { "district, start" } else { "start, salt, task" })
+  title(
+    "Plows",
+    has_focus,
+    if app.night() is none { "district, start" } else { "start, salt, task" },
+  )
   if app.plan.orders.crews.is_empty() { ui.label("No plows") }
-  for index, crew in app.plan.orders.crews {
+  for index, crew in app.orders().crews {
     style = Style { reverse: has_focus and app.selected_plow() == index }
     ui.styled_text(
       [
         Run { text: "{index + 1} ", style },
         Run { text: "{crew.district.letter}", style: map.district_style(crew.district) },
         Run { text: " {clock_text(crew.start)}", style },
-        if app.night is some(night) { plow_state(night.plows[index]) } else { Run { text: "" } },
+        if app.night() is some(night) { plow_state(night.plows[index]) } else { Run { text: "" } },
       ],
       wraps: false,
     )

@@ -86,6 +86,14 @@ pub type Edit =
 // Only the orders can change once the night has begun.
 pub fn Edit.is_order(self) -> Bool { self is :priority(_) | :district(_) }
 
+pub fn Edit.order_for(self, link: Link) -> Order? {
+  match self {
+    :priority(priority) => :street_priority(link, priority)
+    :district(district) => :street_district(link, district)
+    else => none
+  }
+}
+
 // Only `draw` does anything where there's no street, and it leaves one that's there as it is.
 pub fn Plan.apply(edit self, link: Link, change: Edit) {
   edit street = @town.streets[link] else {

@@ -48,7 +48,7 @@ fn km(meters: Int) -> Text { (F64(meters) / 1000.0).to_fixed(2) }
 test "the screen shows the report's own figures, in any town" (seed: u32) {
   var rng = random.new(seed), screen = Screen(random_plan(edit rng))
   screen.press("e")
-  night = copy (screen.app.night else panic("a random plan has a depot"))
+  night = copy (screen.app.night() else panic("a random plan has a depot"))
   made = Report(night)
   expect screen.shows_words("{made.homes - made.homes_cut_off} of {made.homes} homes")
   expect screen.shows_words("{made.homes_cut_off.with_noun("home", "homes")} cut off")

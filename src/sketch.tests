@@ -5,6 +5,7 @@ import ./orders { Crew, Duty, Order, Orders, TimedOrder }
 import ./plan { Plan }
 import ./storm
 import ./surface { Surface, Surfaces }
+import ./timeline { Timeline }
 import ./town { District, Street, Town }
 
 pub fn at(column: Int, row: Int) -> Junction { Junction { column, row } }
@@ -38,6 +39,13 @@ pub fn strip(blocks: Int) -> Town {
 
 // Alder St from 1st to 4th Ave, with depot A at 1st and one plow from 21:00. No snow falls.
 pub fn alder_street() -> Plan { Plan { town: strip(3), orders: Orders { crews: [Crew {}] } } }
+
+// A fresh run of the plan, as far as this time.
+pub fn run_to(made: Plan, time: storm.Tick) -> Timeline {
+  var run = Timeline.begin(made) else panic("it has no depot")
+  run.go_to(time)
+  run
+}
 
 // The same depth of loose snow on every lane.
 pub fn snow_everywhere(millimeters: Size) -> Surfaces {

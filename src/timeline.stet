@@ -44,10 +44,11 @@ pub fn Timeline.follow(edit self, revised: Plan) -> Bool {
   now = @night.now
   unchanged =
     @snapshots.find_last_where(snapshot => revised.until(snapshot.now) == @plan.until(snapshot.now))
-  self = if unchanged is some(last) {
-    Timeline { plan: revised, night: @snapshots[last].value, snapshots: @snapshots[..last + 1] }
+  if unchanged is some(last) {
+    @snapshots.truncate(last + 1)
+    (@plan, @night) = (revised, @snapshots[last].value)
   } else {
-    Timeline.begin(revised) else panic("it has the same depots, and as many plows")
+    self = Timeline.begin(revised) else panic("it has the same depots, and as many plows")
   }
 
   @go_to(now)

@@ -1,14 +1,8 @@
 import random
 import ./orders { TimedOrder }
 import ./sample
-import ./sketch { add_random_orders, random_crew, random_plan }
+import ./sketch { add_random_orders, random_crew, random_plan, run_to }
 import ./storm { morning }
-
-fn run_to(made: Plan, time: Tick) -> Timeline {
-  var run = Timeline.begin(made) else panic("it has no depot")
-  run.go_to(time)
-  run
-}
 
 test "an order at 21:00 is in force at once, but its plow starts from the evening's depot" {
   var made = sample.plan()

@@ -37,7 +37,7 @@ pub fn show(edit app: App, save: fn(edit App)) {
       else return ui.text("Make the terminal at least 80 by 24, or press q to quit.")
 
     (width, height) = map.size_at(scale)
-    standing = app.night.map(night => Report(night))
+    standing = app.night().map(night => Report(night))
     title_line(app, standing)
     ui.row(height: :fixed(height), gap: 1, () => {
       ui.canvas(width: :fixed(width), (edit frame) => draw_map(edit frame, scale, app, standing))
@@ -57,18 +57,18 @@ pub fn show(edit app: App, save: fn(edit App)) {
 }
 
 fn draw_map(edit frame: Frame, scale: map.Scale, app: App, standing: Report?) {
-  map.draw(edit frame, scale, app.plan, app.layer)
-  if app.night is some(night) and standing is some(report) {
+  map.draw(edit frame, scale, app.plan.town, app.orders(), app.layer)
+  if app.night() is some(night) and standing is some(report) {
     if app.layer is :snow { night_map.draw_snow(edit frame, scale, night) }
     night_map.draw_cut_off(edit frame, scale, app.plan.town, report.cut_off)
   }
 
   map.draw_cursor(edit frame, scale, app.cursor)
-  if app.night is some(night) { night_map.draw_plows(edit frame, scale, night) }
+  if app.night() is some(night) { night_map.draw_plows(edit frame, scale, night) }
 }
 
 fn side_panel(app: App, standing: Report?) {
-  if app.focus is :report and app.night is some(night) and standing is some(report) {
+  if app.focus is :report and app.night() is some(night) and standing is some(report) {
     return ui.column(width: :fill, () => report_view.show(app, night, report))
   }
 
@@ -98,7 +98,7 @@ fn title_line(app: App, standing: Report?) {
 }
 
 fn clock(app: App) -> Text {
-  night = app.night else return "Evening"
+  night = app.night() else return "Evening"
   state = if app.is_running() {
     "speed {app.speed()}"
   } else if night.is_over() {
@@ -120,7 +120,7 @@ fn status_line(app: App) {
   } else if app.is_pen_down {
     message = "Pen down: {edit_name(app.last_edit)} wherever you move. Space lifts it."
     ui.label(message, style: Style { color: :magenta, bold: true })
-  } else if app.night is none and advice.warning(app.plan) is some(problem) {
+  } else if app.night() is none and advice.warning(app.plan) is some(problem) {
     ui.label(problem, style: Style { color: :yellow })
   } else {
     ui.styled_text(legend.runs(app.layer), wraps: false)

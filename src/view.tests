@@ -78,8 +78,8 @@ test "no keys break the screen, or part a night from its plan" (seed: u32) {
     screen.press_at_random(edit rng, 1)
     screen.wait(1)
     expect not screen.shows("…")
-    if screen.app.night is some(night) {
-      expect night.orders == screen.app.plan.orders and night.roads.town == screen.app.plan.town
+    if screen.app.night() is some(night) {
+      expect night == sketch.run_to(screen.app.plan, night.now).night
     }
   }
 }
