@@ -8,7 +8,7 @@ import ./orders { Crew, Order, OrderTime, Orders, TimedOrder, max_plows }
 import ./plan { Edit, Plan }
 import ./report { Report }
 import ./spot { Spot, Step }
-import ./storm { Hour, Rate, Tick, quarter_hour }
+import ./storm { Hour, Rate, Tick, Way, quarter_hour }
 import ./timeline { Timeline }
 import ./town { District, Street, max_homes }
 
@@ -87,7 +87,7 @@ fn App.adopt(edit self, take revised: Plan) -> Bool {
 
 fn App.say_too_late(edit self) {
   @notice = if @is_morning() {
-    "The night is over. r goes back to the evening."
+    "The night is over. [ winds the clock back, and r goes back to the evening."
   } else {
     "Only districts, priorities and start times can change now. r goes back to 21:00."
   }
@@ -313,9 +313,25 @@ fn App.begin_night(edit self) {
 }
 
 pub fn App.advance(edit self, ticks: Size) {
+  if @night()?.now is some(now) { @set_clock(min(now + ticks, storm.morning)) }
+}
+
+// Moves the clock to a quarter hour, and pauses. Winding on from the evening begins the night.
+pub fn App.wind(edit self, way: Way) {
+  if @timeline is none and way is :later { @begin_night() }
+  now = @night()?.now else return
+  if storm.adjacent_quarter(now, way) is some(time) { @set_clock(time) }
+  @is_paused = true
+}
+
+fn App.set_clock(edit self, time: Tick) {
   edit run = @timeline else return
-  run.go_to(min(run.night.now + ticks, storm.morning))
-  if @is_morning() { (@focus, @is_pen_down) = (:report, false) }
+  run.go_to(time)
+  if time == storm.morning {
+    (@focus, @is_pen_down) = (:report, false)
+  } else if @focus is :report {
+    @focus = :map
+  }
 }
 
 pub fn App.skip_to_morning(edit self) {

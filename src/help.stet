@@ -17,6 +17,7 @@ const page = """
           A-D     its district               + -    add or remove one
   Night   Enter   run or pause               < >    slower, faster
           e       skip to the morning        r      back to the evening
+          [ ]     wind the clock back or on to a quarter hour, and pause
   Always  Tab     map, storm, plows, report  v      streets, orders, snow
           u       undo                       w q    save, quit
   """

@@ -22,6 +22,8 @@ pub fn press(edit app: App, key: Key, save: fn(edit App)) {
     :enter => app.run_or_pause()
     :char('>' | '.') => app.change_speed(1)
     :char('<' | ',') => app.change_speed(-1)
+    :char('[') => app.wind(:earlier)
+    :char(']') => app.wind(:later)
     :char('e') => app.skip_to_morning()
     :char('r') => app.back_to_evening()
     :tab => app.next_focus()
@@ -64,7 +66,7 @@ pub fn hints(app: App) -> [Str; 2] {
 
 table focus_hint(focus: Focus, phase: Phase) -> Str {
   :map      | :evening => "s street  x erase  m main  b bus  h hill  o one-way  +- homes  1-3 A-D orders"
-  :map      | :night   => "←↑↓→ move  1-3 priority  A-D district  Space pen  u undo"
+  :map      | :night   => "←↑↓→ move  1-3 priority  A-D district  Space pen  v view  u undo"
   :map      | :morning => "←↑↓→ move  u undo"
   :forecast | :evening => "←→ hour  ↑↓ more or less snow  0-9 centimeters in this hour"
   :forecast | _        => "←→ hour"
@@ -75,9 +77,9 @@ table focus_hint(focus: Focus, phase: Phase) -> Str {
 }
 
 table general_hint(phase: Phase) -> Str {
-  :evening => "Enter run  Space pen  Tab panel  v view  u undo  w save  ? help  q quit"
-  :night   => "Enter run/pause  <> speed  e end  r replan  Tab panel  v view  ? help  q quit"
-  :morning => "r plan again  Tab panel  v view  w save  ? help  q quit"
+  :evening => "Enter run  ] wind  Space pen  Tab panel  v view  u undo  w save  ? help  q quit"
+  :night   => "Enter run/pause  <> speed  [] wind  e end  r replan  Tab panel  ? help  q quit"
+  :morning => "[ wind back  r plan again  Tab panel  v view  w save  ? help  q quit"
 }
 
 fn district_for(key: Key) -> District? {

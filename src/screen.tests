@@ -13,7 +13,7 @@ pub const right = "\x1b[C"
 pub const left = "\x1b[D"
 
 // A key of every kind but q.
-pub const all_keys: List<Text> = "sxmbhoN+-123ABCD90 \t\r\x1bvuerw?<>".char_list()
+pub const all_keys: List<Text> = "sxmbhoN+-123ABCD90 \t\r\x1bvuerw?<>[]".char_list()
     .map(key => "{key}")
   + [up, down, left, right].map(key => "{key}")
 

@@ -10,6 +10,7 @@ pub const morning = hour_count * ticks_per_hour
 
 pub type Tick = Int where 0 <= it <= morning
 pub type Hour = Int where 0 <= it < hour_count
+pub type Way = earlier | later
 
 // Millimeters of snow in an hour.
 pub const max_rate = 100
@@ -41,6 +42,16 @@ pub fn Storm.fallen_by(self, now: Tick) -> Int {
 pub proof fn falls_evenly(storm: Storm, now: Tick) {
   require now < morning
   claim storm.fallen_by(now + 1) == storm.fallen_by(now) + storm.rates[now / ticks_per_hour]
+}
+
+// The nearest quarter hour before or after this time, unless that's outside the night.
+pub fn adjacent_quarter(time: Tick, way: Way) -> Tick? {
+  quarters = match way {
+    :earlier => time.ceil_div(quarter_hour) - 1
+    :later => time / quarter_hour + 1
+  }
+
+  Tick.of(quarters * quarter_hour)
 }
 
 pub fn clock_text(now: Tick) -> Text {
