@@ -39,6 +39,9 @@ pub type App {
   pub readonly focus: Focus = :map,
   pub readonly hour: Hour = 0,
   plow_row: Size = 0,
+  // The list of timed orders takes the map's place, and holds the clock.
+  pub readonly is_list_open: Bool = false,
+  list_row: Size = 0,
   pub dialog: Dialog? = none,
   // Shown until the next key.
   pub notice: Text = "",
@@ -290,7 +293,11 @@ pub fn App.shift_start(edit self, steps: Step) {
 }
 
 pub fn App.is_running(self) -> Bool {
-  @night() is some(night) and not night.is_over() and not @is_paused and @dialog is none
+  @night() is some(night)
+    and not night.is_over()
+    and not @is_paused
+    and @dialog is none
+    and not @is_list_open
 }
 
 pub fn App.speed(self) -> Size { speeds[@speed_setting] }
@@ -360,4 +367,14 @@ pub fn App.visit_cut_off(edit self, by: Step) {
   if links.is_empty() { return }
   next = if @cursor_among(links) is some(index) { (index + by).floor_mod(links.size) } else { 0 }
   @cursor = Spot.of_link(links[next])
+}
+
+pub fn App.toggle_list(edit self) { (@is_list_open, @list_row) = (not @is_list_open, 0) }
+
+// The position of the chosen order in the list, unless there are none.
+pub fn App.chosen_row(self) -> Size? { Size.of(min(@list_row, @plan.timed_orders.size - 1)) }
+
+pub fn App.move_choice(edit self, by: Step) {
+  row = @chosen_row() else return
+  @list_row = (row + by).clamp(0, @plan.timed_orders.size - 1)
 }

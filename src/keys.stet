@@ -17,8 +17,10 @@ pub fn press(edit app: App, key: Key, save: fn(edit App)) {
     :char('q') => if app.is_saved() { ui.quit() } else { app.dialog = :unsaved_changes }
     :char('?') => app.dialog = :help
     :char('w') => save(edit app)
-    :char('v') => app.next_layer()
     :char('u') => app.undo()
+    :char('t') => app.toggle_list()
+    _ if app.is_list_open => press_on_list(edit app, key)
+    :char('v') => app.next_layer()
     :enter => app.run_or_pause()
     :char('>' | '.') => app.change_speed(1)
     :char('<' | ',') => app.change_speed(-1)
@@ -53,6 +55,10 @@ type Phase = evening | night | morning
 
 // The two lines of help below the map.
 pub fn hints(app: App) -> [Str; 2] {
+  if app.is_list_open {
+    return ["↑↓ choose", "t or Esc close  u undo  w save  ? help  q quit"]
+  }
+
   phase: Phase = if app.night() is none {
     :evening
   } else if app.is_morning() {
@@ -66,20 +72,21 @@ pub fn hints(app: App) -> [Str; 2] {
 
 table focus_hint(focus: Focus, phase: Phase) -> Str {
   :map      | :evening => "s street  x erase  m main  b bus  h hill  o one-way  +- homes  1-3 A-D orders"
-  :map      | :night   => "←↑↓→ move  1-3 priority  A-D district  Space pen  v view  u undo"
+  :map      | :night   => "←↑↓→ move  1-3 priority  A-D district  Space pen  u undo  v view  Tab panel"
   :map      | :morning => "←↑↓→ move  u undo"
   :forecast | :evening => "←→ hour  ↑↓ more or less snow  0-9 centimeters in this hour"
-  :forecast | _        => "←→ hour"
+  :forecast | :night   => "←→ hour  v view  Tab panel"
+  :forecast | :morning => "←→ hour"
   :fleet    | :evening => "↑↓ plow  ←→ start time  A-D district  + add  - remove"
-  :fleet    | :night   => "↑↓ plow  ←→ start time  A-D district"
+  :fleet    | :night   => "↑↓ plow  ←→ start time  A-D district  u undo  v view  Tab panel"
   :fleet    | :morning => "↑↓ plow"
   :report   | _        => "↑↓ find the streets that are cut off  Tab inspect the map"
 }
 
 table general_hint(phase: Phase) -> Str {
-  :evening => "Enter run  ] wind  Space pen  Tab panel  v view  u undo  w save  ? help  q quit"
-  :night   => "Enter run/pause  <> speed  [] wind  e end  r replan  Tab panel  ? help  q quit"
-  :morning => "[ wind back  r plan again  Tab panel  v view  w save  ? help  q quit"
+  :evening => "Enter run  ] wind  t list  Space pen  Tab panel  u undo  w save  ? help  q quit"
+  :night   => "Enter run/pause  <> speed  [] wind  t list  e end  r replan  ? help  q quit"
+  :morning => "[ wind back  t list  r plan again  Tab panel  v view  w save  ? help  q quit"
 }
 
 fn district_for(key: Key) -> District? {
@@ -157,6 +164,15 @@ fn press_on_report(edit app: App, key: Key) {
   match key {
     :up => app.visit_cut_off(-1)
     :down => app.visit_cut_off(1)
+    else => {}
+  }
+}
+
+fn press_on_list(edit app: App, key: Key) {
+  match key {
+    :up => app.move_choice(-1)
+    :down => app.move_choice(1)
+    :escape => app.toggle_list()
     else => {}
   }
 }

@@ -48,6 +48,9 @@ pub fn Plan.due_at(self, time: Tick) -> List<Order> {
   @timed_orders.filter(timed => timed.time == time).map(timed => timed.order)
 }
 
+// By time, and then in the order given.
+pub fn Plan.listed_orders(self) -> List<TimedOrder> { @timed_orders.sorted_by(timed => timed.time) }
+
 // The plan without the orders that come after this time.
 pub fn Plan.until(self, time: Int) -> Plan {
   Plan { ..self, timed_orders: @timed_orders.filter(timed => timed.time <= time) }

@@ -13,7 +13,7 @@ pub const right = "\x1b[C"
 pub const left = "\x1b[D"
 
 // A key of every kind but q.
-pub const all_keys: List<Text> = "sxmbhoN+-123ABCD90 \t\r\x1bvuerw?<>[]".char_list()
+pub const all_keys: List<Text> = "sxmbhoN+-123ABCD90 \t\r\x1bvuerw?<>[]t".char_list()
     .map(key => "{key}")
   + [up, down, left, right].map(key => "{key}")
 
@@ -49,3 +49,13 @@ pub fn Screen.wait(edit self, frames: Int) {
 }
 
 pub fn Screen.shows(edit self, text: Str) -> Bool { @frame().text().contains(text) }
+
+// The orders that the open list shows, with single spaces between their words.
+pub fn Screen.listed(edit self) -> List<Text> {
+  rows = @frame().text().lines().filter_map(line => {
+    inside = try line.strip_prefix("│")
+    inside.cut_text("│").0.words().list().join(" ")
+  })
+
+  rows.filter(row => row.get(2) == ':')
+}

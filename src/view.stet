@@ -9,6 +9,7 @@ import ./keys
 import ./legend
 import ./map
 import ./night_map
+import ./order_list
 import ./panels
 import ./plan { Edit }
 import ./report { Report }
@@ -40,7 +41,12 @@ pub fn show(edit app: App, save: fn(edit App)) {
     standing = app.night().map(night => Report(night))
     title_line(app, standing)
     ui.row(height: :fixed(height), gap: 1, () => {
-      ui.canvas(width: :fixed(width), (edit frame) => draw_map(edit frame, scale, app, standing))
+      if app.is_list_open {
+        order_list.show(app, width)
+      } else {
+        ui.canvas(width: :fixed(width), (edit frame) => draw_map(edit frame, scale, app, standing))
+      }
+
       side_panel(app, standing)
     })
 
@@ -84,6 +90,10 @@ fn title_line(app: App, standing: Report?) {
     ui.label("Plows Before the School Bus", style: Style { bold: true })
     ui.label(clock(app), style: Style { color: :cyan, bold: true })
     ui.spacer()
+    if app.night() is none and not app.plan.timed_orders.is_empty() {
+      ui.label(app.plan.timed_orders.size.with_noun("timed order", "timed orders"))
+    }
+
     if standing is some(report) {
       verdict(
         "{report.homes_cut_off.with_noun("home", "homes")} cut off",
@@ -117,6 +127,8 @@ fn verdict(text: Str, is_good: Bool) {
 fn status_line(app: App) {
   if not app.notice.is_empty() {
     ui.label(app.notice, style: Style { color: :yellow, bold: true })
+  } else if app.is_list_open {
+    ui.label("Every run carries out these orders as the clock reaches their times.")
   } else if app.is_pen_down {
     message = "Pen down: {edit_name(app.last_edit)} wherever you move. Space lifts it."
     ui.label(message, style: Style { color: :magenta, bold: true })
