@@ -124,7 +124,12 @@ pub fn App.undo(edit self) {
     return
   }
 
-  if @adopt(earlier.value) { _ = @history.pop() }
+  present = Set.of(@plan.timed_orders)
+  if not @adopt(earlier.value) { return }
+  _ = @history.pop()
+  if @plan.timed_orders.first_where(timed => not present.has(timed)) is some(restored) {
+    @choose_order(restored)
+  }
 }
 
 pub fn App.next_layer(edit self) {
@@ -377,4 +382,30 @@ pub fn App.chosen_row(self) -> Size? { Size.of(min(@list_row, @plan.timed_orders
 pub fn App.move_choice(edit self, by: Step) {
   row = @chosen_row() else return
   @list_row = (row + by).clamp(0, @plan.timed_orders.size - 1)
+}
+
+fn App.chosen_order(self) -> TimedOrder? { @plan.listed_orders()[try @chosen_row()] }
+
+fn App.choose_order(edit self, timed: TimedOrder) {
+  @list_row = @plan.listed_orders().find(timed) else panic("every timed order is listed")
+}
+
+pub fn App.delete_order(edit self) {
+  chosen = @chosen_order() else return
+  @revise((edit plan) => plan.delete(chosen))
+}
+
+// Moves the chosen order to a quarter hour, if the night has one that way.
+pub fn App.move_order(edit self, way: Way) {
+  chosen = @chosen_order() else return
+  quarter = storm.adjacent_quarter(chosen.time, way) else return
+  time = OrderTime.of(quarter) else return
+
+  var is_moved = false
+  @revise((edit plan) => is_moved = plan.reschedule(chosen, time))
+  if is_moved {
+    @choose_order(TimedOrder { ..chosen, time })
+  } else {
+    @notice = "Not moved: another order already sets the same thing at {storm.clock_text(time)}."
+  }
 }

@@ -18,7 +18,8 @@ const page = """
   Night   Enter   run or pause               < >    slower, faster
           e       skip to the morning        r      back to the evening
           [ ]     wind the clock back or on to a quarter hour, and pause
-  Orders  t       list the timed orders: those given during the night
+  Orders  t       list the timed orders      ↑ ↓    choose one
+          ← →     move it earlier or later   x      delete it
   Always  Tab     map, storm, plows, report  v      streets, orders, snow
           u       undo                       w q    save, quit
   """

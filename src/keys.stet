@@ -56,7 +56,10 @@ type Phase = evening | night | morning
 // The two lines of help below the map.
 pub fn hints(app: App) -> [Str; 2] {
   if app.is_list_open {
-    return ["↑↓ choose", "t or Esc close  u undo  w save  ? help  q quit"]
+    return [
+      "↑↓ choose  ←→ move to the previous or next quarter hour  x delete",
+      "t or Esc close  u undo  w save  ? help  q quit",
+    ]
   }
 
   phase: Phase = if app.night() is none {
@@ -172,6 +175,9 @@ fn press_on_list(edit app: App, key: Key) {
   match key {
     :up => app.move_choice(-1)
     :down => app.move_choice(1)
+    :left => app.move_order(:earlier)
+    :right => app.move_order(:later)
+    :char('x') => app.delete_order()
     :escape => app.toggle_list()
     else => {}
   }

@@ -3,7 +3,7 @@ must only panic explicitly
 
 import json { Json }
 import ./grid { Direction, Junction, Link }
-import ./orders { Order, Orders, Priority, Slot, TimedOrder }
+import ./orders { Order, OrderTime, Orders, Priority, Slot, TimedOrder }
 import ./storm { Storm, Tick }
 import ./town { District, Homes, Street, Town }
 
@@ -72,6 +72,19 @@ fn Plan.holds_before(self, time: Tick, order: Order) -> Bool {
     @timed_orders.filter(timed => timed.time < time and timed.order.subject() == order.subject())
   latest = earlier.max_by(timed => timed.time) else return @orders.has(order)
   latest.order == order
+}
+
+pub fn Plan.delete(edit self, unwanted: TimedOrder) {
+  @timed_orders.retain(timed => timed != unwanted)
+}
+
+// Returns false, and changes nothing, if an order already sets the same thing at that time.
+pub fn Plan.reschedule(edit self, chosen: TimedOrder, time: OrderTime) -> Bool {
+  moved = TimedOrder { ..chosen, time }
+  if @timed_orders.any(timed => timed.slot() == moved.slot()) { return false }
+
+  @timed_orders = @timed_orders.map(timed => if timed == chosen { moved } else { timed })
+  true
 }
 
 // A change to one block of street.
