@@ -35,9 +35,7 @@ fn district_warning(made: Plan, network: Roads, district: District) -> Text? {
   lanes =
     lanes_where(lane => made.town.has_lane(lane) and made.orders.duty(lane).district == district)
   if lanes.is_empty() { return none }
-  if not made.orders.crews.any(crew => crew.district == district) {
-    return "District {district.letter} has streets but no plow."
-  }
+  if not gets_plow(made, district) { return "District {district.letter} has streets but no plow." }
 
   reached = reachable_from(network, made.town.base(district) else panic("the town has a depot"))
   var refills = Set<Junction>()
@@ -64,6 +62,11 @@ fn district_warning(made: Plan, network: Roads, district: District) -> Text? {
   }
 
   none
+}
+
+fn gets_plow(made: Plan, district: District) -> Bool {
+  made.orders.crews.any(crew => crew.district == district)
+    or made.timed_orders.any(timed => timed.order is :plow_district(_, to) and to == district)
 }
 
 fn reachable_from(network: Roads, depot: Junction) -> LaneSet {

@@ -1,7 +1,7 @@
 import random
 import ./atlas { Atlas }
 import ./night { Night }
-import ./orders { Crew, Orders }
+import ./orders { Crew, Orders, TimedOrder }
 import ./sample
 import ./screen { Screen, right }
 import ./sketch { at, east, random_village, strip }
@@ -36,6 +36,18 @@ test "the bus's warning comes after the others" {
   expect warning(made) == "Even with no snow, the bus has no way round its route."
   made.apply(east(2, 0), :draw)
   expect warning(made) is none
+}
+
+test "only a timed order that sends a plow to a district changes the warnings" {
+  var made = plan_with(east(1, 0), [:district(:c)])
+  made.give(TimedOrder { time: 0, order: :street_district(east(1, 0), :a) })
+  made.give(TimedOrder { time: 0, order: :plow_district(0, :b) })
+  expect warning(made) == "District C has streets but no plow."
+  made.give(TimedOrder { time: 60, order: :plow_district(0, :c) })
+  expect warning(made) is none
+
+  for change in [plan.Edit.draw, :district(:c)] { made.apply(east(3, 0), change) }
+  expect warning(made) == "District C's plows have no legal way to Alder St, 4th-5th."
 }
 
 test "a warning is shown until it's dealt with" {
