@@ -54,6 +54,13 @@ test "w saves the plan, and the next run starts from it" {
   expect load("town.json").town.streets.count(slot => slot is not none) == 1
 }
 
+test "a timed order is an unsaved change, and once it's saved the next run repeats the night" {
+  expect run_typing(["]".repeat(32), "\t\t\x1b[B\x1b[BB", "q", "y"]) == 0
+  var screen = Screen(load("town.json"))
+  screen.press("e")
+  expect screen.shows(" 22 homes cut off") and screen.shows("all 138.99  149.60")
+}
+
 test "quitting asks about unsaved changes, and n saves nothing" {
   expect run_typing(["N", "q", "\x1b", "q", "n"]) == 0 and Stdout.out.contains("before you quit")
   expect Fs.files.is_empty()
