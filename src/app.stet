@@ -115,7 +115,15 @@ fn App.give(edit self, given: [Order]) {
     else return @revise((edit plan) => for order in given { plan.orders.carry_out(order) })
 
   time = OrderTime.of(now) else return @say_too_late()
-  @revise((edit plan) => for order in given { plan.give(TimedOrder { time, order }) })
+  spec before = @plan
+  @revise(
+    (edit plan) => for order in given {
+      invariant timeline.agree_until(plan, before, time - 1)
+
+      plan.give(TimedOrder { time, order })
+    }
+  )
+  proof timeline.due_orders_move_nothing(@plan, old @plan, time)
 }
 
 pub fn App.undo(edit self) {

@@ -66,6 +66,16 @@ pub fn Night.blockage(self, lane: Lane) -> Blockage? {
 }
 
 pub fn Night.carry_out(edit self, due: [Order]) {
+  claim identical(self, Night { ..old self, orders: @orders })
+
+  // Each thing is as one of these orders sets it, or else as it was.
+  claim every order: Order {
+    if @orders.has(order) {
+      due.has(order)
+        or ((old @orders).has(order) and every other in due { other.subject() != order.subject() })
+    }
+  }
+
   for order in due { @orders.carry_out(order) }
 }
 

@@ -38,6 +38,13 @@ pub fn Orders.has(self, order: Order) -> Bool {
 }
 
 pub fn Orders.carry_out(edit self, order: Order) {
+  // An order sets its one thing, and leaves every other alone.
+  claim @crews.size == old @crews.size
+  claim every other: Order {
+    @has(other)
+      == if other.subject() == order.subject() { other == order } else { (old self).has(other) }
+  }
+
   match order {
     :street_district(link, district) => @duties[link].district = district
     :street_priority(link, priority) => @duties[link].priority = priority

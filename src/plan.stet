@@ -51,6 +51,9 @@ pub fn Plan.due_at(self, time: Tick) -> List<Order> {
 // By time, and then in the order given.
 pub fn Plan.listed_orders(self) -> List<TimedOrder> { @timed_orders.sorted_by(timed => timed.time) }
 
+// The plan with no timed orders.
+pub fn Plan.evening(self) -> Plan { Plan { ..self, timed_orders: [] } }
+
 // The plan without the orders that come after this time.
 pub fn Plan.until(self, time: Int) -> Plan {
   Plan { ..self, timed_orders: @timed_orders.filter(timed => timed.time <= time) }
@@ -59,11 +62,24 @@ pub fn Plan.until(self, time: Int) -> Plan {
 // Keeps an order, in place of any for the same thing at the same time. One that sets the thing to
 // what it was just before that time leaves none.
 pub fn Plan.give(edit self, given: TimedOrder) {
+  // The evening's plan and the earlier orders are left as they were.
+  claim identical(self, Plan { ..old self, timed_orders: @timed_orders })
+  claim @timed_orders.filter(timed => timed.time <= given.time - 1)
+    == (old @timed_orders).filter(timed => timed.time <= given.time - 1)
+
   is_needed = not @holds_before(given.time, given.order)
   if is_needed and @timed_orders.has(given) { return }
 
+  proof earlier_orders_stay(@timed_orders, given)
   @timed_orders.retain(timed => timed.slot() != given.slot())
   if is_needed { @timed_orders.push(given) }
+}
+
+proof fn earlier_orders_stay(kept: [TimedOrder], given: TimedOrder) {
+  claim kept
+      .filter(timed => timed.slot() != given.slot())
+      .filter(timed => timed.time <= given.time - 1)
+    == kept.filter(timed => timed.time <= given.time - 1)
 }
 
 // Whether the thing that the order sets is as it says, just before this time.

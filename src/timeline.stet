@@ -1,5 +1,8 @@
 // A plan's night, with its timed orders carried out, and a clock that can be set to any time.
+part timeline_rules
+
 import ./night { Night }
+import ./orders { Order, TimedOrder }
 import ./plan { Plan }
 import ./storm { Tick, quarter_hour }
 
@@ -10,27 +13,55 @@ pub type Timeline {
   // from the evening. They're frozen because the interface copies its state for every key.
   snapshots: List<Frozen<Night>>,
 }
+  // However the clock got here, the night is just what a fresh run of the plan gives at this time.
+  claim fresh_run(@plan, @night.now) == @night
+  claim @night.orders.crews.size == @plan.orders.crews.size
+  claim @snapshots.size > 0
+  claim every index, snapshot in @snapshots {
+    snapshot.now == index * quarter_hour and fresh_run(@plan, snapshot.now) == snapshot.value
+  }
 
 // Returns none if there are plows, but no depot for them to start from.
-pub fn Timeline.begin(take plan: Plan) -> Timeline? {
-  night = try opening(plan)
+pub fn Timeline.begin(plan: Plan) -> Timeline? {
+  claim (result is none)
+    == (plan.orders.crews.size > 0 and every depot in plan.town.depots { depot is none })
+  claim if result is some(run) { run.plan == plan and run.night.now == 0 }
+
+  begun = try Night.begin(plan.evening())
+  var night = copy begun
+  night.carry_out(plan.due_at(0))
+  prove identical(plan.due_at(0), orders_due(plan, 0))
+  prove identical(Night.begin(Plan { ..plan, timed_orders: [] }), some(begun))
+  prove after_orders(begun, plan.due_at(0)) == night
+  prove after_orders(begun, orders_due(plan, 0)) == night
+  prove fresh_run(plan, 0) == night
   Timeline { plan, snapshots: [Frozen.of(night)], night }
 }
 
-// The night at 21:00. The plows are in the evening's depots, whatever orders are due then.
-fn opening(plan: Plan) -> Night? {
-  var night = try Night.begin(plan)
-  night.carry_out(plan.due_at(0))
-  night
-}
-
 pub fn Timeline.go_to(edit self, time: Tick) {
+  claim terminates
+  claim @night.now == time and @plan == old @plan
+
   nearest = @snapshots[min(time / quarter_hour, @snapshots.size - 1)]
   if not (nearest.now <= @night.now <= time) { @night = nearest.value }
 
   while @night.now < time {
+    decreases time - @night.now
+    invariant @night.now <= time and fresh_run(@plan, @night.now) == @night
+    invariant every index, snapshot in @snapshots {
+      snapshot.now == index * quarter_hour and fresh_run(@plan, snapshot.now) == snapshot.value
+    }
+
+    due = @plan.due_at(@night.now + 1)
+    spec before = @night
+    prove identical(due, orders_due(@plan, @night.now + 1))
+    prove identical(fresh_run(@plan, @night.now), some(@night))
     @night.advance(1)
-    @night.carry_out(@plan.due_at(@night.now))
+    prove identical(after_tick(before), some(@night))
+    spec reached = @night
+    @night.carry_out(due)
+    prove identical(after_orders(reached, due), some(@night))
+    prove fresh_run(@plan, @night.now) == @night
     if @night.now == @snapshots.size * quarter_hour { @snapshots.push(Frozen.of(@night)) }
   }
 }
@@ -38,6 +69,12 @@ pub fn Timeline.go_to(edit self, time: Tick) {
 // Takes a revised plan, and works out again whatever that changes, up to the clock's time. Returns
 // false, and takes nothing, if the plan changes what's fixed for the night.
 pub fn Timeline.follow(edit self, revised: Plan) -> Bool {
+  claim result
+    == (revised.town == old @plan.town
+      and revised.storm == old @plan.storm
+      and revised.orders.crews.size == old @plan.orders.crews.size)
+  claim if result { @plan == revised and @night.now == old @night.now } else { self == old self }
+
   if revised.town != @plan.town or revised.storm != @plan.storm { return false }
   if revised.orders.crews.size != @plan.orders.crews.size { return false }
 
@@ -45,6 +82,7 @@ pub fn Timeline.follow(edit self, revised: Plan) -> Bool {
   unchanged =
     @snapshots.find_last_where(snapshot => revised.until(snapshot.now) == @plan.until(snapshot.now))
   if unchanged is some(last) {
+    proof later_orders_change_nothing(revised, @plan, @snapshots[last].now)
     @snapshots.truncate(last + 1)
     (@plan, @night) = (revised, @snapshots[last].value)
   } else {
