@@ -1,6 +1,8 @@
 // All that the foreman enters, which settles how the whole night goes.
 must only panic explicitly
 
+part plan_rules
+
 import json { Json }
 import ./grid { Direction, Junction, Link }
 import ./orders { Order, OrderTime, Orders, Priority, Slot, TimedOrder }
@@ -25,10 +27,17 @@ pub table Flaw    | message: LogLine {
 }
 
 pub fn Plan.flaw(self) -> Flaw? {
+  claim (result is none) == @is_sound()
+
   if not @timed_orders.all(timed => @has_subject_of(timed.order)) { return :missing_subject }
 
   var slots = Set<Slot>()
-  for timed in @timed_orders {
+  for index, timed in @timed_orders {
+    invariant has_no_clash(@timed_orders[..index])
+    invariant every slot: Slot {
+      slots.has(slot) == any seen in @timed_orders[..index] { seen.slot() == slot }
+    }
+
     if slots.has(timed.slot()) { return :shared_slot }
     slots.add(timed.slot())
   }
@@ -67,23 +76,36 @@ pub fn Plan.give(edit self, given: TimedOrder) {
   claim @timed_orders.filter(timed => timed.time <= given.time - 1)
     == (old @timed_orders).filter(timed => timed.time <= given.time - 1)
 
+  claim if (old self).is_sound() and (old self).has_subject_of(given.order) { @is_sound() }
+
+  // The order holds at its time, whether or not it had to be kept, and no other order is lost.
+  claim @is_in_force(given.order, given.time)
+  claim every timed in old @timed_orders {
+    timed.slot() == given.slot() or @timed_orders.has(timed)
+  }
+
   is_needed = not @holds_before(given.time, given.order)
   if is_needed and @timed_orders.has(given) { return }
 
   proof earlier_orders_stay(@timed_orders, given)
   @timed_orders.retain(timed => timed.slot() != given.slot())
-  if is_needed { @timed_orders.push(given) }
-}
+  prove if (old self).is_sound() { @is_sound() }
+  prove every timed in @timed_orders {
+    timed.slot() != given.slot() and (old @timed_orders).has(timed)
+  }
 
-proof fn earlier_orders_stay(kept: [TimedOrder], given: TimedOrder) {
-  claim kept
-      .filter(timed => timed.slot() != given.slot())
-      .filter(timed => timed.time <= given.time - 1)
-    == kept.filter(timed => timed.time <= given.time - 1)
+  prove every timed in old @timed_orders {
+    timed.slot() == given.slot() or @timed_orders.has(timed)
+  }
+
+  proof stays_in_force(old self, self, given)
+  if is_needed { @timed_orders.push(given) }
 }
 
 // Whether the thing that the order sets is as it says, just before this time.
 fn Plan.holds_before(self, time: Tick, order: Order) -> Bool {
+  claim if result { @is_in_force(order, time - 1) }
+
   earlier =
     @timed_orders.filter(timed => timed.time < time and timed.order.subject() == order.subject())
   latest = earlier.max_by(timed => timed.time) else return @orders.has(order)
@@ -91,11 +113,15 @@ fn Plan.holds_before(self, time: Tick, order: Order) -> Bool {
 }
 
 pub fn Plan.delete(edit self, unwanted: TimedOrder) {
+  claim if (old self).is_sound() { @is_sound() }
+
   @timed_orders.retain(timed => timed != unwanted)
 }
 
 // Returns false, and changes nothing, if an order already sets the same thing at that time.
 pub fn Plan.reschedule(edit self, chosen: TimedOrder, time: OrderTime) -> Bool {
+  claim if (old self).is_sound() { @is_sound() }
+
   moved = TimedOrder { ..chosen, time }
   if @timed_orders.any(timed => timed.slot() == moved.slot()) { return false }
 
@@ -128,6 +154,8 @@ pub fn Edit.order_for(self, link: Link) -> Order? {
 
 // Only `draw` does anything where there's no street, and it leaves one that's there as it is.
 pub fn Plan.apply(edit self, link: Link, change: Edit) {
+  claim if (old self).is_sound() { @is_sound() }
+
   edit street = @town.streets[link] else {
     if change is :draw { @town.streets[link] = Street {} }
     return
@@ -157,6 +185,8 @@ pub fn Plan.toggle_depot(edit self, district: District, junction: Junction) {
 
 // Keeps the storm, and the plows with their timed orders.
 pub fn Plan.clear_map(edit self) {
+  claim if (old self).is_sound() { @is_sound() }
+
   @town = Town {}
   @orders = Orders { crews: @orders.crews }
   @timed_orders.retain(timed => timed.order.street() is none)
@@ -165,6 +195,7 @@ pub fn Plan.clear_map(edit self) {
 // The other plows keep their timed orders, under their new numbers.
 pub fn Plan.remove_plow(edit self, index: Size) {
   require index < @orders.crews.size
+  claim if (old self).is_sound() { @is_sound() }
 
   _ = @orders.crews.remove(index)
   @timed_orders = @timed_orders.filter_map(timed => {

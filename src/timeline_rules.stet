@@ -69,20 +69,6 @@ pub proof fn due_orders_move_nothing(one: Plan, other: Plan, time: Tick) {
   later_orders_change_nothing(one, other, time - 1)
 }
 
-// Whether this is the latest order for its thing whose time has come, or the evening's if none has.
-pub spec fn is_in_force(plan: Plan, time: Int, order: Order) -> Bool {
-  (plan.orders.has(order) and is_left_alone(plan, order, -1, time))
-    or any timed in plan.timed_orders {
-      timed.order == order and timed.time <= time and is_left_alone(plan, order, timed.time, time)
-    }
-}
-
-spec fn is_left_alone(plan: Plan, order: Order, after: Int, until: Int) -> Bool {
-  every timed in plan.timed_orders {
-    not (after < timed.time <= until and timed.order.subject() == order.subject())
-  }
-}
-
 // The night has the plan's town and storm, and the orders that are in force at its time.
 pub proof fn runs_by_plan(plan: Plan, time: Tick) {
   about fresh_run(plan, time)
@@ -92,7 +78,7 @@ pub proof fn runs_by_plan(plan: Plan, time: Tick) {
       and night.storm == plan.storm
       and night.orders.crews.size == plan.orders.crews.size
       and every order: Order {
-        if night.orders.has(order) { is_in_force(plan, time, order) }
+        if night.orders.has(order) { plan.is_in_force(order, time) }
       }
   }
 
