@@ -118,6 +118,7 @@ fn App.give(edit self, given: [Order]) {
   spec before = @plan
   @revise(
     (edit plan) => for order in given {
+      // Nothing before the clock's time changes.
       invariant timeline.agree_until(plan, before, time - 1)
 
       plan.give(TimedOrder { time, order })

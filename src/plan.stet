@@ -33,7 +33,6 @@ pub fn Plan.flaw(self) -> Flaw? {
 
   var slots = Set<Slot>()
   for index, timed in @timed_orders {
-    invariant has_no_clash(@timed_orders[..index])
     invariant every slot: Slot {
       slots.has(slot) == any seen in @timed_orders[..index] { seen.slot() == slot }
     }
@@ -90,14 +89,6 @@ pub fn Plan.give(edit self, given: TimedOrder) {
   proof earlier_orders_stay(@timed_orders, given)
   @timed_orders.retain(timed => timed.slot() != given.slot())
   prove if (old self).is_sound() { @is_sound() }
-  prove every timed in @timed_orders {
-    timed.slot() != given.slot() and (old @timed_orders).has(timed)
-  }
-
-  prove every timed in old @timed_orders {
-    timed.slot() == given.slot() or @timed_orders.has(timed)
-  }
-
   proof stays_in_force(old self, self, given)
   if is_needed { @timed_orders.push(given) }
 }

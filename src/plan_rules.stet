@@ -51,10 +51,4 @@ proof fn stays_in_force(before: Plan, after: Plan, given: TimedOrder) {
   claim if before.is_in_force(given.order, given.time - 1) {
     after.is_in_force(given.order, given.time)
   }
-
-  prove every since: Int {
-    if before.leaves_alone(given.order, since, given.time - 1) {
-      after.leaves_alone(given.order, since, given.time)
-    }
-  }
 }

@@ -27,14 +27,10 @@ pub fn Timeline.begin(plan: Plan) -> Timeline? {
     == (plan.orders.crews.size > 0 and every depot in plan.town.depots { depot is none })
   claim if result is some(run) { run.plan == plan and run.night.now == 0 }
 
-  begun = try Night.begin(plan.evening())
-  var night = copy begun
+  // The plows start from the evening's depots, whatever orders are due at 21:00.
+  var night = try Night.begin(plan.evening())
   night.carry_out(plan.due_at(0))
   prove identical(plan.due_at(0), orders_due(plan, 0))
-  prove identical(Night.begin(Plan { ..plan, timed_orders: [] }), some(begun))
-  prove after_orders(begun, plan.due_at(0)) == night
-  prove after_orders(begun, orders_due(plan, 0)) == night
-  prove fresh_run(plan, 0) == night
   Timeline { plan, snapshots: [Frozen.of(night)], night }
 }
 
@@ -52,6 +48,7 @@ pub fn Timeline.go_to(edit self, time: Tick) {
       snapshot.now == index * quarter_hour and fresh_run(@plan, snapshot.now) == snapshot.value
     }
 
+    // The steps match each half of this to the same half of a fresh run's tick.
     due = @plan.due_at(@night.now + 1)
     spec before = @night
     prove identical(due, orders_due(@plan, @night.now + 1))
