@@ -71,6 +71,19 @@ test "the help fits the screen, and holds the night still" {
   expect not screen.shows("save, quit") and not screen.shows("can change now")
 }
 
+test "the help and the hints give the keys for winding and for the list" {
+  (keys, winding, list) = each(
+    ("", "] wind", "t list"),
+    ("]", "[] wind", "t list"),
+    ("e", "[ wind back", "t list"),
+    ("?", "wind the clock", "list the timed orders"),
+  )
+
+  var screen = Screen()
+  screen.press(keys)
+  expect screen.shows(winding) and screen.shows(list) and not screen.shows("…")
+}
+
 test "no keys break the screen, or part a night from its plan" (seed: u32) {
   var rng = random.new(seed)
   var screen = Screen(if rng.chance(0.5) { sample.plan() } else { sketch.random_plan(edit rng) })

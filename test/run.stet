@@ -65,4 +65,17 @@ fn main() {
 
   // A second run starts from the saved plan, and the clock moves by itself.
   play([("\r", "21:1"), ("e", "of 990 homes can reach")])
+
+  // Every street gets a timed order, and the clock is wound through the whole night and back.
+  play([
+    ("]" + left.repeat(8) + up.repeat(6) + "1" + sweep() + "]".repeat(39), "Morning report"),
+    ("[".repeat(40), "21:00 paused"),
+    ("w", "Saved the plan in big.json"),
+  ])
+
+  play([
+    ("t", "110 timed orders"),
+    ("tet" + down.repeat(110) + right.repeat(40), "06:45 Grove St, 8th-9th to priority 1"),
+    ("w", "Saved the plan in big.json"),
+  ])
 }
