@@ -13,27 +13,45 @@ It needs a terminal of at least 80 by 24. If the file isn't there yet, you start
 Press Enter to run the night, or `e` to skip to the report, and then `r` to plan again. The sample's
 plan leaves 56 of 259 homes cut off, and the same three plows can get everyone out.
 
+An order that you give in the night is kept in the plan with the clock's time, and every later run
+carries it out then. The evening's orders stay as they were. So you can repeat your best night, save it,
+and read the drivers their orders from the list.
+
 | Where | Keys |
 |-|-|
-| Anywhere | Tab moves between the map, the storm and the plows. `v` changes what the map shows. `u` undoes, `w` saves, `?` lists the keys, and `q` quits. |
+| Anywhere | Tab moves between the map, the storm and the plows. `v` changes what the map shows. `t` lists the timed orders, `u` undoes, `w` saves, `?` lists the keys, and `q` quits. |
 | Map | The arrows move. `s` draws a street and `x` erases it. `m`, `b`, `h` and `o` mark a main road, a bus route, a hill and one-way traffic. `+` and `-` add or remove a home, `1` to `3` set its priority, and `A` to `D` its district. At a junction, `A` to `D` place a depot. Space puts the pen down, which repeats the last edit as you move. `N` blanks the map. |
 | Storm | Left and Right choose an hour. Up, Down or a digit sets its snow in centimeters. |
 | Plows | Up and Down choose one. Left and Right move its start time, `A` to `D` set its district, and `+` and `-` add or remove one. |
-| Night | Enter runs or pauses, `<` and `>` set the speed, `e` skips to the morning, and `r` goes back to the evening. |
+| Night | Enter runs or pauses, `<` and `>` set the speed, `e` skips to the morning, and `r` goes back to the evening. `[` and `]` wind the clock to the previous or next quarter hour, and pause. `]` also begins the night, and `[` works from the report, where it's too late for new orders. |
+| Timed orders | Up and Down choose one, Left and Right move it to the previous or next quarter hour, and `x` deletes it. The clock is held until `t` or Esc closes the list, and of the other keys only `u`, `w`, `?` and `q` work. |
 
 ## What's proved
 For any town, any storm and any orders, however they change in the night:
 
 **The night**
 - It runs by the plan that's on the screen. In each 15-second tick the weather acts, each plow takes
-  one turn by its own district and start time, and nothing else happens. Giving an order, or undoing
-  one, moves no plow, no snow and no clock.
+  one turn by its own district and start time, and nothing else happens. Between ticks only the orders
+  change.
+- However it was reached, by running, skipping, winding, giving orders, changing them or undoing, the
+  night is exactly what a fresh run of the plan gives at that time.
 - A lane changes only by the weather, and by a pass along it. A pass has the blade down from one end
   of the lane to the other, and uses up salt. A plow gets salt only in a depot.
 - A plow that's parked stays in its yard until its start time. A lane that's unsalted and has no pass
   under way keeps all that falls on it, as snow or ice, until a plow of its district is on duty.
 - Weather and traffic never make an uncleared lane count as cleared. A blocked lane always counts as
   uncleared, unless salt is working on its ice.
+
+**Timed orders**
+- An order changes nothing before its time, and at its time no plow or snow has yet moved because of it.
+  Giving one moves no plow, no snow and no clock. No other change to the plan moves the clock either.
+- At any time, each district, priority and start is as its latest order up to then set it, or as in the
+  evening if there's none. Plows start from their evening district's depot.
+- An order that's added to the plan holds at its time. It leaves the evening's orders alone, and removes
+  no timed order but one for the same thing at the same time.
+- The check of a file finds a flaw exactly when an order is for a missing street or plow, or shares its
+  time with another for the same thing. Editing a street, blanking the map, removing a plow, and moving or
+  deleting an order never make such a flaw, and nor does giving one for a street or plow that's there.
 
 **Plows**
 - At a junction, a plow that's on duty and isn't due for salt turns onto a legal route to an uncleared
@@ -66,7 +84,7 @@ For any town, any storm and any orders, however they change in the night:
   are exact, and the share of driving with the blade raised is right to the nearest percent.
 
 **Editing**
-- Before and after the night, a step in a start time is a quarter hour, within 21:00 to 07:00, and
+- In the evening, a step in a start time is a quarter hour, within 21:00 to 07:00, and
   moves only the selected plow's. In the night, the pen holds only a district or a priority.
 
 ## Where the proofs stop
@@ -74,9 +92,9 @@ For any town, any storm and any orders, however they change in the night:
   to end. Indexes, ranges and arithmetic are proved safe in `keys`, `app`, `plan` and `spot`. Elsewhere
   some are only checked as it runs, so nothing proves that the whole program never panics.
 - They end at the report's figures. The screen, and which key does what, are outside them.
-- The time to refill is proved for one stretch of ticks, as when `e` skips to the morning. Across frames
-  and changes of orders, what's proved is that each tick leaves the plow a tick nearer to being full,
-  by the depots that suit its district in that tick.
+- The time to refill is proved for an unbroken stretch of ticks. The program stops after each tick for
+  any timed orders, and across those stops what's proved is that each tick leaves the plow a tick nearer
+  to being full, by the depots that suit its district in that tick.
 - They take a few short definitions as given, such as how streets and lanes are numbered, which orders
   belong to a lane, and how heavy the traffic is.
 - A plow chooses afresh at each junction, so nothing says that a given lane is ever cleared.
@@ -89,10 +107,12 @@ For any town, any storm and any orders, however they change in the night:
   warning shuts no plow out of a lane of its district, while its orders stay the same.
 - That the screen shows the report's figures, and the rest of what it draws.
 - The keys, undo, the other warnings about a plan, and saving and loading.
+- Which quarter hour the clock or an order moves to, the order of the list, that a needless order isn't
+  kept, and which timed orders are left when one is moved or deleted, or a street or a plow goes.
 
 ## Where things are
 The rules are in src/, and know nothing of the screen: `town` and `roads` (legal routes), `surface`
-(snow, ice and salt), `dispatch` and `plow` (one truck), `night`, `bus` (its round) and `report`. `app`
-is the state of the interface, `keys` changes it, and `view` draws it. `plow_rules` and `night_rules`
-define the terms of the claims, and `atlas.tests` and `model.tests` are the plain model. NOTES.md has
-the simulation's numbers.
+(snow, ice and salt), `dispatch` and `plow` (one truck), `orders` and `plan`, `night`, `timeline` (timed
+orders and winding), `bus` (its round) and `report`. `app` is the state of the interface, `keys` changes
+it, and `view` draws it. The `_rules` files define the terms of the claims, and `atlas.tests` and
+`model.tests` are the plain model. NOTES.md has the simulation's numbers.
