@@ -1,8 +1,10 @@
 # Notes
 
 ## Open questions about the spec
-- Should a district whose only plow comes by a timed order get the warnings about legal ways? For now
-  it does, judged from the depot that its plows would start from, though this plow starts elsewhere.
+- What should a correction do to an hour that has already begun? The ticket says that a correction moves
+  no plow and no snow, but some of that hour's snow has fallen, so leaving the night as it stands would
+  break rule 13. For now the rule wins: the correction is taken, the night is worked out again up to the
+  clock's time, and a notice says so. Plows and snow may then change. The other way would be to refuse it.
 
 ## Rules that must always hold
 1. A plow heads for the highest-priority uncleared lane in its district that it can legally reach,
@@ -21,8 +23,10 @@
 12. A plow that's heading for work never enters, with its blade up, an uncleared lane of its district
     that no other plow is heading for or plowing.
 13. The night on the screen is exactly what a fresh run of the plan gives at that time, however it was
-    reached: by running, skipping, winding, giving orders, changing them or undoing.
+    reached: by running, skipping, winding, giving orders, changing them, correcting the forecast or undoing.
 14. An order changes nothing before its time.
+15. A correction to the forecast changes nothing on the streets before the hour that it's for.
+16. A correction never moves the clock, and never adds, changes or removes an order.
 
 ## Other rules that a user would notice
 **The town**
@@ -38,9 +42,13 @@
 
 **The night**
 - The forecast is exactly what falls, up to 10 cm in an hour. Nothing is random.
-- Once the night begins, only districts, priorities and start times can change. A plow obeys at its
-  next junction. Any other edit is refused and changes nothing, and so is undoing one. The pen goes down
-  only if the last edit was a district or a priority. At 07:00 new orders and the pen are refused too.
+- Once the night begins, only districts, priorities, start times and the forecast can change. A plow obeys
+  at its next junction. Any other edit is refused and changes nothing, and so is undoing one. The pen goes
+  down only if the last edit was a district or a priority. At 07:00 new orders, corrections and the pen
+  are refused too, and a refused digit doesn't move on to the next hour.
+- An hour has begun once the clock is past its start. So at exactly 03:00, a correction to the hour from
+  03:00 moves no plow and no snow.
+- Undoing a change to an hour that has begun works the night out again, even at 07:00, with no notice.
 - A lane is uncleared from 2.5 cm of snow, or from 2 mm of ice with no salt working on it.
 - Traffic packs the snow above 3 cm into a fifth as much ice. It's heaviest on main roads, then on bus
   routes, and in the evening and the morning rush.
@@ -63,7 +71,8 @@
 - Erasing a street, blanking the map or removing a plow removes the timed orders of what's gone. A new
   plow has none.
 - The evening's warnings go by the evening's orders, but a district that a timed order sends a plow to
-  isn't said to have no plow.
+  isn't said to have no plow. It still gets the warnings about legal ways, judged from the depot that
+  its own plows would start from.
 
 **Plows**
 - A plow starts at its evening district's depot, or at the first depot if that district has none.
