@@ -92,7 +92,7 @@ fn App.say_too_late(edit self) {
   @notice = if @is_morning() {
     "The night is over. [ winds the clock back, and r goes back to the evening."
   } else {
-    "Only districts, priorities and start times can change now. r goes back to 21:00."
+    "Only districts, priorities, starts and the forecast can change now. r goes back."
   }
 }
 
@@ -248,7 +248,9 @@ pub fn App.focus_map(edit self) { @focus = :map }
 
 pub fn App.move_hour(edit self, by: Step) { @hour = (@hour + by).clamp(0, storm.hour_count - 1) }
 
+// Sets the chosen hour's snow. In the night that's a correction to the plan's own storm.
 pub fn App.set_snowfall(edit self, rate: Rate) {
+  if @is_morning() { return @say_too_late() }
   hour = @hour
   @revise((edit plan) => plan.storm.rates[hour] = rate)
 }

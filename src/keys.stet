@@ -145,7 +145,7 @@ fn press_on_forecast(edit app: App, key: Key) {
     :down => app.set_snowfall(max(rate - rate_step, 0))
     :char(typed) => if typed.to_digit(10) is some(centimeters) {
       app.set_snowfall(10 * Int(centimeters))
-      if app.night() is none { app.move_hour(1) }
+      if not app.is_morning() { app.move_hour(1) }
     }
     else => {}
   }

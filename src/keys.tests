@@ -187,12 +187,12 @@ test "an order that's undone in the night is taken back from the plows too" {
   expect screen.app.plan == sample.plan() and screen.app.night()?.orders == sample.plan().orders
 }
 
-test "streets, depots, the storm and the number of plows are fixed for the night" {
+test "streets, depots and the number of plows are fixed for the night" {
   var screen = Screen()
   screen.press(right + "h" + left + "\r")
   before = copy screen.app.plan
-  screen.press(each(right + "x", right + "m", "A", "N", "\t9", "\t\t+", "\t\t-", "u"))
-  expect screen.app.plan == before and screen.shows("can change now")
+  screen.press(each(right + "x", right + "m", "A", "N", "\t\t+", "\t\t-", "u"))
+  expect screen.app.plan == before and screen.shows("and the forecast can change now. r goes back.")
 }
 
 test "putting off a plow that's out calls it in until the next quarter hour" {

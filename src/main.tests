@@ -61,6 +61,17 @@ test "a timed order is an unsaved change, and once it's saved the next run repea
   expect screen.shows(" 22 homes cut off") and screen.shows("all 138.99  149.60")
 }
 
+test "a correction is an unsaved change, and once it's saved the next run repeats the night" {
+  expect run_typing(["]".repeat(20), "\t" + "\x1b[C".repeat(8) + "32", "q", "y"]) == 0
+  var corrected = sample.plan()
+  (corrected.storm.rates[8], corrected.storm.rates[9]) = (30, 20)
+  expect Fs.files["town.json"] == json.encode(corrected).bytes
+
+  var screen = Screen(load("town.json"))
+  screen.press("e")
+  for text in ["118 homes cut off", "Bus: 14 lanes", "20,450 kg"] { expect screen.shows(text) }
+}
+
 test "quitting asks about unsaved changes, and n saves nothing" {
   expect run_typing(["N", "q", "\x1b", "q", "n"]) == 0 and Stdout.out.contains("before you quit")
   expect Fs.files.is_empty()

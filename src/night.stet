@@ -10,7 +10,8 @@ import ./roads { Roads }
 import ./storm { Storm, Tick, morning }
 import ./surface { Blockage, Surface, Surfaces }
 
-// The streets, depots, forecast and number of plows are fixed. The orders can still change.
+// The streets, depots, forecast and number of plows are fixed. The orders can still change. For a
+// corrected forecast, the timeline runs a new Night up to the same time.
 pub type Night {
   pub readonly roads: Roads,
   pub readonly storm: Storm,

@@ -132,7 +132,7 @@ pub type Edit =
   | priority(Priority)
   | district(District)
 
-// Only the orders can change once the night has begun.
+// Of these, only the orders can change once the night has begun.
 pub fn Edit.is_order(self) -> Bool { self is :priority(_) | :district(_) }
 
 pub fn Edit.order_for(self, link: Link) -> Order? {

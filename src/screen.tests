@@ -12,6 +12,8 @@ pub const down = "\x1b[B"
 pub const right = "\x1b[C"
 pub const left = "\x1b[D"
 
+pub fn hours_on(count: Int) -> Text { "]".repeat(4 * count) }
+
 // A key of every kind but q.
 pub const all_keys: List<Text> = "sxmbhoN+-123ABCD90 \t\r\x1bvuerw?<>[]t".char_list()
     .map(key => "{key}")
@@ -58,4 +60,12 @@ pub fn Screen.listed(edit self) -> List<Text> {
   })
 
   rows.filter(row => row.get(2) == ':')
+}
+
+// Opens the list, and closes it again.
+pub fn Screen.read_list(edit self) -> List<Text> {
+  @press("t")
+  rows = @listed().map(row => row.replace(" ✓ done", ""))
+  @press("t")
+  rows
 }

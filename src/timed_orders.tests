@@ -2,22 +2,12 @@
 import random
 import ./orders { Crew }
 import ./sample
-import ./screen { Screen, down, left, right, up }
+import ./screen { Screen, down, hours_on, left, right, up }
 import ./sketch { alder_street, at, east, run_to }
-
-fn hours_on(count: Int) -> Text { "]".repeat(4 * count) }
 
 // From the map to plow 3, and from where the cursor starts to Cedar St, 6th-7th.
 const to_plow_3 = "\t\t" + down + down
 const to_cedar_street = up.repeat(2) + right.repeat(3)
-
-// Opens the list, and closes it again.
-fn Screen.read_list(edit self) -> List<Text> {
-  @press("t")
-  rows = @listed().map(row => row.replace(" ✓ done", ""))
-  @press("t")
-  rows
-}
 
 // At the report, after plow 3 was sent to district B at 05:00.
 fn best_night() -> Screen {
@@ -140,13 +130,14 @@ test "one plow serves two districts in turn, from the first one's depot" {
   expect screen.shows("all   2.40    1.60") and screen.shows("Salt spread: 300 kg")
 }
 
-test "whatever is done with the clock and the orders, the night is a fresh run's" (seed: u32) {
+test "whatever is done with the clock and the plan, the night is a fresh run's" (seed: u32) {
   // Each of these is typed from the map.
   clock_moves: List<Text> = ["]", "]]]]]", "[", "[[[", "e[", "e", "\r", "r]", "u", "uu"]
   street_moves: List<Text> = ["1", "3", "A", "B", left, down, "rx]"]
   plow_moves: List<Text> = ["\t\tB", "\t\tA" + down, "\t\t" + right, "r\t\t-]"]
   list_moves: List<Text> = ["t{left}t", "t{down}{right}t", "t{down}xt", "tut"]
-  moves = clock_moves + street_moves + plow_moves + list_moves
+  storm_moves: List<Text> = ["\t09", "\t" + up, "\t" + left + down]
+  moves = clock_moves + street_moves + plow_moves + list_moves + storm_moves
 
   var rng = random.new(seed), screen = Screen()
   screen.press(to_cedar_street)

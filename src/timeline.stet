@@ -67,12 +67,10 @@ pub fn Timeline.go_to(edit self, time: Tick) {
 // false, and takes nothing, if the plan changes what's fixed for the night.
 pub fn Timeline.follow(edit self, revised: Plan) -> Bool {
   claim result
-    == (revised.town == old @plan.town
-      and revised.storm == old @plan.storm
-      and revised.orders.crews.size == old @plan.orders.crews.size)
+    == (revised.town == old @plan.town and revised.orders.crews.size == old @plan.orders.crews.size)
   claim if result { @plan == revised and @night.now == old @night.now } else { self == old self }
 
-  if revised.town != @plan.town or revised.storm != @plan.storm { return false }
+  if revised.town != @plan.town { return false }
   if revised.orders.crews.size != @plan.orders.crews.size { return false }
 
   now = @night.now

@@ -1,0 +1,108 @@
+// The foreman's own cases for correcting the forecast in the night, played key by key.
+import ./sample
+import ./screen { Screen, down, hours_on, left, right, up }
+import ./sketch { alder_street, at, run_to }
+
+// From the map to the storm's hour that starts at this time of day.
+fn to_hour_from(clock_hour: Int) -> Text { "\t" + right.repeat((clock_hour + 3) % 24) }
+
+// At 02:00, just after the last two hours were corrected to 3 cm and 2 cm.
+fn longer_storm() -> Screen {
+  var screen = Screen()
+  screen.press(hours_on(5) + to_hour_from(5) + "32")
+  screen
+}
+
+test "the night goes on from where it stands, with the corrected storm" {
+  var before = Screen(), screen = longer_storm()
+  before.press(hours_on(5))
+  expect before.shows("169 homes cut off") and before.shows("12.0 cm of 20.5 cm fell")
+  expect screen.shows("169 homes cut off") and screen.shows("12.0 cm of 23.5 cm fell")
+  expect screen.shows("02:00 paused") and screen.read_list() == []
+}
+
+test "a correction is an unsaved change to the plan, and holds on every run" {
+  var screen = longer_storm()
+  screen.press("q")
+  expect screen.shows("before you quit")
+  screen.press("\x1b")
+  for _ in 0..2 {
+    screen.press("e")
+    for text in ["118 homes cut off", "Bus: 14 lanes", "20,450 kg"] { expect screen.shows(text) }
+    screen.press("r")
+    expect screen.shows("23.5 cm expected") and not screen.shows("timed order")
+  }
+}
+
+test "u takes back one correction at a time" {
+  (keys, total, homes) = each(("u", "22.5", 64), ("uu", "20.5", 56))
+  var screen = longer_storm()
+  screen.press(keys)
+  expect screen.shows("02:00 paused") and screen.shows("12.0 cm of {total} cm fell")
+  screen.press("e")
+  expect screen.shows(" {homes} homes cut off")
+}
+
+test "a correction after winding back keeps the later orders" {
+  var screen = Screen()
+  screen.press(hours_on(8) + "\t\t" + down + down + "B\t" + "[".repeat(8))
+  expect screen.shows("135 homes cut off")
+  screen.press(to_hour_from(3) + "0")
+  expect screen.shows("03:00 paused") and screen.shows("135 homes cut off")
+  expect screen.read_list() == ["05:00 Plow 3 to district B"]
+  screen.press("e")
+  for text in [" 20 homes cut off", "school bus can run", "18,300 kg"] { expect screen.shows(text) }
+}
+
+test "Up corrects an hour by half a centimeter, and at 07:00 corrections are refused" {
+  var screen = Screen()
+  screen.press(hours_on(5) + to_hour_from(4) + up)
+  expect screen.shows("2.0 cm from 04:00")
+  screen.press("e")
+  expect screen.shows("Bus: 10 lanes") and screen.shows("19,500 kg")
+
+  report = screen.frame().text()
+  screen.press("\t\t" + each(up, down, "9", "2"))
+  expect screen.shows("The night is over") and screen.shows("2.0 cm from 04:00")
+  screen.press("\t\t")
+  expect screen.frame().text() == report
+}
+
+test "snow that wasn't forecast falls in its hour, and is plowed" {
+  var screen = Screen(alder_street())
+  screen.press(hours_on(2) + to_hour_from(1) + "3" + hours_on(2))
+  night = copy screen.app.night() else panic("the night has begun")
+  expect screen.shows("01:00 paused") and night.surfaces == sketch.snow_everywhere(0)
+  expect night.plows[0].place == :yard(at(0, 0)) and night.plows[0].odometer.total == 0
+  screen.press("e")
+  expect screen.shows("all   2.40    0.00") and screen.shows("Salt spread: 300 kg")
+}
+
+test "the storm's keys work as in the evening, and neither start nor pause the clock" {
+  (keys, at_once, later) =
+    each(("]", "21:15 paused", "21:15 paused"), ("]\r", "21:15 speed 2", "21:20 speed 2"))
+
+  var screen = Screen(alder_street())
+  screen.press(keys + to_hour_from(22))
+  expect not screen.shows("██")
+  screen.press("309" + left + up.repeat(5) + left + down + left + down)
+  expect screen.app.plan.storm.rates == [0, 25, 0, 100, 0, 0, 0, 0, 0, 0]
+  expect screen.shows("▆▆  ██") and screen.shows("0.0 cm of 12.5 cm fell") and screen.shows(at_once)
+  screen.wait(10)
+  expect screen.shows(later)
+}
+
+test "u undoes a change to the storm after its snow has fallen, even one from the evening" {
+  var screen = Screen()
+  (keys, time) = each((hours_on(5), 5 * 240), ("e", 10 * 240))
+  screen.press(each("", "\r") + "\t9" + keys + "u")
+  expect screen.app.is_saved() and screen.app.night() == run_to(sample.plan(), time).night
+}
+
+test "correcting an hour that has begun gives the night that a fresh run would" {
+  var screen = Screen(), fresh = Screen()
+  correction = to_hour_from(each(21, 1, 2)) + "9"
+  screen.press(hours_on(5) + "]" + correction)
+  fresh.press(correction + hours_on(5) + "]")
+  expect screen.shows("02:15 paused") and screen.app.night() == fresh.app.night()
+}
