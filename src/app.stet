@@ -8,7 +8,7 @@ import ./orders { Crew, Order, OrderTime, Orders, TimedOrder, max_plows }
 import ./plan { Edit, Plan }
 import ./report { Report }
 import ./spot { Spot, Step }
-import ./storm { Hour, Rate, Tick, Way, quarter_hour }
+import ./storm { Hour, Rate, Tick, Way, quarter_hour, ticks_per_hour }
 import ./timeline { Timeline }
 import ./town { District, Street, max_homes }
 
@@ -60,6 +60,10 @@ pub fn App.night(self) -> read Night? { @timeline?.night }
 pub fn App.orders(self) -> read Orders { @night()?.orders else @plan.orders }
 
 pub fn App.is_morning(self) -> Bool { @night() is some(night) and night.is_over() }
+
+pub fn App.has_begun(self, hour: Hour) -> Bool {
+  @night() is some(night) and night.now > hour * ticks_per_hour
+}
 
 pub fn App.is_saved(self) -> Bool { @plan == @saved.value }
 pub fn App.mark_saved(edit self) { @saved = Frozen.of(@plan) }
@@ -251,7 +255,13 @@ pub fn App.move_hour(edit self, by: Step) { @hour = (@hour + by).clamp(0, storm.
 // Sets the chosen hour's snow. In the night that's a correction to the plan's own storm.
 pub fn App.set_snowfall(edit self, rate: Rate) {
   if @is_morning() { return @say_too_late() }
+
   hour = @hour
+  if @has_begun(hour) and rate != @plan.storm.rates[hour] {
+    start = storm.clock_text(hour * ticks_per_hour)
+    @notice = "That hour had begun, so the night was worked out again from {start}. u undoes it."
+  }
+
   @revise((edit plan) => plan.storm.rates[hour] = rate)
 }
 

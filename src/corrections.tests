@@ -106,3 +106,13 @@ test "correcting an hour that has begun gives the night that a fresh run would" 
   fresh.press(correction + hours_on(5) + "]")
   expect screen.shows("02:15 paused") and screen.app.night() == fresh.app.night()
 }
+
+test "a notice says when a correction has changed snow that already fell" {
+  // The sample has 3 cm in the hour from 02:00.
+  (ticks_past, key, has_notice) = each((0, "9", false), (1, "9", true), (1, "3", false))
+  var screen = Screen()
+  screen.press(hours_on(5))
+  screen.app.advance(ticks_past)
+  screen.press(to_hour_from(2) + key)
+  expect screen.shows("the night was worked out again from 02:00. u undoes it.") == has_notice
+}

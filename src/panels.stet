@@ -41,7 +41,7 @@ fn draw_chart(edit frame: Frame, app: App) {
   top = max(rates.max() else 0, least_chart_top)
   for hour, rate in rates {
     is_selected = app.focus is :forecast and hour == app.hour
-    has_begun = app.night() is some(night) and night.now > hour * ticks_per_hour
+    has_begun = app.has_begun(hour)
     style = Style { color: if is_selected { :magenta } else if has_begun { :usual } else { :cyan } }
     eighths = (8 * chart_rows * rate).ceil_div(top)
     for row in 0..chart_rows {
