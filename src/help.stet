@@ -12,7 +12,7 @@ const page = """
           + -     more or fewer homes        1 2 3  priority, 1 first
           A-D     in capitals: a street's district, or a junction's depot
           Space   pen down: repeat the last edit wherever you move
-  Storm   ← →     choose an hour             ↑ ↓ or 0-9  its snow in cm
+  Storm   ← →     choose an hour   ↑ ↓ or 0-9  its snow in cm, at night too
   Plows   ↑ ↓     choose a plow              ← →    its start time
           A-D     its district               + -    add or remove one
   Night   Enter   run or pause               < >    slower, faster

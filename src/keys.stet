@@ -78,8 +78,8 @@ table focus_hint(focus: Focus, phase: Phase) -> Str {
   :map      | :night   => "←↑↓→ move  1-3 priority  A-D district  Space pen  u undo  v view  Tab panel"
   :map      | :morning => "←↑↓→ move  u undo"
   :forecast | :evening => "←→ hour  ↑↓ more or less snow  0-9 centimeters in this hour"
-  :forecast | :night   => "←→ hour  v view  Tab panel"
-  :forecast | :morning => "←→ hour"
+  :forecast | :night   => "←→ hour  ↑↓ or 0-9 correct the forecast  u undo  v view  Tab panel"
+  :forecast | :morning => "←→ hour  u undo"
   :fleet    | :evening => "↑↓ plow  ←→ start time  A-D district  + add  - remove"
   :fleet    | :night   => "↑↓ plow  ←→ start time  A-D district  u undo  v view  Tab panel"
   :fleet    | :morning => "↑↓ plow"

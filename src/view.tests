@@ -84,6 +84,16 @@ test "the help and the hints give the keys for winding and for the list" {
   expect screen.shows(winding) and screen.shows(list) and not screen.shows("…")
 }
 
+test "the help and the hints say that the forecast can be corrected in the night" {
+  var screen = Screen()
+  screen.press("]\t")
+  expect screen.shows("↑↓ or 0-9 correct the forecast  u undo") and not screen.shows("…")
+  screen.press("e\t\t")
+  expect screen.shows("←→ hour  u undo") and not screen.shows("correct")
+  screen.press("?")
+  expect screen.shows("its snow in cm, at night too")
+}
+
 test "no keys break the screen, or part a night from its plan" (seed: u32) {
   var rng = random.new(seed)
   var screen = Screen(if rng.chance(0.5) { sample.plan() } else { sketch.random_plan(edit rng) })
