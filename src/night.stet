@@ -1,5 +1,5 @@
 // One night's storm, from the evening until the school bus leaves.
-part night_rules
+part night_proofs, night_rules
 
 import ./dispatch { Work }
 import ./grid { Lane, lane_count, link_of }
@@ -49,6 +49,12 @@ pub fn Night.begin(plan: Plan) -> Night? {
       }
   }
 
+  // Neither the roads nor the plows depend on the forecast.
+  claim if result is some(night) {
+    night.roads == Roads(plan.town)
+      and every truck in night.plows { truck.place is :yard(depot) and truck == Plow(depot) }
+  }
+
   var plows = List<Plow>()
   for crew in plan.orders.crews { plows.push(Plow(try plan.town.base(crew.district))) }
   Night { roads: Roads(plan.town), storm: plan.storm, orders: plan.orders, plows }
@@ -68,6 +74,7 @@ pub fn Night.blockage(self, lane: Lane) -> Blockage? {
 
 pub fn Night.carry_out(edit self, due: [Order]) {
   claim identical(self, Night { ..old self, orders: @orders })
+  claim orders_after(old @orders, due) == @orders
 
   // Each thing is as one of these orders sets it, or else as it was.
   claim every order: Order {
@@ -77,7 +84,7 @@ pub fn Night.carry_out(edit self, due: [Order]) {
     }
   }
 
-  for order in due { @orders.carry_out(order) }
+  @orders.carry_out_all(due)
 }
 
 // Runs the night on by some ticks, or as many as are left.
@@ -85,6 +92,9 @@ pub fn Night.advance(edit self, ticks: Size) {
   claim terminates
   claim @now == min(old @now + ticks, morning)
   claim (old self).becomes(self, @now - old @now)
+
+  // The rules allow a choice between equally good routes, but a tick always makes the same one.
+  claim if @now == old @now + 1 { (old self).ticks_exactly_to(self) }
 
   // No plow leaves its yard before its start time.
   claim (old self).keeps_parked(self)
@@ -103,6 +113,7 @@ pub fn Night.advance(edit self, ticks: Size) {
   count = min(ticks, morning - @now)
   for done in 0..count {
     invariant @now == old @now + done and (old self).becomes(self, done)
+    invariant if done == 1 { (old self).ticks_exactly_to(self) }
     invariant every index, truck in old @plows {
       if truck.needs_salt()
           and truck.could_refill(@roads.town, @orders.crews[index].district, count) {
@@ -124,6 +135,7 @@ pub fn Night.advance(edit self, ticks: Size) {
 fn Night.tick(edit self) {
   require @now < morning
   claim (old self).ticks_to(self)
+  claim (old self).ticks_exactly_to(self)
   claim (old self).keeps_parked(self)
   claim (old self).keeps_snow(self)
   claim every index, truck in old @plows {
@@ -143,6 +155,7 @@ fn Night.tick(edit self) {
   spec weathered = self
   for index in 0..@plows.size {
     invariant weathered.moves_plows(self, index)
+    invariant identical((old self).after_turns(index), some(self))
     invariant every other in 0..index {
       weathered.plows[other].nears_refill(@plows[other], @roads.town, @orders.crews[other].district)
     }

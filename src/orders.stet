@@ -53,6 +53,10 @@ pub fn Orders.carry_out(edit self, order: Order) {
   }
 }
 
+pub fn Orders.carry_out_all(edit self, due: [Order]) {
+  for order in due { @carry_out(order) }
+}
+
 // The thing that an order sets.
 pub type Subject =
   | street_district(Link)

@@ -69,6 +69,42 @@ pub proof fn due_orders_move_nothing(one: Plan, other: Plan, time: Tick) {
   later_orders_change_nothing(one, other, time - 1)
 }
 
+// A correction changes nothing on the streets before the hour that it's for. That is, two plans
+// that differ only in hours that haven't begun by this time have given the same night so far.
+pub proof fn later_snow_changes_nothing(one: Plan, other: Plan, time: Tick) {
+  require one == Plan { ..other, storm: one.storm }
+  require every hour, rate in one.storm.rates {
+    if hour * storm.ticks_per_hour < time { other.storm.rates[hour] == rate }
+  }
+
+  claim if fresh_run(one, time) is some(first) and fresh_run(other, time) is some(second) {
+    first.looks_like(second)
+  }
+
+  due = orders_due(one, time)
+  prove identical(due, orders_due(other, time))
+  if time == 0 {
+    first = Night.begin(Plan { ..one, timed_orders: [] }) else return
+    second = Night.begin(Plan { ..other, timed_orders: [] }) else return
+    orders_ignore_storm(first, second, due)
+  } else {
+    later_snow_changes_nothing(one, other, time - 1)
+    first = fresh_run(one, time - 1) else return
+    second = fresh_run(other, time - 1) else return
+    night.turns_ignore_other_hours(first, second, first.plows.size)
+    first_next = after_tick(first) else return
+    second_next = after_tick(second) else return
+    orders_ignore_storm(first_next, second_next, due)
+  }
+}
+
+proof fn orders_ignore_storm(one: Night, other: Night, due: [Order]) {
+  require one.looks_like(other)
+  claim if after_orders(one, due) is some(first) and after_orders(other, due) is some(second) {
+    first.looks_like(second)
+  }
+}
+
 // The night has the plan's town and storm, and the orders that are in force at its time.
 pub proof fn runs_by_plan(plan: Plan, time: Tick) {
   about fresh_run(plan, time)
