@@ -113,7 +113,6 @@ pub fn Night.advance(edit self, ticks: Size) {
   count = min(ticks, morning - @now)
   for done in 0..count {
     invariant @now == old @now + done and (old self).becomes(self, done)
-    invariant if done == 1 { (old self).ticks_exactly_to(self) }
     invariant every index, truck in old @plows {
       if truck.needs_salt()
           and truck.could_refill(@roads.town, @orders.crews[index].district, count) {

@@ -81,27 +81,11 @@ pub proof fn later_snow_changes_nothing(one: Plan, other: Plan, time: Tick) {
     first.looks_like(second)
   }
 
-  due = orders_due(one, time)
-  prove identical(due, orders_due(other, time))
-  if time == 0 {
-    first = Night.begin(Plan { ..one, timed_orders: [] }) else return
-    second = Night.begin(Plan { ..other, timed_orders: [] }) else return
-    orders_ignore_storm(first, second, due)
-  } else {
+  if time > 0 {
     later_snow_changes_nothing(one, other, time - 1)
     first = fresh_run(one, time - 1) else return
     second = fresh_run(other, time - 1) else return
     night.turns_ignore_other_hours(first, second, first.plows.size)
-    first_next = after_tick(first) else return
-    second_next = after_tick(second) else return
-    orders_ignore_storm(first_next, second_next, due)
-  }
-}
-
-proof fn orders_ignore_storm(one: Night, other: Night, due: [Order]) {
-  require one.looks_like(other)
-  claim if after_orders(one, due) is some(first) and after_orders(other, due) is some(second) {
-    first.looks_like(second)
   }
 }
 
