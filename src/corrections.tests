@@ -1,4 +1,6 @@
 // The foreman's own cases for correcting the forecast in the night, played key by key.
+import random
+import ./model { Model }
 import ./sample
 import ./screen { Screen, down, hours_on, left, right, up }
 import ./sketch { alder_street, at, run_to }
@@ -115,4 +117,42 @@ test "a notice says when a correction has changed snow that already fell" {
   screen.app.advance(ticks_past)
   screen.press(to_hour_from(2) + key)
   expect screen.shows("the night was worked out again from 02:00. u undoes it.") == has_notice
+}
+
+test "in any town, a correction leaves the orders, the clock and the earlier hours alone" (
+  seed: u32,
+) {
+  var rng = random.new(seed), made = sketch.random_plan(edit rng)
+  sketch.add_random_orders(edit made, edit rng, 30)
+  (now, hour) = (rng.below(2400), rng.below(10))
+  var screen = Screen(made)
+  screen.press("\r")
+  screen.app.advance(now)
+  in_force = copy screen.app.orders()
+  screen.press(to_hour_from(21 + hour) + "{rng.below(10)}")
+  expect screen.app.night()?.now == now and screen.app.orders() == in_force
+  expect screen.app.plan.timed_orders == made.timed_orders
+
+  screen.press("[".repeat(now.ceil_div(60)) + hours_on(hour))
+  night = screen.app.night() else panic("the night has begun")
+  uncorrected = run_to(made, 240 * hour).night
+  expect night.plows == uncorrected.plows and night.surfaces == uncorrected.surfaces
+}
+
+test "a night whose coming hours keep being corrected agrees with a model that just goes on" {
+  var rng = random.new(each(0..4)), made = sketch.random_village(edit rng)
+  sketch.add_random_orders(edit made, edit rng, 30)
+  var screen = Screen(made), model = Model(made)
+  screen.press("\r")
+  for hours_done in 0..10 {
+    (hour, centimeters) = (rng.between(hours_done, 9), rng.below(10))
+    screen.press(to_hour_from(21 + hour) + "{centimeters}" + left.repeat(9) + "\t\t")
+    model.plan.storm.rates[hour] = 10 * centimeters
+
+    screen.app.advance(240)
+    for _ in 0..240 { model.tick() }
+    night = screen.app.night() else panic("the night has begun")
+    expect night.plows.map(truck => truck.place) == model.trucks.map(truck => truck.place)
+    for lane, lying in night.surfaces { expect lying == model.lying(lane) }
+  }
 }

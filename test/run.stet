@@ -78,4 +78,9 @@ fn main() {
     ("tet" + down.repeat(110) + right.repeat(40), "06:45 Grove St, 8th-9th to priority 1"),
     ("w", "Saved the plan in big.json"),
   ])
+
+  // Every hour of the forecast is corrected at 06:45, and the next run has the new storm.
+  play([("e[\t" + "9".repeat(10), "of 90.0 cm fell"), ("w", "Saved the plan in big.json")])
+
+  play([("\t", "90.0 cm expected"), ("t", "110 timed orders")])
 }
