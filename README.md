@@ -17,11 +17,16 @@ An order that you give in the night is kept in the plan with the clock's time, a
 carries it out then. The evening's orders stay as they were. So you can repeat your best night, save it,
 and read the drivers their orders from the list.
 
+Until 07:00 you can also correct the forecast, running or paused. That changes the plan's own storm, and
+isn't a timed order. The night goes on from where it stands, unless the hour has already begun. Then the
+night is worked out again up to the clock's time, so plows and snow may change, and a notice says so.
+`u` undoes a change to the storm at any time, even one from the evening.
+
 | Where | Keys |
 |-|-|
 | Anywhere | Tab moves between the map, the storm and the plows. `v` changes what the map shows. `t` lists the timed orders, `u` undoes, `w` saves, `?` lists the keys, and `q` quits. |
 | Map | The arrows move. `s` draws a street and `x` erases it. `m`, `b`, `h` and `o` mark a main road, a bus route, a hill and one-way traffic. `+` and `-` add or remove a home, `1` to `3` set its priority, and `A` to `D` its district. At a junction, `A` to `D` place a depot. Space puts the pen down, which repeats the last edit as you move. `N` blanks the map. |
-| Storm | Left and Right choose an hour. Up, Down or a digit sets its snow in centimeters. |
+| Storm | Left and Right choose an hour. Up and Down change its snow by half a centimeter, and a digit sets it in centimeters and moves on. They work in the night too, until 07:00. |
 | Plows | Up and Down choose one. Left and Right move its start time, `A` to `D` set its district, and `+` and `-` add or remove one. |
 | Night | Enter runs or pauses, `<` and `>` set the speed, `e` skips to the morning, and `r` goes back to the evening. `[` and `]` wind the clock to the previous or next quarter hour, and pause. `]` also begins the night, and `[` works from the report, where it's too late for new orders. |
 | Timed orders | Up and Down choose one, Left and Right move it to the previous or next quarter hour, and `x` deletes it. The clock is held until `t` or Esc closes the list, and of the other keys only `u`, `w`, `?` and `q` work. |
@@ -33,8 +38,8 @@ For any town, any storm and any orders, however they change in the night:
 - It runs by the plan that's on the screen. In each 15-second tick the weather acts, each plow takes
   one turn by its own district and start time, and nothing else happens. Between ticks only the orders
   change.
-- However it was reached, by running, skipping, winding, giving orders, changing them or undoing, the
-  night is exactly what a fresh run of the plan gives at that time.
+- However it was reached, by running, skipping, winding, giving orders, changing them, correcting the
+  forecast or undoing, the night is exactly what a fresh run of the plan gives at that time.
 - A lane changes only by the weather, and by a pass along it. A pass has the blade down from one end
   of the lane to the other, and uses up salt. A plow gets salt only in a depot.
 - A plow that's parked stays in its yard until its start time. A lane that's unsalted and has no pass
@@ -52,6 +57,12 @@ For any town, any storm and any orders, however they change in the night:
 - The check of a file finds a flaw exactly when an order is for a missing street or plow, or shares its
   time with another for the same thing. Editing a street, blanking the map, removing a plow, and moving or
   deleting an order never make such a flaw, and nor does giving one for a street or plow that's there.
+
+**Corrections to the forecast**
+- A correction sets the chosen hour's snow and nothing else in the plan, so it adds, changes and removes
+  no order. At 07:00 it leaves the plan as it was. It never moves, starts or pauses the clock.
+- It changes nothing on the streets before the hour that it's for: up to that hour's start, every plow
+  and lane is as it would have been. So making one for an hour that hasn't begun moves no plow and no snow.
 
 **Plows**
 - At a junction, a plow that's on duty and isn't due for salt turns onto a legal route to an uncleared
@@ -114,5 +125,5 @@ For any town, any storm and any orders, however they change in the night:
 The rules are in src/, and know nothing of the screen: `town` and `roads` (legal routes), `surface`
 (snow, ice and salt), `dispatch` and `plow` (one truck), `orders` and `plan`, `night`, `timeline` (timed
 orders and winding), `bus` (its round) and `report`. `app` is the state of the interface, `keys` changes
-it, and `view` draws it. The `_rules` files define the terms of the claims, and `atlas.tests` and
-`model.tests` are the plain model. NOTES.md has the simulation's numbers.
+it, and `view` draws it. The `_rules` files define the terms of the claims, the `_proofs` files hold
+lemmas, and `atlas.tests` and `model.tests` are the plain model. NOTES.md has the simulation's numbers.
