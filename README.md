@@ -32,7 +32,8 @@ night is worked out again up to the clock's time, so plows and snow may change, 
 | Timed orders | Up and Down choose one, Left and Right move it to the previous or next quarter hour, and `x` deletes it. The clock is held until `t` or Esc closes the list, and of the other keys only `u`, `w`, `?` and `q` work. |
 
 ## What's proved
-For any town, any storm and any orders, however they change in the night:
+These hold for any town, storm and orders. A lane is one side of one block of street, and a plow is on
+duty from its start time. NOTES.md gives the depths at which a lane is uncleared or blocked.
 
 **The night**
 - It runs by the plan that's on the screen. In each 15-second tick the weather acts, each plow takes
@@ -53,16 +54,19 @@ For any town, any storm and any orders, however they change in the night:
 - At any time, each district, priority and start is as its latest order up to then set it, or as in the
   evening if there's none. Plows start from their evening district's depot.
 - An order that's added to the plan holds at its time. It leaves the evening's orders alone, and removes
-  no timed order but one for the same thing at the same time.
-- The check of a file finds a flaw exactly when an order is for a missing street or plow, or shares its
-  time with another for the same thing. Editing a street, blanking the map, removing a plow, and moving or
-  deleting an order never make such a flaw, and nor does giving one for a street or plow that's there.
+  no timed order but one for the same thing at the same time. That an order you give in the night is
+  added, with the clock's time, is only tested.
+- When a file is opened, a check finds any order that's for a missing street or plow, and any two that
+  set the same thing at the same time. It objects to no others. You can't make such orders by editing a
+  street, blanking the map, removing a plow, moving or deleting an order, or giving one for a street or
+  plow that's there.
 
 **Corrections to the forecast**
 - A correction sets the chosen hour's snow and nothing else in the plan, so it adds, changes and removes
   no order. At 07:00 it leaves the plan as it was. It never moves, starts or pauses the clock.
 - It changes nothing on the streets before the hour that it's for: up to that hour's start, every plow
   and lane is as it would have been. So making one for an hour that hasn't begun moves no plow and no snow.
+  One for an hour that has begun may move both.
 
 **Plows**
 - At a junction, a plow that's on duty and isn't due for salt turns onto a legal route to an uncleared
@@ -76,9 +80,9 @@ For any town, any storm and any orders, however they change in the night:
   district, and with the salt for it.
 - A plow that's off duty or below 100 kg of salt takes a shortest legal way, with its blade up, to a depot
   that's its own or has a legal way to its own. If it can reach none of those, any depot will do, and
-  it's stranded only if it can reach none at all. One that's short of salt is full again within 2.5
-  minutes for each block of that way, counting the one that it's on, and 7.5 minutes to load, unless
-  the night ends or its district changes first.
+  it's stranded only if it can reach none at all.
+- A plow that's short of salt takes at most 2.5 minutes for each block of that way, counting the one that
+  it's on, and 7.5 minutes to fill up, unless the night ends or its district changes first.
 - A plow that can reach its own depot never loses the way to it by going for salt or being called in.
 - A plow is always on a street or in a depot. It turns only into a lane that starts where it stands,
   and never against one-way traffic. It may take any other street that it can enter, and may turn
@@ -91,8 +95,10 @@ For any town, any storm and any orders, however they change in the night:
   a main road. The number of homes cut off is the sum over those streets, and the rest can get out.
 - The bus can run exactly when both sides of every street marked as a bus route are passable, and
   there's a round: a closed legal drive over passable lanes, along a side of each of those streets.
-- A lane is passable below the depths in NOTES.md. The counts of blocked bus lanes, iced lanes and salt
+- A lane is passable below the depths in NOTES.md. The count of blocked bus lanes and the salt spread
   are exact, and the share of driving with the blade raised is right to the nearest percent.
+- "Lanes iced in" counts exactly the lanes that are blocked by ice alone. A lane that's also snowed in
+  isn't counted, however thick its ice.
 
 **Editing**
 - In the evening, a step in a start time is a quarter hour, within 21:00 to 07:00, and
@@ -103,9 +109,9 @@ For any town, any storm and any orders, however they change in the night:
   to end. Indexes, ranges and arithmetic are proved safe in `keys`, `app`, `plan` and `spot`. Elsewhere
   some are only checked as it runs, so nothing proves that the whole program never panics.
 - They end at the report's figures. The screen, and which key does what, are outside them.
-- The time to refill is proved for an unbroken stretch of ticks. The program stops after each tick for
-  any timed orders, and across those stops what's proved is that each tick leaves the plow a tick nearer
-  to being full, by the depots that suit its district in that tick.
+- The total time to refill is proved for a run with no pauses for timed orders. The program pauses for
+  them after every tick, and there what's proved is that each tick brings the plow a tick nearer to
+  being full.
 - They take a few short definitions as given, such as how streets and lanes are numbered, which orders
   belong to a lane, and how heavy the traffic is.
 - A plow chooses afresh at each junction, so nothing says that a given lane is ever cleared.
