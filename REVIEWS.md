@@ -30,3 +30,35 @@ Each of these could hurt a user, but is documented or could fairly be wanted. Al
    storm change is gone from the file, and `q` in the first quits without asking.
 5. **Ctrl-C drops unsaved changes without asking,** as NOTES.md says. Those now include a night's orders
    and corrections.
+
+## 2027-01-08, second review, at 0b793a2
+**No bug found.** I read the code, and drove the built program where the first review hadn't:
+- 200 random towns with one-way streets, missing depots and up to 100 timed orders, some at the night's
+  first and last tick. A separate simulator, written for this review, gave the same homes, bus verdict,
+  salt and distances for each plow. Then 200 random keys in each, all undone, saved the original plan.
+- Resizing from 1 by 1 to 500 by 150, with the help, the list or the quit question open. The fullest
+  report at 80 by 24, with six plows and a last run. No color, pasted text, invalid UTF-8, other
+  terminals' key codes, and SIGTERM, SIGHUP and SIGINT while running.
+- A start set in the past, a call-in moved past its own end, and two depots at one junction. A file with
+  a byte order mark and CRLF, and a private file, which stayed private when saved.
+- 4,800 timed orders on the full grid. Winding back the whole night took 0.1 s, and 30 undos took 1 s.
+
+### For the owner to decide
+These follow the rules in NOTES.md, but could mislead a foreman. The five above are still open.
+
+6. **A priority 1 lane can go unplowed all night while nearer ones are plowed again and again,** since
+   among equals a plow takes the nearest, however deep the others are. In the sample, give every street
+   priority 1 with the pen and press `e`. 14 lanes never get a pass while others get six, by my
+   simulator's count, and 7th Ave from Cedar to Fir is snowed in. With the sample's own priorities and
+   5 cm in every hour, six lanes of main road never get one.
+7. **A timed order can leave a district with no plow, and nothing warns of it.** In the sample at 02:00,
+   send plow 2 to district A. There's no warning then or after `r`, and the homes cut off go from 56 to
+   124. The same change in the evening says "District B has streets but no plow." Nor is there a warning
+   when a slip in the night sends a plow or a street to the unused district C.
+8. **One passable block of main road counts as reaching it, even if it's blocked at both ends.** Blank
+   the sample's map. Draw Alder St from 1st to 4th as a main road, with depot A at 1st, 5 homes on 2nd-3rd
+   and the other two blocks in district B. Put plow 2's start off to 07:00 and press `e`. Both outer
+   blocks are iced in on both sides, and the report says "5 of 5 homes can reach a main road."
+9. **Keys still edit the plan while the terminal is too small to show it.** Put the pen down with `x` as
+   the last edit, shrink the terminal to 70 by 20 and press the arrows. Streets are erased unseen, behind
+   "Make the terminal at least 80 by 24, or press q to quit."
