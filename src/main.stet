@@ -2,6 +2,7 @@
 //
 // Runs the simulator on the terminal until the user quits.
 import cli
+import file_changes { Snapshot }
 import io
 import json
 import screen_io { ScreenIo }
@@ -11,6 +12,9 @@ import ./app { App }
 import ./plan { Plan }
 import ./sample
 import ./view
+
+// No file is written blindly. Each write names the contents that it replaces, and fails on others.
+claim never uses files except [files.read, Snapshot.replace_if_unchanged]
 
 // Plan a town's snow clearing, and watch it cope with a storm.
 data Options {

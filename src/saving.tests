@@ -1,5 +1,7 @@
 // Two runs of the real main share one file, each on a terminal of its own.
 import json
+import random
+import sim
 import extra/tui
 import server/scenarios {
   HostProcess, becomes_true, read_file, remove_file, start_command, write_file,
@@ -7,6 +9,7 @@ import server/scenarios {
 import ./main
 import ./plan { Plan }
 import ./sample
+import ./screen
 
 const question = "The file has changed. Overwrite it?"
 const escape = "\x1b"
@@ -75,5 +78,67 @@ test "a file that has appeared is asked about, and a deleted one is written agai
     either = if each(true, false) { first } else { second }
     press(either, "w")
     expect has_saved(either) and figures_in_file() == (5, 3)
+  })
+}
+
+test "whoever changes the file, a run replaces unasked just what it last read or wrote" (seed: u32)
+    with scenarios {
+  scenarios.run(main.main, autostart: false, () => {
+    var rng = random.new(seed), plans = [sample.plan(), sample.plan()]
+
+    // The second has the same plan in other bytes.
+    others: List<Text> = [json.encode(sample.plan()), json.encode(sample.plan()) + "\n", "", "milk"]
+    if rng.chance(0.7) { write_file("town.json", others[rng.below(2)]) }
+    var known = [read_file("town.json"), read_file("town.json")]
+    runs = [open_terminal(), open_terminal()]
+    for run in runs { press(run, "\t") }
+
+    for _ in 0..8 {
+      if rng.chance(0.2) { write_file("town.json", others[rng.below(others.size)]) }
+      if rng.chance(0.15) and read_file("town.json") is not none { remove_file("town.json") }
+      (who, centimeters, before) = (rng.below(2), rng.below(3), read_file("town.json"))
+      plans[who].storm.rates[0] = 10 * centimeters
+      press(runs[who], "{centimeters}{screen.left}w")
+
+      is_foreign = before is not none and before != known[who]
+      expect shows(runs[who], question) == is_foreign
+      if is_foreign {
+        answer = ["o", "o", "o", escape, "y", "w", "q", "O", "\r", "7"][rng.below(10)]
+        press(runs[who], answer)
+        if answer != "o" {
+          expect read_file("town.json") == before and not shows(runs[who], question)
+          continue
+        }
+      }
+
+      known[who] = json.encode(plans[who])
+      expect has_saved(runs[who]) and read_file("town.json") == known[who]
+    }
+  })
+}
+
+test "of two saves at the same moment, one is kept and the other asks" with scenarios {
+  scenarios.run(main.main, autostart: false, () => {
+    if each(true, false) { write_file("town.json", json.encode(sample.plan())) }
+    (first, second) = (open_terminal(), open_terminal())
+    operation = each(1..=30)
+    (_, overlap) = sim.pause_at_file_operation(
+      operation,
+      1m,
+      () => press(first, "\t9w"),
+      _ => press(second, "\t\t+w"),
+    )
+
+    if operation == 30 { expect overlap is none }  // So no operation was left out.
+    if overlap is none { press(second, "\t\t+w") }
+    scenarios.wait(1s)
+
+    (kept, refused, figures) = if has_saved(first) {
+      (first, second, (90, 3))
+    } else {
+      (second, first, (5, 4))
+    }
+
+    expect has_saved(kept) and shows(refused, question) and figures_in_file() == figures
   })
 }
