@@ -27,6 +27,7 @@
 14. An order changes nothing before its time.
 15. A correction to the forecast changes nothing on the streets before the hour that it's for.
 16. A correction never moves the clock, and never adds, changes or removes an order.
+17. Saving never replaces contents that this run hasn't read or written, unless the foreman says so.
 
 ## Other rules that a user would notice
 **The town**
@@ -114,6 +115,9 @@
 
 **Saving**
 - Only the plan is saved, and only when asked. `q` asks about unsaved changes, and Ctrl-C doesn't.
+- A file has changed if its bytes differ, even if it holds the same plan. Once a save has found that, the
+  plan counts as unsaved, so `q` asks. `o` overwrites whatever the file holds when it's pressed.
+- A save waits up to five seconds for another run's to finish, and then says "Not saved".
 - A file that isn't a valid plan is refused, and left as it is. That includes one with a timed order
   that's for a missing street or plow, is before 21:00 or from 07:00 on, or shares its time with another
   for the same thing.

@@ -15,7 +15,7 @@ import ./town { District, Street, max_homes }
 // The part of the screen that the keys go to.
 pub type Focus = map | forecast | fleet | report
 
-pub type Dialog = help | unsaved_changes
+pub type Dialog = help | unsaved_changes | changed_file(is_quitting: Bool)
 
 // How many ticks pass in each frame.
 const speeds = [1, 2, 4, 8, 16]
@@ -23,7 +23,8 @@ type SpeedSetting = Int where 0 <= it < speeds.size
 
 pub type App {
   pub readonly plan: Plan,
-  saved: Frozen<Plan>,
+  // This is none once the file has been found to hold something else.
+  saved: Frozen<Plan>?,
   history: List<Frozen<Plan>> = [],
   // This is none in the evening, before the night begins.
   timeline: Timeline? = none,
@@ -65,8 +66,9 @@ pub fn App.has_begun(self, hour: Hour) -> Bool {
   @night() is some(night) and night.now > hour * ticks_per_hour
 }
 
-pub fn App.is_saved(self) -> Bool { @plan == @saved.value }
+pub fn App.is_saved(self) -> Bool { @saved is some(saved) and @plan == saved.value }
 pub fn App.mark_saved(edit self) { @saved = Frozen.of(@plan) }
+pub fn App.mark_unsaved(edit self) { @saved = none }
 
 // Every change to the plan goes through here, so that it can be undone.
 fn App.revise(edit self, change: fn(edit Plan)) {

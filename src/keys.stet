@@ -8,15 +8,18 @@ import ./grid { Direction }
 import ./storm { max_rate }
 import ./town { District, Street }
 
-// `save` marks the plan as saved, or leaves a notice of why it couldn't be.
-pub fn press(edit app: App, key: Key, save: fn(edit App)) {
+pub type SaveResult = saved | file_changed | failed
+
+// `save` is told whether it may overwrite a file that has changed. Unless that's what stops it, it
+// leaves a notice of how it went.
+pub fn press(edit app: App, key: Key, save: fn(edit App, Bool) -> SaveResult) {
   app.notice.clear()
   if app.dialog.take() is some(dialog) { return answer(edit app, dialog, key, save) }
 
   match key {
     :char('q') => if app.is_saved() { ui.quit() } else { app.dialog = :unsaved_changes }
     :char('?') => app.dialog = :help
-    :char('w') => save(edit app)
+    :char('w') => save_plan(edit app, save)
     :char('u') => app.undo()
     :char('t') => app.toggle_list()
     _ if app.is_list_open => press_on_list(edit app, key)
@@ -40,14 +43,32 @@ pub fn press(edit app: App, key: Key, save: fn(edit App)) {
 }
 
 // Any key closes a dialog.
-fn answer(edit app: App, dialog: Dialog, key: Key, save: fn(edit App)) {
+fn answer(edit app: App, dialog: Dialog, key: Key, save: fn(edit App, Bool) -> SaveResult) {
   match (dialog, key) {
-    (:unsaved_changes, :char('y')) => {
-      save(edit app)
-      if app.is_saved() { ui.quit() }
-    }
+    (:unsaved_changes, :char('y')) => save_plan(edit app, save, is_quitting: true)
     (:unsaved_changes, :char('n')) => ui.quit()
+    (:changed_file(is_quitting), :char('o')) =>
+      save_plan(edit app, save, is_quitting, may_overwrite: true)
     else => {}
+  }
+}
+
+fn save_plan(
+  edit app: App,
+  save: fn(edit App, Bool) -> SaveResult,
+  is_quitting: Bool = false,
+  may_overwrite: Bool = false,
+) {
+  match save(edit app, may_overwrite) {
+    :saved => {
+      app.mark_saved()
+      if is_quitting { ui.quit() }
+    }
+    :file_changed => {
+      app.mark_unsaved()
+      app.dialog = :changed_file(is_quitting)
+    }
+    :failed => {}
   }
 }
 

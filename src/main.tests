@@ -7,7 +7,7 @@ import ./screen { Screen }
 import ./sketch
 
 with Env = FakeEnv.new(),
-  Fs, Disk = FakeDisk.new(),
+  Fs, Disk, FileInfo, FileControl = FakeDisk.new(),
   Log = FakeLog.new(),
   Signals = FakeSignals.new(),
   Stdin = FakeStdin { input: [], stays_open: true },
@@ -49,14 +49,14 @@ fn run_typing(groups: [Str]) -> u8 {
 
 test "w saves the plan, and the next run starts from it" {
   expect run_typing(["N", "w", "q"]) == 0 and Stdout.out.contains("Saved")
-  expect load("town.json").town.streets.all(slot => slot is none)
+  expect load("town.json").app.plan.town.streets.all(slot => slot is none)
   expect run_typing(["\x1b[Cs", "q", "y"]) == 0
-  expect load("town.json").town.streets.count(slot => slot is not none) == 1
+  expect load("town.json").app.plan.town.streets.count(slot => slot is not none) == 1
 }
 
 test "a timed order is an unsaved change, and once it's saved the next run repeats the night" {
   expect run_typing(["]".repeat(32), "\t\t\x1b[B\x1b[BB", "q", "y"]) == 0
-  var screen = Screen(load("town.json"))
+  var screen = Screen(load("town.json").app.plan)
   screen.press("e")
   expect screen.shows(" 22 homes cut off") and screen.shows("all 138.99  149.60")
 }
@@ -67,7 +67,7 @@ test "a correction is an unsaved change, and once it's saved the next run repeat
   (corrected.storm.rates[8], corrected.storm.rates[9]) = (30, 20)
   expect Fs.files["town.json"] == json.encode(corrected).bytes
 
-  var screen = Screen(load("town.json"))
+  var screen = Screen(load("town.json").app.plan)
   screen.press("e")
   for text in ["118 homes cut off", "Bus: 14 lanes", "20,450 kg"] { expect screen.shows(text) }
 }
@@ -105,7 +105,7 @@ fn write_sample(member: Str) {
 test "a file from before there were timed orders opens with none" {
   run_as_written()
   write_sample("")
-  expect load("town.json") == sample.plan()
+  expect load("town.json").app.plan == sample.plan()
 }
 
 test "a file with a timed order that couldn't have been given is refused, and left alone" {
@@ -127,7 +127,12 @@ test "a file with a timed order that couldn't have been given is refused, and le
 
 test "a save that fails says why, however long the file's name" {
   Fs.free_bytes = 0
-  var screen = Screen()
-  save("./{"x".repeat(each(1, 40, 70, 200))}.json", edit screen.app)
+  var screen = Screen(), known = Snapshot { bytes: none }
+  _ = save(
+    "./{"x".repeat(each(1, 40, 70, 200))}.json",
+    edit screen.app,
+    edit known,
+    may_overwrite: false,
+  )
   expect screen.shows("Not saved") and screen.shows("full")
 }

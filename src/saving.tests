@@ -142,3 +142,31 @@ test "of two saves at the same moment, one is kept and the other asks" with scen
     expect has_saved(kept) and shows(refused, question) and figures_in_file() == figures
   })
 }
+
+test "saving on the way out asks too, and quits only once the plan is saved" with scenarios {
+  scenarios.run(main.main, autostart: false, () => {
+    run = open_terminal()
+    write_file("town.json", "milk")
+    press(run, "\t9qy")
+    scenarios.set_disk_fault(:full)
+    press(run, "o")
+    expect shows(run, "Not saved") and read_file("town.json") == "milk"
+    scenarios.set_disk_fault(:ok)
+    press(run, "qy")
+    expect shows(run, question) and run.exit_code() is none
+    press(run, "o")
+    expect run.exit_code() == 0 and figures_in_file() == (90, 3)
+  })
+}
+
+test "a plan whose file has been overwritten is unsaved, once w has found that out" with scenarios {
+  scenarios.run(main.main, autostart: false, () => {
+    run = open_terminal()
+    press(run, "\t9w")
+    write_file("town.json", "milk")
+    press(run, "w")
+    press(run, escape)
+    press(run, "q")
+    expect shows(run, "before you quit")
+  })
+}

@@ -27,7 +27,7 @@ pub fn Screen.new(made: Plan = sample.plan(), size: (Int, Int) = (80, 24)) -> Sc
 
 pub fn Screen.frame(edit self) -> Frame {
   @session.render((edit provider) => with ui.View = edit provider {
-    view.show(edit @app, (edit state) => state.mark_saved())
+    view.show(edit @app, (edit _app, _) => :saved)
   })
 }
 

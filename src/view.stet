@@ -24,7 +24,7 @@ const rows_around_map = 4
 const frame_time = 100ms
 
 // This runs again after every key or timer, so the state is changed only inside a handler.
-pub fn show(edit app: App, save: fn(edit App)) {
+pub fn show(edit app: App, save: fn(edit App, Bool) -> keys.SaveResult) {
   ui.intercept_keys(event => {
     :key(key, :plain) = event else return false
     keys.press(edit app, key, save)
@@ -58,6 +58,12 @@ pub fn show(edit app: App, save: fn(edit App)) {
   if app.dialog is some(:unsaved_changes) {
     ui.dialog("quit", "Save the plan before you quit?", () => {
       ui.text("y save and quit   n just quit   Esc stay")
+    })
+  }
+
+  if app.dialog is some(:changed_file(_)) {
+    ui.dialog("overwrite", "The file has changed. Overwrite it?", () => {
+      ui.text("o overwrite   Esc leave the plan unsaved")
     })
   }
 }
