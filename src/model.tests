@@ -112,7 +112,7 @@ fn Model.decide(self, edit truck: Truck, crew: Crew) {
   if @now >= crew.start and truck.salt >= 100 and not is_filling {
     truck.task = :waiting
     work = @lanes.keys().filter(lane => @is_work(lane, crew))
-    (first, goal) = @way_to(exits, work, lane => @plan.orders.duties[lane / 2].priority) else return
+    (first, goal) = @way_to(exits, work, lane => (@plan.orders.duties[lane / 2].priority, @lying(lane).passes)) else return
     truck.place = :along(first, 0)
     truck.task = if work.has(first) { :plowing(goal) } else { :heading(goal) }
     return
@@ -126,7 +126,7 @@ fn Model.decide(self, edit truck: Truck, crew: Crew) {
   } else {
     truck.task = :stranded
     approaches = @atlas.sides.keys().filter(lane => depots.has(@atlas.side(lane).to))
-    (first, _) = @way_to(exits, approaches, _ => 0) else return
+    (first, _) = @way_to(exits, approaches, _ => (0, 0)) else return
     truck.place = :along(first, 0)
     truck.task = :returning
   }
@@ -147,7 +147,7 @@ fn Model.depots_for(self, crew: Crew, junction: Junction, exits: [Lane]) -> List
 
 // The best goal that can be reached, after the exit that leads to it soonest. A tie goes to the
 // lane that's first in the grid's order.
-fn Model.way_to(self, exits: [Lane], goals: [Lane], rank: fn(Lane) -> Int) -> (Lane, Lane)? {
+fn Model.way_to(self, exits: [Lane], goals: [Lane], rank: fn(Lane) -> (Int, Int)) -> (Lane, Lane)? {
   if goals.is_empty() { return none }
   distances = @atlas.distances(exits)
   (_, blocks, goal) =
@@ -173,6 +173,6 @@ fn Model.drive(edit self, edit truck: Truck) {
     dose = if is_hill { 100 } else { 50 }
     truck.salt -= dose
     truck.spread += dose
-    @lanes[lane] = Surface { snow: 0, packed: @lying(lane).packed, salt: 160 }
+    @lanes[lane] = Surface { snow: 0, packed: @lying(lane).packed, salt: 160, passes: @lying(lane).passes + 1 }
   }
 }

@@ -6,7 +6,7 @@ import ./grid { Lane, lane_count, link_of }
 import ./orders { Order, Orders }
 import ./plan { Plan }
 import ./plow { Plow }
-import ./roads { Roads }
+import ./roads { Roads, all_lanes, goal_of, is_legal }
 import ./storm { Storm, Tick, morning }
 import ./surface { Blockage, Surface, Surfaces }
 
@@ -39,7 +39,9 @@ pub fn Night.begin(plan: Plan) -> Night? {
       and night.storm == plan.storm
       and night.orders == plan.orders
       and night.now == 0
-      and (every lying in night.surfaces { lying == Surface { snow: 0, packed: 0, salt: 0 } })
+      and (every lying in night.surfaces {
+        lying == Surface { snow: 0, packed: 0, salt: 0, passes: 0 }
+      })
       and every index, truck in night.plows {
         truck.place is :yard(depot)
           and depot == plan.town.base(plan.orders.crews[index].district)
@@ -219,6 +221,20 @@ fn Night.move_plow(edit self, index: Size) {
       and @orders.duty(lane).district == @orders.crews[index].district
       and (old @surfaces)[lane].is_uncleared() {
     (old self).is_held_by_another(index, lane)
+  }
+
+  // A plow never heads for a lane while it could choose one of the same priority that has had fewer
+  // passes.
+  claim if (old @plows)[index].place.junction(@roads.town) is not none
+      and @plows[index].goal() is some(goal) {
+    every route: List<Lane> {
+      if is_legal(@roads.town, (old @plows)[index].place.exits(@roads.town), all_lanes, route)
+          and @orders.duty(goal_of(route)) == @orders.duty(goal)
+          and (old @surfaces)[goal_of(route)].is_uncleared()
+          and not (old self).is_held_by_another(index, goal_of(route)) {
+        (old @surfaces)[goal].passes <= (old @surfaces)[goal_of(route)].passes
+      }
+    }
   }
 
   crew = @orders.crews[index]

@@ -26,6 +26,8 @@ pub data Surface {
   packed: Size = 0,
   // How many more ticks the salt will work for.
   salt: Size = 0,
+  // How many passes have ended here tonight.
+  passes: Size = 0,
 }
 
 pub type Surfaces = [Surface; lane_count]
@@ -82,6 +84,7 @@ pub spec fn Surface.weathers_to(self, next: Surface, snowfall: Int, packing: Int
   next.snow == @snow + snowfall - newly_packed
     and next.packed == @packed + newly_packed - melted
     and next.salt == max(@salt - 1, 0)
+    and next.passes == @passes
 }
 
 // The surface one tick later.
@@ -102,17 +105,18 @@ pub fn Surface.weathered(self, snowfall: Rate, packing: Size) -> Surface {
 
   snow = @snow + snowfall
   if @salt > 0 {
-    return Surface { snow, packed: max(@packed - melt_per_tick, 0), salt: @salt - 1 }
+    return Surface { ..self, snow, packed: max(@packed - melt_per_tick, 0), salt: @salt - 1 }
   }
 
   newly_packed = min(packing, max(snow - neglected_snow, 0))
-  Surface { snow: snow - newly_packed, packed: @packed + newly_packed }
+  Surface { ..self, snow: snow - newly_packed, packed: @packed + newly_packed }
 }
 
 // The surface after a pass. The blade takes the loose snow and rides over the ice.
 pub fn Surface.plowed(self) -> Surface {
   claim result.snow == 0 and result.packed == @packed and not result.is_uncleared()
   claim result.salt == 40 * ticks_per_minute
+  claim result.passes == @passes + 1
 
-  Surface { packed: @packed, salt: salt_ticks }
+  Surface { packed: @packed, salt: salt_ticks, passes: @passes + 1 }
 }
