@@ -28,6 +28,7 @@
 15. A correction to the forecast changes nothing on the streets before the hour that it's for.
 16. A correction never moves the clock, and never adds, changes or removes an order.
 17. Saving never replaces contents that this run hasn't read or written, unless the foreman says so.
+18. A plow never heads for a lane while it could choose one of the same priority that has had fewer passes.
 
 ## Other rules that a user would notice
 **The town**
@@ -86,8 +87,10 @@
 - The route takes no account of what could be plowed along it. So on a one-way street a plow may drive
   the cleared side, beside one that isn't.
 - A plow enters a one-way trap that has work in it. The evening warns of that.
-- Among lanes of equal priority it takes the one that's fewest blocks away. It may drive through any
-  district and any depth of snow. With nothing to do, it waits where it is.
+- Among lanes of equal priority it takes the one that has had the fewest passes tonight, and among those
+  the one that's fewest blocks away. A pass counts when it ends, whichever plow made it, on the way or not,
+  and whatever the lane's district or priority was then.
+- It may drive through any district and any depth of snow. With nothing to do, it waits where it is.
 - Plows choose in the fleet's order. A tie between lanes goes to east-west streets first, and then to
   the one farthest north, and then west. A tie between routes is settled the same way, by their first lanes.
 - A plow goes 12 km/h plowing and 24 km/h with the blade raised, and a fifth slower on a hill.

@@ -11,7 +11,7 @@ morning report shows which homes can reach a main road, and how much driving cle
 
 It needs a terminal of at least 80 by 24. If the file isn't there yet, you start with a sample town.
 Press Enter to run the night, or `e` to skip to the report, and then `r` to plan again. The sample's
-plan leaves 56 of 259 homes cut off, and the same three plows can get everyone out.
+plan leaves 40 of 259 homes cut off, and the same three plows can get everyone out.
 
 An order that you give in the night is kept in the plan with the clock's time, and every later run
 carries it out then. The evening's orders stay as they were. So you can repeat your best night, save it,

@@ -18,8 +18,8 @@ fn longer_storm() -> Screen {
 test "the night goes on from where it stands, with the corrected storm" {
   var before = Screen(), screen = longer_storm()
   before.press(hours_on(5))
-  expect before.shows("169 homes cut off") and before.shows("12.0 cm of 20.5 cm fell")
-  expect screen.shows("169 homes cut off") and screen.shows("12.0 cm of 23.5 cm fell")
+  expect before.shows("133 homes cut off") and before.shows("12.0 cm of 20.5 cm fell")
+  expect screen.shows("133 homes cut off") and screen.shows("12.0 cm of 23.5 cm fell")
   expect screen.shows("02:00 paused") and screen.read_list() == []
 }
 
@@ -30,14 +30,14 @@ test "a correction is an unsaved change to the plan, and holds on every run" {
   screen.press("\x1b")
   for _ in 0..2 {
     screen.press("e")
-    for text in ["118 homes cut off", "Bus: 14 lanes", "20,450 kg"] { expect screen.shows(text) }
+    for text in [" 98 homes cut off", "Bus: 8 lanes", "19,550 kg"] { expect screen.shows(text) }
     screen.press("r")
     expect screen.shows("23.5 cm expected") and not screen.shows("timed order")
   }
 }
 
 test "u takes back one correction at a time" {
-  (keys, total, homes) = each(("u", "22.5", 64), ("uu", "20.5", 56))
+  (keys, total, homes) = each(("u", "22.5", 80), ("uu", "20.5", 40))
   var screen = longer_storm()
   screen.press(keys)
   expect screen.shows("02:00 paused") and screen.shows("12.0 cm of {total} cm fell")
@@ -48,12 +48,12 @@ test "u takes back one correction at a time" {
 test "a correction after winding back keeps the later orders" {
   var screen = Screen()
   screen.press(hours_on(8) + "\t\t" + down + down + "B\t" + "[".repeat(8))
-  expect screen.shows("135 homes cut off")
+  expect screen.shows("123 homes cut off")
   screen.press(to_hour_from(3) + "0")
-  expect screen.shows("03:00 paused") and screen.shows("135 homes cut off")
+  expect screen.shows("03:00 paused") and screen.shows("123 homes cut off")
   expect screen.read_list() == ["05:00 Plow 3 to district B"]
   screen.press("e")
-  for text in [" 20 homes cut off", "school bus can run", "18,300 kg"] { expect screen.shows(text) }
+  for text in [" 0 homes cut off", "school bus can run", "18,550 kg"] { expect screen.shows(text) }
 }
 
 test "Up corrects an hour by half a centimeter, and at 07:00 corrections are refused" {
@@ -61,7 +61,7 @@ test "Up corrects an hour by half a centimeter, and at 07:00 corrections are ref
   screen.press(hours_on(5) + to_hour_from(4) + up)
   expect screen.shows("2.0 cm from 04:00")
   screen.press("e")
-  expect screen.shows("Bus: 10 lanes") and screen.shows("19,500 kg")
+  expect screen.shows("Bus: 2 lanes") and screen.shows("18,900 kg")
 
   report = screen.frame().text()
   screen.press("\t\t" + each(up, down, "9", "2"))

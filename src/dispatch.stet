@@ -30,14 +30,14 @@ pub fn Work.has(self, lane: Lane) -> Bool {
 }
 
 // Whether this is a legal route to a lane of the work, and no legal route leads to one of higher
-// priority, or in fewer blocks to one of the same.
+// priority, to one of the same that has had fewer passes, or in fewer blocks to one of its equals.
 pub spec fn Work.is_best(self, roads: Roads, starts: [Lane], route: [Lane]) -> Bool {
   is_legal(roads.town, starts, all_lanes, route)
     and @includes(goal_of(route))
     and every other: List<Lane> {
       if is_legal(roads.town, starts, all_lanes, other) and @includes(goal_of(other)) {
-        (@orders.duty(goal_of(route)).priority, route.size)
-          <= (@orders.duty(goal_of(other)).priority, other.size)
+        (@orders.duty(goal_of(route)).priority, @surfaces[goal_of(route)].passes, route.size)
+          <= (@orders.duty(goal_of(other)).priority, @surfaces[goal_of(other)].passes, other.size)
       }
     }
 }
@@ -56,13 +56,17 @@ pub fn route_to_work(roads: Roads, starts: [Lane], work: Work) -> List<Lane>? {
     none => work.is_out_of_reach(roads, starts)
   }
 
-  ranks: Ranks = by_lane(lane => {
-    if work.has(lane) { work.orders.duty(lane).priority } else { none }
+  ranks: Ranks<(Int, Int)> = by_lane(lane => {
+    if work.has(lane) {
+      (work.orders.duty(lane).priority, work.surfaces[lane].passes)
+    } else {
+      none
+    }
   })
 
   prove every lane: Lane {
     if work.includes(lane) {
-      ranks[lane] == work.orders.duty(lane).priority
+      ranks[lane] == (work.orders.duty(lane).priority, work.surfaces[lane].passes)
     } else {
       ranks[lane] is none
     }
@@ -134,7 +138,7 @@ pub fn route_to_depot(roads: Roads, starts: [Lane], district: District) -> List<
 
   safe =
     roads.town.depots.filter(slot => slot is some(depot) and has_way_home(roads, district, depot))
-  ranks: Ranks = by_lane(lane => {
+  ranks: Ranks<Int> = by_lane(lane => {
     end = roads.town.end_of(lane)
     if not roads.town.has_depot(end) { none } else if safe.has(end) { 0 } else { 1 }
   })

@@ -17,6 +17,15 @@ test "a far lane of high priority comes before a near one of low priority" {
   expect choice(strip(4), orders, snow_everywhere(50)) == forward(east(3, 0))
 }
 
+test "fewer passes come before nearness, and priority before both" {
+  var orders = Orders {}, surfaces = snow_everywhere(50)
+  for column in 0..2 { surfaces[forward(east(column, 0))].passes = 2000 }
+  expect choice(strip(4), orders, surfaces) == forward(east(2, 0))
+  orders.duties[east(1, 0)].priority = 2
+  expect choice(strip(4), orders, surfaces) == backward(east(1, 0))
+  expect choice(strip(4), orders, surfaces, [backward(east(1, 0))]) == forward(east(1, 0))
+}
+
 test "a plow drives through another district, but takes no work there" {
   var orders = Orders {}
   orders.duties[east(0, 0)] = Duty { district: :b, priority: 1 }

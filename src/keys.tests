@@ -129,12 +129,12 @@ test "in the evening [ does nothing, and ] begins the night" {
 test "winding stops at the report, and goes back from it" {
   var screen = Screen()
   screen.press("]".repeat(45))
-  expect screen.shows("07:00 morning") and screen.shows("203 of 259 homes")
+  expect screen.shows("07:00 morning") and screen.shows("219 of 259 homes")
   screen.press("[")
   expect screen.shows("06:45 paused") and not screen.shows("Morning report")
   screen.press("\r")
   screen.wait(30)
-  expect screen.shows("203 of 259 homes") and not screen.shows("Last run")
+  expect screen.shows("219 of 259 homes") and not screen.shows("Last run")
 }
 
 test "the night doesn't start without a depot" {
@@ -178,7 +178,7 @@ test "in the night, an order inside a block is for each side that has a street" 
 test "undoing one of the evening's orders in the night works it out again from the start" {
   var screen = Screen()
   screen.press("\t\tBeu")
-  expect screen.shows("203 of 259 homes") and screen.shows("all 137.40  150.70")
+  expect screen.shows("219 of 259 homes") and screen.shows("all 135.15  157.84")
 }
 
 test "an order that's undone in the night is taken back from the plows too" {

@@ -58,7 +58,7 @@ test "a timed order is an unsaved change, and once it's saved the next run repea
   expect run_typing(["]".repeat(32), "\t\t\x1b[B\x1b[BB", "q", "y"]) == 0
   var screen = Screen(load("town.json").app.plan)
   screen.press("e")
-  expect screen.shows(" 22 homes cut off") and screen.shows("all 138.99  149.60")
+  expect screen.shows(" 32 homes cut off") and screen.shows("all 138.56  148.80")
 }
 
 test "a correction is an unsaved change, and once it's saved the next run repeats the night" {
@@ -69,7 +69,7 @@ test "a correction is an unsaved change, and once it's saved the next run repeat
 
   var screen = Screen(load("town.json").app.plan)
   screen.press("e")
-  for text in ["118 homes cut off", "Bus: 14 lanes", "20,450 kg"] { expect screen.shows(text) }
+  for text in [" 98 homes cut off", "Bus: 8 lanes", "19,550 kg"] { expect screen.shows(text) }
 }
 
 test "quitting asks about unsaved changes, and n saves nothing" {

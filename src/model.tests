@@ -112,7 +112,11 @@ fn Model.decide(self, edit truck: Truck, crew: Crew) {
   if @now >= crew.start and truck.salt >= 100 and not is_filling {
     truck.task = :waiting
     work = @lanes.keys().filter(lane => @is_work(lane, crew))
-    (first, goal) = @way_to(exits, work, lane => (@plan.orders.duties[lane / 2].priority, @lying(lane).passes)) else return
+    (first, goal) = @way_to(
+      exits,
+      work,
+      lane => (@plan.orders.duties[lane / 2].priority, @lying(lane).passes),
+    ) else return
     truck.place = :along(first, 0)
     truck.task = if work.has(first) { :plowing(goal) } else { :heading(goal) }
     return
@@ -173,6 +177,11 @@ fn Model.drive(edit self, edit truck: Truck) {
     dose = if is_hill { 100 } else { 50 }
     truck.salt -= dose
     truck.spread += dose
-    @lanes[lane] = Surface { snow: 0, packed: @lying(lane).packed, salt: 160, passes: @lying(lane).passes + 1 }
+    @lanes[lane] = Surface {
+      snow: 0,
+      packed: @lying(lane).packed,
+      salt: 160,
+      passes: @lying(lane).passes + 1,
+    }
   }
 }

@@ -133,7 +133,7 @@ pub fn streets_cut_off(roads: Roads, passable: LaneSet) -> List<Link> {
 fn can_get_out(roads: Roads, passable: LaneSet, link: Link) -> Bool {
   claim result == has_way_out(roads.town, passable, link)
 
-  main_roads: Ranks = by_lane(lane => {
+  main_roads: Ranks<Int> = by_lane(lane => {
     if roads.town.streets[link_of(lane)]?.is_main == true { 0 } else { none }
   })
 

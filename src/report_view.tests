@@ -9,15 +9,15 @@ test "the report appears when the night ends, and its distances add up" {
   var screen = Screen()
   screen.press("\r>>>")
   screen.wait(150)
-  expect screen.shows("07:00 morning") and screen.shows("203 of 259 homes can reach")
-  expect screen.shows("Bus: 2 lanes blocked") and screen.shows("52% of km cleared nothing")
-  expect screen.shows("all 137.40  150.70  288.10")
+  expect screen.shows("07:00 morning") and screen.shows("219 of 259 homes can reach")
+  expect screen.shows("Bus: 1 lane blocked") and screen.shows("54% of km cleared nothing")
+  expect screen.shows("all 135.15  157.84  292.99")
 }
 
 test "the list of streets that are cut off leads the cursor to each" {
   var screen = Screen()
   screen.press("e")
-  expect screen.shows("Cut off: 11 streets") and screen.shows("×3 Alder St, 7th-8th")
+  expect screen.shows("Cut off: 9 streets") and screen.shows("×3 Alder St, 7th-8th")
   screen.press(down + up)
   expect ui.highlighted_text(screen.frame()).contains("×5 8th Ave, Fir-Grove")
   screen.press("\t")
@@ -29,7 +29,7 @@ test "a second run is compared with the first" {
   screen.press("e")
   expect not screen.shows("Last run")
   screen.press("r\t\t+++e")
-  expect screen.shows("Last run: 203 homes, 52%") and screen.shows("Cut off")
+  expect screen.shows("Last run: 219 homes, 54%") and screen.shows("Cut off")
 }
 
 test "an empty town has a report too" {

@@ -253,13 +253,18 @@ pub fn Roads.beyond(self, from: Lane, open: LaneSet) -> LaneSet {
 }
 
 // How much each lane is wanted as the end of a route, if at all. A lower rank is wanted more.
-pub type Ranks = [Int?; lane_count]
+pub type Ranks<R> = [R?; lane_count]
 
 pub spec fn goal_of(route: [Lane]) -> Lane { route.last() else 0 }
 
 // A route to the best-ranked lane that can be reached. Among equals it takes the nearest, and then
 // the first in the grid's order.
-pub fn Roads.best_route(self, starts: [Lane], open: LaneSet, ranks: Ranks) -> List<Lane>? {
+pub fn Roads.best_route<R: Ordered + Plain>(
+  self,
+  starts: [Lane],
+  open: LaneSet,
+  ranks: Ranks<R>,
+) -> List<Lane>? {
   claim if result is some(route) {
     is_legal(@town, starts, open, route) and ranks[goal_of(route)] is not none
   }
@@ -283,7 +288,7 @@ pub fn Roads.best_route(self, starts: [Lane], open: LaneSet, ranks: Ranks) -> Li
   found.route_to(try found.best_goal(ranks))
 }
 
-fn Search.best_goal(self, ranks: Ranks) -> Lane? {
+fn Search.best_goal<R: Ordered + Plain>(self, ranks: Ranks<R>) -> Lane? {
   claim if result is some(goal) { @reaches(goal) and ranks[goal] is not none }
   claim every lane: Lane {
     if @reaches(lane) and ranks[lane] is some(rank) {
@@ -293,7 +298,7 @@ fn Search.best_goal(self, ranks: Ranks) -> Lane? {
     }
   }
 
-  var best: (Int, Size, Lane)? = none
+  var best: (R, Size, Lane)? = none
   for lane in 0..lane_count {
     invariant if best is some((rank, blocks, goal)) {
       @reaches(goal) and ranks[goal] == rank and @blocks_to(goal) == blocks

@@ -13,9 +13,9 @@ test "every home could get out before the storm" {
 
 test "the sample's own plan leaves homes cut off and the bus stuck" {
   outcome = morning_after(plan())
-  expect outcome.homes == 259 and outcome.homes_cut_off == 56 and outcome.cut_off.size == 11
-  expect outcome.bus_lanes_blocked == 2
-  expect (outcome.plowing, outcome.raised, outcome.salt_spread) == (137_400, 150_700, 19_000)
+  expect outcome.homes == 259 and outcome.homes_cut_off == 40 and outcome.cut_off.size == 9
+  expect outcome.bus_lanes_blocked == 1
+  expect (outcome.plowing, outcome.raised, outcome.salt_spread) == (135_150, 157_840, 18_650)
 }
 
 test "the same three plows can get everyone out" {

@@ -28,7 +28,9 @@ test "thick ice takes more than one dose of salt" {
   expect not after_minutes(salted, 39, 0, 20).is_uncleared()
 
   spent = after_minutes(salted, 40, 0, 20)
-  expect spent == Surface { ..ice_of(6), passes: 1 } and spent.is_uncleared() and spent.blockage(Street {}) is none
+  expect spent == Surface { ..ice_of(6), passes: 1 }
+    and spent.is_uncleared()
+    and spent.blockage(Street {}) is none
 }
 
 test "a hill is blocked sooner than a level street" {

@@ -17,7 +17,7 @@ fn best_night() -> Screen {
 }
 
 fn Screen.shows_best_report(edit self) -> Bool {
-  ["22 homes cut off", "The school bus can run", "all 138.99  149.60"].all(text => @shows(text))
+  [" 32 homes cut off", "The school bus can run", "all 138.56  148.80"].all(text => @shows(text))
 }
 
 test "a night with an order in it can be repeated" {
@@ -35,9 +35,9 @@ test "a night with an order in it can be repeated" {
 test "winding back shows the night as it was, and keeps the later orders" {
   var screen = best_night()
   screen.press("[[[[")
-  expect screen.shows("06:00 paused") and screen.shows(" 30 homes cut off")
+  expect screen.shows("06:00 paused") and screen.shows(" 40 homes cut off")
   screen.press("[[[[")
-  expect screen.shows("05:00 paused") and screen.shows(" 80 homes cut off")
+  expect screen.shows("05:00 paused") and screen.shows(" 62 homes cut off")
   expect screen.shows("3 B 03:00")
   screen.press("[")
   expect screen.shows("3 A 03:00")
@@ -49,9 +49,9 @@ test "the report follows an order that's moved, deleted and brought back" {
   var screen = best_night()
   screen.press("t" + left.repeat(4))
   expect screen.shows("04:00 Plow 3 to district B")
-  expect screen.shows(" 28 homes cut off") and screen.shows("Salt spread: 19,250 kg")
+  expect screen.shows(" 28 homes cut off") and screen.shows("Salt spread: 18,650 kg")
   screen.press("x")
-  expect screen.shows(" 56 homes cut off")
+  expect screen.shows(" 40 homes cut off")
   screen.press("u")
   expect screen.shows(" 28 homes cut off")
 }
@@ -61,7 +61,7 @@ test "a plow keeps its order when its number changes" {
   screen.press("r\t\t" + up + up + "-")
   expect screen.read_list() == ["05:00 Plow 2 to district B"]
   screen.press("e")
-  expect screen.shows(" 75 homes cut off")
+  expect screen.shows(" 85 homes cut off")
 }
 
 test "a plow's order goes and comes back with it" {
@@ -79,9 +79,9 @@ test "a start that's put off in the night calls the plow in on every run" {
   for _ in 0..2 {
     screen.press("]]")
     expect screen.shows("01:30") and screen.shows("1 A 02:00 100% off duty")
-    expect screen.app.night() is some(night) and night.plows[0].place == :yard(at(0, 3))
+    expect screen.app.night() is some(night) and night.plows[0].place == :yard(at(4, 6))
     screen.press("e")
-    expect screen.shows("1    48.30   58.00")
+    expect screen.shows("1    50.75   48.80")
     screen.press("r" + hours_on(2) + "]")
     expect screen.shows("1 A 23:00  96% plowing")
     screen.press("]".repeat(7))
@@ -91,14 +91,16 @@ test "a start that's put off in the night calls the plow in on every run" {
 test "a street's district and priority are separate orders" {
   var screen = Screen()
   screen.press(hours_on(7) + to_cedar_street + "1e")
-  expect screen.shows(" 32 homes cut off")
+  expect screen.shows(" 32 homes cut off") and screen.shows("Bus: 5 lanes")
   screen.press("[".repeat(20))
   expect screen.shows("02:00 paused") and screen.shows("District B, priority 3")
   screen.press("A")
   expect screen.read_list()
     == ["02:00 Cedar St, 6th-7th to district A", "04:00 Cedar St, 6th-7th to priority 1"]
-  screen.press("e\t")
-  expect screen.shows("District A, priority 1") and screen.shows(" 48 homes cut off")
+  screen.press("e")
+  expect screen.shows("Bus: 1 lane") and screen.shows("all 135.82  157.60")
+  screen.press("\t")
+  expect screen.shows("District A, priority 1") and screen.shows(" 32 homes cut off")
   screen.press("rx")
   expect screen.read_list() == []
 }
@@ -108,7 +110,7 @@ test "an order is replaced, and then taken back, by others at the same time" {
   screen.press(hours_on(7) + to_cedar_street + "12")
   expect screen.read_list() == ["04:00 Cedar St, 6th-7th to priority 2"]
   screen.press("3e")
-  expect screen.read_list() == [] and screen.shows(" 56 homes cut off")
+  expect screen.read_list() == [] and screen.shows(" 40 homes cut off")
 }
 
 test "one plow serves two districts in turn, from the first one's depot" {
