@@ -1,7 +1,11 @@
 // The foreman's own cases for a district that an order in the night leaves with no plow.
-import ./orders { Crew }
+import random
+import ./orders { Crew, Order, TimedOrder }
+import ./plan { Plan }
 import ./screen { Screen, down, hours_on, left, up }
-import ./sketch
+import ./sketch { alder_street, at, east }
+import ./storm { clock_text, morning }
+import ./town { District }
 
 // The line below the map, or none if that's the legend.
 fn Screen.status(edit self) -> Text? {
@@ -49,15 +53,108 @@ test "notices, and the lines for the pen and the list, come before the night's w
 }
 
 test "the evening's other warnings come first, down to the last of them" {
-  var made = sketch.alder_street()
-  made.apply(sketch.east(1, 0), :erase)
-  for column in [0, 2] { made.apply(sketch.east(column, 0), :bus_route(true)) }
-  made.apply(sketch.east(2, 0), :district(:b))
-  made.toggle_depot(:b, sketch.at(3, 0))
+  var made = alder_street()
+  made.apply(east(1, 0), :erase)
+  for column in [0, 2] { made.apply(east(column, 0), :bus_route(true)) }
+  made.apply(east(2, 0), :district(:b))
+  made.toggle_depot(:b, at(3, 0))
   made.orders.crews.push(Crew { district: :b })
   var screen = Screen(made)
   screen.press("]\t\tBr")
   expect screen.status() == "Even with no snow, the bus has no way round its route."
   screen.press("\t" + left.repeat(7) + up.repeat(6) + "b")
   expect screen.status() == "District A has streets but no plow from 21:15."
+}
+
+// Alder St, where nothing can be wrong but the districts. Many of its orders share a time.
+fn random_districts(edit rng: random.Rng) -> Plan {
+  var made = alder_street()
+  made.orders.crews = List.filled_by(rng.between(1, 4), _ => sketch.random_crew(edit rng))
+  for column in 0..4 {
+    crew = made.orders.crews[rng.below(made.orders.crews.size)]
+    made.orders.duties[east(column, 0)].district = if rng.chance(0.8) {
+      crew.district
+    } else {
+      sketch.random_duty(edit rng).district
+    }
+  }
+
+  for _ in 0..rng.below(10) {
+    time = if rng.chance(0.5) { rng.below(morning) } else { [0, 1, 1200, 2399][rng.below(4)] }
+    (index, district) = (rng.below(made.orders.crews.size), sketch.random_duty(edit rng).district)
+    order: Order = match rng.below(5) {
+      0 | 1 => :street_district(east(rng.below(3), 0), district)
+      2 | 3 => :plow_district(index, district)
+      else => :plow_start(index, morning)
+    }
+
+    made.give(TimedOrder { time, order })
+  }
+
+  made
+}
+
+// The districts that have streets and no plow at this time, found without carrying out any order.
+fn without_plow(made: Plan, time: Int) -> List<District> {
+  given = made.timed_orders.filter(timed => timed.time <= time).sorted_by(timed => -timed.time)
+  of_streets = List.filled_by(3, column => east(column, 0)).map(link => {
+    given
+        .filter_map(timed => if timed.order is :street_district(on, to) and on == link {
+          to
+        } else {
+          none
+        })
+        .first()
+      else made.orders.duties[link].district
+  })
+
+  of_plows = List.filled_by(made.orders.crews.size, index => {
+    given
+        .filter_map(timed => if timed.order is :plow_district(of, to) and of == index {
+          to
+        } else {
+          none
+        })
+        .first()
+      else made.orders.crews[index].district
+  })
+
+  District.all.filter(district => of_streets.has(district) and not of_plows.has(district))
+}
+
+fn plain_warning(districts: [District]) -> Text? {
+  "District {(try districts.first()).letter} has streets but no plow."
+}
+
+test "whatever the orders, the night warns exactly while a district has no plow" (seed: u32) {
+  var rng = random.new(seed), screen = Screen(random_districts(edit rng))
+  made = copy screen.app.plan
+  screen.press("\r")
+  var now = 0
+  for time in made.timed_orders.flat_map(timed => [max(timed.time - 1, 0), timed.time]).sorted()
+      + [2399] {
+    screen.app.advance(time - now)
+    now = time
+    expect screen.status() == plain_warning(without_plow(made, now))
+  }
+
+  screen.app.advance(1)
+  expect screen.status() is none
+}
+
+test "whatever the orders, the evening warns of a gap that lasts until morning" (seed: u32) {
+  var rng = random.new(seed), screen = Screen(random_districts(edit rng))
+  made = copy screen.app.plan
+  never_served = without_plow(made, -1).filter(district => {
+    not made.timed_orders.any(timed => timed.order is :plow_district(_, to) and to == district)
+  })
+
+  if never_served.is_empty() and without_plow(made, morning).first() is some(district) {
+    var from = morning
+    while from > 0 and without_plow(made, from - 1).has(district) { from -= 1 }
+    expect screen.status()
+      == "District {district.letter} has streets but no plow from {clock_text(from)}."
+  } else {
+    expect screen.status() == plain_warning(never_served)
+  }
 }
