@@ -29,6 +29,7 @@
 16. A correction never moves the clock, and never adds, changes or removes an order.
 17. Saving never replaces contents that this run hasn't read or written, unless the foreman says so.
 18. A plow never heads for a lane while it could choose one of the same priority that has had fewer passes.
+19. At night, before 07:00, a district with streets and no plow is always warned of where the legend would be.
 
 ## Other rules that a user would notice
 **The town**
@@ -39,8 +40,8 @@
   district A at priority 3, and one that's erased and redrawn keeps its district and priority.
 - An edit inside a block applies to its four sides. `+` and `-` change each one's homes by one.
 - In the evening, the first problem with the plan is shown in place of the legend. Only plows with no
-  depot at all stop the night from starting. A bus route with no round even on bare streets is the last
-  problem to be shown.
+  depot at all stop the night from starting. The last two to be shown are a bus route with no round even
+  on bare streets, and then a district that the timed orders leave with no plow until morning.
 
 **The night**
 - The forecast is exactly what falls, up to 10 cm in an hour. Nothing is random.
@@ -75,6 +76,11 @@
 - The evening's warnings go by the evening's orders, but a district that a timed order sends a plow to
   isn't said to have no plow. It still gets the warnings about legal ways, judged from the depot that
   its own plows would start from.
+- If the timed orders leave a district with streets and no plow until morning, the evening names the first
+  such district by letter, and the time when that last stretch begins. Orders at the same time are judged
+  together. A gap that ends before morning isn't warned of in the evening.
+- In the night, the warning goes by the orders in force, and names the first such district by letter. A plow
+  counts whatever its start time. Notices, and the lines for the pen and the list, come before any warning.
 
 **Plows**
 - A plow starts at its evening district's depot, or at the first depot if that district has none.

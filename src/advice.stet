@@ -1,12 +1,15 @@
 // Finds the mistakes in a plan that are easy to make and hard to see on the map.
 import ./bus
 import ./dispatch
-import ./grid { Junction, link_name, link_of }
+import ./grid { Junction, Link, link_name, link_of }
+import ./night { Night }
+import ./orders { Orders }
 import ./plan { Plan }
 import ./plow { Place }
 import ./report
 import ./roads { LaneSet, Roads, all_lanes, lanes_where }
-import ./town { District }
+import ./storm { Tick }
+import ./town { District, Town }
 
 // The first problem with the plan, if it has one. The night can be run anyway.
 pub fn warning(made: Plan) -> Text? {
@@ -28,14 +31,57 @@ pub fn warning(made: Plan) -> Text? {
     return "Even with no snow, the bus has no way round its route."
   }
 
+  for district in District.all {
+    if lacks_plow_from(made, district) is some(time) {
+      return "District {district.letter} has streets but no plow from {storm.clock_text(time)}."
+    }
+  }
+
   none
+}
+
+// What's wrong with the orders in force, while there's still time to change them.
+pub fn night_warning(night: Night) -> Text? {
+  // Before 07:00, there's a warning exactly when some street's district has no plow.
+  claim (result is not none)
+    == (night.now < storm.morning and any link: Link {
+      night.roads.town.streets[link] is not none
+        and every crew in night.orders.crews { crew.district != night.orders.duties[link].district }
+    })
+
+  if night.is_over() { return none }
+  no_plow(
+    try District.all.first_where(district => lacks_plow(night.roads.town, night.orders, district))
+  )
+}
+
+fn no_plow(district: District) -> Text { "District {district.letter} has streets but no plow." }
+
+// Whether the district has streets and no plow. A plow counts whatever its start time.
+fn lacks_plow(drawn: Town, orders: Orders, district: District) -> Bool {
+  orders.crews.all(crew => crew.district != district) and any link in 0..grid.link_count {
+    drawn.streets[link] is not none and orders.duties[link].district == district
+  }
+}
+
+// The time from which the district lacks a plow until morning, if it does.
+fn lacks_plow_from(made: Plan, district: District) -> Tick? {
+  var orders = copy made.orders
+  var from: Tick? = if lacks_plow(made.town, orders, district) { 0 } else { none }
+  listed = made.listed_orders()
+  for due in listed.chunks_by(timed => timed.time) {
+    for timed in due { orders.carry_out(timed.order) }
+    from = if lacks_plow(made.town, orders, district) { from else due[0].time } else { none }
+  }
+
+  from
 }
 
 fn district_warning(made: Plan, network: Roads, district: District) -> Text? {
   lanes =
     lanes_where(lane => made.town.has_lane(lane) and made.orders.duty(lane).district == district)
   if lanes.is_empty() { return none }
-  if not gets_plow(made, district) { return "District {district.letter} has streets but no plow." }
+  if not gets_plow(made, district) { return no_plow(district) }
 
   reached = reachable_from(network, made.town.base(district) else panic("the town has a depot"))
   var refills = Set<Junction>()

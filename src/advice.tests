@@ -1,11 +1,9 @@
 import random
 import ./atlas { Atlas }
-import ./night { Night }
-import ./orders { Crew, Orders, TimedOrder }
+import ./orders { Crew, TimedOrder }
 import ./sample
 import ./screen { Screen, right }
 import ./sketch { at, east, random_village, strip }
-import ./storm
 
 fn plan_with(link: Int, changes: [plan.Edit]) -> Plan {
   var made = Plan { town: strip(2), orders: Orders { crews: [Crew {}] } }
@@ -38,12 +36,14 @@ test "the bus's warning comes after the others" {
   expect warning(made) is none
 }
 
-test "only a timed order that sends a plow to a district changes the warnings" {
+test "only a timed order that sends a plow to a district lifts the evening's warning" {
   var made = plan_with(east(1, 0), [:district(:c)])
   made.give(TimedOrder { time: 0, order: :street_district(east(1, 0), :a) })
   made.give(TimedOrder { time: 0, order: :plow_district(0, :b) })
   expect warning(made) == "District C has streets but no plow."
   made.give(TimedOrder { time: 60, order: :plow_district(0, :c) })
+  expect warning(made) == "District A has streets but no plow from 21:00."
+  made.give(TimedOrder { time: 120, order: :plow_district(0, :a) })
   expect warning(made) is none
 
   for change in [plan.Edit.draw, :district(:c)] { made.apply(east(3, 0), change) }

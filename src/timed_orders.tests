@@ -125,7 +125,7 @@ test "one plow serves two districts in turn, from the first one's depot" {
   var screen = Screen(made)
   expect screen.shows("District B has streets but no plow.")
   screen.press(hours_on(2) + "\t\tBr")
-  expect screen.shows("plowed first")  // The legend is shown only if there's no warning.
+  expect screen.shows("District A has streets but no plow from 23:00.")
   screen.press("]")
   expect screen.app.night() is some(night) and night.plows[0].place == :yard(at(0, 0))
   screen.press("e")

@@ -138,11 +138,15 @@ fn status_line(app: App) {
   } else if app.is_pen_down {
     message = "Pen down: {edit_name(app.last_edit)} wherever you move. Space lifts it."
     ui.label(message, style: Style { color: :magenta, bold: true })
-  } else if app.night() is none and advice.warning(app.plan) is some(problem) {
+  } else if warning(app) is some(problem) {
     ui.label(problem, style: Style { color: :yellow })
   } else {
     ui.styled_text(legend.runs(app.layer), wraps: false)
   }
+}
+
+fn warning(app: App) -> Text? {
+  if app.night() is some(night) { advice.night_warning(night) } else { advice.warning(app.plan) }
 }
 
 fn edit_name(change: Edit) -> Text {
