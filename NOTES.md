@@ -122,6 +122,11 @@
 - The driving that "cleared nothing" is the distance with the blade raised. A pass on bare ice is plowing.
 - "Last run" is the report as it stood when `r` was last pressed at 07:00. Winding doesn't change it.
 
+**A terminal that's too small**
+- Only `q`, Ctrl-C and the answer to an open question work. Other keys do nothing, even Ctrl-Z, and the
+  clock is held. With room again, everything goes on as it was.
+- The help isn't a question. It's hidden until there's room, and `q` closes it and quits as usual.
+
 **Saving**
 - Only the plan is saved, and only when asked. `q` asks about unsaved changes, and Ctrl-C doesn't.
 - A file has changed if its bytes differ, even if it holds the same plan. Once a save has found that, the

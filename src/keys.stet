@@ -42,6 +42,16 @@ pub fn press(edit app: App, key: Key, save: fn(edit App, Bool) -> SaveResult) {
   }
 }
 
+// While the terminal is too small to show the town, only q and the answer to a question work.
+pub fn press_unseen(edit app: App, key: Key, save: fn(edit App, Bool) -> SaveResult) {
+  if app.dialog is none | some(:help) {
+    if key is not :char('q') { return }
+    app.dialog = none
+  }
+
+  press(edit app, key, save)
+}
+
 // Any key closes a dialog.
 fn answer(edit app: App, dialog: Dialog, key: Key, save: fn(edit App, Bool) -> SaveResult) {
   match (dialog, key) {

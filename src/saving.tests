@@ -170,3 +170,22 @@ test "a plan whose file has been overwritten is unsaved, once w has found that o
     expect shows(run, "before you quit")
   })
 }
+
+test "the question can be answered in a terminal that's too small, where w does nothing"
+    with scenarios {
+  scenarios.run(main.main, autostart: false, () => {
+    run = open_terminal()
+    press(run, "\t9")
+    run.resize(70, 20)
+    scenarios.wait(1s)
+    press(run, "w")
+    expect read_file("town.json") is none
+
+    write_file("town.json", "milk")
+    press(run, "qy")
+    expect shows(run, question)
+    (key, code) = each(("o", 0), ("\x03", 130))
+    press(run, key)
+    expect run.exit_code() == code and (read_file("town.json") == "milk") == (key != "o")
+  })
+}

@@ -25,17 +25,17 @@ const frame_time = 100ms
 
 // This runs again after every key or timer, so the state is changed only inside a handler.
 pub fn show(edit app: App, save: fn(edit App, Bool) -> keys.SaveResult) {
-  ui.intercept_keys(event => {
-    :key(key, :plain) = event else return false
-    keys.press(edit app, key, save)
-    true
-  })
-
-  if app.is_running() and ui.every("frame", frame_time) { app.advance(app.speed()) }
-
   ui.with_size((columns, rows) => {
     scale = map.scale_for(max(columns - panel_width - 1, 0), max(rows - rows_around_map, 0))
-      else return ui.text("Make the terminal at least 80 by 24, or press q to quit.")
+      else return ask_for_room(edit app, save)
+
+    ui.intercept_keys(event => {
+      :key(key, :plain) = event else return false
+      keys.press(edit app, key, save)
+      true
+    })
+
+    if app.is_running() and ui.every("frame", frame_time) { app.advance(app.speed()) }
 
     (width, height) = map.size_at(scale)
     standing = app.night().map(night => Report(night))
@@ -52,9 +52,9 @@ pub fn show(edit app: App, save: fn(edit App, Bool) -> keys.SaveResult) {
 
     status_line(app)
     for line in keys.hints(app) { ui.label(line, style: Style { dim: true }) }
+    if app.dialog is some(:help) { help.show() }
   })
 
-  if app.dialog is some(:help) { help.show() }
   if app.dialog is some(:unsaved_changes) {
     ui.dialog("quit", "Save the plan before you quit?", () => {
       ui.text("y save and quit   n just quit   Esc stay")
@@ -66,6 +66,15 @@ pub fn show(edit app: App, save: fn(edit App, Bool) -> keys.SaveResult) {
       ui.text("o overwrite   Esc leave the plan unsaved")
     })
   }
+}
+
+fn ask_for_room(edit app: App, save: fn(edit App, Bool) -> keys.SaveResult) {
+  ui.intercept_keys(event => {
+    if event is :key(key, :plain) { keys.press_unseen(edit app, key, save) }
+    event is not :key(:char('c'), :ctrl)
+  })
+
+  ui.text("Make the terminal at least 80 by 24, or press q to quit.")
 }
 
 fn draw_map(edit frame: Frame, scale: map.Scale, app: App, standing: Report?) {
