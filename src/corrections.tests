@@ -156,3 +156,36 @@ test "a night whose coming hours keep being corrected agrees with a model that j
     for lane, lying in night.surfaces { expect lying == model.lying(lane) }
   }
 }
+
+fn reworked_from(clock: Str) -> Text {
+  "The night was worked out again from {clock}, as that hour had begun."
+}
+
+test "the notice outlasts the next hour's digit, until another key clears it" {
+  var screen = Screen()
+  screen.press(hours_on(5) + to_hour_from(1))
+  expect screen.shows("133 homes cut off")
+  screen.press("04")
+  expect screen.shows(" 24 homes cut off") and screen.shows(reworked_from("01:00"))
+  screen.press("\t")
+  expect not screen.shows("worked out again")
+}
+
+test "undoing a change to an hour that has begun gives the notice, even at 07:00" {
+  var screen = Screen()
+  screen.press("\t99" + hours_on(2))
+  expect screen.shows("259 homes cut off")
+  is_morning = each(false, true)
+  screen.press(if is_morning { "eu" } else { "u" })
+  expect screen.shows(reworked_from("22:00")) and (is_morning or screen.shows(" 40 homes cut off"))
+}
+
+test "another notice replaces it for good" {
+  var screen = Screen()
+  screen.press("\t9e\t\tu" + left)
+  expect screen.shows(reworked_from("21:00"))
+  screen.press("3")
+  expect screen.shows("The night is over")
+  screen.press(right)
+  expect not screen.shows("The night is over") and not screen.shows("worked out again")
+}
