@@ -189,3 +189,33 @@ test "another notice replaces it for good" {
   screen.press(right)
   expect not screen.shows("The night is over") and not screen.shows("worked out again")
 }
+
+test "whichever key changes snow that has fallen, the notice names its earliest hour" (seed: u32) {
+  storm_keys: List<Text> = [left, left, left, right, up, down, "0", "3", "9"]
+  other_keys: List<Text> = ["u", "u", "u", "]", "[", "e", "r", "\r", "\t", "t", "?", "v", "x"]
+  var rng = random.new(seed), screen = Screen(alder_street()), earliest: Int? = none
+  screen.press("\t{rng.below(10)}{rng.below(10)}" + "]".repeat(rng.below(41)))
+  for _ in 0..60 {
+    keys = if rng.chance(0.65) { storm_keys } else { other_keys }
+    key = keys[rng.below(keys.size)]
+    before = copy screen.app
+    screen.press(key)
+
+    // Of the storm's keys, only those that are refused at 07:00 have a notice of their own.
+    is_on_storm = before.focus is :forecast and not before.is_list_open and before.dialog is none
+    is_refused = before.is_morning() and key != left and key != right
+    if not (is_on_storm and storm_keys.has(key)) or is_refused { earliest = none }
+    for hour, rate in before.plan.storm.rates {
+      if rate != screen.app.plan.storm.rates[hour] and 240 * hour < (before.night()?.now else 0) {
+        earliest = min(hour, earliest else hour)
+      }
+    }
+
+    screen.wait(rng.below(2))
+    if earliest is some(hour) {
+      expect screen.shows(reworked_from("{((21 + hour) % 24).zero_pad(2)}:00"))
+    } else {
+      expect not screen.shows("worked out again")
+    }
+  }
+}
