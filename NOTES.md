@@ -1,10 +1,7 @@
 # Notes
 
 ## Open questions about the spec
-- What should a correction do to an hour that has already begun? The ticket says that a correction moves
-  no plow and no snow, but some of that hour's snow has fallen, so leaving the night as it stands would
-  break rule 13. For now the rule wins: the correction is taken, the night is worked out again up to the
-  clock's time, and a notice says so. Plows and snow may then change. The other way would be to refuse it.
+None.
 
 ## Rules that must always hold
 1. A plow heads for the highest-priority uncleared lane in its district that it can legally reach,
@@ -51,7 +48,10 @@
   are refused too, and a refused digit doesn't move on to the next hour.
 - An hour has begun once the clock is past its start. So at exactly 03:00, a correction to the hour from
   03:00 moves no plow and no snow.
-- Undoing a change to an hour that has begun works the night out again, even at 07:00, with no notice.
+- Whenever a correction or `u` changes the snow of an hour that has begun, even `u` at 07:00, the night is
+  worked out again and a notice says so. It stays through the storm panel's arrows and digits, and names the
+  earliest such hour changed since it appeared. Any other key clears it, and any other notice replaces it.
+  So the notice after `u` names just the hour that was undone.
 - A lane is uncleared from 2.5 cm of snow, or from 2 mm of ice with no salt working on it.
 - Traffic packs the snow above 3 cm into a fifth as much ice. It's heaviest on main roads, then on bus
   routes, and in the evening and the morning rush.

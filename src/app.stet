@@ -17,6 +17,20 @@ pub type Focus = map | forecast | fleet | report
 
 pub type Dialog = help | unsaved_changes | changed_file(is_quitting: Bool)
 
+pub type Notice =
+  | message(Text)         // It's shown until the next key.
+  | reworked(from: Hour)  // It lasts through the storm panel's arrows and digits.
+
+pub fn Notice.text(self) -> Text {
+  match self {
+    :message(text) => text
+    :reworked(from) => {
+      start = storm.clock_text(from * ticks_per_hour)
+      "The night was worked out again from {start}, as that hour had begun."
+    }
+  }
+}
+
 // How many ticks pass in each frame.
 const speeds = [1, 2, 4, 8, 16]
 type SpeedSetting = Int where 0 <= it < speeds.size
@@ -44,8 +58,7 @@ pub type App {
   pub readonly is_list_open: Bool = false,
   list_row: Size = 0,
   pub dialog: Dialog? = none,
-  // Shown until the next key.
-  pub notice: Text = "",
+  pub notice: Notice? = none,
 }
   // A night always runs by the plan that's on the screen.
   claim if @timeline is some(run) { run.plan == @plan }
@@ -70,6 +83,8 @@ pub fn App.is_saved(self) -> Bool { @saved is some(saved) and @plan == saved.val
 pub fn App.mark_saved(edit self) { @saved = Frozen.of(@plan) }
 pub fn App.mark_unsaved(edit self) { @saved = none }
 
+pub fn App.say(edit self, take text: Text) { @notice = :message(text) }
+
 // Every change to the plan goes through here, so that it can be undone.
 fn App.revise(edit self, change: fn(edit Plan)) {
   var revised = copy @plan
@@ -85,20 +100,34 @@ fn App.adopt(edit self, take revised: Plan) -> Bool {
   // No change to the plan moves the clock.
   claim @night()?.now == (old self).night()?.now
 
+  // The snow of an hour that has begun never changes without a notice, of that hour or an earlier.
+  claim every hour, rate in old @plan.storm.rates {
+    if @plan.storm.rates[hour] != rate and hour * ticks_per_hour < (@night()?.now else 0) {
+      @notice is some(:reworked(from)) and from <= hour
+    }
+  }
+
   if edit @timeline is some(run) and not run.follow(revised) {
     @say_too_late()
     return false
   }
 
+  changed = List<Hour>
+    .filled_by(storm.hour_count, hour => hour)
+    .first_where(hour => revised.storm.rates[hour] != @plan.storm.rates[hour])
   @plan = revised
+  if changed is some(hour) and @has_begun(hour) {
+    @notice = :reworked(if @notice is some(:reworked(from)) { min(from, hour) } else { hour })
+  }
+
   true
 }
 
 fn App.say_too_late(edit self) {
-  @notice = if @is_morning() {
-    "The night is over. [ winds the clock back, and r goes back to the evening."
+  if @is_morning() {
+    @say("The night is over. [ winds the clock back, and r goes back to the evening.")
   } else {
-    "Only districts, priorities, starts and the forecast can change now. r goes back."
+    @say("Only districts, priorities, starts and the forecast can change now. r goes back.")
   }
 }
 
@@ -135,7 +164,7 @@ fn App.give(edit self, given: [Order]) {
 
 pub fn App.undo(edit self) {
   earlier = @history.last() else {
-    @notice = "There's nothing to undo."
+    @say("There's nothing to undo.")
     return
   }
 
@@ -216,11 +245,11 @@ fn App.choose_edit(edit self, change: Edit) -> Bool {
 
   if @cursor.links().is_empty() {
     if not @is_pen_down {
-      @notice = "This is a junction. Move between two, or put the pen down with Space."
+      @say("This is a junction. Move between two, or put the pen down with Space.")
     }
   } else if @streets().is_empty() and change is not :draw {
-    @notice = "There's no street here."
-    if @timeline is none { @notice.add(" Press s to draw one.") }
+    advice = if @timeline is none { " Press s to draw one." } else { "" }
+    @say("There's no street here.{advice}")
   }
 
   true
@@ -236,7 +265,7 @@ pub fn App.choose_district(edit self, district: District) {
 }
 
 pub fn App.clear_map(edit self) {
-  @notice = "The map is blank. Press u to have it back."
+  @say("The map is blank. Press u to have it back.")
   @revise((edit plan) => plan.clear_map())
 }
 
@@ -278,11 +307,6 @@ pub fn App.set_snowfall(edit self, rate: Rate) {
   if @is_morning() { return @say_too_late() }
 
   hour = @hour
-  if @has_begun(hour) and rate != @plan.storm.rates[hour] {
-    start = storm.clock_text(hour * ticks_per_hour)
-    @notice = "That hour had begun, so the night was worked out again from {start}. u undoes it."
-  }
-
   @revise((edit plan) => plan.storm.rates[hour] = rate)
   spec unchanged_until = min(@night()?.now else 0, hour * ticks_per_hour)
   proof timeline.later_snow_changes_nothing(@plan, old @plan, unchanged_until)
@@ -301,7 +325,7 @@ pub fn App.add_plow(edit self) {
   if @timeline is not none { return @say_too_late() }
   new_row = @plan.orders.crews.size
   if new_row == max_plows {
-    @notice = "The garage only holds {max_plows} plows."
+    @say("The garage only holds {max_plows} plows.")
     return
   }
 
@@ -361,7 +385,7 @@ pub fn App.run_or_pause(edit self) {
 
 fn App.begin_night(edit self) {
   @timeline = Timeline.begin(@plan) else {
-    @notice = "The plows need a depot. Move to a junction and press A."
+    @say("The plows need a depot. Move to a junction and press A.")
     return
   }
 
@@ -450,6 +474,6 @@ pub fn App.move_order(edit self, way: Way) {
   if is_moved {
     @choose_order(TimedOrder { ..chosen, time })
   } else {
-    @notice = "Not moved: another order already sets the same thing at {storm.clock_text(time)}."
+    @say("Not moved: another order already sets the same thing at {storm.clock_text(time)}.")
   }
 }

@@ -2,6 +2,10 @@ import random
 import ./screen { Screen, all_keys }
 import ./sketch { random_plan }
 
+fn App.has_said(self, text: Str) -> Bool {
+  @notice is some(notice) and notice.text().contains(text)
+}
+
 test "a key that's refused in the night changes nothing" (seed: u32) {
   var rng = random.new(seed), made = random_plan(edit rng)
   made.orders.crews.truncate(rng.below(max_plows))
@@ -14,7 +18,7 @@ test "a key that's refused in the night changes nothing" (seed: u32) {
   for key in all_keys {
     screen.app = before
     screen.press(key)
-    if screen.app.notice.contains("r goes back") {
+    if screen.app.has_said("r goes back") {
       expect App { ..screen.app, notice: before.notice } == before
     }
   }
@@ -39,10 +43,10 @@ test "a key that a notice suggests does what the notice says" (seed: u32) {
   var rng = random.new(seed), screen = Screen(Plan {})
   for _ in 0..100 {
     screen.press_at_random(edit rng, 1)
-    if screen.app.notice.contains("put the pen down") {
+    if screen.app.has_said("put the pen down") {
       screen.press(" ")
       expect screen.app.is_pen_down
-    } else if screen.app.notice.contains("Press s to draw") {
+    } else if screen.app.has_said("Press s to draw") {
       screen.press("s")
       expect not screen.app.streets().is_empty()
     }

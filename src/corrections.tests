@@ -116,7 +116,7 @@ test "a notice says when a correction has changed snow that already fell" {
   screen.press(hours_on(5))
   screen.app.advance(ticks_past)
   screen.press(to_hour_from(2) + key)
-  expect screen.shows("the night was worked out again from 02:00. u undoes it.") == has_notice
+  expect screen.shows(reworked_from("02:00")) == has_notice
 }
 
 test "in any town, a correction leaves the orders, the clock and the earlier hours alone" (

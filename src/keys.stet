@@ -13,7 +13,7 @@ pub type SaveResult = saved | file_changed | failed
 // `save` is told whether it may overwrite a file that has changed. Unless that's what stops it, it
 // leaves a notice of how it went.
 pub fn press(edit app: App, key: Key, save: fn(edit App, Bool) -> SaveResult) {
-  app.notice.clear()
+  if not (app.notice is some(:reworked(_)) and is_for_storm(app, key)) { app.notice = none }
   if app.dialog.take() is some(dialog) { return answer(edit app, dialog, key, save) }
 
   match key {
@@ -40,6 +40,13 @@ pub fn press(edit app: App, key: Key, save: fn(edit App, Bool) -> SaveResult) {
       :report => press_on_report(edit app, key)
     }
   }
+}
+
+// Whether this is an arrow or a digit that goes to the storm panel.
+fn is_for_storm(app: App, key: Key) -> Bool {
+  app.focus is :forecast
+    and not app.is_list_open
+    and key is :left | :right | :up | :down | :char('0'..='9')
 }
 
 // While the terminal is too small to show the town, only q and the answer to a question work.

@@ -78,11 +78,11 @@ fn write(path: Path, made: Plan, edit known: Snapshot, may_overwrite: Bool) {
 fn save(path: Path, edit app: App, edit known: Snapshot, may_overwrite: Bool) -> SaveResult {
   write(path, app.plan, edit known, may_overwrite) catch e {
     if e.reason is :changed { return :file_changed }
-    app.notice = "Not saved ({e.reason}): {e.path}"
+    app.say("Not saved ({e.reason}): {e.path}")
     return :failed
   }
 
-  app.notice = "Saved the plan in {path.display()}."
+  app.say("Saved the plan in {path.display()}.")
   :saved
 }
 

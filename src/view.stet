@@ -140,8 +140,8 @@ fn verdict(text: Str, is_good: Bool) {
 }
 
 fn status_line(app: App) {
-  if not app.notice.is_empty() {
-    ui.label(app.notice, style: Style { color: :yellow, bold: true })
+  if app.notice is some(notice) {
+    ui.label(notice.text(), style: Style { color: :yellow, bold: true })
   } else if app.is_list_open {
     ui.label("Every run carries out these orders as the clock reaches their times.")
   } else if app.is_pen_down {
