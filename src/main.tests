@@ -1,4 +1,5 @@
 // These tests run the real main on a fake terminal. Time is simulated, so waiting takes no time.
+import file_details
 import random
 import sockets { FakeSignals }
 import system { FakeDisk, FakeEnv, FakeLog, FakeStdin, FakeStdout }
@@ -135,4 +136,12 @@ test "a save that fails says why, however long the file's name" {
     may_overwrite: false,
   )
   expect screen.shows("Not saved") and screen.shows("full")
+}
+
+test "a save doesn't read a pipe, which could take forever" {
+  file_details.make_pipe("town.json", 0o644)
+  var screen = Screen(), known = Snapshot { bytes: none }
+  expect save("town.json", edit screen.app, edit known, may_overwrite: each(false, true)) == :failed
+  expect screen.shows("Not saved") and screen.shows("pipe")
+  expect Fs.read never called
 }

@@ -2,6 +2,8 @@
 //
 // It draws the largest town there can be, and runs the whole fleet through the heaviest storm.
 import exec
+import file_details
+import io
 import net
 import settings
 import tasks
@@ -53,6 +55,8 @@ fn play(steps: [(Text, Text)]) {
   if not exec.wait_for_end(child) is :exited(0) { panic("it didn't end cleanly") }
 }
 
+fn mode_of(path: Path) -> Int? { file_details.metadata(path, follow: true)?.mode }
+
 fn main() {
   play([
     ("N" + left.repeat(8) + up.repeat(6), "Alder St at 1st Ave"),
@@ -62,6 +66,10 @@ fn main() {
     ("\t+++" + (left.repeat(24) + "A" + up).repeat(6), "2 A 21:00"),
     ("w", "Saved the plan in big.json"),
   ])
+
+  // The fake disk can't show that a new file gets the usual permissions.
+  io.save("usual.txt", "")
+  if mode_of("big.json") != mode_of("usual.txt") { panic("its file has unusual permissions") }
 
   // A second run starts from the saved plan, and the clock moves by itself.
   play([("\r", "21:1"), ("e", "of 990 homes can reach")])
@@ -83,4 +91,15 @@ fn main() {
   play([("e[\t" + "9".repeat(10), "of 90.0 cm fell"), ("w", "Saved the plan in big.json")])
 
   play([("\t", "90.0 cm expected"), ("t", "110 timed orders")])
+
+  // At 06:45 the first hour is corrected, and every street goes to a district that has no plow.
+  play([
+    ("e[\t00", "worked out again from 21:00"),
+    (
+      "\t\t" + left.repeat(8) + up.repeat(6) + right + "C" + left + sweep(),
+      "C has streets but no plow.",
+    ),
+    ("r", "C has streets but no plow from 06:45."),
+    ("w", "Saved the plan in big.json"),
+  ])
 }
