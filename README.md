@@ -9,18 +9,24 @@ morning report shows which homes can reach a main road, and how much driving cle
     tmp/main                # keeps the plan in town.json
     tmp/main hillside.json  # or in a file of your choice
 
-It needs a terminal of at least 80 by 24. If the file isn't there yet, you start with a sample town.
+It needs a terminal of at least 80 by 24, and in a smaller one it holds the clock and takes only `q`,
+Ctrl-C and the answer to a question. If the file isn't there yet, you start with a sample town.
 Press Enter to run the night, or `e` to skip to the report, and then `r` to plan again. The sample's
 plan leaves 40 of 259 homes cut off, and the same three plows can get everyone out.
 
 An order that you give in the night is kept in the plan with the clock's time, and every later run
 carries it out then. The evening's orders stay as they were. So you can repeat your best night, save it,
-and read the drivers their orders from the list.
+and read the drivers their orders from the list. If the orders leave a district with streets and no plow,
+the line below the map says so: in the night while it lasts, and in the evening if it lasts until morning.
 
 Until 07:00 you can also correct the forecast, running or paused. That changes the plan's own storm, and
 isn't a timed order. The night goes on from where it stands, unless the hour has already begun. Then the
 night is worked out again up to the clock's time, so plows and snow may change, and a notice says so.
-`u` undoes a change to the storm at any time, even one from the evening.
+`u` undoes a change to the storm at any time, even one from the evening, and gives the same notice.
+
+If the file has changed since this run last read or wrote it, or has appeared where there was none,
+saving asks first. `o` overwrites it, and any other key leaves the plan unsaved. A file that has been
+deleted is written again.
 
 | Where | Keys |
 |-|-|
@@ -60,6 +66,8 @@ duty from its start time. NOTES.md gives the depths at which a lane is uncleared
   set the same thing at the same time. It objects to no others. You can't make such orders by editing a
   street, blanking the map, removing a plow, moving or deleting an order, or giving one for a street or
   plow that's there.
+- At night, before 07:00, there's a warning exactly when some street's district has no plow by the orders
+  in force. Its words, and that it's shown, are only tested.
 
 **Corrections to the forecast**
 - A correction sets the chosen hour's snow and nothing else in the plan, so it adds, changes and removes
@@ -67,11 +75,16 @@ duty from its start time. NOTES.md gives the depths at which a lane is uncleared
 - It changes nothing on the streets before the hour that it's for: up to that hour's start, every plow
   and lane is as it would have been. So making one for an hour that hasn't begun moves no plow and no snow.
   One for an hour that has begun may move both.
+- A change to the plan that alters the snow of an hour that has begun, by a correction or by undoing, sets
+  the notice that the night was worked out again, from that hour or an earlier one. Exactly which hour it
+  names, and how long it stays on the screen, are only tested.
 
 **Plows**
 - At a junction, a plow that's on duty and isn't due for salt turns onto a legal route to an uncleared
   lane of its district. No such lane that it could legally reach has a higher priority, or has the same
-  priority and is fewer blocks away. It waits only if it can reach none.
+  priority and has had fewer passes, or is equal in both and fewer blocks away. It waits only if it can
+  reach none.
+- A lane's count of passes starts at zero, and goes up by one exactly when a pass along it ends.
 - The lanes left out of that choice are exactly those that other plows are heading for or plowing, and
   no two plows ever have the same one.
 - On that route it lowers the blade exactly where the next lane is an uncleared one of its district, of
@@ -104,6 +117,11 @@ duty from its start time. NOTES.md gives the depths at which a lane is uncleared
 - In the evening, a step in a start time is a quarter hour, within 21:00 to 07:00, and
   moves only the selected plow's. In the night, the pen holds only a district or a priority.
 
+**Saving**
+- One function writes files. Unless it's told to overwrite, it replaces only the contents that the run
+  remembers, or no file at all, and then the run remembers what was written. That a run starts by
+  remembering what it read, and that only `o` tells it to overwrite, are only tested.
+
 ## Where the proofs stop
 - They're about calls that return. Running the night, making its report and checking a plan are proved
   to end. Indexes, ranges and arithmetic are proved safe in `keys`, `app`, `plan` and `spot`. Elsewhere
@@ -115,6 +133,8 @@ duty from its start time. NOTES.md gives the depths at which a lane is uncleared
 - They take a few short definitions as given, such as how streets and lanes are numbered, which orders
   belong to a lane, and how heavy the traffic is.
 - A plow chooses afresh at each junction, so nothing says that a given lane is ever cleared.
+- Runs of this program take turns to save. Another program's write could still be lost, if it came in the
+  instant between the last look at the file and its replacement.
 
 ## What's only tested
 - Those definitions, the plows' exact speeds, which depot a district without one starts from,
@@ -123,7 +143,8 @@ duty from its start time. NOTES.md gives the depths at which a lane is uncleared
 - That the plows clear all that they can reach once a light snow has stopped, and that a plan with no
   warning shuts no plow out of a lane of its district, while its orders stay the same.
 - That the screen shows the report's figures, and the rest of what it draws.
-- The keys, undo, the other warnings about a plan, and saving and loading.
+- The keys, undo, the evening's warnings, loading, and a terminal that's too small.
+- The rest of saving, with two runs on one file, even at the same moment.
 - Which quarter hour the clock or an order moves to, the order of the list, that a needless order isn't
   kept, and which timed orders are left when one is moved or deleted, or a street or a plow goes.
 

@@ -1,4 +1,6 @@
 # Reviews
+The owner has since had points 1, 4, 6, 7 and 9 changed, and left the rest as they are. The figures below
+are from before that.
 
 ## 2027-01-08, at 191aa1e
 **No bug found.** I read the code and its claims, and drove the built program in a terminal:
