@@ -126,12 +126,13 @@ None.
 - Only `q`, Ctrl-C and the answer to an open question work. Other keys do nothing, even Ctrl-Z, and the
   clock is held. With room again, everything goes on as it was.
 - The help isn't a question. It's hidden until there's room, and `q` closes it and quits as usual.
+- A notice, such as that a save failed, waits until there's room to show it.
 
 **Saving**
 - Only the plan is saved, and only when asked. `q` asks about unsaved changes, and Ctrl-C doesn't.
 - A file has changed if its bytes differ, even if it holds the same plan. Once a save has found that, the
   plan counts as unsaved, so `q` asks. `o` overwrites whatever the file holds when it's pressed.
-- A save waits up to five seconds for another run's to finish, and then says "Not saved".
+- A save waits for one that another run has under way.
 - A file that isn't a valid plan is refused, and left as it is. That includes one with a timed order
   that's for a missing street or plow, is before 21:00 or from 07:00 on, or shares its time with another
   for the same thing.

@@ -6,7 +6,6 @@ import file_changes { Snapshot }
 import io
 import json
 import screen_io { ScreenIo }
-import tasks
 import terminal
 import extra/term_ui as ui
 import ./app { App }
@@ -28,9 +27,6 @@ Options is cli.Cli { file as "FILE" }
 
 // How long the program has to finish after a signal such as SIGTERM.
 const time_to_stop = 5s
-
-// How long a save waits for another run's, which may have been suspended partway.
-const time_to_save = 5s
 
 // As for any document, less the umask. Without it a new file would be private.
 const new_file_mode = 0o666
@@ -71,7 +67,7 @@ fn write(path: Path, made: Plan, edit known: Snapshot, may_overwrite: Bool) {
   }
 
   bytes = json.encode(made).into_bytes()
-  tasks.limit_waits(time_to_save, () => found.replace_if_unchanged(path, bytes, new_file_mode))
+  found.replace_if_unchanged(path, bytes, new_file_mode)
   known = Snapshot { bytes }
 }
 

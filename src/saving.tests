@@ -117,29 +117,42 @@ test "whoever changes the file, a run replaces unasked just what it last read or
   })
 }
 
-test "of two saves at the same moment, one is kept and the other asks" with scenarios {
+// Stops one run before a file operation of its save, while another starts, adds a plow and saves.
+// Returns both, unless the save has no such operation. A run that had already started would be
+// stopped too.
+fn save_at_once(operation: Int, stop: Duration) -> (HostProcess, HostProcess)? {
+  first = open_terminal()
+  (_, second) = sim.pause_at_file_operation(
+    operation,
+    1m,
+    () => {
+      press(first, "\t9w")
+      scenarios.wait(stop)
+    },
+    _ => {
+      run = open_terminal()
+      run.type_text("\t\t+w")
+      scenarios.wait(stop - 1s)
+      run
+    },
+  )
+
+  scenarios.wait(1s)
+  (first, try second)
+}
+
+test "of two saves at the same moment, none that's said to be saved is lost" with scenarios {
   scenarios.run(main.main, autostart: false, () => {
     if each(true, false) { write_file("town.json", json.encode(sample.plan())) }
-    (first, second) = (open_terminal(), open_terminal())
     operation = each(1..=30)
-    (_, overlap) = sim.pause_at_file_operation(
-      operation,
-      1m,
-      () => press(first, "\t9w"),
-      _ => press(second, "\t\t+w"),
-    )
+    (first, second) = save_at_once(operation, each(2s, 8s)) else return
+    expect operation < 30  // So no operation was left out.
 
-    if operation == 30 { expect overlap is none }  // So no operation was left out.
-    if overlap is none { press(second, "\t\t+w") }
-    scenarios.wait(1s)
-
-    (kept, refused, figures) = if has_saved(first) {
-      (first, second, (90, 3))
-    } else {
-      (second, first, (5, 4))
-    }
-
-    expect has_saved(kept) and shows(refused, question) and figures_in_file() == figures
+    // Both are saved only if the second run read what the first wrote.
+    expect has_saved(first) or has_saved(second)
+    for run in [first, second] { expect has_saved(run) or shows(run, question) }
+    expect figures_in_file()
+      == (if has_saved(first) { 90 } else { 5 }, if has_saved(second) { 4 } else { 3 })
   })
 }
 
