@@ -101,6 +101,19 @@ test "u undoes a change to the storm after its snow has fallen, even one from th
   expect screen.app.is_saved() and screen.app.night() == run_to(sample.plan(), time).night
 }
 
+test "in the night, u can't reach a change to the storm behind an edit to the town" {
+  var screen = Screen()
+  screen.press("\t9\t\t" + right + "h" + hours_on(5) + "u")
+  for text in ["02:00 paused", "can change now", "main hill", "of 29.0 cm"] {
+    expect screen.shows(text)
+  }
+
+  screen.press("ru")
+  expect not screen.shows("main hill") and screen.shows("29.0 cm expected")
+  screen.press("u")
+  expect screen.shows("20.5 cm expected")
+}
+
 test "correcting an hour that has begun gives the night that a fresh run would" {
   var screen = Screen(), fresh = Screen()
   correction = to_hour_from(each(21, 1, 2)) + "9"

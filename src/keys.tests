@@ -1,7 +1,7 @@
 import ./orders { Duty }
 import ./plan { Plan }
 import ./sample
-import ./screen { Screen, down, left, right, up }
+import ./screen { Screen, backspace, delete, down, left, right, up }
 import ./sketch { at, east, south }
 
 // The cursor starts at this junction.
@@ -23,6 +23,25 @@ test "a street is drawn, marked and erased" {
   expect screen.app.plan.town.streets[east(column, row)] == Street {}
   screen.press("x")
   expect screen.app.plan == Plan {}
+}
+
+test "a street that's erased and redrawn keeps its district and priority, and loses its marks" {
+  var screen = Screen()
+  screen.press(right + "xs")
+  expect screen.shows("District B, priority 1") and screen.app.streets() == [Street {}]
+  screen.press("mq")
+  expect screen.app.plan == sample.plan() and screen.session.has_quit()
+}
+
+test "= adds a home as + does, and Delete and Backspace erase as x does" {
+  var screen = Screen()
+  screen.press(right + "=")
+  for key in [delete, backspace] {
+    expect screen.shows("⌂1 main")
+    screen.press(key)
+    expect screen.shows("No street")
+    screen.press("u")
+  }
 }
 
 test "an edit that has nothing to apply to says why" {
@@ -57,6 +76,16 @@ test "a district's letter at a junction places its depot" {
   expect screen.app.plan.town.depots[0] == at(column, row) and screen.shows("Depot A")
 }
 
+test "two depots can share a junction" {
+  var screen = Screen()
+  screen.press("AB")
+  expect screen.shows("Depot A, B") and screen.shows("[A▲]")
+  screen.press("e")
+  for text in [" 56 homes cut off", "Cut off: 11 streets", "all 138.90  144.96", "19,550 kg"] {
+    expect screen.shows(text)
+  }
+}
+
 test "u undoes every change, even a cleared map" {
   var screen = Screen()
   screen.press(right + "h1N")
@@ -88,6 +117,12 @@ test "plows are added, ordered about and removed" {
   expect screen.shows("only holds 6") and screen.app.plan.orders.crews.size == 6
 }
 
+test "= adds a plow as + does" {
+  var screen = Screen()
+  screen.press("\t\t=")
+  expect screen.shows("4 A 23:00")
+}
+
 test "Enter starts and pauses the night, which runs at the chosen speed" {
   var screen = Screen()
   screen.press("\r")
@@ -98,6 +133,14 @@ test "Enter starts and pauses the night, which runs at the chosen speed" {
   screen.press("\r")
   screen.wait(10)
   expect screen.shows("21:45 paused")
+}
+
+test ". and , change the speed as > and < do" {
+  var screen = Screen()
+  screen.press("\r.")
+  expect screen.shows("speed 4")
+  screen.press(",,")
+  expect screen.shows("speed 1 ")
 }
 
 test "[ and ] wind to the nearest quarter hour that way, and pause" {

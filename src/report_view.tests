@@ -1,7 +1,7 @@
 import random
 import ./orders { Crew, Orders }
 import ./plan { Plan }
-import ./screen { Screen, down, up }
+import ./screen { Screen, down, left, right, up }
 import ./sketch { alder_street, at, east, random_plan, strip }
 import ./town { District, Street }
 
@@ -30,6 +30,33 @@ test "a second run is compared with the first" {
   expect not screen.shows("Last run")
   screen.press("r\t\t+++e")
   expect screen.shows("Last run: 219 homes, 54%") and screen.shows("Cut off")
+}
+
+test "the last run is the one that stood when r was last pressed at 07:00" {
+  var screen = Screen()
+  screen.press("er\t\t---e")
+  expect screen.shows("Last run: 219 homes, 54%")
+  screen.press("[re")
+  expect screen.shows("Last run: 219 homes, 54%")
+  screen.press("re")
+  expect screen.shows("Last run: 0 homes, 0%")
+}
+
+test "a passable block of main road counts as reached, though it's blocked at both ends" {
+  var screen = Screen()
+  screen.press("N" + left.repeat(8) + up.repeat(6) + "A")
+  for marks in ["B", "+++++", "B"] { screen.press(right + "sm" + marks + right) }
+  screen.press("\t\t" + down + right.repeat(32))
+  expect screen.shows("2 B 07:00")
+  screen.press("e")
+  expect screen.shows_words("Lanes iced in: 4") and screen.shows_words("5 of 5 homes can reach")
+}
+
+test "a lane that's snowed in as well doesn't count as iced in" {
+  (correction, lanes) = each(("", 28), ("2", 0))
+  var screen = Screen()
+  screen.press("\t" + right.repeat(9) + correction + "\t---e")
+  expect screen.shows("259 homes cut off") and screen.shows_words("Lanes iced in: {lanes}")
 }
 
 test "an empty town has a report too" {

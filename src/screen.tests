@@ -11,6 +11,8 @@ pub const up = "\x1b[A"
 pub const down = "\x1b[B"
 pub const right = "\x1b[C"
 pub const left = "\x1b[D"
+pub const delete = "\x1b[3~"
+pub const backspace = "\x7f"
 
 pub fn hours_on(count: Int) -> Text { "]".repeat(4 * count) }
 

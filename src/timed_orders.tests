@@ -113,6 +113,16 @@ test "an order is replaced, and then taken back, by others at the same time" {
   expect screen.read_list() == [] and screen.shows(" 40 homes cut off")
 }
 
+test "an order that comes to change nothing is kept" {
+  var screen = Screen()
+  screen.press(hours_on(5) + to_plow_3 + "B" + hours_on(1) + "Atxt")
+  expect screen.read_list() == ["03:00 Plow 3 to district A"]
+  screen.press("e")
+  expect screen.shows(" 40 homes cut off")
+  screen.press("r")
+  expect screen.shows("1 timed order")
+}
+
 test "one plow serves two districts in turn, from the first one's depot" {
   var made = alder_street()
   for column in 0..3 { made.apply(east(column, 0), :homes(5)) }
