@@ -4,6 +4,7 @@ must only panic explicitly
 import ./grid { Link }
 import ./map { Layer }
 import ./night { Night }
+import ./notice { Notice }
 import ./orders { Crew, Order, OrderTime, Orders, TimedOrder, max_plows }
 import ./plan { Edit, Plan }
 import ./report { Report }
@@ -16,20 +17,6 @@ import ./town { District, Street, max_homes }
 pub type Focus = map | forecast | fleet | report
 
 pub type Dialog = help | unsaved_changes | changed_file(is_quitting: Bool)
-
-pub type Notice =
-  | message(Text)         // It's shown until the next key.
-  | reworked(from: Hour)  // It lasts through the storm panel's arrows and digits.
-
-pub fn Notice.text(self) -> Text {
-  match self {
-    :message(text) => text
-    :reworked(from) => {
-      start = storm.clock_text(from * ticks_per_hour)
-      "The night was worked out again from {start}, as that hour had begun."
-    }
-  }
-}
 
 // How many ticks pass in each frame.
 const speeds = [1, 2, 4, 8, 16]
@@ -94,8 +81,8 @@ fn App.revise(edit self, change: fn(edit Plan)) {
   if @adopt(revised) { @history.push(earlier) }
 }
 
-// Replaces the plan, and brings a night that has begun into line with it. Returns false if it's too
-// late for the change.
+// Replaces the plan, and brings a night that has begun into line with it. If that changes the snow
+// of an hour that has begun, a notice says so. Returns false if it's too late for the change.
 fn App.adopt(edit self, take revised: Plan) -> Bool {
   // No change to the plan moves the clock.
   claim @night()?.now == (old self).night()?.now
@@ -112,14 +99,9 @@ fn App.adopt(edit self, take revised: Plan) -> Bool {
     return false
   }
 
-  changed = List<Hour>
-    .filled_by(storm.hour_count, hour => hour)
-    .first_where(hour => revised.storm.rates[hour] != @plan.storm.rates[hour])
+  changed = @plan.storm.first_difference(revised.storm)
   @plan = revised
-  if changed is some(hour) and @has_begun(hour) {
-    @notice = :reworked(if @notice is some(:reworked(from)) { min(from, hour) } else { hour })
-  }
-
+  if changed is some(hour) and @has_begun(hour) { @notice = :reworked(hour) }
   true
 }
 

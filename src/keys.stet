@@ -5,6 +5,7 @@ import extra/term_ui as ui
 import extra/tui { Key }
 import ./app { App, Dialog, Focus }
 import ./grid { Direction }
+import ./notice { Notice }
 import ./storm { max_rate }
 import ./town { District, Street }
 
@@ -13,7 +14,7 @@ pub type SaveResult = saved | file_changed | failed
 // `save` is told whether it may overwrite a file that has changed. Unless that's what stops it, it
 // leaves a notice of how it went.
 pub fn press(edit app: App, key: Key, save: fn(edit App, Bool) -> SaveResult) {
-  if not (app.notice is some(:reworked(_)) and is_for_storm(app, key)) { app.notice = none }
+  last_notice = app.notice.take()
   if app.dialog.take() is some(dialog) { return answer(edit app, dialog, key, save) }
 
   match key {
@@ -35,18 +36,11 @@ pub fn press(edit app: App, key: Key, save: fn(edit App, Bool) -> SaveResult) {
     :escape if app.focus is not :map => app.focus_map()
     else => match app.focus {
       :map => press_on_map(edit app, key)
-      :forecast => press_on_forecast(edit app, key)
+      :forecast => press_on_forecast(edit app, key, last_notice)
       :fleet => press_on_fleet(edit app, key)
       :report => press_on_report(edit app, key)
     }
   }
-}
-
-// Whether this is an arrow or a digit that goes to the storm panel.
-fn is_for_storm(app: App, key: Key) -> Bool {
-  app.focus is :forecast
-    and not app.is_list_open
-    and key is :left | :right | :up | :down | :char('0'..='9')
 }
 
 // While the terminal is too small to show the town, only q and the answer to a question work.
@@ -174,19 +168,22 @@ fn press_on_map(edit app: App, key: Key) {
 // Up and Down change an hour's snow by this many millimeters.
 const rate_step = 5
 
-fn press_on_forecast(edit app: App, key: Key) {
+fn press_on_forecast(edit app: App, key: Key, last_notice: Notice?) {
   rate = app.plan.storm.rates[app.hour]
   match key {
     :left => app.move_hour(-1)
     :right => app.move_hour(1)
     :up => app.set_snowfall(min(rate + rate_step, max_rate))
     :down => app.set_snowfall(max(rate - rate_step, 0))
-    :char(typed) => if typed.to_digit(10) is some(centimeters) {
+    :char(typed) => {
+      centimeters = typed.to_digit(10) else return
       app.set_snowfall(10 * Int(centimeters))
       if not app.is_morning() { app.move_hour(1) }
     }
-    else => {}
+    else => return
   }
+
+  app.notice = notice.after_storm_key(last_notice, app.notice)
 }
 
 fn press_on_fleet(edit app: App, key: Key) {

@@ -44,6 +44,15 @@ pub proof fn falls_evenly(storm: Storm, now: Tick) {
   claim storm.fallen_by(now + 1) == storm.fallen_by(now) + storm.rates[now / ticks_per_hour]
 }
 
+// The earliest hour in which the two storms' snow differs.
+pub fn Storm.first_difference(self, other: Storm) -> Hour? {
+  for hour, rate in @rates {
+    if other.rates[hour] != rate { return hour }
+  }
+
+  none
+}
+
 // The nearest quarter hour before or after this time, unless that's outside the night.
 pub fn adjacent_quarter(time: Tick, way: Way) -> Tick? {
   quarters = match way {
