@@ -1,8 +1,8 @@
-// The state of the interface, and what the foreman can do to it. It knows nothing about the screen.
+// The state of the interface, and what the foreman can do to it. It imports nothing that reads
+// keys or draws.
 must only panic explicitly
 
 import ./grid { Link }
-import ./map { Layer }
 import ./night { Night }
 import ./notice { Notice }
 import ./orders { Crew, Order, OrderTime, Orders, TimedOrder, max_plows }
@@ -15,6 +15,9 @@ import ./town { District, Street, max_homes }
 
 // The part of the screen that the keys go to.
 pub type Focus = map | forecast | fleet | report
+
+// What the map shows of each street.
+pub type Layer = streets | orders | snow
 
 pub type Dialog = help | unsaved_changes | changed_file(is_quitting: Bool)
 

@@ -1,6 +1,7 @@
 // The line that explains the map.
 import extra/tui { Run }
-import ./map { Cell, Layer }
+import ./app { Layer }
+import ./map { Cell }
 import ./night_map { Look }
 import ./orders { Duty }
 

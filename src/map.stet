@@ -1,14 +1,12 @@
 // Draws the town. A street is one row tall or two columns wide, which looks about the same.
 import extra/tui { Color, Frame, Style }
+import ./app { Layer }
 import ./grid { Junction, Link, is_east_west }
 import ./orders { Duty, Orders }
 import ./spot { Spot }
 import ./town { District, Street, Town }
 
 pub data Cell { glyph: Char, style: Style }
-
-// What the streets are colored by.
-pub type Layer = streets | orders | snow
 
 // The map paints its own ground, so that snow shows up on a light terminal too.
 pub const ground = Color.numbered(233)
