@@ -2,6 +2,8 @@
 // keys or draws.
 must only panic explicitly
 
+part app_clock, app_revisions
+
 import ./grid { Link }
 import ./night { Night }
 import ./notice { Notice }
@@ -69,96 +71,10 @@ pub fn App.has_begun(self, hour: Hour) -> Bool {
   @night() is some(night) and night.now > hour * ticks_per_hour
 }
 
-pub fn App.is_saved(self) -> Bool { @saved is some(saved) and @plan == saved.value }
-pub fn App.mark_saved(edit self) { @saved = Frozen.of(@plan) }
-pub fn App.mark_unsaved(edit self) { @saved = none }
-
 pub fn App.say(edit self, take text: Text) { @notice = :message(text) }
-
-// Every change to the plan goes through here, so that it can be undone.
-fn App.revise(edit self, change: fn(edit Plan)) {
-  var revised = copy @plan
-  change(edit revised)
-  if revised == @plan { return }
-  earlier = Frozen.of(@plan)
-  if @adopt(revised) { @history.push(earlier) }
-}
-
-// Replaces the plan, and brings a night that has begun into line with it. If that changes the snow
-// of an hour that has begun, a notice says so. Returns false if it's too late for the change.
-fn App.adopt(edit self, take revised: Plan) -> Bool {
-  // No change to the plan moves the clock.
-  claim @night()?.now == (old self).night()?.now
-
-  // The snow of an hour that has begun never changes without a notice, of that hour or an earlier.
-  claim every hour, rate in old @plan.storm.rates {
-    if @plan.storm.rates[hour] != rate and hour * ticks_per_hour < (@night()?.now else 0) {
-      @notice is some(:reworked(from)) and from <= hour
-    }
-  }
-
-  if edit @timeline is some(run) and not run.follow(revised) {
-    @say_too_late()
-    return false
-  }
-
-  changed = @plan.storm.first_difference(revised.storm)
-  @plan = revised
-  if changed is some(hour) and @has_begun(hour) { @notice = :reworked(hour) }
-  true
-}
-
-fn App.say_too_late(edit self) {
-  if @is_morning() {
-    @say("The night is over. [ winds the clock back, and r goes back to the evening.")
-  } else {
-    @say("Only districts, priorities, starts and the forecast can change now. r goes back.")
-  }
-}
 
 fn App.is_too_late_for(self, change: Edit) -> Bool {
   @is_morning() or (@timeline is not none and not change.is_order())
-}
-
-// In the evening this changes the evening's orders. In the night they're kept with the clock's
-// time.
-fn App.give(edit self, given: [Order]) {
-  // Giving an order moves no plow, no snow and no clock.
-  claim if (old self).night() is some(before) {
-    @night() is some(after)
-      and after.now == before.now
-      and after.plows == before.plows
-      and after.surfaces == before.surfaces
-  }
-
-  now = @night()?.now
-    else return @revise((edit plan) => for order in given { plan.orders.carry_out(order) })
-
-  time = OrderTime.of(now) else return @say_too_late()
-  spec before = @plan
-  @revise(
-    (edit plan) => for order in given {
-      // Nothing before the clock's time changes.
-      invariant timeline.agree_until(plan, before, time - 1)
-
-      plan.give(TimedOrder { time, order })
-    }
-  )
-  proof timeline.due_orders_move_nothing(@plan, old @plan, time)
-}
-
-pub fn App.undo(edit self) {
-  earlier = @history.last() else {
-    @say("There's nothing to undo.")
-    return
-  }
-
-  present = Set.of(@plan.timed_orders)
-  if not @adopt(earlier.value) { return }
-  _ = @history.pop()
-  if @plan.timed_orders.first_where(timed => not present.has(timed)) is some(restored) {
-    @choose_order(restored)
-  }
 }
 
 pub fn App.next_layer(edit self) {
@@ -348,67 +264,6 @@ pub fn App.shift_start(edit self, steps: Step) {
 
   start: Tick = (from + steps * quarter_hour).clamp(0, storm.morning)
   @give([:plow_start(row, start)])
-}
-
-pub fn App.is_running(self) -> Bool {
-  @night() is some(night)
-    and not night.is_over()
-    and not @is_paused
-    and @dialog is none
-    and not @is_list_open
-}
-
-pub fn App.speed(self) -> Size { speeds[@speed_setting] }
-
-pub fn App.change_speed(edit self, by: Step) {
-  @speed_setting = (@speed_setting + by).clamp(0, speeds.size - 1)
-}
-
-pub fn App.run_or_pause(edit self) {
-  if @timeline is none { @begin_night() } else { @is_paused = not @is_paused }
-}
-
-fn App.begin_night(edit self) {
-  @timeline = Timeline.begin(@plan) else {
-    @say("The plows need a depot. Move to a junction and press A.")
-    return
-  }
-
-  (@is_paused, @is_pen_down, @layer) = (false, false, :snow)
-}
-
-pub fn App.advance(edit self, ticks: Size) {
-  if @night()?.now is some(now) { @set_clock(min(now + ticks, storm.morning)) }
-}
-
-// Moves the clock to a quarter hour, and pauses. Winding on from the evening begins the night.
-pub fn App.wind(edit self, way: Way) {
-  if @timeline is none and way is :later { @begin_night() }
-  now = @night()?.now else return
-  if storm.adjacent_quarter(now, way) is some(time) { @set_clock(time) }
-  @is_paused = true
-}
-
-fn App.set_clock(edit self, time: Tick) {
-  edit run = @timeline else return
-  run.go_to(time)
-  if time == storm.morning {
-    (@focus, @is_pen_down) = (:report, false)
-  } else if @focus is :report {
-    @focus = :map
-  }
-}
-
-pub fn App.skip_to_morning(edit self) {
-  if @timeline is none { @begin_night() }
-  @advance(storm.morning)
-}
-
-pub fn App.back_to_evening(edit self) {
-  if @morning_report() is some(report) { @previous_report = report }
-  @timeline = none
-  if @focus is :report { @focus = :map }
-  if @layer is :snow { @layer = :orders }
 }
 
 fn App.morning_report(self) -> Report? {
