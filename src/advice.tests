@@ -5,14 +5,15 @@ import ./sample
 import ./screen { Screen, right }
 import ./sketch { at, east, random_village, strip }
 
-fn plan_with(link: Int, changes: [plan.Edit]) -> Plan {
+fn plan_with(link: Int, changes: [plan.Edit], district: District = :a) -> Plan {
   var made = Plan { town: strip(2), orders: Orders { crews: [Crew {}] } }
   for change in changes { made.apply(link, change) }
+  made.orders.duties[link].district = district
   made
 }
 
 expect warning(sample.plan()) is none and warning(Plan {}) is none
-expect warning(plan_with(east(1, 0), [:district(:c)])) == "District C has streets but no plow."
+expect warning(plan_with(east(1, 0), [], district: :c)) == "District C has streets but no plow."
 
 expect warning(plan_with(east(3, 0), [:draw]))
   == "District A's plows have no legal way to Alder St, 4th-5th."
@@ -24,7 +25,7 @@ expect warning(plan_with(east(1, 0), [:homes(1)]))
   == "Even with no snow, homes can't reach a main road from Alder St, 2nd-3rd."
 
 test "the bus's warning comes after the others" {
-  var made = plan_with(east(3, 0), [:draw, :bus_route(true), :district(:b), :homes(1)])
+  var made = plan_with(east(3, 0), [:draw, :bus_route(true), :homes(1)], district: :b)
   made.apply(east(0, 0), :bus_route(true))
   made.toggle_depot(:b, at(3, 0))
   expect warning(made) == "District B has streets but no plow."
@@ -37,7 +38,7 @@ test "the bus's warning comes after the others" {
 }
 
 test "only a timed order that sends a plow to a district lifts the evening's warning" {
-  var made = plan_with(east(1, 0), [:district(:c)])
+  var made = plan_with(east(1, 0), [], district: :c)
   made.give(TimedOrder { time: 0, order: :street_district(east(1, 0), :a) })
   made.give(TimedOrder { time: 0, order: :plow_district(0, :b) })
   expect warning(made) == "District C has streets but no plow."
@@ -46,7 +47,8 @@ test "only a timed order that sends a plow to a district lifts the evening's war
   made.give(TimedOrder { time: 120, order: :plow_district(0, :a) })
   expect warning(made) is none
 
-  for change in [plan.Edit.draw, :district(:c)] { made.apply(east(3, 0), change) }
+  made.apply(east(3, 0), :draw)
+  made.orders.duties[east(3, 0)].district = :c
   expect warning(made) == "District C's plows have no legal way to Alder St, 4th-5th."
 }
 

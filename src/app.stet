@@ -7,7 +7,7 @@ part app_clock, app_fleet, app_list, app_map, app_revisions, app_storm
 import ./grid { Link }
 import ./night { Night }
 import ./notice { Notice }
-import ./orders { Crew, Order, OrderTime, Orders, TimedOrder, max_plows }
+import ./orders { Crew, Order, OrderTime, Orders, Priority, TimedOrder, max_plows }
 import ./plan { Edit, Plan }
 import ./report { Report }
 import ./spot { Spot, Step }
@@ -39,8 +39,8 @@ pub type App {
   is_paused: Bool = false,
   speed_setting: SpeedSetting = 1,
   pub readonly cursor: Spot = Spot { x: grid.columns - 1, y: grid.rows - 1 },
-  // While the pen is down, the last edit is repeated wherever the cursor goes.
-  pub readonly last_edit: Edit = :draw,
+  // While the pen is down, the last stroke is repeated wherever the cursor goes.
+  pub readonly last_stroke: Stroke = :street(:draw),
   pub readonly is_pen_down: Bool = false,
   pub readonly layer: Layer = :streets,
   pub readonly focus: Focus = :map,
@@ -55,8 +55,8 @@ pub type App {
   // A night always runs by the plan that's on the screen.
   claim if @timeline is some(run) { run.plan == @plan }
 
-  // The pen never holds an edit that it's too late to make.
-  claim if @timeline is not none and @is_pen_down { @last_edit is :priority(_) | :district(_) }
+  // The pen never holds a stroke that it's too late to make.
+  claim if @timeline is not none and @is_pen_down { @last_stroke is :priority(_) | :district(_) }
 
 pub fn App.new(take plan: Plan) -> App { App { saved: Frozen.of(plan), plan } }
 

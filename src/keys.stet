@@ -157,9 +157,9 @@ fn press_on_map(edit app: App, key: Key) {
     :char('o') => app.edit_streets(:one_way(next_one_way(streets.first()?.one_way)))
     :char('+' | '=') => app.change_homes(1)
     :char('-') => app.change_homes(-1)
-    :char('1') => app.edit_streets(:priority(1))
-    :char('2') => app.edit_streets(:priority(2))
-    :char('3') => app.edit_streets(:priority(3))
+    :char('1') => app.make_stroke(:priority(1))
+    :char('2') => app.make_stroke(:priority(2))
+    :char('3') => app.make_stroke(:priority(3))
     :char('N') => app.clear_map()
     else => if district_for(key) is some(district) { app.choose_district(district) }
   }

@@ -48,7 +48,7 @@ test "an edit that has nothing to apply to says why" {
   var screen = Screen(Plan {})
   screen.press("s")
   expect screen.shows("This is a junction")
-  screen.press(right + "h")
+  screen.press(right + each("h", "1", "B"))
   expect screen.shows("There's no street here") and screen.app.plan == Plan {}
 }
 

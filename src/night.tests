@@ -84,7 +84,7 @@ fn depot_down_one_way() -> Plan {
   made.apply(south(3, 0), :draw)
   for link in [east(3, 0), east(4, 0)] {
     made.apply(link, :draw)
-    made.apply(link, :district(:b))
+    made.orders.duties[link].district = :b
   }
 
   made.apply(east(3, 0), :one_way(:forward))
@@ -119,7 +119,7 @@ test "a plow that's called in keeps its way to the depot of its present district
 // The far block of Alder St is the most urgent. 3 cm falls, and then the plows set out.
 fn urgent_far_end(plows: Int) -> Plan {
   var made = alder_street()
-  made.apply(east(2, 0), :priority(1))
+  made.orders.duties[east(2, 0)].priority = 1
   made.storm.rates[0] = 30
   made.orders.crews = List.filled(plows, Crew { start: ticks_per_hour })
   made
@@ -143,7 +143,7 @@ test "a plow clears its own lanes on the way to a more urgent one" {
 
 test "a plow crosses another district's lanes with its blade up" {
   var made = urgent_far_end(1)
-  made.apply(east(1, 0), :district(:b))
+  made.orders.duties[east(1, 0)].district = :b
   night = finished(made)
   expect night.distances() == [(1600, 800)] and night.plows[0].salt_spread == 200
   for lane in [forward(east(1, 0)), backward(east(1, 0))] {

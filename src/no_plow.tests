@@ -56,7 +56,7 @@ test "the evening's other warnings come first, down to the last of them" {
   var made = alder_street()
   made.apply(east(1, 0), :erase)
   for column in [0, 2] { made.apply(east(column, 0), :bus_route(true)) }
-  made.apply(east(2, 0), :district(:b))
+  made.orders.duties[east(2, 0)].district = :b
   made.toggle_depot(:b, at(3, 0))
   made.orders.crews.push(Crew { district: :b })
   var screen = Screen(made)

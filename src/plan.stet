@@ -5,7 +5,7 @@ part plan_rules
 
 import json { Json }
 import ./grid { Direction, Junction, Link }
-import ./orders { Order, OrderTime, Orders, Priority, Slot, TimedOrder }
+import ./orders { Order, OrderTime, Orders, Slot, TimedOrder }
 import ./storm { Storm, Tick }
 import ./town { District, Homes, Street, Town }
 
@@ -120,7 +120,7 @@ pub fn Plan.reschedule(edit self, chosen: TimedOrder, time: OrderTime) -> Bool {
   true
 }
 
-// A change to one block of street.
+// A change to one block of street. Its district and priority are set by an Order instead.
 pub type Edit =
   | draw
   | erase
@@ -129,19 +129,6 @@ pub type Edit =
   | hill(Bool)
   | one_way(Direction?)
   | homes(Homes)
-  | priority(Priority)
-  | district(District)
-
-// Of these, only the orders can change once the night has begun.
-pub fn Edit.is_order(self) -> Bool { self is :priority(_) | :district(_) }
-
-pub fn Edit.order_for(self, link: Link) -> Order? {
-  match self {
-    :priority(priority) => :street_priority(link, priority)
-    :district(district) => :street_district(link, district)
-    else => none
-  }
-}
 
 // Only `draw` does anything where there's no street, and it leaves one that's there as it is.
 pub fn Plan.apply(edit self, link: Link, change: Edit) {
@@ -163,8 +150,6 @@ pub fn Plan.apply(edit self, link: Link, change: Edit) {
     :hill(is_on) => street.is_hill = is_on
     :one_way(way) => street.one_way = way
     :homes(count) => street.homes = count
-    :priority(priority) => @orders.duties[link].priority = priority
-    :district(district) => @orders.duties[link].district = district
   }
 }
 
@@ -197,7 +182,6 @@ pub fn Plan.remove_plow(edit self, index: Size) {
 test "marks need a street, and drawing over one keeps them" {
   var made = Plan {}
   made.apply(0, :hill(true))
-  made.apply(0, :priority(1))
   expect made == Plan {}
 
   for change in [Edit.draw, :hill(true), :homes(4), :draw] { made.apply(0, change) }

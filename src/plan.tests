@@ -1,3 +1,4 @@
+import ./orders { Priority }
 import ./sample
 import ./screen { Screen, down, right }
 import ./sketch { east }

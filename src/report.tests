@@ -147,7 +147,7 @@ test "the bus's verdict agrees with trying every drive, in random villages" {
         made.apply(link, :bus_route(true))
         marked.push(link)
       } else if rng.chance(0.2) {
-        made.apply(link, :district(:c))  // It has no plow.
+        made.orders.duties[link].district = :c  // It has no plow.
       }
     }
 

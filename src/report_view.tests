@@ -119,7 +119,7 @@ test "the bus needs the unmarked block between two marked ones to be plowed" {
   )
 
   var made = split_bus_route()
-  made.apply(east(1, 0), :district(district))
+  made.orders.duties[east(1, 0)].district = district
   made.storm.rates = [30; 10]
   var screen = Screen(made)
   expect screen.shows(if district is :a { "═ main road" } else { "B has streets but no plow" })
@@ -130,7 +130,7 @@ test "the bus needs the unmarked block between two marked ones to be plowed" {
 test "a bus route in two parts that don't join is warned of, and can't be run" {
   var made = split_bus_route()
   made.apply(east(1, 0), :erase)
-  made.apply(east(2, 0), :district(:b))
+  made.orders.duties[east(2, 0)].district = :b
   made.toggle_depot(:b, at(3, 0))
   made.orders.crews.push(Crew { district: :b })
   var screen = Screen(made)

@@ -1,5 +1,5 @@
 // The town that a new foreman starts with. Its plan is a poor one, so there's something to improve.
-import ./grid { Junction }
+import ./grid { Junction, Link }
 import ./orders { Crew }
 import ./plan { Edit, Plan }
 import ./spot { Spot }
@@ -14,16 +14,18 @@ fn avenue(column: Int, from: Int, to: Int) -> Area {
   Area { from: (column, from), to: (column, to) }
 }
 
-fn paint(edit made: Plan, areas: [Area], changes: [Edit]) {
-  for link in 0..grid.link_count {
+fn links_in(areas: [Area]) -> List<Link> {
+  List<Link>.filled_by(grid.link_count, link => link).filter(link => {
     middle = Spot.of_link(link)
-    is_inside = areas.any(area => {
+    areas.any(area => {
       2 * area.from.0 <= middle.x <= 2 * area.to.0 and 2 * area.from.1 <= middle.y <= 2 * area.to.1
     })
+  })
+}
 
-    if is_inside {
-      for change in changes { made.apply(link, change) }
-    }
+fn paint(edit made: Plan, areas: [Area], changes: [Edit]) {
+  for link in links_in(areas) {
+    for change in changes { made.apply(link, change) }
   }
 }
 
@@ -36,8 +38,8 @@ pub fn plan() -> Plan {
   west_side = [street(0, 2, 4), avenue(2, 0, 1), street(1, 0, 1), street(4, 0, 2), avenue(0, 4, 6)]
   south_side = [street(6, 0, 2), avenue(2, 5, 6), street(5, 6, 8), avenue(7, 5, 6), street(6, 6, 7)]
 
-  paint(edit made, main_roads, [:draw, :main_road(true), :priority(1)])
-  paint(edit made, bus_loop, [:draw, :bus_route(true), :homes(4), :priority(2)])
+  paint(edit made, main_roads, [:draw, :main_road(true)])
+  paint(edit made, bus_loop, [:draw, :bus_route(true), :homes(4)])
   paint(edit made, downtown, [:draw, :homes(8)])
   paint(edit made, heights, [:draw, :hill(true), :homes(3)])
   paint(edit made, west_side, [:draw, :homes(6)])
@@ -45,7 +47,12 @@ pub fn plan() -> Plan {
   paint(edit made, [avenue(0, 4, 6), avenue(6, 1, 2)], [:hill(true)])
   paint(edit made, [street(2, 3, 5)], [:one_way(:backward)])
   paint(edit made, [street(4, 3, 5)], [:one_way(:forward)])
-  paint(edit made, [Area { from: (4, 0), to: (8, 6) }], [:district(:b)])
+
+  for link in links_in(main_roads) { made.orders.duties[link].priority = 1 }
+  for link in links_in(bus_loop) { made.orders.duties[link].priority = 2 }
+  for link in links_in([Area { from: (4, 0), to: (8, 6) }]) {
+    if made.town.streets[link] is not none { made.orders.duties[link].district = :b }
+  }
 
   made.toggle_depot(:a, Junction { column: 0, row: 3 })
   made.toggle_depot(:b, Junction { column: 4, row: 6 })

@@ -24,7 +24,7 @@ test "the same three plows can get everyone out" {
   made.toggle_depot(:b, Junction { column: 6, row: 3 })
   for edit crew in made.orders.crews { crew.start = ticks_per_hour }
   made.orders.crews[2].district = :b
-  paint(edit made, [Area { from: (0, 0), to: (8, 6) }], [:priority(2)])
+  for edit duty in made.orders.duties { duty.priority = 2 }
 
   outcome = morning_after(made)
   expect outcome.homes_cut_off == 0 and outcome.bus_lanes_blocked == 0

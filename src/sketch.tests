@@ -127,7 +127,9 @@ pub fn random_village(edit rng: random.Rng) -> Plan {
     for link in [east(column, 0), east(column, 1), south(column, 0)] {
       if rng.chance(0.8) { made.apply(link, :draw) }
       if rng.chance(0.15) { made.apply(link, :one_way(rng.choice(grid.Direction.all))) }
-      if column >= 2 { made.apply(link, :district(:b)) }
+      if column >= 2 and made.town.streets[link] is not none {
+        made.orders.duties[link].district = :b
+      }
     }
   }
 

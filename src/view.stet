@@ -2,7 +2,7 @@
 import extra/term_ui as ui
 import extra/tui { Frame, Style }
 import ./advice
-import ./app { App }
+import ./app { App, Stroke }
 import ./details
 import ./help
 import ./keys
@@ -145,7 +145,7 @@ fn status_line(app: App) {
   } else if app.is_list_open {
     ui.label("Every run carries out these orders as the clock reaches their times.")
   } else if app.is_pen_down {
-    message = "Pen down: {edit_name(app.last_edit)} wherever you move. Space lifts it."
+    message = "Pen down: {stroke_name(app.last_stroke)} wherever you move. Space lifts it."
     ui.label(message, style: Style { color: :magenta, bold: true })
   } else if warning(app) is some(problem) {
     ui.label(problem, style: Style { color: :yellow })
@@ -156,6 +156,14 @@ fn status_line(app: App) {
 
 fn warning(app: App) -> Text? {
   if app.night() is some(night) { advice.night_warning(night) } else { advice.warning(app.plan) }
+}
+
+fn stroke_name(stroke: Stroke) -> Text {
+  match stroke {
+    :street(change) => edit_name(change)
+    :priority(priority) => "priority {priority}"
+    :district(district) => "district {district.letter}"
+  }
 }
 
 fn edit_name(change: Edit) -> Text {
@@ -169,7 +177,5 @@ fn edit_name(change: Edit) -> Text {
     :one_way(some(:forward)) => "one-way east or south"
     :one_way(some(:backward)) => "one-way west or north"
     :homes(count) => Int(count).with_noun("home", "homes")
-    :priority(priority) => "priority {priority}"
-    :district(district) => "district {district.letter}"
   }
 }
