@@ -3,7 +3,7 @@ import ./bus
 import ./dispatch
 import ./grid { Junction, Link, link_name, link_of }
 import ./night { Night }
-import ./orders { Orders }
+import ./orders { Roster }
 import ./plan { Plan }
 import ./plow { Place }
 import ./report
@@ -46,32 +46,32 @@ pub fn night_warning(night: Night) -> Text? {
   claim (result is not none)
     == (night.now < storm.morning and any link: Link {
       night.roads.town.streets[link] is not none
-        and every crew in night.orders.crews { crew.district != night.orders.duties[link].district }
+        and every crew in night.roster.crews { crew.district != night.roster.duties[link].district }
     })
 
   if night.is_over() { return none }
   no_plow(
-    try District.all.first_where(district => lacks_plow(night.roads.town, night.orders, district))
+    try District.all.first_where(district => lacks_plow(night.roads.town, night.roster, district))
   )
 }
 
 fn no_plow(district: District) -> Text { "District {district.letter} has streets but no plow." }
 
 // Whether the district has streets and no plow. A plow counts whatever its start time.
-fn lacks_plow(drawn: Town, orders: Orders, district: District) -> Bool {
-  orders.crews.all(crew => crew.district != district) and any link in 0..grid.link_count {
-    drawn.streets[link] is not none and orders.duties[link].district == district
+fn lacks_plow(drawn: Town, roster: Roster, district: District) -> Bool {
+  roster.crews.all(crew => crew.district != district) and any link in 0..grid.link_count {
+    drawn.streets[link] is not none and roster.duties[link].district == district
   }
 }
 
 // The time from which the district lacks a plow until morning, if it does.
 fn lacks_plow_from(made: Plan, district: District) -> Tick? {
-  var orders = copy made.orders
-  var from: Tick? = if lacks_plow(made.town, orders, district) { 0 } else { none }
+  var roster = copy made.roster
+  var from: Tick? = if lacks_plow(made.town, roster, district) { 0 } else { none }
   listed = made.listed_orders()
   for due in listed.chunks_by(timed => timed.time) {
-    for timed in due { orders.carry_out(timed.order) }
-    from = if lacks_plow(made.town, orders, district) { from else due[0].time } else { none }
+    for timed in due { roster.carry_out(timed.order) }
+    from = if lacks_plow(made.town, roster, district) { from else due[0].time } else { none }
   }
 
   from
@@ -79,7 +79,7 @@ fn lacks_plow_from(made: Plan, district: District) -> Tick? {
 
 fn district_warning(made: Plan, network: Roads, district: District) -> Text? {
   lanes =
-    lanes_where(lane => made.town.has_lane(lane) and made.orders.duty(lane).district == district)
+    lanes_where(lane => made.town.has_lane(lane) and made.roster.duty(lane).district == district)
   if lanes.is_empty() { return none }
   if not gets_plow(made, district) { return no_plow(district) }
 
@@ -111,7 +111,7 @@ fn district_warning(made: Plan, network: Roads, district: District) -> Text? {
 }
 
 fn gets_plow(made: Plan, district: District) -> Bool {
-  made.orders.crews.any(crew => crew.district == district)
+  made.roster.crews.any(crew => crew.district == district)
     or made.timed_orders.any(timed => timed.order is :plow_district(_, to) and to == district)
 }
 

@@ -6,9 +6,9 @@ import ./screen { Screen, right }
 import ./sketch { at, east, random_village, strip }
 
 fn plan_with(link: Int, changes: [plan.Edit], district: District = :a) -> Plan {
-  var made = Plan { town: strip(2), orders: Orders { crews: [Crew {}] } }
+  var made = Plan { town: strip(2), roster: Roster { crews: [Crew {}] } }
   for change in changes { made.apply(link, change) }
-  made.orders.duties[link].district = district
+  made.roster.duties[link].district = district
   made
 }
 
@@ -29,7 +29,7 @@ test "the bus's warning comes after the others" {
   made.apply(east(0, 0), :bus_route(true))
   made.toggle_depot(:b, at(3, 0))
   expect warning(made) == "District B has streets but no plow."
-  made.orders.crews.push(Crew { district: :b })
+  made.roster.crews.push(Crew { district: :b })
   expect warning(made) == "Even with no snow, homes can't reach a main road from Alder St, 4th-5th."
   made.apply(east(3, 0), :homes(0))
   expect warning(made) == "Even with no snow, the bus has no way round its route."
@@ -48,7 +48,7 @@ test "only a timed order that sends a plow to a district lifts the evening's war
   expect warning(made) is none
 
   made.apply(east(3, 0), :draw)
-  made.orders.duties[east(3, 0)].district = :c
+  made.roster.duties[east(3, 0)].district = :c
   expect warning(made) == "District C's plows have no legal way to Alder St, 4th-5th."
 }
 
@@ -82,7 +82,7 @@ test "a plan with no warning never shuts a plow out of a lane of its district" {
     for index, truck in run.plows {
       reached = model.distances(model.exits(truck.place))
       for lane, _ in model.sides {
-        if made.orders.duty(lane).district == made.orders.crews[index].district {
+        if made.roster.duty(lane).district == made.roster.crews[index].district {
           expect reached.has(lane) and truck.task != :stranded
         }
       }

@@ -7,7 +7,7 @@ part app_clock, app_fleet, app_list, app_map, app_revisions, app_storm
 import ./grid { Link }
 import ./night { Night }
 import ./notice { Notice }
-import ./orders { Crew, Order, OrderTime, Orders, Priority, TimedOrder, max_plows }
+import ./orders { Crew, Order, OrderTime, Roster, Priority, TimedOrder, max_plows }
 import ./plan { Edit, Plan }
 import ./report { Report }
 import ./spot { Spot, Step }
@@ -62,8 +62,8 @@ pub fn App.new(take plan: Plan) -> App { App { saved: Frozen.of(plan), plan } }
 
 pub fn App.night(self) -> read Night? { @timeline?.night }
 
-// The orders in force at the time shown.
-pub fn App.orders(self) -> read Orders { @night()?.orders else @plan.orders }
+// The roster in force at the time shown.
+pub fn App.roster(self) -> read Roster { @night()?.roster else @plan.roster }
 
 pub fn App.is_morning(self) -> Bool { @night() is some(night) and night.is_over() }
 

@@ -8,7 +8,7 @@ fn App.has_said(self, text: Str) -> Bool {
 
 test "a key that's refused in the night changes nothing" (seed: u32) {
   var rng = random.new(seed), made = random_plan(edit rng)
-  made.orders.crews.truncate(rng.below(max_plows))
+  made.roster.crews.truncate(rng.below(max_plows))
   var screen = Screen(made)
   screen.press_at_random(edit rng, 6)
   screen.press(each("\r", "e\t"))

@@ -42,8 +42,7 @@ fn App.say_too_late(edit self) {
   }
 }
 
-// In the evening this changes the evening's orders. In the night they're kept with the clock's
-// time.
+// In the evening, orders change the plan's roster. In the night they're kept with the clock's time.
 fn App.give(edit self, given: [Order]) {
   // Giving an order moves no plow, no snow and no clock.
   claim if (old self).night() is some(before) {
@@ -54,7 +53,7 @@ fn App.give(edit self, given: [Order]) {
   }
 
   now = @night()?.now
-    else return @revise((edit plan) => for order in given { plan.orders.carry_out(order) })
+    else return @revise((edit plan) => for order in given { plan.roster.carry_out(order) })
 
   time = OrderTime.of(now) else return @say_too_late()
   spec before = @plan

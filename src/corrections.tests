@@ -141,9 +141,9 @@ test "in any town, a correction leaves the orders, the clock and the earlier hou
   var screen = Screen(made)
   screen.press("\r")
   screen.app.advance(now)
-  in_force = copy screen.app.orders()
+  in_force = copy screen.app.roster()
   screen.press(to_hour_from(21 + hour) + "{rng.below(10)}")
-  expect screen.app.night()?.now == now and screen.app.orders() == in_force
+  expect screen.app.night()?.now == now and screen.app.roster() == in_force
   expect screen.app.plan.timed_orders == made.timed_orders
 
   screen.press("[".repeat(now.ceil_div(60)) + hours_on(hour))

@@ -37,7 +37,7 @@ fn show_junction(app: App, junction: Junction) {
 fn show_link(app: App, link: Link) {
   ui.label(grid.link_name(link), style: heading)
   street = app.plan.town.streets[link] else return ui.label("No street")
-  duty = app.orders().duties[link]
+  duty = app.roster().duties[link]
   ui.label("District {duty.district.letter}, priority {duty.priority}")
 
   var marks: List<Text> = ["⌂{street.homes}"]
@@ -72,7 +72,7 @@ fn show_plow(night: Night, index: Size) {
   ui.label("{kilometers(truck.odometer.plowing)} km plowing")
   ui.label("{kilometers(truck.odometer.raised)} km blade raised")
   if truck.goal() is some(lane) {
-    ui.label("Goal, at priority {night.orders.duty(lane).priority}:")
+    ui.label("Goal, at priority {night.roster.duty(lane).priority}:")
     ui.label("{lane_arrow(night.roads.town, lane)} {grid.link_name(grid.link_of(lane))}")
   }
 }

@@ -2,14 +2,14 @@
 part dispatch_proofs
 
 import ./grid { Junction, Lane, by_lane }
-import ./orders { Orders }
+import ./orders { Roster }
 import ./roads { Drive, Ranks, Roads, all_lanes, goal_of, is_drivable, is_legal, lanes_where }
 import ./surface { Surfaces }
 import ./town { District, Town }
 
 // The lanes that one plow may choose among.
 pub data Work {
-  orders: read Orders,
+  roster: read Roster,
   surfaces: read Surfaces,
   district: District,
   // The lanes that other plows are heading for or plowing.
@@ -17,7 +17,7 @@ pub data Work {
 }
 
 pub spec fn Work.includes(self, lane: Lane) -> Bool {
-  @orders.duty(lane).district == @district
+  @roster.duty(lane).district == @district
     and @surfaces[lane].is_uncleared()
     and not @taken.has(lane)
 }
@@ -25,7 +25,7 @@ pub spec fn Work.includes(self, lane: Lane) -> Bool {
 pub fn Work.has(self, lane: Lane) -> Bool {
   claim result == @includes(lane)
 
-  is_mine = @orders.duty(lane).district == @district and not @taken.has(lane)
+  is_mine = @roster.duty(lane).district == @district and not @taken.has(lane)
   is_mine and @surfaces[lane].is_uncleared()
 }
 
@@ -36,8 +36,8 @@ pub spec fn Work.is_best(self, roads: Roads, starts: [Lane], route: [Lane]) -> B
     and @includes(goal_of(route))
     and every other: List<Lane> {
       if is_legal(roads.town, starts, all_lanes, other) and @includes(goal_of(other)) {
-        (@orders.duty(goal_of(route)).priority, @surfaces[goal_of(route)].passes, route.size)
-          <= (@orders.duty(goal_of(other)).priority, @surfaces[goal_of(other)].passes, other.size)
+        (@roster.duty(goal_of(route)).priority, @surfaces[goal_of(route)].passes, route.size)
+          <= (@roster.duty(goal_of(other)).priority, @surfaces[goal_of(other)].passes, other.size)
       }
     }
 }
@@ -58,7 +58,7 @@ pub fn route_to_work(roads: Roads, starts: [Lane], work: Work) -> List<Lane>? {
 
   ranks: Ranks<(Int, Int)> = by_lane(lane => {
     if work.has(lane) {
-      (work.orders.duty(lane).priority, work.surfaces[lane].passes)
+      (work.roster.duty(lane).priority, work.surfaces[lane].passes)
     } else {
       none
     }
@@ -66,7 +66,7 @@ pub fn route_to_work(roads: Roads, starts: [Lane], work: Work) -> List<Lane>? {
 
   prove every lane: Lane {
     if work.includes(lane) {
-      ranks[lane] == (work.orders.duty(lane).priority, work.surfaces[lane].passes)
+      ranks[lane] == (work.roster.duty(lane).priority, work.surfaces[lane].passes)
     } else {
       ranks[lane] is none
     }

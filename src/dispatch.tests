@@ -3,51 +3,51 @@ import ./sketch { at, backward, east, forward, snow_everywhere, south, strip }
 import ./town { Street }
 
 // The lane that a plow of district A chooses from the west end of the strip.
-fn choice(drawn: Town, orders: Orders, surfaces: Surfaces, taken: [Lane] = []) -> Lane? {
-  work = Work { orders, surfaces, district: :a, taken }
+fn choice(drawn: Town, roster: Roster, surfaces: Surfaces, taken: [Lane] = []) -> Lane? {
+  work = Work { roster, surfaces, district: :a, taken }
   (try route_to_work(Roads(drawn), [forward(east(0, 0))], work)).last()
 }
 
 test "a far lane of high priority comes before a near one of low priority" {
-  var orders = Orders {}
-  expect choice(strip(4), orders, snow_everywhere(50)) == forward(east(0, 0))
-  orders.duties[east(2, 0)].priority = 2
-  expect choice(strip(4), orders, snow_everywhere(50)) == forward(east(2, 0))
-  orders.duties[east(3, 0)].priority = 1
-  expect choice(strip(4), orders, snow_everywhere(50)) == forward(east(3, 0))
+  var roster = Roster {}
+  expect choice(strip(4), roster, snow_everywhere(50)) == forward(east(0, 0))
+  roster.duties[east(2, 0)].priority = 2
+  expect choice(strip(4), roster, snow_everywhere(50)) == forward(east(2, 0))
+  roster.duties[east(3, 0)].priority = 1
+  expect choice(strip(4), roster, snow_everywhere(50)) == forward(east(3, 0))
 }
 
 test "fewer passes come before nearness, and priority before both" {
-  var orders = Orders {}, surfaces = snow_everywhere(50)
+  var roster = Roster {}, surfaces = snow_everywhere(50)
   for column in 0..2 { surfaces[forward(east(column, 0))].passes = 2000 }
-  expect choice(strip(4), orders, surfaces) == forward(east(2, 0))
-  orders.duties[east(1, 0)].priority = 2
-  expect choice(strip(4), orders, surfaces) == backward(east(1, 0))
-  expect choice(strip(4), orders, surfaces, [backward(east(1, 0))]) == forward(east(1, 0))
+  expect choice(strip(4), roster, surfaces) == forward(east(2, 0))
+  roster.duties[east(1, 0)].priority = 2
+  expect choice(strip(4), roster, surfaces) == backward(east(1, 0))
+  expect choice(strip(4), roster, surfaces, [backward(east(1, 0))]) == forward(east(1, 0))
 }
 
 test "a plow drives through another district, but takes no work there" {
-  var orders = Orders {}
-  orders.duties[east(0, 0)] = Duty { district: :b, priority: 1 }
-  expect choice(strip(2), orders, snow_everywhere(50)) == forward(east(1, 0))
-  expect choice(strip(1), orders, snow_everywhere(50)) is none
+  var roster = Roster {}
+  roster.duties[east(0, 0)] = Duty { district: :b, priority: 1 }
+  expect choice(strip(2), roster, snow_everywhere(50)) == forward(east(1, 0))
+  expect choice(strip(1), roster, snow_everywhere(50)) is none
 }
 
 test "a lane that can't legally be reached doesn't hold up the rest" {
-  var drawn = strip(2), orders = Orders {}
+  var drawn = strip(2), roster = Roster {}
   drawn.streets[east(1, 0)] = Street { one_way: :backward }
-  orders.duties[east(1, 0)].priority = 1
-  expect choice(drawn, orders, snow_everywhere(50)) == forward(east(0, 0))
+  roster.duties[east(1, 0)].priority = 1
+  expect choice(drawn, roster, snow_everywhere(50)) == forward(east(0, 0))
 }
 
 test "a lane that another plow has taken is passed over" {
-  expect choice(strip(1), Orders {}, snow_everywhere(50), [forward(east(0, 0))])
+  expect choice(strip(1), Roster {}, snow_everywhere(50), [forward(east(0, 0))])
     == backward(east(0, 0))
 }
 
 test "a dusting isn't work" {
-  expect choice(strip(2), Orders {}, snow_everywhere(24)) is none
-  expect choice(strip(2), Orders {}, snow_everywhere(25)) is not none
+  expect choice(strip(2), Roster {}, snow_everywhere(24)) is none
+  expect choice(strip(2), Roster {}, snow_everywhere(25)) is not none
 }
 
 test "salt is fetched from the nearest depot" {

@@ -60,14 +60,14 @@ test "the pen repeats the last edit until it's lifted" {
   expect streets_drawn(screen) == 3
 
   screen.press(up.repeat(3) + "1 " + up + left)
-  expect screen.app.plan.orders.duties.count(duty => duty.priority == 1) == 2
+  expect screen.app.plan.roster.duties.count(duty => duty.priority == 1) == 2
 }
 
 test "an edit inside a block applies to its four sides" {
   var screen = Screen(Plan {})
   screen.press(right + down + "sC2")
   expect streets_drawn(screen) == 4 and screen.shows("C2")
-  expect screen.app.plan.orders.duties[south(column + 1, row)] == Duty { district: :c, priority: 2 }
+  expect screen.app.plan.roster.duties[south(column + 1, row)] == Duty { district: :c, priority: 2 }
 }
 
 test "a district's letter at a junction places its depot" {
@@ -111,10 +111,10 @@ test "plows are added, ordered about and removed" {
   screen.press("+" + left + "+C" + right.repeat(3))
   expect screen.shows("1 A 21:00") and screen.shows("2 C 21:45")
   screen.press(up + "-")
-  expect screen.shows("1 C 21:45") and screen.app.plan.orders.crews.size == 1
+  expect screen.shows("1 C 21:45") and screen.app.plan.roster.crews.size == 1
 
   screen.press("+".repeat(6))
-  expect screen.shows("only holds 6") and screen.app.plan.orders.crews.size == 6
+  expect screen.shows("only holds 6") and screen.app.plan.roster.crews.size == 6
 }
 
 test "= adds a plow as + does" {
@@ -193,20 +193,20 @@ test "orders given in the night act at once, and are kept apart from the evening
   screen.press(right + "3Dvv")
   expect screen.shows("District D, priority 3") and screen.shows("[ D3 ]")
   screen.press("\t\tC" + left)
-  orders = copy screen.app.orders()
-  expect orders.duties[east(column, row)] == Duty { district: :d, priority: 3 }
-  expect screen.shows("1 C 22:45") and screen.app.night()?.orders == orders
+  roster = copy screen.app.roster()
+  expect roster.duties[east(column, row)] == Duty { district: :d, priority: 3 }
+  expect screen.shows("1 C 22:45") and screen.app.night()?.roster == roster
   expect screen.app.plan.timed_orders.map(timed => timed.time) == [7, 7, 7, 7]
 
   screen.press("r")
-  expect screen.shows("Evening") and screen.app.plan.orders == sample.plan().orders
+  expect screen.shows("Evening") and screen.app.plan.roster == sample.plan().roster
   expect screen.shows("1 A 23:00") and screen.shows("[ B1 ]") and not screen.app.is_saved()
 
   screen.press("\r")
   screen.app.advance(6)
-  expect screen.app.orders() == sample.plan().orders
+  expect screen.app.roster() == sample.plan().roster
   screen.app.advance(1)
-  expect screen.app.orders() == orders
+  expect screen.app.roster() == roster
 }
 
 test "in the night, an order inside a block is for each side that has a street" {
@@ -227,7 +227,7 @@ test "undoing one of the evening's orders in the night works it out again from t
 test "an order that's undone in the night is taken back from the plows too" {
   var screen = Screen()
   screen.press("\r" + right + "3D\t\tC" + "uuu")
-  expect screen.app.plan == sample.plan() and screen.app.night()?.orders == sample.plan().orders
+  expect screen.app.plan == sample.plan() and screen.app.night()?.roster == sample.plan().roster
 }
 
 test "streets, depots and the number of plows are fixed for the night" {
@@ -255,7 +255,7 @@ test "a plow can't be added to a night that began with none" {
 test "a refused + leaves the same plow selected for the next order" {
   var screen = Screen()
   screen.press("\r\t\t+D")
-  expect screen.app.orders().crews.map(crew => crew.district) == [:d, :b, :a]
+  expect screen.app.roster().crews.map(crew => crew.district) == [:d, :b, :a]
 }
 
 test "a refused x doesn't turn the pen into an eraser" {

@@ -2,7 +2,7 @@
 import extra/tui { Color, Frame, Style }
 import ./app { Layer }
 import ./grid { Junction, Link, is_east_west }
-import ./orders { Duty, Orders }
+import ./orders { Duty, Roster }
 import ./spot { Spot }
 import ./town { District, Street, Town }
 
@@ -75,7 +75,7 @@ pub fn fill(edit frame: Frame, area: Area, cell_at: fn(Int, Int) -> Cell) {
 }
 
 // For the snow layer, this draws the bare streets that the snow then covers.
-pub fn draw(edit frame: Frame, scale: Scale, drawn: Town, in_force: Orders, layer: Layer) {
+pub fn draw(edit frame: Frame, scale: Scale, drawn: Town, in_force: Roster, layer: Layer) {
   for row in 0..frame.rows {
     frame.put(0, row, " ".repeat(frame.columns), Style { background: ground })
   }

@@ -32,7 +32,7 @@ pub data Model {
 pub fn Model.new(plan: Plan) -> Model {
   atlas = Atlas(plan.town)
   depots = plan.town.depots.filter_map(depot => depot)
-  trucks = plan.orders.crews.map(crew => Truck {
+  trucks = plan.roster.crews.map(crew => Truck {
     place: :yard(plan.town.depots[Int(crew.district)] else depots[0]),
   })
 
@@ -47,10 +47,10 @@ fn Model.carry_out_orders(edit self) {
   for timed in @plan.timed_orders {
     if timed.time != @now { continue }
     match timed.order {
-      :street_district(link, district) => @plan.orders.duties[link].district = district
-      :street_priority(link, priority) => @plan.orders.duties[link].priority = priority
-      :plow_district(index, district) => @plan.orders.crews[index].district = district
-      :plow_start(index, start) => @plan.orders.crews[index].start = start
+      :street_district(link, district) => @plan.roster.duties[link].district = district
+      :street_priority(link, priority) => @plan.roster.duties[link].priority = priority
+      :plow_district(index, district) => @plan.roster.crews[index].district = district
+      :plow_start(index, start) => @plan.roster.crews[index].start = start
     }
   }
 }
@@ -64,7 +64,7 @@ pub fn Model.tick(edit self) {
   for index in 0..@trucks.size {
     var truck = copy @trucks[index]
     @trucks[index].task = :waiting  // Its own goal doesn't count as taken.
-    @decide(edit truck, @plan.orders.crews[index])
+    @decide(edit truck, @plan.roster.crews[index])
     @drive(edit truck)
     @trucks[index] = truck
   }
@@ -95,7 +95,7 @@ fn Truck.holds(self, lane: Lane) -> Bool {
 }
 
 fn Model.is_work(self, lane: Lane, crew: Crew) -> Bool {
-  if @plan.orders.duties[lane / 2].district != crew.district { return false }
+  if @plan.roster.duties[lane / 2].district != crew.district { return false }
   lying = @lying(lane)
   (lying.snow >= 25 * millimeter or (lying.packed >= 5 * 2 * millimeter and lying.salt == 0))
     and not @trucks.any(truck => truck.holds(lane))
@@ -115,7 +115,7 @@ fn Model.decide(self, edit truck: Truck, crew: Crew) {
     (first, goal) = @way_to(
       exits,
       work,
-      lane => (@plan.orders.duties[lane / 2].priority, @lying(lane).passes),
+      lane => (@plan.roster.duties[lane / 2].priority, @lying(lane).passes),
     ) else return
     truck.place = :along(first, 0)
     truck.task = if work.has(first) { :plowing(goal) } else { :heading(goal) }

@@ -3,24 +3,24 @@ part night_proofs, night_rules
 
 import ./dispatch { Work }
 import ./grid { Lane, lane_count, link_of }
-import ./orders { Order, Orders }
+import ./orders { Order, Roster }
 import ./plan { Plan }
 import ./plow { Plow }
 import ./roads { Roads, all_lanes, goal_of, is_legal }
 import ./storm { Storm, Tick, morning }
 import ./surface { Blockage, Surface, Surfaces }
 
-// The streets, depots, forecast and number of plows are fixed. The orders can still change. For a
+// The streets, depots, forecast and number of plows are fixed. The roster can still change. For a
 // corrected forecast, the timeline runs a new Night up to the same time.
 pub type Night {
   pub readonly roads: Roads,
   pub readonly storm: Storm,
-  pub readonly orders: Orders,
+  pub readonly roster: Roster,
   pub readonly plows: List<Plow>,
   pub readonly surfaces: Surfaces = [Surface {}; lane_count],
   pub readonly now: Tick = 0,
 }
-  claim @plows.size == @orders.crews.size
+  claim @plows.size == @roster.crews.size
   claim every truck in @plows { truck.place.is_in(@roads.town) }
 
   // No two plows are heading for or plowing the same lane.
@@ -33,18 +33,18 @@ pub type Night {
 // Returns none if there are plows, but no depot for them to start from.
 pub fn Night.begin(plan: Plan) -> Night? {
   claim (result is none)
-    == (plan.orders.crews.size > 0 and every depot in plan.town.depots { depot is none })
+    == (plan.roster.crews.size > 0 and every depot in plan.town.depots { depot is none })
   claim if result is some(night) {
     night.roads.town == plan.town
       and night.storm == plan.storm
-      and night.orders == plan.orders
+      and night.roster == plan.roster
       and night.now == 0
       and (every lying in night.surfaces {
         lying == Surface { snow: 0, packed: 0, salt: 0, passes: 0 }
       })
       and every index, truck in night.plows {
         truck.place is :yard(depot)
-          and depot == plan.town.base(plan.orders.crews[index].district)
+          and depot == plan.town.base(plan.roster.crews[index].district)
           and truck.task is :off_duty
           and truck.salt == 1500
           and truck.odometer.total == 0
@@ -58,8 +58,8 @@ pub fn Night.begin(plan: Plan) -> Night? {
   }
 
   var plows = List<Plow>()
-  for crew in plan.orders.crews { plows.push(Plow(try plan.town.base(crew.district))) }
-  Night { roads: Roads(plan.town), storm: plan.storm, orders: plan.orders, plows }
+  for crew in plan.roster.crews { plows.push(Plow(try plan.town.base(crew.district))) }
+  Night { roads: Roads(plan.town), storm: plan.storm, roster: plan.roster, plows }
 }
 
 pub fn Night.is_over(self) -> Bool { @now == morning }
@@ -75,18 +75,19 @@ pub fn Night.blockage(self, lane: Lane) -> Blockage? {
 }
 
 pub fn Night.carry_out(edit self, due: [Order]) {
-  claim identical(self, Night { ..old self, orders: @orders })
-  claim orders_after(old @orders, due) == @orders
+  claim identical(self, Night { ..old self, roster: @roster })
+  claim orders_after(old @roster, due) == @roster
 
   // Each thing is as one of these orders sets it, or else as it was.
   claim every order: Order {
-    if @orders.has(order) {
+    if @roster.satisfies(order) {
       due.has(order)
-        or ((old @orders).has(order) and every other in due { other.subject() != order.subject() })
+        or ((old @roster).satisfies(order)
+          and every other in due { other.subject() != order.subject() })
     }
   }
 
-  @orders.carry_out_all(due)
+  @roster.carry_out_all(due)
 }
 
 // Runs the night on by some ticks, or as many as are left.
@@ -107,7 +108,7 @@ pub fn Night.advance(edit self, ticks: Size) {
   // A plow that needs salt has filled right up, given a legal way to a fit depot and the time.
   claim every index, truck in old @plows {
     if truck.needs_salt()
-        and truck.could_refill(@roads.town, @orders.crews[index].district, @now - old @now) {
+        and truck.could_refill(@roads.town, @roster.crews[index].district, @now - old @now) {
       @plows[index].salt_taken() >= truck.salt_spread + 1500
     }
   }
@@ -117,13 +118,13 @@ pub fn Night.advance(edit self, ticks: Size) {
     invariant @now == old @now + done and (old self).becomes(self, done)
     invariant every index, truck in old @plows {
       if truck.needs_salt()
-          and truck.could_refill(@roads.town, @orders.crews[index].district, count) {
+          and truck.could_refill(@roads.town, @roster.crews[index].district, count) {
         @plows[index].salt_taken() >= truck.salt_spread + 1500
           or (@plows[index].salt_spread == truck.salt_spread
             and @plows[index].needs_salt()
             and @plows[index].could_refill(
               @roads.town,
-              @orders.crews[index].district,
+              @roster.crews[index].district,
               count - done,
             ))
       }
@@ -140,7 +141,7 @@ fn Night.tick(edit self) {
   claim (old self).keeps_parked(self)
   claim (old self).keeps_snow(self)
   claim every index, truck in old @plows {
-    truck.nears_refill(@plows[index], @roads.town, @orders.crews[index].district)
+    truck.nears_refill(@plows[index], @roads.town, @roster.crews[index].district)
   }
 
   // A lane changes only by the weather, and by a pass along it that ends in this tick.
@@ -158,14 +159,14 @@ fn Night.tick(edit self) {
     invariant weathered.moves_plows(self, index)
     invariant identical((old self).after_turns(index), some(self))
     invariant every other in 0..index {
-      weathered.plows[other].nears_refill(@plows[other], @roads.town, @orders.crews[other].district)
+      weathered.plows[other].nears_refill(@plows[other], @roads.town, @roster.crews[other].district)
     }
 
     invariant every other in index..@plows.size { @plows[other] == weathered.plows[other] }
 
     // No turn moves a parked plow before its start.
     invariant every other, truck in weathered.plows {
-      if truck.is_parked() and @orders.crews[other].start > @now { @plows[other] == truck }
+      if truck.is_parked() and @roster.crews[other].start > @now { @plows[other] == truck }
     }
 
     // No turn touches a lane whose district has no plow on duty.
@@ -203,14 +204,14 @@ fn Night.weather(edit self) {
 
 fn Night.move_plow(edit self, index: Size) {
   claim (old self).moves_plow(self, index)
-  claim (old @plows)[index].nears_refill(@plows[index], @roads.town, @orders.crews[index].district)
+  claim (old @plows)[index].nears_refill(@plows[index], @roads.town, @roster.crews[index].district)
 
   // A plow never loses the way to its own depot by going for salt or being called in.
   claim (old @plows)[index].keeps_way_home(
     @plows[index],
     @roads.town,
-    @now >= @orders.crews[index].start,
-    @orders.crews[index].district,
+    @now >= @roster.crews[index].start,
+    @roster.crews[index].district,
   )
 
   // A plow that's heading for work never enters, with its blade up, an uncleared lane of its
@@ -218,7 +219,7 @@ fn Night.move_plow(edit self, index: Size) {
   claim if (old @plows)[index].place.junction(@roads.town) is not none
       and @plows[index].task is :heading(_)
       and @plows[index].place is :along(lane, _)
-      and @orders.duty(lane).district == @orders.crews[index].district
+      and @roster.duty(lane).district == @roster.crews[index].district
       and (old @surfaces)[lane].is_uncleared() {
     (old self).is_held_by_another(index, lane)
   }
@@ -229,7 +230,7 @@ fn Night.move_plow(edit self, index: Size) {
       and @plows[index].goal() is some(goal) {
     every route: List<Lane> {
       if is_legal(@roads.town, (old @plows)[index].place.exits(@roads.town), all_lanes, route)
-          and @orders.duty(goal_of(route)) == @orders.duty(goal)
+          and @roster.duty(goal_of(route)) == @roster.duty(goal)
           and (old @surfaces)[goal_of(route)].is_uncleared()
           and not (old self).is_held_by_another(index, goal_of(route)) {
         (old @surfaces)[goal].passes <= (old @surfaces)[goal_of(route)].passes
@@ -237,9 +238,9 @@ fn Night.move_plow(edit self, index: Size) {
     }
   }
 
-  crew = @orders.crews[index]
+  crew = @roster.crews[index]
   taken = @held_by_others(index)
-  work = Work { orders: @orders, surfaces: @surfaces, district: crew.district, taken }
+  work = Work { roster: @roster, surfaces: @surfaces, district: crew.district, taken }
   spec offered = work
   @plows[index].decide(@roads, @now >= crew.start, work)
   @plows[index].drive(@roads.town, edit @surfaces)

@@ -15,7 +15,7 @@ import ./town { District, Town }
 
 // A strip of street on which 5 cm falls in the first hour.
 fn strip_plan(blocks: Int, crews: List<Crew>) -> Plan {
-  var made = Plan { town: strip(blocks), orders: Orders { crews } }
+  var made = Plan { town: strip(blocks), roster: Roster { crews } }
   made.storm.rates[0] = 50
   made
 }
@@ -84,7 +84,7 @@ fn depot_down_one_way() -> Plan {
   made.apply(south(3, 0), :draw)
   for link in [east(3, 0), east(4, 0)] {
     made.apply(link, :draw)
-    made.orders.duties[link].district = :b
+    made.roster.duties[link].district = :b
   }
 
   made.apply(east(3, 0), :one_way(:forward))
@@ -119,9 +119,9 @@ test "a plow that's called in keeps its way to the depot of its present district
 // The far block of Alder St is the most urgent. 3 cm falls, and then the plows set out.
 fn urgent_far_end(plows: Int) -> Plan {
   var made = alder_street()
-  made.orders.duties[east(2, 0)].priority = 1
+  made.roster.duties[east(2, 0)].priority = 1
   made.storm.rates[0] = 30
-  made.orders.crews = List.filled(plows, Crew { start: ticks_per_hour })
+  made.roster.crews = List.filled(plows, Crew { start: ticks_per_hour })
   made
 }
 
@@ -143,7 +143,7 @@ test "a plow clears its own lanes on the way to a more urgent one" {
 
 test "a plow crosses another district's lanes with its blade up" {
   var made = urgent_far_end(1)
-  made.orders.duties[east(1, 0)].district = :b
+  made.roster.duties[east(1, 0)].district = :b
   night = finished(made)
   expect night.distances() == [(1600, 800)] and night.plows[0].salt_spread == 200
   for lane in [forward(east(1, 0)), backward(east(1, 0))] {
@@ -178,9 +178,9 @@ fn drivable_from(night: Night, place: Place) -> List<Lane> {
 
 // Checks the choice that a plow made in going from `before` to `after`.
 fn check_choice(before: Night, after: Night, index: Size) {
-  crew = before.orders.crews[index]
+  crew = before.roster.crews[index]
   work = drivable_from(before, before.plows[index].place).filter(lane => {
-    before.orders.duties[lane / 2].district == crew.district
+    before.roster.duties[lane / 2].district == crew.district
       and before.surfaces[lane].is_uncleared()
       and every other in 0..before.plows.size {
         other == index or not before.plows[other].held_lanes().has(lane)
@@ -188,8 +188,8 @@ fn check_choice(before: Night, after: Night, index: Size) {
   })
 
   goal = after.plows[index].goal()
-  expect goal.map(lane => before.orders.duties[lane / 2].priority)
-    == work.map(lane => before.orders.duties[lane / 2].priority).min()
+  expect goal.map(lane => before.roster.duties[lane / 2].priority)
+    == work.map(lane => before.roster.duties[lane / 2].priority).min()
   if goal is some(lane) { expect work.has(lane) }
 }
 
@@ -204,7 +204,7 @@ test "plows choose by priority in any town, whatever they've been doing" (seed: 
       truck = before.plows[index]
       is_free = truck.salt >= 100
         and truck.task != :loading
-        and night.now >= night.orders.crews[index].start
+        and night.now >= night.roster.crews[index].start
       if is_free and truck.place.junction(night.roads.town) is not none {
         check_choice(before, night, index)
       }
@@ -217,7 +217,7 @@ test "once a light snow has stopped, the plows clear all that they can reach, an
 ) {
   var rng = random.new(seed), made = random_plan(edit rng)
   made.storm.rates = [30, 0, 0, 0, 0, 0, 0, 0, 0, 0]
-  for edit crew in made.orders.crews { crew.start = rng.below(ticks_per_hour) }
+  for edit crew in made.roster.crews { crew.start = rng.below(ticks_per_hour) }
 
   var night = begun(made)
   night.advance(morning)
@@ -225,7 +225,7 @@ test "once a light snow has stopped, the plows clear all that they can reach, an
     expect truck.task is :waiting | :stranded
     if truck.task is :stranded { continue }
     for lane in drivable_from(night, truck.place) {
-      if made.orders.duties[lane / 2].district == made.orders.crews[index].district {
+      if made.roster.duties[lane / 2].district == made.roster.crews[index].district {
         expect night.surfaces[lane].snow < 25 * millimeter
       }
     }
@@ -299,7 +299,7 @@ fn compare_night(evening: Plan, edit rng: random.Rng) -> Set<Task> {
     while model.now < time { model.tick() }
 
     night = run.night
-    expect night.orders == model.plan.orders
+    expect night.roster == model.plan.roster
     expect night.now == model.now and night.plows.map(as_modeled) == model.trucks
     for lane, lying in night.surfaces { expect lying == model.lying(lane) }
     for truck in night.plows {

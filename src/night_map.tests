@@ -1,4 +1,4 @@
-import ./orders { Crew, Orders }
+import ./orders { Crew, Roster }
 import ./plan { Plan }
 import ./screen { Screen }
 import ./sketch { at, east, south, town_of }
@@ -6,7 +6,7 @@ import ./town { Street }
 
 // The screen some ticks after a plow sets out at 22:00 into 10 cm of snow.
 fn screen_after(link: Link, ticks: Size) -> Screen {
-  var made = Plan { town: town_of([link]), orders: Orders { crews: [Crew { start: 240 }] } }
+  var made = Plan { town: town_of([link]), roster: Roster { crews: [Crew { start: 240 }] } }
   made.town.streets[link] = Street { homes: 3, is_hill: true }
   made.town.depots[0] = at(0, 0)
   made.storm.rates[0] = 90

@@ -4,7 +4,7 @@ part of night
 // Whether two nights are the same, apart from their forecasts.
 pub spec fn Night.looks_like(self, other: Night) -> Bool {
   other.roads == @roads
-    and other.orders == @orders
+    and other.roster == @roster
     and other.plows == @plows
     and other.surfaces == @surfaces
     and other.now == @now
@@ -35,7 +35,7 @@ fn Night.after_turn(self, index: Size) -> Night? {
   next
 }
 
-fn orders_after(before: Orders, due: [Order]) -> Orders? {
+fn orders_after(before: Roster, due: [Order]) -> Roster? {
   var next = copy before
   next.carry_out_all(due)
   next

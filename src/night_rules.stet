@@ -22,7 +22,7 @@ pub spec fn Night.ticks_to(self, next: Night) -> Bool {
 }
 
 spec fn Night.has_plan_of(self, other: Night) -> Bool {
-  other.roads == @roads and other.storm == @storm and other.orders == @orders
+  other.roads == @roads and other.storm == @storm and other.roster == @roster
 }
 
 spec fn Night.weathers_to(self, next: Night) -> Bool {
@@ -53,11 +53,11 @@ spec fn Night.moves_plows(self, next: Night, count: Int) -> Bool {
 spec fn Night.moves_plow(self, next: Night, index: Int) -> Bool {
   if not (0 <= index < @plows.size and @has_plan_of(next) and next.now == @now) { return false }
 
-  (truck, moved, crew) = (@plows[index], next.plows[index], @orders.crews[index])
+  (truck, moved, crew) = (@plows[index], next.plows[index], @roster.crews[index])
   obeys_orders = any taken: List<Lane> {
     (every lane: Lane { taken.has(lane) == @is_held_by_another(index, lane) })
       and truck.takes_turn(moved, @roads, @now >= crew.start, Work {
-        orders: @orders,
+        roster: @roster,
         surfaces: @surfaces,
         district: crew.district,
         taken,
@@ -82,7 +82,7 @@ spec fn Night.sees_pass(self, next: Night, lane: Lane) -> Bool {
 
 spec fn Night.keeps_parked(self, later: Night) -> Bool {
   later.plows.size == @plows.size and every index, truck in @plows {
-    if truck.is_parked() and @orders.crews[index].start >= later.now { later.plows[index] == truck }
+    if truck.is_parked() and @roster.crews[index].start >= later.now { later.plows[index] == truck }
   }
 }
 
@@ -102,7 +102,7 @@ spec fn Night.is_untended(self, lane: Lane, until: Int) -> Bool {
   @roads.town.has_lane(lane)
     and @surfaces[lane].salt == 0
     and (every truck in @plows { not truck.is_plowing(lane) })
-    and every crew in @orders.crews {
-      crew.district != @orders.duty(lane).district or crew.start >= until
+    and every crew in @roster.crews {
+      crew.district != @roster.duty(lane).district or crew.start >= until
     }
 }

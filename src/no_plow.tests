@@ -56,9 +56,9 @@ test "the evening's other warnings come first, down to the last of them" {
   var made = alder_street()
   made.apply(east(1, 0), :erase)
   for column in [0, 2] { made.apply(east(column, 0), :bus_route(true)) }
-  made.orders.duties[east(2, 0)].district = :b
+  made.roster.duties[east(2, 0)].district = :b
   made.toggle_depot(:b, at(3, 0))
-  made.orders.crews.push(Crew { district: :b })
+  made.roster.crews.push(Crew { district: :b })
   var screen = Screen(made)
   screen.press("]\t\tBr")
   expect screen.status() == "Even with no snow, the bus has no way round its route."
@@ -69,10 +69,10 @@ test "the evening's other warnings come first, down to the last of them" {
 // Alder St, where nothing can be wrong but the districts. Many of its orders share a time.
 fn random_districts(edit rng: random.Rng) -> Plan {
   var made = alder_street()
-  made.orders.crews = List.filled_by(rng.between(1, 4), _ => sketch.random_crew(edit rng))
+  made.roster.crews = List.filled_by(rng.between(1, 4), _ => sketch.random_crew(edit rng))
   for column in 0..4 {
-    crew = made.orders.crews[rng.below(made.orders.crews.size)]
-    made.orders.duties[east(column, 0)].district = if rng.chance(0.8) {
+    crew = made.roster.crews[rng.below(made.roster.crews.size)]
+    made.roster.duties[east(column, 0)].district = if rng.chance(0.8) {
       crew.district
     } else {
       sketch.random_duty(edit rng).district
@@ -81,7 +81,7 @@ fn random_districts(edit rng: random.Rng) -> Plan {
 
   for _ in 0..rng.below(10) {
     time = if rng.chance(0.5) { rng.below(morning) } else { [0, 1, 1200, 2399][rng.below(4)] }
-    (index, district) = (rng.below(made.orders.crews.size), sketch.random_duty(edit rng).district)
+    (index, district) = (rng.below(made.roster.crews.size), sketch.random_duty(edit rng).district)
     order: Order = match rng.below(5) {
       0 | 1 => :street_district(east(rng.below(3), 0), district)
       2 | 3 => :plow_district(index, district)
@@ -105,10 +105,10 @@ fn without_plow(made: Plan, time: Int) -> List<District> {
           none
         })
         .first()
-      else made.orders.duties[link].district
+      else made.roster.duties[link].district
   })
 
-  of_plows = List.filled_by(made.orders.crews.size, index => {
+  of_plows = List.filled_by(made.roster.crews.size, index => {
     given
         .filter_map(timed => if timed.order is :plow_district(of, to) and of == index {
           to
@@ -116,7 +116,7 @@ fn without_plow(made: Plan, time: Int) -> List<District> {
           none
         })
         .first()
-      else made.orders.crews[index].district
+      else made.roster.crews[index].district
   })
 
   District.all.filter(district => of_streets.has(district) and not of_plows.has(district))

@@ -9,16 +9,17 @@ pub type Priority = Int where 1 <= it <= 3
 // Who clears a street, and how soon.
 pub data Duty { district: District = :a, priority: Priority = 3 }
 
-// The orders for one plow.
+// Where one plow works, and from when.
 pub data Crew { district: District = :a, start: Tick = 0 }
 
 // The fleet has to fit beside the map.
 pub const max_plows = 6
 pub type Crews = List<Crew> where it.size <= max_plows
 
-pub data Orders { duties: [Duty; link_count] = [Duty {}; link_count], crews: Crews = [] }
+// How every street and plow stands at one time. Each Order changes one thing in it.
+pub data Roster { duties: [Duty; link_count] = [Duty {}; link_count], crews: Crews = [] }
 
-pub fn Orders.duty(self, lane: Lane) -> Duty { @duties[link_of(lane)] }
+pub fn Roster.duty(self, lane: Lane) -> Duty { @duties[link_of(lane)] }
 
 // An order sets one thing, for one street or for the plow at one position in the fleet.
 pub type Order =
@@ -28,7 +29,7 @@ pub type Order =
   | plow_start(Size, Tick)
 
 // Whether the thing that the order sets is already as it says.
-pub fn Orders.has(self, order: Order) -> Bool {
+pub fn Roster.satisfies(self, order: Order) -> Bool {
   match order {
     :street_district(link, district) => @duties[link].district == district
     :street_priority(link, priority) => @duties[link].priority == priority
@@ -37,12 +38,16 @@ pub fn Orders.has(self, order: Order) -> Bool {
   }
 }
 
-pub fn Orders.carry_out(edit self, order: Order) {
+pub fn Roster.carry_out(edit self, order: Order) {
   // An order sets its one thing, and leaves every other alone.
   claim @crews.size == old @crews.size
   claim every other: Order {
-    @has(other)
-      == if other.subject() == order.subject() { other == order } else { (old self).has(other) }
+    @satisfies(other)
+      == if other.subject() == order.subject() {
+        other == order
+      } else {
+        (old self).satisfies(other)
+      }
   }
 
   match order {
@@ -53,7 +58,7 @@ pub fn Orders.carry_out(edit self, order: Order) {
   }
 }
 
-pub fn Orders.carry_out_all(edit self, due: [Order]) {
+pub fn Roster.carry_out_all(edit self, due: [Order]) {
   for order in due { @carry_out(order) }
 }
 

@@ -71,8 +71,8 @@ pub fn fleet(app: App) {
     has_focus,
     if app.night() is none { "district, start" } else { "start, salt, task" },
   )
-  if app.plan.orders.crews.is_empty() { ui.label("No plows") }
-  for index, crew in app.orders().crews {
+  if app.plan.roster.crews.is_empty() { ui.label("No plows") }
+  for index, crew in app.roster().crews {
     style = Style { reverse: has_focus and app.selected_plow() == index }
     ui.styled_text(
       [

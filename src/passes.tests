@@ -49,7 +49,7 @@ test "the sample's night, as it stands" {
 
 test "with every street at priority 1, every lane gets a pass and everyone gets out" {
   var made = sample.plan()
-  for edit duty in made.orders.duties { duty.priority = 1 }
+  for edit duty in made.roster.duties { duty.priority = 1 }
   expect lanes_never_plowed(made) == []
 
   var screen = Screen(made)

@@ -5,20 +5,23 @@ part plan_rules
 
 import json { Json }
 import ./grid { Direction, Junction, Link }
-import ./orders { Order, OrderTime, Orders, Slot, TimedOrder }
+import ./orders { Order, OrderTime, Roster, Slot, TimedOrder }
 import ./storm { Storm, Tick }
 import ./town { District, Homes, Street, Town }
 
 pub data Plan {
   town: Town = Town {},
   storm: Storm = Storm {},
-  // The evening's orders, which hold until a timed order changes them.
-  orders: Orders = Orders {},
+  // The evening's roster, which holds until a timed order changes it.
+  roster: Roster = Roster {},
   // These are in the order that they were given, whatever their times.
   timed_orders: List<TimedOrder> = [],
 }
 
-pub Plan is Json { is_saved = true }
+pub Plan is Json {
+  is_saved = true
+  roster as "orders"
+}
 
 // What can be wrong with the timed orders in a file, beyond what their types rule out.
 pub table Flaw    | message: LogLine {
@@ -48,7 +51,7 @@ pub fn Plan.flaw(self) -> Flaw? {
 fn Plan.has_subject_of(self, order: Order) -> Bool {
   match order {
     :street_district(link, _) | :street_priority(link, _) => @town.streets[link] is not none
-    :plow_district(index, _) | :plow_start(index, _) => index < @orders.crews.size
+    :plow_district(index, _) | :plow_start(index, _) => index < @roster.crews.size
   }
 }
 
@@ -99,7 +102,7 @@ fn Plan.holds_before(self, time: Tick, order: Order) -> Bool {
 
   earlier =
     @timed_orders.filter(timed => timed.time < time and timed.order.subject() == order.subject())
-  latest = earlier.max_by(timed => timed.time) else return @orders.has(order)
+  latest = earlier.max_by(timed => timed.time) else return @roster.satisfies(order)
   latest.order == order
 }
 
@@ -164,16 +167,16 @@ pub fn Plan.clear_map(edit self) {
   claim if (old self).is_sound() { @is_sound() }
 
   @town = Town {}
-  @orders = Orders { crews: @orders.crews }
+  @roster = Roster { crews: @roster.crews }
   @timed_orders.retain(timed => timed.order.street() is none)
 }
 
 // The other plows keep their timed orders, under their new numbers.
 pub fn Plan.remove_plow(edit self, index: Size) {
-  require index < @orders.crews.size
+  require index < @roster.crews.size
   claim if (old self).is_sound() { @is_sound() }
 
-  _ = @orders.crews.remove(index)
+  _ = @roster.crews.remove(index)
   @timed_orders = @timed_orders.filter_map(timed => {
     TimedOrder { ..timed, order: try timed.order.without_plow(index) }
   })

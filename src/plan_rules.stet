@@ -7,7 +7,7 @@ part of plan
 pub spec fn Plan.is_sound(self) -> Bool {
   has_no_clash(@timed_orders) and every timed in @timed_orders {
     (if timed.order.street() is some(link) { @town.streets[link] is not none })
-      and (if timed.order.plow() is some(index) { index < @orders.crews.size })
+      and (if timed.order.plow() is some(index) { index < @roster.crews.size })
   }
 }
 
@@ -19,7 +19,7 @@ spec fn has_no_clash(given: [TimedOrder]) -> Bool {
 
 // Whether this is the latest order for its thing whose time has come, or the evening's if none has.
 pub spec fn Plan.is_in_force(self, order: Order, time: Int) -> Bool {
-  (@orders.has(order) and @leaves_alone(order, -1, time)) or any timed in @timed_orders {
+  (@roster.satisfies(order) and @leaves_alone(order, -1, time)) or any timed in @timed_orders {
     timed.order == order and timed.time <= time and @leaves_alone(order, timed.time, time)
   }
 }
@@ -39,7 +39,7 @@ proof fn earlier_orders_stay(kept: [TimedOrder], given: TimedOrder) {
 
 // With its slot emptied, a thing is as it was just before that time.
 proof fn stays_in_force(before: Plan, after: Plan, given: TimedOrder) {
-  require after.orders == before.orders
+  require after.roster == before.roster
   require every timed in after.timed_orders {
     timed.slot() != given.slot() and before.timed_orders.has(timed)
   }

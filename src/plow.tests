@@ -1,19 +1,19 @@
-import ./orders { Duty, Orders }
+import ./orders { Duty, Roster }
 import ./sketch { at, backward, east, forward, snow_everywhere, strip }
 import ./storm { millimeter }
 import ./town { Street }
 
 // One plow in a town where the snow has stopped.
-type Scene { roads: Roads, orders: Orders, surfaces: Surfaces, plow: Plow }
+type Scene { roads: Roads, roster: Roster, surfaces: Surfaces, plow: Plow }
 
 fn scene_in(drawn: Town, salt: Salt = hopper_size) -> Scene {
   plow = Plow { place: :yard(at(0, 0)), salt }
-  Scene { roads: Roads(drawn), orders: Orders {}, surfaces: snow_everywhere(50), plow }
+  Scene { roads: Roads(drawn), roster: Roster {}, surfaces: snow_everywhere(50), plow }
 }
 
 fn Scene.run(edit self, ticks: Int, is_on_duty: Bool = true) {
   for _ in 0..ticks {
-    work = Work { orders: @orders, surfaces: @surfaces, district: :a, taken: [] }
+    work = Work { roster: @roster, surfaces: @surfaces, district: :a, taken: [] }
     @plow.decide(@roads, is_on_duty, work)
     @plow.drive(@roads.town, edit @surfaces)
   }
@@ -36,7 +36,7 @@ test "a lane on the way gets an ordinary pass, and is held along with the goal" 
   var drawn = strip(2)
   drawn.streets[east(0, 0)] = Street { is_hill: true }
   var scene = scene_in(drawn)
-  scene.orders.duties[east(1, 0)].priority = 1
+  scene.roster.duties[east(1, 0)].priority = 1
   scene.run(9)
   expect scene.cleared().is_empty() and scene.plow.goal() == forward(east(1, 0))
   expect scene.plow.held_lanes() == [forward(east(1, 0)), forward(east(0, 0))]
@@ -47,7 +47,7 @@ test "a lane on the way gets an ordinary pass, and is held along with the goal" 
 
 test "a plow that runs low on the way gives up its goal, and raises its blade" {
   var scene = scene_in(strip(3), salt: 100)
-  scene.orders.duties[east(2, 0)].priority = 1
+  scene.roster.duties[east(2, 0)].priority = 1
   scene.run(8 + 5 * 4)
   expect scene.cleared() == [forward(east(0, 0))]
   expect scene.plow.task == :returning and scene.plow.held_lanes().is_empty()
@@ -55,7 +55,7 @@ test "a plow that runs low on the way gives up its goal, and raises its blade" {
 
 test "the blade is raised over a dusting, on the way to a lane that needs it" {
   var scene = scene_in(strip(3))
-  scene.orders.duties[east(2, 0)].priority = 1
+  scene.roster.duties[east(2, 0)].priority = 1
   for column in 0..2 {
     scene.surfaces[forward(east(column, 0))].snow = 24 * millimeter
   }
@@ -105,17 +105,17 @@ test "a plow in a one-way trap is stranded, and doesn't break the law to get out
 test "a pass that's under way is finished, though the lane goes to another district" {
   var scene = scene_in(strip(1))
   scene.run(3)
-  scene.orders.duties[east(0, 0)].district = :b
+  scene.roster.duties[east(0, 0)].district = :b
   scene.run(20)
   expect scene.cleared() == [forward(east(0, 0))] and scene.plow.odometer.total == 400
 }
 
 test "the blade stays up on a lane that becomes urgent in mid-block" {
   var scene = scene_in(strip(2))
-  scene.orders.duties[east(1, 0)].priority = 2
-  scene.orders.duties[east(0, 0)].district = :b
+  scene.roster.duties[east(1, 0)].priority = 2
+  scene.roster.duties[east(0, 0)].district = :b
   scene.run(2)
-  scene.orders.duties[east(0, 0)] = Duty { district: :a, priority: 1 }
+  scene.roster.duties[east(0, 0)] = Duty { district: :a, priority: 1 }
   scene.run(2)
   expect scene.cleared().is_empty() and scene.plow.odometer.raised == 400
 }

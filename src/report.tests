@@ -1,7 +1,7 @@
 import random
 import ./atlas { Atlas }
 import ./grid { Junction }
-import ./orders { Crew, Orders }
+import ./orders { Crew, Roster }
 import ./plan { Plan }
 import ./roads { all_lanes }
 import ./sketch { at, backward, east, forward, random_plan, random_village, strip }
@@ -54,17 +54,17 @@ test "a plow makes the difference between a town that's snowed in and one that i
   expect neglected.homes == 9 and neglected.homes_cut_off == 9 and neglected.percent_raised() == 0
   expect neglected.bus_lanes == 2 and neglected.bus_lanes_blocked == 2
 
-  made.orders = Orders { crews: [Crew {}] }
+  made.roster = Roster { crews: [Crew {}] }
   plowed = Report(night_until(made, morning))
   expect plowed.homes_cut_off == 0 and plowed.bus_lanes_blocked == 0 and plowed.lanes_iced == 0
 }
 
 test "the bus waits for both sides of its route, and for no street that its round can avoid" {
-  var made = Plan { town: village(), orders: Orders { crews: [Crew { start: 240 }] } }
+  var made = Plan { town: village(), roster: Roster { crews: [Crew { start: 240 }] } }
   made.storm.rates[0] = 100
   made.town.streets[east(1, 0)] = Street { is_bus_route: true, is_hill: true }
-  made.orders.duties[east(1, 0)].priority = 1
-  for link in [east(0, 0), east(2, 0)] { made.orders.duties[link].district = :b }
+  made.roster.duties[east(1, 0)].priority = 1
+  for link in [east(0, 0), east(2, 0)] { made.roster.duties[link].district = :b }
 
   // The plow takes 4 ticks to get there, and 10 for each side. With no depot at 3rd Ave, it needs
   // 10 more between them to turn round on the hill, where the bus can't follow.
@@ -147,7 +147,7 @@ test "the bus's verdict agrees with trying every drive, in random villages" {
         made.apply(link, :bus_route(true))
         marked.push(link)
       } else if rng.chance(0.2) {
-        made.orders.duties[link].district = :c  // It has no plow.
+        made.roster.duties[link].district = :c  // It has no plow.
       }
     }
 

@@ -1,5 +1,5 @@
 import random
-import ./orders { Crew, Orders }
+import ./orders { Crew, Roster }
 import ./plan { Plan }
 import ./screen { Screen, down, left, right, up }
 import ./sketch { alder_street, at, east, random_plan, strip }
@@ -119,7 +119,7 @@ test "the bus needs the unmarked block between two marked ones to be plowed" {
   )
 
   var made = split_bus_route()
-  made.orders.duties[east(1, 0)].district = district
+  made.roster.duties[east(1, 0)].district = district
   made.storm.rates = [30; 10]
   var screen = Screen(made)
   expect screen.shows(if district is :a { "═ main road" } else { "B has streets but no plow" })
@@ -130,9 +130,9 @@ test "the bus needs the unmarked block between two marked ones to be plowed" {
 test "a bus route in two parts that don't join is warned of, and can't be run" {
   var made = split_bus_route()
   made.apply(east(1, 0), :erase)
-  made.orders.duties[east(2, 0)].district = :b
+  made.roster.duties[east(2, 0)].district = :b
   made.toggle_depot(:b, at(3, 0))
-  made.orders.crews.push(Crew { district: :b })
+  made.roster.crews.push(Crew { district: :b })
   var screen = Screen(made)
   expect screen.shows("Even with no snow, the bus has no way round its route.")
   screen.press("e")
@@ -140,7 +140,7 @@ test "a bus route in two parts that don't join is warned of, and can't be run" {
 }
 
 test "a plow that can't get back for salt is shown as stranded" {
-  var made = Plan { town: strip(2), orders: Orders { crews: [Crew {}] } }
+  var made = Plan { town: strip(2), roster: Roster { crews: [Crew {}] } }
   made.town.streets[east(0, 0)] = Street { one_way: :forward }
   made.town.streets[east(2, 0)] = Street {}
   made.storm.rates = [100; 10]

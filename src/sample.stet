@@ -48,15 +48,15 @@ pub fn plan() -> Plan {
   paint(edit made, [street(2, 3, 5)], [:one_way(:backward)])
   paint(edit made, [street(4, 3, 5)], [:one_way(:forward)])
 
-  for link in links_in(main_roads) { made.orders.duties[link].priority = 1 }
-  for link in links_in(bus_loop) { made.orders.duties[link].priority = 2 }
+  for link in links_in(main_roads) { made.roster.duties[link].priority = 1 }
+  for link in links_in(bus_loop) { made.roster.duties[link].priority = 2 }
   for link in links_in([Area { from: (4, 0), to: (8, 6) }]) {
-    if made.town.streets[link] is not none { made.orders.duties[link].district = :b }
+    if made.town.streets[link] is not none { made.roster.duties[link].district = :b }
   }
 
   made.toggle_depot(:a, Junction { column: 0, row: 3 })
   made.toggle_depot(:b, Junction { column: 4, row: 6 })
-  made.orders.crews = [
+  made.roster.crews = [
     Crew { district: :a, start: 2 * ticks_per_hour },
     Crew { district: :b, start: 2 * ticks_per_hour },
     Crew { district: :a, start: 6 * ticks_per_hour },

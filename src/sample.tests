@@ -22,9 +22,9 @@ test "the same three plows can get everyone out" {
   var made = plan()
   made.toggle_depot(:a, Junction { column: 2, row: 3 })
   made.toggle_depot(:b, Junction { column: 6, row: 3 })
-  for edit crew in made.orders.crews { crew.start = ticks_per_hour }
-  made.orders.crews[2].district = :b
-  for edit duty in made.orders.duties { duty.priority = 2 }
+  for edit crew in made.roster.crews { crew.start = ticks_per_hour }
+  made.roster.crews[2].district = :b
+  for edit duty in made.roster.duties { duty.priority = 2 }
 
   outcome = morning_after(made)
   expect outcome.homes_cut_off == 0 and outcome.bus_lanes_blocked == 0

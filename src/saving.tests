@@ -37,7 +37,7 @@ fn has_saved(run: HostProcess) -> Bool { shows(run, "Saved the plan") and not sh
 // The first hour's snow in millimeters, and the number of plows.
 fn figures_in_file() -> (Int, Int) {
   saved = json.decode_strict<Plan>(read_file("town.json") else panic("there's no file"))
-  (saved.storm.rates[0], saved.orders.crews.size)
+  (saved.storm.rates[0], saved.roster.crews.size)
 }
 
 test "a save asks before it replaces what another terminal saved" with scenarios {

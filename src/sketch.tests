@@ -1,7 +1,7 @@
 // Helpers for tests that need a small town.
 import random
 import ./grid { Junction, Lane, Link }
-import ./orders { Crew, Duty, Order, Orders, TimedOrder }
+import ./orders { Crew, Duty, Order, Roster, TimedOrder }
 import ./plan { Plan }
 import ./storm
 import ./surface { Surface, Surfaces }
@@ -38,7 +38,7 @@ pub fn strip(blocks: Int) -> Town {
 }
 
 // Alder St from 1st to 4th Ave, with depot A at 1st and one plow from 21:00. No snow falls.
-pub fn alder_street() -> Plan { Plan { town: strip(3), orders: Orders { crews: [Crew {}] } } }
+pub fn alder_street() -> Plan { Plan { town: strip(3), roster: Roster { crews: [Crew {}] } } }
 
 // A fresh run of the plan, as far as this time.
 pub fn run_to(made: Plan, time: storm.Tick) -> Timeline {
@@ -92,8 +92,8 @@ pub fn random_plan(edit rng: random.Rng) -> Plan {
   var made = Plan { town: random_town(edit rng) }
   heaviest = rng.between(5, storm.max_rate)
   for edit rate in made.storm.rates { rate = rng.between(0, heaviest) }
-  for edit duty in made.orders.duties { duty = random_duty(edit rng) }
-  for _ in 0..rng.between(1, orders.max_plows) { made.orders.crews.push(random_crew(edit rng)) }
+  for edit duty in made.roster.duties { duty = random_duty(edit rng) }
+  for _ in 0..rng.between(1, orders.max_plows) { made.roster.crews.push(random_crew(edit rng)) }
   made
 }
 
@@ -102,7 +102,7 @@ pub fn add_random_orders(edit made: Plan, edit rng: random.Rng, count: Int) {
   for _ in 0..count {
     tick = rng.below(storm.morning)
     time = if rng.chance(0.5) { tick } else { tick - tick % storm.ticks_per_hour }
-    (link, index) = (rng.below(grid.link_count), rng.below(made.orders.crews.size))
+    (link, index) = (rng.below(grid.link_count), rng.below(made.roster.crews.size))
     duty = random_duty(edit rng)
     order: Order = match rng.below(14) {
       0 => :plow_district(index, duty.district)
@@ -121,14 +121,14 @@ pub fn add_random_orders(edit made: Plan, edit rng: random.Rng, count: Int) {
 
 // Two districts of a few blocks, each with a depot and a plow, in a storm that takes much salt.
 pub fn random_village(edit rng: random.Rng) -> Plan {
-  var made = Plan { orders: Orders { crews: [Crew { district: :a }, Crew { district: :b }] } }
+  var made = Plan { roster: Roster { crews: [Crew { district: :a }, Crew { district: :b }] } }
   made.storm.rates = [60; 10]
   for column in 0..4 {
     for link in [east(column, 0), east(column, 1), south(column, 0)] {
       if rng.chance(0.8) { made.apply(link, :draw) }
       if rng.chance(0.15) { made.apply(link, :one_way(rng.choice(grid.Direction.all))) }
       if column >= 2 and made.town.streets[link] is not none {
-        made.orders.duties[link].district = :b
+        made.roster.duties[link].district = :b
       }
     }
   }

@@ -127,10 +127,10 @@ test "one plow serves two districts in turn, from the first one's depot" {
   var made = alder_street()
   for column in 0..3 { made.apply(east(column, 0), :homes(5)) }
   made.apply(east(0, 0), :main_road(true))
-  made.orders.duties[east(2, 0)].district = :b
+  made.roster.duties[east(2, 0)].district = :b
   made.toggle_depot(:b, at(3, 0))
   made.storm.rates[0] = 30
-  made.orders.crews = [Crew { start: 240 }]
+  made.roster.crews = [Crew { start: 240 }]
 
   var screen = Screen(made)
   expect screen.shows("District B has streets but no plow.")

@@ -15,7 +15,7 @@ pub type Timeline {
 }
   // However the clock got here, the night is just what a fresh run of the plan gives at this time.
   claim fresh_run(@plan, @night.now) == @night
-  claim @night.orders.crews.size == @plan.orders.crews.size
+  claim @night.roster.crews.size == @plan.roster.crews.size
   claim @snapshots.size > 0
   claim every index, snapshot in @snapshots {
     snapshot.now == index * quarter_hour and fresh_run(@plan, snapshot.now) == snapshot.value
@@ -24,7 +24,7 @@ pub type Timeline {
 // Returns none if there are plows, but no depot for them to start from.
 pub fn Timeline.begin(plan: Plan) -> Timeline? {
   claim (result is none)
-    == (plan.orders.crews.size > 0 and every depot in plan.town.depots { depot is none })
+    == (plan.roster.crews.size > 0 and every depot in plan.town.depots { depot is none })
   claim if result is some(run) { run.plan == plan and run.night.now == 0 }
 
   // The plows start from the evening's depots, whatever orders are due at 21:00.
@@ -67,11 +67,11 @@ pub fn Timeline.go_to(edit self, time: Tick) {
 // false, and takes nothing, if the plan changes what's fixed for the night.
 pub fn Timeline.follow(edit self, revised: Plan) -> Bool {
   claim result
-    == (revised.town == old @plan.town and revised.orders.crews.size == old @plan.orders.crews.size)
+    == (revised.town == old @plan.town and revised.roster.crews.size == old @plan.roster.crews.size)
   claim if result { @plan == revised and @night.now == old @night.now } else { self == old self }
 
   if revised.town != @plan.town { return false }
-  if revised.orders.crews.size != @plan.orders.crews.size { return false }
+  if revised.roster.crews.size != @plan.roster.crews.size { return false }
 
   now = @night.now
   unchanged =

@@ -8,14 +8,14 @@ test "an order at 21:00 is in force at once, but its plow starts from the evenin
   var made = sample.plan()
   made.timed_orders = [TimedOrder { time: 0, order: :plow_district(0, :b) }]
   night = run_to(made, 0).night
-  expect night.orders.crews[0].district == :b and night.plows[0].place == :yard(sketch.at(0, 3))
+  expect night.roster.crews[0].district == :b and night.plows[0].place == :yard(sketch.at(0, 3))
 }
 
 test "however the clock and the plan change, the night is a fresh run's" (seed: u32) {
   var rng = random.new(seed), made = random_plan(edit rng), run = run_to(made, 0), time = 0
   for _ in 0..6 {
     match rng.below(5) {
-      0 => made.orders.crews[0] = random_crew(edit rng)
+      0 => made.roster.crews[0] = random_crew(edit rng)
       1 => _ = made.timed_orders.pop()
       2 => made.storm.rates[rng.below(storm.hour_count)] = rng.between(0, storm.max_rate)
       else => add_random_orders(edit made, edit rng, 5)

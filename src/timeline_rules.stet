@@ -35,7 +35,7 @@ fn after_orders(night: Night, due: [Order]) -> Night? {
 pub spec fn agree_until(one: Plan, other: Plan, time: Int) -> Bool {
   one.town == other.town
     and one.storm == other.storm
-    and one.orders == other.orders
+    and one.roster == other.roster
     and one.timed_orders.filter(timed => timed.time <= time)
       == other.timed_orders.filter(timed => timed.time <= time)
 }
@@ -96,9 +96,9 @@ pub proof fn runs_by_plan(plan: Plan, time: Tick) {
     night.now == time
       and night.roads.town == plan.town
       and night.storm == plan.storm
-      and night.orders.crews.size == plan.orders.crews.size
+      and night.roster.crews.size == plan.roster.crews.size
       and every order: Order {
-        if night.orders.has(order) { plan.is_in_force(order, time) }
+        if night.roster.satisfies(order) { plan.is_in_force(order, time) }
       }
   }
 

@@ -78,7 +78,7 @@ fn ask_for_room(edit app: App, save: fn(edit App, Bool) -> keys.SaveResult) {
 }
 
 fn draw_map(edit frame: Frame, scale: map.Scale, app: App, standing: Report?) {
-  map.draw(edit frame, scale, app.plan.town, app.orders(), app.layer)
+  map.draw(edit frame, scale, app.plan.town, app.roster(), app.layer)
   if app.night() is some(night) and standing is some(report) {
     if app.layer is :snow { night_map.draw_snow(edit frame, scale, night) }
     night_map.draw_cut_off(edit frame, scale, app.plan.town, report.cut_off)

@@ -53,7 +53,7 @@ test "the panels follow the storm, each plow and each side of a street" {
 
 test "a plow that's clearing a lane on its way is shown as plowing, with the goal beyond" {
   var made = sketch.alder_street()
-  made.orders.duties[sketch.east(2, 0)].priority = 1
+  made.roster.duties[sketch.east(2, 0)].priority = 1
   made.storm.rates[0] = 30
   var screen = Screen(made)
   screen.press("\r\t\t")
