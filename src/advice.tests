@@ -3,29 +3,32 @@ import ./atlas { Atlas }
 import ./orders { Crew, TimedOrder }
 import ./sample
 import ./screen { Screen, right }
-import ./sketch { at, east, random_village, strip }
-
-fn plan_with(link: Int, changes: [plan.Edit], district: District = :a) -> Plan {
-  var made = Plan { town: strip(2), roster: Roster { crews: [Crew {}] } }
-  for change in changes { made.apply(link, change) }
-  made.roster.duties[link].district = district
-  made
-}
+import ./sketch { alder_street, at, east, night_at, random_village }
 
 expect warning(sample.plan()) is none and warning(Plan {}) is none
-expect warning(plan_with(east(1, 0), [], district: :c)) == "District C has streets but no plow."
 
-expect warning(plan_with(east(3, 0), [:draw]))
-  == "District A's plows have no legal way to Alder St, 4th-5th."
+test "a district with streets and no plow is warned of" {
+  var made = alder_street(blocks: 2)
+  made.roster.duties[east(1, 0)].district = :c
+  expect warning(made) == "District C has streets but no plow."
+}
 
-expect warning(plan_with(east(1, 0), [:one_way(:forward)]))
-  == "A plow on Alder St, 1st-2nd has no legal way back to a depot."
+test "a street that plows or cars have no legal way to or from is warned of" {
+  (column, change, text) = each<(Int, plan.Edit, Str)>(
+    (3, :draw, "District A's plows have no legal way to Alder St, 4th-5th."),
+    (1, :one_way(:forward), "A plow on Alder St, 1st-2nd has no legal way back to a depot."),
+    (1, :homes(1), "Even with no snow, homes can't reach a main road from Alder St, 2nd-3rd."),
+  )
 
-expect warning(plan_with(east(1, 0), [:homes(1)]))
-  == "Even with no snow, homes can't reach a main road from Alder St, 2nd-3rd."
+  var made = alder_street(blocks: 2)
+  made.apply(east(column, 0), change)
+  expect warning(made) == text
+}
 
 test "the bus's warning comes after the others" {
-  var made = plan_with(east(3, 0), [:draw, :bus_route(true), :homes(1)], district: :b)
+  var made = alder_street(blocks: 2)
+  made.town.streets[east(3, 0)] = town.Street { is_bus_route: true, homes: 1 }
+  made.roster.duties[east(3, 0)].district = :b
   made.apply(east(0, 0), :bus_route(true))
   made.toggle_depot(:b, at(3, 0))
   expect warning(made) == "District B has streets but no plow."
@@ -38,7 +41,8 @@ test "the bus's warning comes after the others" {
 }
 
 test "only a timed order that sends a plow to a district lifts the evening's warning" {
-  var made = plan_with(east(1, 0), [], district: :c)
+  var made = alder_street(blocks: 2)
+  made.roster.duties[east(1, 0)].district = :c
   made.give(TimedOrder { time: 0, order: :street_district(east(1, 0), :a) })
   made.give(TimedOrder { time: 0, order: :plow_district(0, :b) })
   expect warning(made) == "District C has streets but no plow."
@@ -76,8 +80,7 @@ test "a plan with no warning never shuts a plow out of a lane of its district" {
     if warning(made) is not none { continue }
     sound_plans += 1
 
-    var run = Night.begin(made) else panic("a village has depots")
-    run.advance(storm.morning)
+    run = night_at(made, storm.morning)
     model = Atlas(made.town)
     for index, truck in run.plows {
       reached = model.distances(model.exits(truck.place))

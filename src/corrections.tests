@@ -3,7 +3,7 @@ import random
 import ./model { Model }
 import ./sample
 import ./screen { Screen, down, hours_on, left, right, up }
-import ./sketch { alder_street, at, run_to }
+import ./sketch { alder_street, at, night_at }
 
 // From the map to the storm's hour that starts at this time of day.
 fn to_hour_from(clock_hour: Int) -> Text { "\t" + right.repeat((clock_hour + 3) % 24) }
@@ -98,7 +98,7 @@ test "u undoes a change to the storm after its snow has fallen, even one from th
   var screen = Screen()
   (keys, time) = each((hours_on(5), 5 * 240), ("e", 10 * 240))
   screen.press(each("", "\r") + "\t9" + keys + "u")
-  expect screen.app.is_saved() and screen.app.night() == run_to(sample.plan(), time).night
+  expect screen.app.is_saved() and screen.app.night() == night_at(sample.plan(), time)
 }
 
 test "in the night, u can't reach a change to the storm behind an edit to the town" {
@@ -148,7 +148,7 @@ test "in any town, a correction leaves the orders, the clock and the earlier hou
 
   screen.press("[".repeat(now.ceil_div(60)) + hours_on(hour))
   night = screen.app.night() else panic("the night has begun")
-  uncorrected = run_to(made, 240 * hour).night
+  uncorrected = night_at(made, 240 * hour)
   expect night.plows == uncorrected.plows and night.surfaces == uncorrected.surfaces
 }
 

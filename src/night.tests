@@ -7,20 +7,11 @@ import ./orders { Crew, Duty }
 import ./plow { Place, Task }
 import ./report { Report }
 import ./sketch {
-  alder_street, at, backward, east, forward, random_crew, random_duty, random_plan, south, strip,
+  alder_street, at, backward, east, forward, night_at, random_crew, random_duty, random_plan, south,
+  strip,
 }
 import ./storm { millimeter, ticks_per_hour }
-import ./timeline { Timeline }
 import ./town { District, Town }
-
-// A strip of street on which 5 cm falls in the first hour.
-fn strip_plan(blocks: Int, crews: List<Crew>) -> Plan {
-  var made = Plan { town: strip(blocks), roster: Roster { crews } }
-  made.storm.rates[0] = 50
-  made
-}
-
-fn begun(made: Plan) -> Night { Night.begin(made) else panic("it has no depot") }
 
 fn Night.set_duty(edit self, link: Link, duty: Duty) {
   @carry_out([:street_district(link, duty.district), :street_priority(link, duty.priority)])
@@ -31,23 +22,24 @@ fn Night.set_crew(edit self, index: Size, crew: Crew) {
 }
 
 test "with no plows, all that falls is still there in the morning" {
-  var night = begun(strip_plan(1, []))
+  var night = night_at(alder_street(blocks: 1, snow: 50, crews: []), 0)
   night.advance(2 * morning)
   lying = night.surfaces[forward(east(0, 0))]
   expect night.is_over() and lying.packed > 0 and lying.snow + lying.packed == 50 * millimeter
 }
 
 test "a plow starts from its district's depot, or the first, and needs one" {
-  var made = strip_plan(2, [Crew { district: :c }, Crew { district: :b }])
+  var made =
+    alder_street(blocks: 2, snow: 50, crews: [Crew { district: :c }, Crew { district: :b }])
   made.town.depots[2] = at(2, 0)
-  expect begun(made).plows.map(truck => truck.place) == [:yard(at(2, 0)), :yard(at(0, 0))]
+  expect night_at(made, 0).plows.map(truck => truck.place) == [:yard(at(2, 0)), :yard(at(0, 0))]
   made.town.depots = [none; 4]
   expect Night.begin(made) is none
 }
 
 test "a plow sets out at its start time, which can be brought forward" {
-  var night = begun(strip_plan(2, [Crew { start: 5 * ticks_per_hour }]))
-  night.advance(2 * ticks_per_hour)
+  made = alder_street(blocks: 2, snow: 50, crews: [Crew { start: 5 * ticks_per_hour }])
+  var night = night_at(made, 2 * ticks_per_hour)
   expect night.plows[0].task == :off_duty
   night.set_crew(0, Crew { start: night.now + 1 })
   night.advance(1)
@@ -57,8 +49,8 @@ test "a plow sets out at its start time, which can be brought forward" {
 }
 
 test "a change of priority is obeyed at the next junction" {
-  var night = begun(strip_plan(4, [Crew { start: ticks_per_hour }]))
-  night.advance(ticks_per_hour + 1)
+  made = alder_street(blocks: 4, snow: 50, crews: [Crew { start: ticks_per_hour }])
+  var night = night_at(made, ticks_per_hour + 1)
   night.set_duty(east(3, 0), Duty { priority: 1 })
   night.advance(7)
   expect night.plows[0].goal() == forward(east(0, 0))
@@ -68,7 +60,7 @@ test "a change of priority is obeyed at the next junction" {
 
 test "two plows that set out together share the work" {
   crew = Crew { start: ticks_per_hour }
-  var night = begun(strip_plan(1, [crew, crew]))
+  var night = night_at(alder_street(blocks: 1, snow: 50, crews: [crew, crew]), 0)
   night.advance(ticks_per_hour + 1)
   expect night.plows.map(truck => truck.goal()) == [forward(east(0, 0)), backward(east(0, 0))]
   night.advance(morning)
@@ -94,7 +86,7 @@ fn depot_down_one_way() -> Plan {
 
 test "a plow fills up at its own depot, and not at a nearer one with no way back" {
   made = depot_down_one_way()
-  var night = begun(made), refills = Set<Place>()
+  var night = night_at(made, 0), refills = Set<Place>()
   while not night.is_over() {
     night.advance(1)
     if night.plows[0].task is :loading { refills.add(night.plows[0].place) }
@@ -108,7 +100,7 @@ test "a plow fills up at its own depot, and not at a nearer one with no way back
 
 test "a plow that's called in keeps its way to the depot of its present district" {
   (district, depot) = each((District.a, at(0, 0)), (District.b, at(4, 0)))
-  var night = begun(depot_down_one_way())
+  var night = night_at(depot_down_one_way(), 0)
   night.advance(200 + 2 * 8)
   expect night.plows[0].place == :along(forward(east(2, 0)), 50)
   night.set_crew(0, Crew { district, start: morning })
@@ -118,17 +110,9 @@ test "a plow that's called in keeps its way to the depot of its present district
 
 // The far block of Alder St is the most urgent. 3 cm falls, and then the plows set out.
 fn urgent_far_end(plows: Int) -> Plan {
-  var made = alder_street()
+  var made = alder_street(snow: 30, crews: List.filled(plows, Crew { start: ticks_per_hour }))
   made.roster.duties[east(2, 0)].priority = 1
-  made.storm.rates[0] = 30
-  made.roster.crews = List.filled(plows, Crew { start: ticks_per_hour })
   made
-}
-
-fn finished(made: Plan) -> Night {
-  var night = begun(made)
-  night.advance(morning)
-  night
 }
 
 // Each plow's meters, plowing and with the blade raised.
@@ -137,14 +121,14 @@ fn Night.distances(self) -> List<(Int, Int)> {
 }
 
 test "a plow clears its own lanes on the way to a more urgent one" {
-  night = finished(urgent_far_end(1))
+  night = night_at(urgent_far_end(1), morning)
   expect night.distances() == [(2400, 0)] and night.plows[0].salt_spread == 300
 }
 
 test "a plow crosses another district's lanes with its blade up" {
   var made = urgent_far_end(1)
   made.roster.duties[east(1, 0)].district = :b
-  night = finished(made)
+  night = night_at(made, morning)
   expect night.distances() == [(1600, 800)] and night.plows[0].salt_spread == 200
   for lane in [forward(east(1, 0)), backward(east(1, 0))] {
     expect night.surfaces[lane].snow == 30 * millimeter
@@ -152,7 +136,7 @@ test "a plow crosses another district's lanes with its blade up" {
 }
 
 test "two plows that go the same way plow no lane twice" {
-  night = finished(urgent_far_end(2))
+  night = night_at(urgent_far_end(2), morning)
   expect night.distances() == [(1200, 800), (1200, 1200)]
   expect night.surfaces.all(lying => lying.snow == 0)
 }
@@ -194,7 +178,7 @@ fn check_choice(before: Night, after: Night, index: Size) {
 }
 
 test "plows choose by priority in any town, whatever they've been doing" (seed: u32) {
-  var rng = random.new(seed), night = begun(random_plan(edit rng))
+  var rng = random.new(seed), night = night_at(random_plan(edit rng), 0)
   night.advance(rng.below(morning / 2))
   for _ in 0..3 {
     night.advance(rng.below(100))
@@ -219,7 +203,7 @@ test "once a light snow has stopped, the plows clear all that they can reach, an
   made.storm.rates = [30, 0, 0, 0, 0, 0, 0, 0, 0, 0]
   for edit crew in made.roster.crews { crew.start = rng.below(ticks_per_hour) }
 
-  var night = begun(made)
+  var night = night_at(made, 0)
   night.advance(morning)
   for index, truck in night.plows {
     expect truck.task is :waiting | :stranded
@@ -234,7 +218,7 @@ test "once a light snow has stopped, the plows clear all that they can reach, an
 
 // Follows a whole night from outside, as someone with a map and a ruler could.
 fn watch_night(seed: Int) {
-  var rng = random.new(seed), night = begun(random_plan(edit rng))
+  var rng = random.new(seed), night = night_at(random_plan(edit rng), 0)
   drawn = copy night.roads.town
   var measured = List.filled(night.plows.size, 0)
   while not night.is_over() {
@@ -291,8 +275,7 @@ fn as_modeled(truck: Plow) -> Truck {
 fn compare_night(evening: Plan, edit rng: random.Rng) -> Set<Task> {
   var made = copy evening
   sketch.add_random_orders(edit made, edit rng, 400)
-  var run = Timeline.begin(made) else panic("it has no depot")
-  var model = Model(made), tasks = Set<Task>()
+  var run = sketch.run_to(made, 0), model = Model(made), tasks = Set<Task>()
   while not run.night.is_over() {
     time = min(run.night.now + rng.between(0, 16), morning)
     run.go_to(time)

@@ -4,7 +4,7 @@ import ./grid { Junction }
 import ./orders { Crew, Roster }
 import ./plan { Plan }
 import ./roads { all_lanes }
-import ./sketch { at, backward, east, forward, random_plan, random_village, strip }
+import ./sketch { at, backward, east, forward, night_at, random_plan, random_village, strip }
 import ./storm { morning }
 import ./town { Street }
 
@@ -21,12 +21,6 @@ fn cut_off_by(blocked: [Lane], drawn: Town = village()) -> List<Link> {
   var passable = all_lanes
   for lane in blocked { passable[lane] = false }
   streets_cut_off(Roads(drawn), passable)
-}
-
-fn night_until(made: Plan, ticks: Size) -> Night {
-  var run = Night.begin(made) else panic("it has no depot")
-  run.advance(ticks)
-  run
 }
 
 test "only the side that leads to the main road matters" {
@@ -50,12 +44,12 @@ test "a plow makes the difference between a town that's snowed in and one that i
   var made = Plan { town: village() }
   made.storm.rates[0] = 100
   made.storm.rates[1] = 100
-  neglected = Report(night_until(made, morning))
+  neglected = Report(night_at(made, morning))
   expect neglected.homes == 9 and neglected.homes_cut_off == 9 and neglected.percent_raised() == 0
   expect neglected.bus_lanes == 2 and neglected.bus_lanes_blocked == 2
 
   made.roster = Roster { crews: [Crew {}] }
-  plowed = Report(night_until(made, morning))
+  plowed = Report(night_at(made, morning))
   expect plowed.homes_cut_off == 0 and plowed.bus_lanes_blocked == 0 and plowed.lanes_iced == 0
 }
 
@@ -78,7 +72,7 @@ test "the bus waits for both sides of its route, and for no street that its roun
   )
 
   made.town.depots[1] = depot
-  standing = Report(night_until(made, 240 + ticks))
+  standing = Report(night_at(made, 240 + ticks))
   expect standing.bus_lanes_blocked == blocked and standing.can_bus_run() == can_run
   expect standing.has_bus_route() and standing.cut_off.has(east(2, 0))
 }
@@ -112,7 +106,7 @@ fn homes_cut_off_by_flooding(run: Night) -> Int {
 
 test "the report agrees with a flood from the main roads, and its kilometers add up" (seed: u32) {
   var rng = random.new(seed)
-  run = night_until(random_plan(edit rng), rng.between(0, morning))
+  run = night_at(random_plan(edit rng), rng.between(0, morning))
   made = Report(run)
   expect made.homes_cut_off == homes_cut_off_by_flooding(run)
   for meters in [made.total, made.plowing, made.raised] {
@@ -151,7 +145,7 @@ test "the bus's verdict agrees with trying every drive, in random villages" {
       }
     }
 
-    run = night_until(made, rng.below(morning / 3))
+    run = night_at(made, rng.below(morning / 3))
     open = model.sides.keys().filter(lane => run.blockage(lane) is none)
     is_clear = marked.all(link => open.has(2 * link) and open.has(2 * link + 1))
     has_round = open.any(start => drives_round(model, open, marked, start))

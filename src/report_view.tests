@@ -1,8 +1,8 @@
 import random
-import ./orders { Crew, Roster }
+import ./orders { Crew }
 import ./plan { Plan }
 import ./screen { Screen, down, left, right, up }
-import ./sketch { alder_street, at, east, random_plan, strip }
+import ./sketch { alder_street, at, east, random_plan }
 import ./town { District, Street }
 
 test "the report appears when the night ends, and its distances add up" {
@@ -97,9 +97,8 @@ test "the title and the report agree on the bus" {
     (false, 100, "0 homes cut off", "No bus route is marked."),
   )
 
-  var made = Plan { town: strip(1) }
+  var made = alder_street(blocks: 1, snow: rate, crews: [])
   made.town.streets[east(0, 0)] = Street { is_bus_route, is_hill: true }
-  made.storm.rates[0] = rate
   var screen = Screen(made)
   screen.press("e")
   expect screen.frame().text().lines()[0].trim().ends_with(title) and screen.shows(verdict)
@@ -140,7 +139,7 @@ test "a bus route in two parts that don't join is warned of, and can't be run" {
 }
 
 test "a plow that can't get back for salt is shown as stranded" {
-  var made = Plan { town: strip(2), roster: Roster { crews: [Crew {}] } }
+  var made = alder_street(blocks: 2)
   made.town.streets[east(0, 0)] = Street { one_way: :forward }
   made.town.streets[east(2, 0)] = Street {}
   made.storm.rates = [100; 10]

@@ -1,18 +1,12 @@
-import ./night { Night }
 import ./report { Report }
-
-fn morning_after(made: Plan) -> Report {
-  var run = Night.begin(made) else panic("it has no depot")
-  run.advance(storm.morning)
-  Report(run)
-}
+import ./sketch { night_at }
 
 test "every home could get out before the storm" {
-  expect Report(Night.begin(plan()) else panic("it has no depot")).homes_cut_off == 0
+  expect Report(night_at(plan(), 0)).homes_cut_off == 0
 }
 
 test "the sample's own plan leaves homes cut off and the bus stuck" {
-  outcome = morning_after(plan())
+  outcome = Report(night_at(plan(), storm.morning))
   expect outcome.homes == 259 and outcome.homes_cut_off == 40 and outcome.cut_off.size == 9
   expect outcome.bus_lanes_blocked == 1
   expect (outcome.plowing, outcome.raised, outcome.salt_spread) == (135_150, 157_840, 18_650)
@@ -26,7 +20,7 @@ test "the same three plows can get everyone out" {
   made.roster.crews[2].district = :b
   for edit duty in made.roster.duties { duty.priority = 2 }
 
-  outcome = morning_after(made)
+  outcome = Report(night_at(made, storm.morning))
   expect outcome.homes_cut_off == 0 and outcome.bus_lanes_blocked == 0
-  expect outcome.percent_raised() < morning_after(plan()).percent_raised()
+  expect outcome.percent_raised() < Report(night_at(plan(), storm.morning)).percent_raised()
 }

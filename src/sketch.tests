@@ -1,7 +1,8 @@
 // Helpers for tests that need a small town.
 import random
 import ./grid { Junction, Lane, Link }
-import ./orders { Crew, Duty, Order, Roster, TimedOrder }
+import ./night { Night }
+import ./orders { Crew, Crews, Duty, Order, Roster, TimedOrder }
 import ./plan { Plan }
 import ./storm
 import ./surface { Surface, Surfaces }
@@ -37,15 +38,22 @@ pub fn strip(blocks: Int) -> Town {
   drawn
 }
 
-// Alder St from 1st to 4th Ave, with depot A at 1st and one plow from 21:00. No snow falls.
-pub fn alder_street() -> Plan { Plan { town: strip(3), roster: Roster { crews: [Crew {}] } } }
+// A plan for a strip of Alder St. `snow` is the millimeters that fall in the first hour, and none
+// falls later.
+pub fn alder_street(blocks: Int = 3, snow: storm.Rate = 0, crews: Crews = [Crew {}]) -> Plan {
+  var made = Plan { town: strip(blocks), roster: Roster { crews } }
+  made.storm.rates[0] = snow
+  made
+}
 
-// A fresh run of the plan, as far as this time.
+// A fresh run of the plan, with its timed orders, as far as this time.
 pub fn run_to(made: Plan, time: storm.Tick) -> Timeline {
   var run = Timeline.begin(made) else panic("it has no depot")
   run.go_to(time)
   run
 }
+
+pub fn night_at(made: Plan, time: storm.Tick) -> Night { run_to(made, time).night }
 
 // The same depth of loose snow on every lane.
 pub fn snow_everywhere(millimeters: Size) -> Surfaces {

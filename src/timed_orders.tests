@@ -3,7 +3,7 @@ import random
 import ./orders { Crew }
 import ./sample
 import ./screen { Screen, down, hours_on, left, right, up }
-import ./sketch { alder_street, at, east, run_to }
+import ./sketch { alder_street, at, east, night_at }
 
 // From the map to plow 3, and from where the cursor starts to Cedar St, 6th-7th.
 const to_plow_3 = "\t\t" + down + down
@@ -124,13 +124,11 @@ test "an order that comes to change nothing is kept" {
 }
 
 test "one plow serves two districts in turn, from the first one's depot" {
-  var made = alder_street()
+  var made = alder_street(snow: 30, crews: [Crew { start: 240 }])
   for column in 0..3 { made.apply(east(column, 0), :homes(5)) }
   made.apply(east(0, 0), :main_road(true))
   made.roster.duties[east(2, 0)].district = :b
   made.toggle_depot(:b, at(3, 0))
-  made.storm.rates[0] = 30
-  made.roster.crews = [Crew { start: 240 }]
 
   var screen = Screen(made)
   expect screen.shows("District B has streets but no plow.")
@@ -157,9 +155,7 @@ test "whatever is done with the clock and the plan, the night is a fresh run's" 
     screen.press("\x1b" + moves[rng.below(moves.size)])
     screen.wait(1)
     expect screen.app.plan.flaw() is none
-    if screen.app.night() is some(night) {
-      expect night == run_to(screen.app.plan, night.now).night
-    }
+    if screen.app.night() is some(night) { expect night == night_at(screen.app.plan, night.now) }
   }
 
   screen.press("r" + "u".repeat(20))

@@ -1,13 +1,13 @@
 import random
 import ./orders { TimedOrder }
 import ./sample
-import ./sketch { add_random_orders, random_crew, random_plan, run_to }
+import ./sketch { add_random_orders, night_at, random_crew, random_plan, run_to }
 import ./storm { morning }
 
 test "an order at 21:00 is in force at once, but its plow starts from the evening's depot" {
   var made = sample.plan()
   made.timed_orders = [TimedOrder { time: 0, order: :plow_district(0, :b) }]
-  night = run_to(made, 0).night
+  night = night_at(made, 0)
   expect night.roster.crews[0].district == :b and night.plows[0].place == :yard(sketch.at(0, 3))
 }
 
@@ -21,10 +21,10 @@ test "however the clock and the plan change, the night is a fresh run's" (seed: 
       else => add_random_orders(edit made, edit rng, 5)
     }
 
-    expect run.follow(made) and run.night == run_to(made, time).night
+    expect run.follow(made) and run.night == night_at(made, time)
     time = rng.between(0, morning)
     run.go_to(time)
-    expect run.night == run_to(made, time).night
+    expect run.night == night_at(made, time)
   }
 }
 
@@ -34,9 +34,9 @@ test "an order changes nothing before its time, and at its time nothing has move
   with_order = copy made
   time = (made.timed_orders.pop() else return).time
   if time > 0 {
-    expect run_to(with_order, time - 1).night == run_to(made, time - 1).night
+    expect night_at(with_order, time - 1) == night_at(made, time - 1)
   }
 
-  (ordered, left_alone) = (run_to(with_order, time).night, run_to(made, time).night)
+  (ordered, left_alone) = (night_at(with_order, time), night_at(made, time))
   expect ordered.plows == left_alone.plows and ordered.surfaces == left_alone.surfaces
 }

@@ -52,9 +52,8 @@ test "the panels follow the storm, each plow and each side of a street" {
 }
 
 test "a plow that's clearing a lane on its way is shown as plowing, with the goal beyond" {
-  var made = sketch.alder_street()
+  var made = sketch.alder_street(snow: 30)
   made.roster.duties[sketch.east(2, 0)].priority = 1
-  made.storm.rates[0] = 30
   var screen = Screen(made)
   screen.press("\r\t\t")
   screen.app.advance(200)  // That's when 2.5 cm has fallen.
@@ -102,7 +101,7 @@ test "no keys break the screen, or part a night from its plan" (seed: u32) {
     screen.wait(1)
     expect not screen.shows("…")
     if screen.app.night() is some(night) {
-      expect night == sketch.run_to(screen.app.plan, night.now).night
+      expect night == sketch.night_at(screen.app.plan, night.now)
     }
   }
 }
