@@ -2,11 +2,8 @@
 import random
 import ./model { Model }
 import ./sample
-import ./screen { Screen, down, hours_on, left, right, up }
+import ./screen { Screen, down, escape, hours_on, left, right, to_hour_from, to_plow_3, up }
 import ./sketch { alder_street, at, night_at }
-
-// From the map to the storm's hour that starts at this time of day.
-fn to_hour_from(clock_hour: Int) -> Text { "\t" + right.repeat((clock_hour + 3) % 24) }
 
 // At 02:00, just after the last two hours were corrected to 3 cm and 2 cm.
 fn longer_storm() -> Screen {
@@ -27,7 +24,7 @@ test "a correction is an unsaved change to the plan, and holds on every run" {
   var screen = longer_storm()
   screen.press("q")
   expect screen.shows("before you quit")
-  screen.press("\x1b")
+  screen.press(escape)
   for _ in 0..2 {
     screen.press("e")
     for text in [" 98 homes cut off", "Bus: 8 lanes", "19,550 kg"] { expect screen.shows(text) }
@@ -47,7 +44,7 @@ test "u takes back one correction at a time" {
 
 test "a correction after winding back keeps the later orders" {
   var screen = Screen()
-  screen.press(hours_on(8) + "\t\t" + down + down + "B\t" + "[".repeat(8))
+  screen.press(hours_on(8) + to_plow_3 + "B\t" + "[".repeat(8))
   expect screen.shows("123 homes cut off")
   screen.press(to_hour_from(3) + "0")
   expect screen.shows("03:00 paused") and screen.shows("123 homes cut off")

@@ -1,7 +1,7 @@
 import ./orders { Duty }
 import ./plan { Plan }
 import ./sample
-import ./screen { Screen, backspace, delete, down, left, right, up }
+import ./screen { Screen, backspace, delete, down, left, right, sample_report, up }
 import ./sketch { at, east, south }
 
 // The cursor starts at this junction.
@@ -221,7 +221,7 @@ test "in the night, an order inside a block is for each side that has a street" 
 test "undoing one of the evening's orders in the night works it out again from the start" {
   var screen = Screen()
   screen.press("\t\tBeu")
-  expect screen.shows("219 of 259 homes") and screen.shows("all 135.15  157.84")
+  for text in sample_report { expect screen.shows(text) }
 }
 
 test "an order that's undone in the night is taken back from the plows too" {

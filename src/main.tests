@@ -4,7 +4,7 @@ import random
 import sockets { FakeSignals }
 import system { FakeDisk, FakeEnv, FakeLog, FakeStdin, FakeStdout }
 import unix { FakeTerminal }
-import ./screen { Screen }
+import ./screen { Screen, ctrl_c, escape, hours_on, right, to_hour_from, to_plow_3 }
 import ./sketch
 
 with Env = FakeEnv.new(),
@@ -25,7 +25,7 @@ test "q quits, and the terminal is put back" {
 
 test "Ctrl-C isn't a success" {
   run_as_written()
-  Stdin.after(1s, "\x03")
+  Stdin.after(1s, ctrl_c)
   expect main() == 130
 }
 
@@ -51,19 +51,19 @@ fn run_typing(groups: [Str]) -> u8 {
 test "w saves the plan, and the next run starts from it" {
   expect run_typing(["N", "w", "q"]) == 0 and Stdout.out.contains("Saved")
   expect load("town.json").app.plan.town.streets.all(slot => slot is none)
-  expect run_typing(["\x1b[Cs", "q", "y"]) == 0
+  expect run_typing([right + "s", "q", "y"]) == 0
   expect load("town.json").app.plan.town.streets.count(slot => slot is not none) == 1
 }
 
 test "a timed order is an unsaved change, and once it's saved the next run repeats the night" {
-  expect run_typing(["]".repeat(32), "\t\t\x1b[B\x1b[BB", "q", "y"]) == 0
+  expect run_typing([hours_on(8), to_plow_3 + "B", "q", "y"]) == 0
   var screen = Screen(load("town.json").app.plan)
   screen.press("e")
   expect screen.shows(" 32 homes cut off") and screen.shows("all 138.56  148.80")
 }
 
 test "a correction is an unsaved change, and once it's saved the next run repeats the night" {
-  expect run_typing(["]".repeat(20), "\t" + "\x1b[C".repeat(8) + "32", "q", "y"]) == 0
+  expect run_typing([hours_on(5), to_hour_from(5) + "32", "q", "y"]) == 0
   var corrected = sample.plan()
   (corrected.storm.rates[8], corrected.storm.rates[9]) = (30, 20)
   expect Fs.files["town.json"] == json.encode(corrected).bytes
@@ -74,13 +74,13 @@ test "a correction is an unsaved change, and once it's saved the next run repeat
 }
 
 test "quitting asks about unsaved changes, and n saves nothing" {
-  expect run_typing(["N", "q", "\x1b", "q", "n"]) == 0 and Stdout.out.contains("before you quit")
+  expect run_typing(["N", "q", escape, "q", "n"]) == 0 and Stdout.out.contains("before you quit")
   expect Fs.files.is_empty()
 }
 
 test "a save that fails doesn't quit" {
   Fs.free_bytes = 0
-  expect run_typing(["N", "q", "y", "\x03"]) == 130 and Stdout.out.contains("Not saved")
+  expect run_typing(["N", "q", "y", ctrl_c]) == 130 and Stdout.out.contains("Not saved")
 }
 
 test "a file that isn't a plan is refused, and left alone" {

@@ -8,7 +8,6 @@ import ./plow { Place, Task }
 import ./report { Report }
 import ./sketch {
   alder_street, at, backward, east, forward, night_at, random_crew, random_duty, random_plan, south,
-  strip,
 }
 import ./storm { millimeter, ticks_per_hour }
 import ./town { District, Town }

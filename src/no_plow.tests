@@ -2,7 +2,7 @@
 import random
 import ./orders { Crew, Order, TimedOrder }
 import ./plan { Plan }
-import ./screen { Screen, down, hours_on, left, up }
+import ./screen { Screen, down, escape, hours_on, left, to_plow_3, up }
 import ./sketch { alder_street, at, east }
 import ./storm { clock_text, morning }
 import ./town { District }
@@ -35,7 +35,7 @@ test "a gap that ends before morning is warned of only while it lasts" {
   var screen = Screen()
   screen.press(hours_on(5) + left + "C")
   expect screen.status() == "District C has streets but no plow."
-  screen.press(hours_on(1) + "\t\t" + down + down + "C")
+  screen.press(hours_on(1) + to_plow_3 + "C")
   expect screen.status() is none
   screen.press("r")
   expect screen.status() is none
@@ -48,7 +48,7 @@ test "notices, and the lines for the pen and the list, come before the night's w
   var screen = Screen()
   screen.press(hours_on(5) + left + "C" + keys)
   expect screen.shows(text) and not screen.shows("no plow")
-  screen.press("\x1b")
+  screen.press(escape)
   expect screen.status() == "District C has streets but no plow."
 }
 

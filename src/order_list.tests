@@ -1,6 +1,6 @@
 import ./orders { TimedOrder }
 import ./sample
-import ./screen { Screen, down, left, right, up }
+import ./screen { Screen, down, escape, left, right, up }
 import ./town { District }
 
 fn Screen.has_chosen(edit self, text: Str) -> Bool { ui.highlighted_text(@frame()).contains(text) }
@@ -11,7 +11,7 @@ test "the list says when it's empty, and holds the clock until it's closed" {
   screen.press("\rt" + each("", "\r", "]", "e", "r"))
   screen.wait(10)
   expect screen.shows("No timed orders") and screen.shows("21:00 paused")
-  screen.press(each("t", "\x1b"))
+  screen.press(each("t", escape))
   screen.wait(10)
   expect not screen.shows("Timed orders") and screen.shows("21:05 speed 2")
 }

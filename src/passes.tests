@@ -3,7 +3,7 @@ import ./grid { Lane, link_of }
 import ./plan { Plan }
 import ./roads { lanes_where }
 import ./sample
-import ./screen { Screen, hours_on }
+import ./screen { Screen }
 import ./sketch
 import ./storm
 
@@ -29,22 +29,6 @@ test "in a heavy storm, every lane of main road gets a pass" {
   var screen = Screen(made)
   screen.press("e")
   for text in ["137 homes cut off", "Bus: 10 lanes", "21,850 kg"] { expect screen.shows(text) }
-}
-
-test "the sample's night, as it stands" {
-  var screen = Screen()
-  screen.press(hours_on(5))
-  expect screen.shows("133 homes cut off")
-  screen.press("e")
-  for text in [
-    " 40 homes cut off",
-    "Cut off: 9 streets",
-    "Bus: 1 lane blocked",
-    "all 135.15  157.84",
-    "18,650 kg",
-  ] {
-    expect screen.shows(text)
-  }
 }
 
 test "with every street at priority 1, every lane gets a pass and everyone gets out" {

@@ -1,7 +1,7 @@
 import random
 import ./orders { Crew }
 import ./plan { Plan }
-import ./screen { Screen, down, left, right, up }
+import ./screen { Screen, down, left, right, sample_report, up }
 import ./sketch { alder_street, at, east, random_plan }
 import ./town { District, Street }
 
@@ -9,9 +9,8 @@ test "the report appears when the night ends, and its distances add up" {
   var screen = Screen()
   screen.press("\r>>>")
   screen.wait(150)
-  expect screen.shows("07:00 morning") and screen.shows("219 of 259 homes can reach")
-  expect screen.shows("Bus: 1 lane blocked") and screen.shows("54% of km cleared nothing")
-  expect screen.shows("all 135.15  157.84  292.99")
+  expect screen.shows("07:00 morning")
+  for text in sample_report { expect screen.shows(text) }
 }
 
 test "the list of streets that are cut off leads the cursor to each" {

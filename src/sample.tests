@@ -1,4 +1,5 @@
 import ./report { Report }
+import ./screen { Screen, hours_on, sample_report }
 import ./sketch { night_at }
 
 test "every home could get out before the storm" {
@@ -6,10 +7,11 @@ test "every home could get out before the storm" {
 }
 
 test "the sample's own plan leaves homes cut off and the bus stuck" {
-  outcome = Report(night_at(plan(), storm.morning))
-  expect outcome.homes == 259 and outcome.homes_cut_off == 40 and outcome.cut_off.size == 9
-  expect outcome.bus_lanes_blocked == 1
-  expect (outcome.plowing, outcome.raised, outcome.salt_spread) == (135_150, 157_840, 18_650)
+  var screen = Screen()
+  screen.press(hours_on(5))
+  expect screen.shows("133 homes cut off")
+  screen.press("e")
+  for text in sample_report { expect screen.shows(text) }
 }
 
 test "the same three plows can get everyone out" {

@@ -9,10 +9,9 @@ import server/scenarios {
 import ./main
 import ./plan { Plan }
 import ./sample
-import ./screen
+import ./screen { ctrl_c, escape, left }
 
 const question = "The file has changed. Overwrite it?"
-const escape = "\x1b"
 
 fn shows(run: HostProcess, text: Str) -> Bool {
   var pane = tui.Pane.new(80, 24, 0)
@@ -98,7 +97,7 @@ test "whoever changes the file, a run replaces unasked just what it last read or
       if rng.chance(0.15) and read_file("town.json") is not none { remove_file("town.json") }
       (who, centimeters, before) = (rng.below(2), rng.below(3), read_file("town.json"))
       plans[who].storm.rates[0] = 10 * centimeters
-      press(runs[who], "{centimeters}{screen.left}w")
+      press(runs[who], "{centimeters}{left}w")
 
       is_foreign = before is not none and before != known[who]
       expect shows(runs[who], question) == is_foreign
@@ -197,7 +196,7 @@ test "the question can be answered in a terminal that's too small, where w does 
     write_file("town.json", "milk")
     press(run, "qy")
     expect shows(run, question)
-    (key, code) = each(("o", 0), ("\x03", 130))
+    (key, code) = each(("o", 0), (ctrl_c, 130))
     press(run, key)
     expect run.exit_code() == code and (read_file("town.json") == "milk") == (key != "o")
   })

@@ -13,13 +13,32 @@ pub const right = "\x1b[C"
 pub const left = "\x1b[D"
 pub const delete = "\x1b[3~"
 pub const backspace = "\x7f"
+pub const escape = "\x1b"
+pub const ctrl_c = "\x03"
 
 pub fn hours_on(count: Int) -> Text { "]".repeat(4 * count) }
+
+// From the map to the storm's hour that starts at this time of day.
+pub fn to_hour_from(clock_hour: Int) -> Text { "\t" + right.repeat((clock_hour + 3) % 24) }
+
+// From the map to plow 3.
+pub const to_plow_3 = "\t\t" + down + down
 
 // A key of every kind but q.
 pub const all_keys: List<Text> = "sxmbhoN+-123ABCD90 \t\r\x1bvuerw?<>[]t".char_list()
     .map(key => "{key}")
   + [up, down, left, right].map(key => "{key}")
+
+// What the morning shows after the sample's own plan.
+pub const sample_report: List<Text> = [
+  " 40 homes cut off",
+  "219 of 259 homes can reach",
+  "Bus: 1 lane blocked",
+  "54% of km cleared nothing",
+  "all 135.15  157.84  292.99",
+  "Salt spread: 18,650 kg",
+  "Cut off: 9 streets",
+]
 
 pub type Screen { pub app: App, pub session: ui.Session }
 

@@ -1,7 +1,7 @@
 // What the keys and the clock do while the terminal is too small to show the town.
 import random
 import ./sample
-import ./screen { Screen, all_keys, left }
+import ./screen { Screen, all_keys, escape, left }
 
 fn Screen.resize(edit self, size: (Int, Int)) {
   @session.resize(size)
@@ -61,7 +61,7 @@ test "q works at any size, even with the help open, and so does the answer to it
   screen.press("q")
   if is_changed {
     expect screen.app.dialog == :unsaved_changes and not screen.session.has_quit()
-    screen.press("\x1b")
+    screen.press(escape)
     expect screen.app.dialog is none
     answer = each("y", "n")
     screen.press("q" + answer)

@@ -2,11 +2,10 @@
 import random
 import ./orders { Crew }
 import ./sample
-import ./screen { Screen, down, hours_on, left, right, up }
+import ./screen { Screen, down, escape, hours_on, left, right, to_plow_3, up }
 import ./sketch { alder_street, at, east, night_at }
 
-// From the map to plow 3, and from where the cursor starts to Cedar St, 6th-7th.
-const to_plow_3 = "\t\t" + down + down
+// From where the cursor starts to Cedar St, 6th-7th.
 const to_cedar_street = up.repeat(2) + right.repeat(3)
 
 // At the report, after plow 3 was sent to district B at 05:00.
@@ -152,7 +151,7 @@ test "whatever is done with the clock and the plan, the night is a fresh run's" 
   var rng = random.new(seed), screen = Screen()
   screen.press(to_cedar_street)
   for _ in 0..20 {
-    screen.press("\x1b" + moves[rng.below(moves.size)])
+    screen.press(escape + moves[rng.below(moves.size)])
     screen.wait(1)
     expect screen.app.plan.flaw() is none
     if screen.app.night() is some(night) { expect night == night_at(screen.app.plan, night.now) }
