@@ -1,5 +1,10 @@
+import ./grid { link_of }
 import ./orders { Duty }
+import ./plan { Plan }
+import ./sample
+import ./screen { Screen }
 import ./sketch { at, backward, east, forward, snow_everywhere, south, strip }
+import ./storm
 import ./town { Street }
 
 // The lane that a plow of district A chooses from the west end of the strip.
@@ -73,4 +78,38 @@ test "a depot with no way back is only for its own plows, and those that can rea
 
   route = route_to_depot(Roads(drawn), [forward(from)], district) else panic("there's a way")
   expect route.last().map(lane => drawn.end_of(lane)) == depot
+}
+
+// Found by watching the plows all night.
+fn lanes_never_plowed(made: Plan) -> List<Lane> {
+  var run = sketch.run_to(made, 0), plowed = Set<Lane>()
+  for time in 1..=storm.morning {
+    run.go_to(time)
+    for truck in run.night.plows {
+      if truck.task is :plowing(_) and truck.place is :along(lane, 400) { plowed.add(lane) }
+    }
+  }
+
+  lanes_where(lane => made.town.has_lane(lane) and not plowed.has(lane))
+}
+
+test "in a heavy storm, every lane of main road gets a pass" {
+  var made = sample.plan()
+  made.storm.rates = [50; 10]
+  expect lanes_never_plowed(made).filter(lane => made.town.streets[link_of(lane)]?.is_main == true)
+    == []
+
+  var screen = Screen(made)
+  screen.press("e")
+  for text in ["137 homes cut off", "Bus: 10 lanes", "21,850 kg"] { expect screen.shows(text) }
+}
+
+test "with every street at priority 1, every lane gets a pass and everyone gets out" {
+  var made = sample.plan()
+  for edit duty in made.roster.duties { duty.priority = 1 }
+  expect lanes_never_plowed(made) == []
+
+  var screen = Screen(made)
+  screen.press("e")
+  for text in [" 0 homes cut off", "school bus can run", "21,050 kg"] { expect screen.shows(text) }
 }
