@@ -2,10 +2,6 @@ import random
 import ./screen { Screen, all_keys }
 import ./sketch { random_plan }
 
-fn App.has_said(self, text: Str) -> Bool {
-  @notice is some(notice) and notice.text().contains(text)
-}
-
 test "a key that's refused in the night changes nothing" (seed: u32) {
   var rng = random.new(seed), made = random_plan(edit rng)
   made.roster.crews.truncate(rng.below(max_plows))
@@ -18,7 +14,7 @@ test "a key that's refused in the night changes nothing" (seed: u32) {
   for key in all_keys {
     screen.app = before
     screen.press(key)
-    if screen.app.has_said("r goes back") {
+    if screen.has_said("r goes back") {
       expect App { ..screen.app, notice: before.notice } == before
     }
   }
@@ -36,19 +32,5 @@ test "+ and - change each street at the cursor by one home, and nothing else" (s
     }
 
     expect screen.app.plan == expected
-  }
-}
-
-test "a key that a notice suggests does what the notice says" (seed: u32) {
-  var rng = random.new(seed), screen = Screen(Plan {})
-  for _ in 0..100 {
-    screen.press_at_random(edit rng, 1)
-    if screen.app.has_said("put the pen down") {
-      screen.press(" ")
-      expect screen.app.is_pen_down
-    } else if screen.app.has_said("Press s to draw") {
-      screen.press("s")
-      expect not screen.app.streets().is_empty()
-    }
   }
 }

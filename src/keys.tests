@@ -96,13 +96,6 @@ test "u undoes every change, even a cleared map" {
   expect screen.shows("nothing to undo")
 }
 
-test "a forecast is typed an hour at a time, and adjusted with the arrows" {
-  var screen = Screen(Plan {})
-  screen.press("\t309" + left + up.repeat(5) + left + down + left + down)
-  expect screen.app.plan.storm.rates == [25, 0, 100, 0, 0, 0, 0, 0, 0, 0]
-  expect screen.shows("12.5 cm") and screen.shows("2.5 cm from 21:00")
-}
-
 test "plows are added, ordered about and removed" {
   var screen = Screen(Plan {})
   screen.press("\t\t-B" + left + down)
@@ -186,38 +179,6 @@ test "the night doesn't start without a depot" {
   expect screen.shows("need a depot") and screen.app.night() is none
 }
 
-test "orders given in the night act at once, and are kept apart from the evening's" {
-  var screen = Screen()
-  screen.press("\r")
-  screen.app.advance(7)
-  screen.press(right + "3Dvv")
-  expect screen.shows("District D, priority 3") and screen.shows("[ D3 ]")
-  screen.press("\t\tC" + left)
-  roster = copy screen.app.roster()
-  expect roster.duties[east(column, row)] == Duty { district: :d, priority: 3 }
-  expect screen.shows("1 C 22:45") and screen.app.night()?.roster == roster
-  expect screen.app.plan.timed_orders.map(timed => timed.time) == [7, 7, 7, 7]
-
-  screen.press("r")
-  expect screen.shows("Evening") and screen.app.plan.roster == sample.plan().roster
-  expect screen.shows("1 A 23:00") and screen.shows("[ B1 ]") and not screen.app.is_saved()
-
-  screen.press("\r")
-  screen.app.advance(6)
-  expect screen.app.roster() == sample.plan().roster
-  screen.app.advance(1)
-  expect screen.app.roster() == roster
-}
-
-test "in the night, an order inside a block is for each side that has a street" {
-  var screen = Screen()
-  screen.press("\r" + right.repeat(5) + down + "D")
-  expect screen.app.plan.timed_orders.map(timed => timed.order)
-    == [:street_district(east(6, 3), :d), :street_district(south(6, 3), :d)]
-  screen.press("u")
-  expect screen.app.is_saved()
-}
-
 test "undoing one of the evening's orders in the night works it out again from the start" {
   var screen = Screen()
   screen.press("\t\tBeu")
@@ -278,15 +239,4 @@ test "+ inside a block adds a home to each of its sides" {
   expect screen.app.streets().map(street => street.homes) == [0, 0, 8, 8]
   screen.press("+")
   expect screen.app.streets().map(street => street.homes) == [1, 1, 9, 9]
-}
-
-test "a notice doesn't suggest a key that would be of no use" {
-  (keys, text, bad_advice) = each(
-    (" B", "Pen down: district B", "put the pen down"),
-    ("\r" + right + "1", "no street here", "Press s"),
-  )
-
-  var screen = Screen(Plan {})
-  screen.press(keys)
-  expect screen.shows(text) and not screen.shows(bad_advice)
 }

@@ -73,6 +73,11 @@ pub fn Screen.wait(edit self, frames: Int) {
 
 pub fn Screen.shows(edit self, text: Str) -> Bool { @frame().text().contains(text) }
 
+// Whether there's a notice that contains this text.
+pub fn Screen.has_said(self, text: Str) -> Bool {
+  @app.notice is some(notice) and notice.text().contains(text)
+}
+
 // The orders that the open list shows, with single spaces between their words.
 pub fn Screen.listed(edit self) -> List<Text> {
   rows = @frame().text().lines().filter_map(line => {

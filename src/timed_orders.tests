@@ -1,12 +1,44 @@
-// The foreman's own cases for timed orders, played key by key.
+// Giving orders in the night, and repeating them on later runs, played key by key.
 import random
-import ./orders { Crew }
+import ./orders { Crew, Duty }
 import ./sample
 import ./screen { Screen, down, escape, hours_on, left, right, to_plow_3, up }
-import ./sketch { alder_street, at, east, night_at }
+import ./sketch { alder_street, at, east, night_at, south }
 
 // From where the cursor starts to Cedar St, 6th-7th.
 const to_cedar_street = up.repeat(2) + right.repeat(3)
+
+test "orders given in the night act at once, and are kept apart from the evening's" {
+  var screen = Screen()
+  screen.press("\r")
+  screen.app.advance(7)
+  screen.press(right + "3Dvv")
+  expect screen.shows("District D, priority 3") and screen.shows("[ D3 ]")
+  screen.press("\t\tC" + left)
+  roster = copy screen.app.roster()
+  expect roster.duties[east(4, 3)] == Duty { district: :d, priority: 3 }
+  expect screen.shows("1 C 22:45") and screen.app.night()?.roster == roster
+  expect screen.app.plan.timed_orders.map(timed => timed.time) == [7, 7, 7, 7]
+
+  screen.press("r")
+  expect screen.shows("Evening") and screen.app.plan.roster == sample.plan().roster
+  expect screen.shows("1 A 23:00") and screen.shows("[ B1 ]") and not screen.app.is_saved()
+
+  screen.press("\r")
+  screen.app.advance(6)
+  expect screen.app.roster() == sample.plan().roster
+  screen.app.advance(1)
+  expect screen.app.roster() == roster
+}
+
+test "in the night, an order inside a block is for each side that has a street" {
+  var screen = Screen()
+  screen.press("\r" + right.repeat(5) + down + "D")
+  expect screen.app.plan.timed_orders.map(timed => timed.order)
+    == [:street_district(east(6, 3), :d), :street_district(south(6, 3), :d)]
+  screen.press("u")
+  expect screen.app.is_saved()
+}
 
 // At the report, after plow 3 was sent to district B at 05:00.
 fn best_night() -> Screen {
