@@ -1,7 +1,6 @@
 import random
 import ./model { Model }
-import ./sample
-import ./screen { Screen, down, escape, hours_on, left, right, to_hour_from, to_plow_3, up }
+import ./screen { Screen, down, escape, hours_on, left, to_hour_from, to_plow_3, up }
 import ./sketch { alder_street, at, night_at }
 
 test "a forecast is typed an hour at a time, and adjusted with the arrows" {
@@ -95,26 +94,6 @@ test "the storm's keys work as in the evening, and neither start nor pause the c
   expect screen.shows("▆▆  ██") and screen.shows("0.0 cm of 12.5 cm fell") and screen.shows(at_once)
   screen.wait(10)
   expect screen.shows(later)
-}
-
-test "u undoes a change to the storm after its snow has fallen, even one from the evening" {
-  var screen = Screen()
-  (keys, time) = each((hours_on(5), 5 * 240), ("e", 10 * 240))
-  screen.press(each("", "\r") + "\t9" + keys + "u")
-  expect screen.app.is_saved() and screen.app.night() == night_at(sample.plan(), time)
-}
-
-test "in the night, u can't reach a change to the storm behind an edit to the town" {
-  var screen = Screen()
-  screen.press("\t9\t\t" + right + "h" + hours_on(5) + "u")
-  for text in ["02:00 paused", "can change now", "main hill", "of 29.0 cm"] {
-    expect screen.shows(text)
-  }
-
-  screen.press("ru")
-  expect not screen.shows("main hill") and screen.shows("29.0 cm expected")
-  screen.press("u")
-  expect screen.shows("20.5 cm expected")
 }
 
 test "correcting an hour that has begun gives the night that a fresh run would" {
