@@ -6,14 +6,11 @@ import extra/tui { Key }
 import ./app { App, Dialog, Focus }
 import ./grid { Direction }
 import ./notice { Notice }
+import ./plan_file { IfChanged, Save }
 import ./storm { max_rate }
 import ./town { District, Street }
 
-pub type SaveResult = saved | file_changed | failed
-
-// `save` is told whether it may overwrite a file that has changed. Unless that's what stops it, it
-// leaves a notice of how it went.
-pub fn press(edit app: App, key: Key, save: fn(edit App, Bool) -> SaveResult) {
+pub fn press(edit app: App, key: Key, save: Save) {
   last_notice = app.notice.take()
   if app.dialog.take() is some(dialog) { return answer(edit app, dialog, key, save) }
 
@@ -44,7 +41,7 @@ pub fn press(edit app: App, key: Key, save: fn(edit App, Bool) -> SaveResult) {
 }
 
 // While the terminal is too small to show the town, only q and the answer to a question work.
-pub fn press_unseen(edit app: App, key: Key, save: fn(edit App, Bool) -> SaveResult) {
+pub fn press_unseen(edit app: App, key: Key, save: Save) {
   if app.dialog is none | some(:help) {
     if key is not :char('q') { return }
     app.dialog = none
@@ -54,32 +51,28 @@ pub fn press_unseen(edit app: App, key: Key, save: fn(edit App, Bool) -> SaveRes
 }
 
 // Any key closes a dialog.
-fn answer(edit app: App, dialog: Dialog, key: Key, save: fn(edit App, Bool) -> SaveResult) {
+fn answer(edit app: App, dialog: Dialog, key: Key, save: Save) {
   match (dialog, key) {
     (:unsaved_changes, :char('y')) => save_plan(edit app, save, is_quitting: true)
     (:unsaved_changes, :char('n')) => ui.quit()
-    (:changed_file(is_quitting), :char('o')) =>
-      save_plan(edit app, save, is_quitting, may_overwrite: true)
+    (:changed_file(is_quitting), :char('o')) => save_plan(edit app, save, :overwrite, is_quitting)
     else => {}
   }
 }
 
-fn save_plan(
-  edit app: App,
-  save: fn(edit App, Bool) -> SaveResult,
-  is_quitting: Bool = false,
-  may_overwrite: Bool = false,
-) {
-  match save(edit app, may_overwrite) {
-    :saved => {
+// If the foreman is on his way out, the program quits only once the plan has been saved.
+fn save_plan(edit app: App, save: Save, if_changed: IfChanged = :stop, is_quitting: Bool = false) {
+  match save(app.plan, if_changed) {
+    :saved(file_name) => {
       app.mark_saved()
+      app.say("Saved the plan in {file_name}.")
       if is_quitting { ui.quit() }
     }
     :file_changed => {
       app.mark_unsaved()
       app.dialog = :changed_file(is_quitting)
     }
-    :failed => {}
+    :failed(e) => app.say("Not saved ({e.reason}): {e.path}")
   }
 }
 

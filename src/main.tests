@@ -4,6 +4,7 @@ import random
 import sockets { FakeSignals }
 import system { FakeDisk, FakeEnv, FakeLog, FakeStdin, FakeStdout }
 import unix { FakeTerminal }
+import ./plan { Plan }
 import ./screen { Screen, ctrl_c, escape, hours_on, right, to_hour_from, to_plow_3 }
 import ./sketch
 
@@ -48,16 +49,18 @@ fn run_typing(groups: [Str]) -> u8 {
   main()
 }
 
+fn saved_plan() -> Plan { plan_file.open("town.json").1 else panic("there's no file") }
+
 test "w saves the plan, and the next run starts from it" {
   expect run_typing(["N", "w", "q"]) == 0 and Stdout.out.contains("Saved")
-  expect load("town.json").app.plan.town.streets.all(slot => slot is none)
+  expect saved_plan().town.streets.all(slot => slot is none)
   expect run_typing([right + "s", "q", "y"]) == 0
-  expect load("town.json").app.plan.town.streets.count(slot => slot is not none) == 1
+  expect saved_plan().town.streets.count(slot => slot is not none) == 1
 }
 
 test "a timed order is an unsaved change, and once it's saved the next run repeats the night" {
   expect run_typing([hours_on(8), to_plow_3 + "B", "q", "y"]) == 0
-  var screen = Screen(load("town.json").app.plan)
+  var screen = Screen(saved_plan())
   screen.press("e")
   expect screen.shows(" 32 homes cut off") and screen.shows("all 138.56  148.80")
 }
@@ -68,7 +71,7 @@ test "a correction is an unsaved change, and once it's saved the next run repeat
   (corrected.storm.rates[8], corrected.storm.rates[9]) = (30, 20)
   expect Fs.files["town.json"] == json.encode(corrected).bytes
 
-  var screen = Screen(load("town.json").app.plan)
+  var screen = Screen(saved_plan())
   screen.press("e")
   for text in [" 98 homes cut off", "Bus: 8 lanes", "19,550 kg"] { expect screen.shows(text) }
 }
@@ -106,7 +109,7 @@ fn write_sample(member: Str) {
 test "a file from before there were timed orders opens with none" {
   run_as_written()
   write_sample("")
-  expect load("town.json").app.plan == sample.plan()
+  expect saved_plan() == sample.plan()
 }
 
 test "a file with a timed order that couldn't have been given is refused, and left alone" {
@@ -128,20 +131,18 @@ test "a file with a timed order that couldn't have been given is refused, and le
 
 test "a save that fails says why, however long the file's name" {
   Fs.free_bytes = 0
-  var screen = Screen(), known = Snapshot { bytes: none }
-  _ = save(
-    "./{"x".repeat(each(1, 40, 70, 200))}.json",
-    edit screen.app,
-    edit known,
-    may_overwrite: false,
-  )
+  var screen = Screen(), file = plan_file.open("./{"x".repeat(each(1, 40, 70, 200))}.json").0
+  screen.press_with_file("w", edit file)
   expect screen.shows("Not saved") and screen.shows("full")
 }
 
 test "a save doesn't read a pipe, which could take forever" {
+  var screen = Screen(), file = plan_file.open("town.json").0
+  reads = Fs.read.calls.size
   file_details.make_pipe("town.json", 0o644)
-  var screen = Screen(), known = Snapshot { bytes: none }
-  expect save("town.json", edit screen.app, edit known, may_overwrite: each(false, true)) == :failed
+  key = each("w", "o")
+  if key == "o" { screen.app.dialog = :changed_file(is_quitting: false) }
+  screen.press_with_file(key, edit file)
   expect screen.shows("Not saved") and screen.shows("pipe")
-  expect Fs.read never called
+  expect Fs.read.calls.size == reads
 }

@@ -4,6 +4,7 @@ import extra/term_ui as ui
 import extra/tui { Frame }
 import ./app { App }
 import ./plan { Plan }
+import ./plan_file { PlanFile, Save }
 import ./sample
 import ./view
 
@@ -46,15 +47,21 @@ pub fn Screen.new(made: Plan = sample.plan(), size: (Int, Int) = (80, 24)) -> Sc
   Screen { app: App(made), session: ui.Session.new(size) }
 }
 
-pub fn Screen.frame(edit self) -> Frame {
-  @session.render((edit provider) => with ui.View = edit provider {
-    view.show(edit @app, (edit _app, _) => :saved)
-  })
+fn Screen.render(edit self, save: Save) -> Frame {
+  @session.render((edit provider) => with ui.View = edit provider { view.show(edit @app, save) })
 }
+
+pub fn Screen.frame(edit self) -> Frame { @render((_, _) => :saved("town.json")) }
 
 pub fn Screen.press(edit self, keys: Str) {
   @session.send_keys(keys, uses_alt: false)
   _ = @frame()
+}
+
+// Like `press`, but a save really goes to the file.
+pub fn Screen.press_with_file(edit self, keys: Str, edit file: PlanFile) {
+  @session.send_keys(keys, uses_alt: false)
+  _ = @render((made, if_changed) => file.save(made, if_changed))
 }
 
 // The arrows come up twice as often as the rest.

@@ -12,6 +12,7 @@ import ./night_map
 import ./order_list
 import ./panels
 import ./plan { Edit }
+import ./plan_file { Save }
 import ./report { Report }
 import ./report_view
 import ./storm
@@ -24,7 +25,7 @@ const rows_around_map = 4
 const frame_time = 100ms
 
 // This runs again after every key or timer, so the state is changed only inside a handler.
-pub fn show(edit app: App, save: fn(edit App, Bool) -> keys.SaveResult) {
+pub fn show(edit app: App, save: Save) {
   ui.with_size((columns, rows) => {
     scale = map.scale_for(max(columns - panel_width - 1, 0), max(rows - rows_around_map, 0))
       else return ask_for_room(edit app, save)
@@ -68,7 +69,7 @@ pub fn show(edit app: App, save: fn(edit App, Bool) -> keys.SaveResult) {
   }
 }
 
-fn ask_for_room(edit app: App, save: fn(edit App, Bool) -> keys.SaveResult) {
+fn ask_for_room(edit app: App, save: Save) {
   ui.intercept_keys(event => {
     if event is :key(key, :plain) { keys.press_unseen(edit app, key, save) }
     event is not :key(:char('c'), :ctrl)
