@@ -1,15 +1,16 @@
-// Two runs of the real main share one file, each on a terminal of its own.
-import json
+// Most of these run the real main. Where two runs share the file, each has a terminal of its own.
+import file_details
 import random
 import sim
+import system { FakeDisk }
 import extra/tui
 import server/scenarios {
-  HostProcess, becomes_true, read_file, remove_file, start_command, write_file,
+  HostProcess, becomes_true, read_file, remove_file, run_command, start_command, write_file,
 }
 import ./main
-import ./plan { Plan }
 import ./sample
-import ./screen { ctrl_c, escape, left }
+import ./screen { Screen, ctrl_c, escape, hours_on, left, right, to_hour_from, to_plow_3 }
+import ./sketch
 
 const question = "The file has changed. Overwrite it?"
 
@@ -33,10 +34,157 @@ fn press(run: HostProcess, keys: Str) {
 
 fn has_saved(run: HostProcess) -> Bool { shows(run, "Saved the plan") and not shows(run, question) }
 
+fn all_files() -> Map<Text, List<u8>> { scenarios.main_host().edit_disk(disk => disk.files) }
+
+fn plan_in_file() -> Plan {
+  json.decode_strict<Plan>(read_file("town.json") else panic("there's no file"))
+}
+
 // The first hour's snow in millimeters, and the number of plows.
 fn figures_in_file() -> (Int, Int) {
-  saved = json.decode_strict<Plan>(read_file("town.json") else panic("there's no file"))
+  saved = plan_in_file()
   (saved.storm.rates[0], saved.roster.crews.size)
+}
+
+// A whole run, which these keys have to end.
+fn run_typing(keys: Str) {
+  run = open_terminal()
+  press(run, keys)
+  expect run.exit_code() == 0
+}
+
+// Checks that a file with this text is refused and left alone, and returns what was printed.
+fn refusal_of(text: Str) -> Text {
+  write_file("town.json", text)
+  before = all_files()
+  ended = run_command("", input: "wq", has_terminal: true)
+  expect ended.exit_code == 1 and all_files() == before
+  ended.stderr
+}
+
+// The sample's file, with this text in place of its timed orders.
+fn sample_file_with(member: Str) -> Text {
+  (before, some(after)) =
+    json.encode(sample.plan()).cut_text(`,"timed_orders":[]`) else panic("it has no timed orders")
+  before + member + after
+}
+
+test "any plan reads back as it was saved" (seed: u32) {
+  var rng = random.new(seed), made = sketch.random_plan(edit rng)
+  sketch.add_random_orders(edit made, edit rng, each(0, 30))
+  expect json.decode_strict<Plan>(json.encode(made)) == made and made.flaw() is none
+}
+
+test "a file from before there were timed orders opens with none"
+    with Fs, Disk, FileInfo, FileControl = FakeDisk.new() {
+  run_as_written()
+  Fs.files["town.json"] = sample_file_with("").into_bytes()
+  expect open("town.json").1 == sample.plan()
+}
+
+test "a file that isn't a plan is refused, and left alone" with scenarios {
+  text = each("shopping list", `{"name":"Ann"}`, `{"orders":{"crews":[{"start":9999}]}}`)
+  scenarios.run(main.main, autostart: false, () => {
+    expect refusal_of(text).contains("doesn't hold a plan")
+  })
+}
+
+test "a file with a timed order that couldn't have been given is refused, and left alone"
+    with scenarios {
+  (second, reason) = each(
+    (`{"time":9,"order":{"street_priority":[0,1]}}`, "isn't there"),
+    (`{"time":9,"order":{"street_district":[0,"b"]}}`, "isn't there"),
+    (`{"time":9,"order":{"plow_district":[3,"b"]}}`, "isn't there"),
+    (`{"time":9,"order":{"plow_start":[3,0]}}`, "isn't there"),
+    (`{"time":-1,"order":{"plow_start":[2,0]}}`, "timed_orders[1].time"),
+    (`{"time":2400,"order":{"plow_start":[2,0]}}`, "timed_orders[1].time"),
+    (`{"time":2399,"order":{"plow_district":[2,"c"]}}`, "at the same time"),
+  )
+
+  first = `{"time":2399,"order":{"plow_district":[2,"b"]}}`
+  scenarios.run(main.main, autostart: false, () => {
+    refusal = refusal_of(sample_file_with(",\"timed_orders\":[{first},{second}]"))
+    expect refusal.contains("doesn't hold a plan") and refusal.contains(reason)
+  })
+}
+
+test "w saves the plan, and the next run starts from it" with scenarios {
+  scenarios.run(main.main, autostart: false, () => {
+    run = open_terminal()
+    press(run, "Nw")
+    expect has_saved(run) and plan_in_file().town.streets.all(slot => slot is none)
+    press(run, "q")
+    expect run.exit_code() == 0
+
+    run_typing(right + "sqy")
+    expect plan_in_file().town.streets.count(slot => slot is not none) == 1
+  })
+}
+
+test "a timed order is an unsaved change, and once it's saved the next run repeats the night"
+    with scenarios {
+  scenarios.run(main.main, autostart: false, () => {
+    run_typing(hours_on(8) + to_plow_3 + "Bqy")
+    next = open_terminal()
+    press(next, "e")
+    expect shows(next, " 32 homes cut off") and shows(next, "all 138.56  148.80")
+  })
+}
+
+test "a correction is an unsaved change, and once it's saved the next run repeats the night"
+    with scenarios {
+  scenarios.run(main.main, autostart: false, () => {
+    run_typing(hours_on(5) + to_hour_from(5) + "32qy")
+    var corrected = sample.plan()
+    (corrected.storm.rates[8], corrected.storm.rates[9]) = (30, 20)
+    expect read_file("town.json") == json.encode(corrected)
+
+    next = open_terminal()
+    press(next, "e")
+    for text in [" 98 homes cut off", "Bus: 8 lanes", "19,550 kg"] { expect shows(next, text) }
+  })
+}
+
+test "quitting asks about unsaved changes, and n saves nothing" with scenarios {
+  scenarios.run(main.main, autostart: false, () => {
+    (before, run) = (all_files(), open_terminal())
+    press(run, "Nq")
+    expect shows(run, "before you quit")
+    press(run, escape)
+    press(run, "qn")
+    expect run.exit_code() == 0 and all_files() == before
+  })
+}
+
+test "a save that fails doesn't quit" with scenarios {
+  scenarios.run(main.main, autostart: false, () => {
+    run = open_terminal()
+    scenarios.set_disk_fault(:full)
+    press(run, "Nqy")
+    expect shows(run, "Not saved")
+    press(run, ctrl_c)
+    expect run.exit_code() == 130
+  })
+}
+
+test "a save that fails says why, however long the file's name"
+    with Fs, Disk, FileInfo, FileControl = FakeDisk.new() {
+  Fs.free_bytes = 0
+  var screen = Screen(), file = open("./{"x".repeat(each(1, 40, 70, 200))}.json").0
+  screen.press_with_file("w", edit file)
+  expect screen.shows("Not saved") and screen.shows("full")
+}
+
+test "a save doesn't read a pipe, which could take forever"
+    with Fs, Disk, FileInfo, FileControl = FakeDisk.new() {
+  var screen = Screen(), file = open("town.json").0
+  reads = Fs.read.calls.size
+  file_details.make_pipe("town.json", 0o644)
+  key = each("w", "o")
+  if key == "o" { screen.app.dialog = :changed_file(is_quitting: false) }
+  screen.press_with_file(key, edit file)
+  expect screen.shows("Not saved") and screen.shows("pipe")
+  expect Fs.read.calls.size == reads
 }
 
 test "a save asks before it replaces what another terminal saved" with scenarios {
