@@ -10,7 +10,25 @@ import ./plan_file { IfChanged, Save }
 import ./storm { max_rate }
 import ./town { District, Street }
 
-pub fn press(edit app: App, key: Key, save: Save) {
+// Takes every plain key. The rest, such as Ctrl-C and Ctrl-Z, are left to the library.
+pub fn listen(edit app: App, save: Save) {
+  ui.intercept_keys(event => {
+    :key(key, :plain) = event else return false
+    press(edit app, key, save)
+    true
+  })
+}
+
+// For a terminal that's too small, where no key should do anything but quit. The library acts on
+// some keys by itself, such as Ctrl-Z, so all are swallowed but Ctrl-C, at which it quits.
+pub fn listen_unseen(edit app: App, save: Save) {
+  ui.intercept_keys(event => {
+    if event is :key(key, :plain) { press_unseen(edit app, key, save) }
+    event is not :key(:char('c'), :ctrl)
+  })
+}
+
+fn press(edit app: App, key: Key, save: Save) {
   last_notice = app.notice.take()
   if app.dialog.take() is some(dialog) { return answer(edit app, dialog, key, save) }
 
@@ -41,7 +59,7 @@ pub fn press(edit app: App, key: Key, save: Save) {
 }
 
 // While the terminal is too small to show the town, only q and the answer to a question work.
-pub fn press_unseen(edit app: App, key: Key, save: Save) {
+fn press_unseen(edit app: App, key: Key, save: Save) {
   if app.dialog is none | some(:help) {
     if key is not :char('q') { return }
     app.dialog = none

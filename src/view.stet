@@ -4,7 +4,7 @@ import extra/tui { Frame, Style }
 import ./advice
 import ./app { App, Stroke }
 import ./details
-import ./help
+import ./dialogs
 import ./keys
 import ./legend
 import ./map
@@ -30,52 +30,43 @@ pub fn show(edit app: App, save: Save) {
     scale = map.scale_for(max(columns - panel_width - 1, 0), max(rows - rows_around_map, 0))
       else return ask_for_room(edit app, save)
 
-    ui.intercept_keys(event => {
-      :key(key, :plain) = event else return false
-      keys.press(edit app, key, save)
-      true
-    })
+    keys.listen(edit app, save)
+    run_clock(edit app)
+    lay_out(app, scale)
 
-    if app.is_running() and ui.every("frame", frame_time) { app.advance(app.speed()) }
-
-    (width, height) = map.size_at(scale)
-    standing = app.night().map(night => Report(night))
-    title_line(app, standing)
-    ui.row(height: :fixed(height), gap: 1, () => {
-      if app.is_list_open {
-        order_list.show(app, width)
-      } else {
-        ui.canvas(width: :fixed(width), (edit frame) => draw_map(edit frame, scale, app, standing))
-      }
-
-      side_panel(app, standing)
-    })
-
-    status_line(app)
-    for line in keys.hints(app) { ui.label(line, style: Style { dim: true }) }
-    if app.dialog is some(:help) { help.show() }
+    // The help waits for room. It would hide the request for more, and "any key" wouldn't close it.
+    dialogs.show_help(app)
   })
 
-  if app.dialog is some(:unsaved_changes) {
-    ui.dialog("quit", "Save the plan before you quit?", () => {
-      ui.text("y save and quit   n just quit   Esc stay")
-    })
-  }
-
-  if app.dialog is some(:changed_file(_)) {
-    ui.dialog("overwrite", "The file has changed. Overwrite it?", () => {
-      ui.text("o overwrite   Esc leave the plan unsaved")
-    })
-  }
+  // A question can be asked and answered at any size, so that the foreman can always quit.
+  dialogs.show_question(app)
 }
 
 fn ask_for_room(edit app: App, save: Save) {
-  ui.intercept_keys(event => {
-    if event is :key(key, :plain) { keys.press_unseen(edit app, key, save) }
-    event is not :key(:char('c'), :ctrl)
+  keys.listen_unseen(edit app, save)
+  ui.text("Make the terminal at least 80 by 24, or press q to quit.")
+}
+
+fn run_clock(edit app: App) {
+  if app.is_running() and ui.every("frame", frame_time) { app.advance(app.speed()) }
+}
+
+fn lay_out(app: App, scale: map.Scale) {
+  (width, height) = map.size_at(scale)
+  standing = app.night().map(night => Report(night))
+  title_line(app, standing)
+  ui.row(height: :fixed(height), gap: 1, () => {
+    if app.is_list_open {
+      order_list.show(app, width)
+    } else {
+      ui.canvas(width: :fixed(width), (edit frame) => draw_map(edit frame, scale, app, standing))
+    }
+
+    side_panel(app, standing)
   })
 
-  ui.text("Make the terminal at least 80 by 24, or press q to quit.")
+  status_line(app)
+  for line in keys.hints(app) { ui.label(line, style: Style { dim: true }) }
 }
 
 fn draw_map(edit frame: Frame, scale: map.Scale, app: App, standing: Report?) {

@@ -1,7 +1,9 @@
-// The page that ? opens. It has to fit an 80 by 24 terminal.
+// Draws the help or a question, if one is open. Their keys are handled by `keys.answer`.
 import extra/term_ui as ui
+import ./app { App }
 
-const page = """
+// This has to fit an 80 by 24 terminal.
+const help_page = """
   Get every home to a main road, and open the bus route, by 07:00.
   A plow takes the most urgent lane in its district, one side at a time.
   Snow that's left gets packed into ice, and only salt melts that.
@@ -24,8 +26,21 @@ const page = """
           u       undo                       w q    save, quit
   """
 
-pub fn show() {
+pub fn show_help(app: App) {
+  if app.dialog is not some(:help) { return }
   ui.dialog("help", "Help (any key closes it)", width: :fixed(78), () => {
-    for line in page.lines() { ui.label(line) }
+    for line in help_page.lines() { ui.label(line) }
   })
+}
+
+pub fn show_question(app: App) {
+  match app.dialog {
+    some(:unsaved_changes) => ui.dialog("quit", "Save the plan before you quit?", () => {
+      ui.text("y save and quit   n just quit   Esc stay")
+    })
+    some(:changed_file(_)) => ui.dialog("overwrite", "The file has changed. Overwrite it?", () => {
+      ui.text("o overwrite   Esc leave the plan unsaved")
+    })
+    some(:help) | none => {}
+  }
 }
