@@ -76,7 +76,7 @@ pub fn Night.blockage(self, lane: Lane) -> Blockage? {
 
 pub fn Night.carry_out(edit self, due: [Order]) {
   claim identical(self, Night { ..old self, roster: @roster })
-  claim orders_after(old @roster, due) == @roster
+  claim roster_after(old @roster, due) == @roster
 
   // Each thing is as one of these orders sets it, or else as it was.
   claim every order: Order {
@@ -204,60 +204,20 @@ fn Night.weather(edit self) {
 
 fn Night.move_plow(edit self, index: Size) {
   claim (old self).moves_plow(self, index)
-  claim (old @plows)[index].nears_refill(@plows[index], @roads.town, @roster.crews[index].district)
-
-  // A plow never loses the way to its own depot by going for salt or being called in.
-  claim (old @plows)[index].keeps_way_home(
-    @plows[index],
-    @roads.town,
-    @now >= @roster.crews[index].start,
-    @roster.crews[index].district,
-  )
-
-  // A plow that's heading for work never enters, with its blade up, an uncleared lane of its
-  // district that no other plow is heading for or plowing.
-  claim if (old @plows)[index].place.junction(@roads.town) is not none
-      and @plows[index].task is :heading(_)
-      and @plows[index].place is :along(lane, _)
-      and @roster.duty(lane).district == @roster.crews[index].district
-      and (old @surfaces)[lane].is_uncleared() {
-    (old self).is_held_by_another(index, lane)
-  }
-
-  // A plow never heads for a lane while it could choose one of the same priority that has had fewer
-  // passes.
-  claim if (old @plows)[index].place.junction(@roads.town) is not none
-      and @plows[index].goal() is some(goal) {
-    every route: List<Lane> {
-      if is_legal(@roads.town, (old @plows)[index].place.exits(@roads.town), all_lanes, route)
-          and @roster.duty(goal_of(route)) == @roster.duty(goal)
-          and (old @surfaces)[goal_of(route)].is_uncleared()
-          and not (old self).is_held_by_another(index, goal_of(route)) {
-        (old @surfaces)[goal].passes <= (old @surfaces)[goal_of(route)].passes
-      }
-    }
-  }
+  claim (old self).nears_refill(self, index)
+  claim (old self).keeps_way_home(self, index)
+  claim (old self).plows_on_the_way(self, index)
+  claim (old self).takes_fewest_passes(self, index)
 
   crew = @roster.crews[index]
   taken = @held_by_others(index)
   work = Work { roster: @roster, surfaces: @surfaces, district: crew.district, taken }
+
+  // `work` borrows the surfaces, which driving changes. The proof needs them as they were.
   spec offered = work
   @plows[index].decide(@roads, @now >= crew.start, work)
   @plows[index].drive(@roads.town, edit @surfaces)
-  proof plow.salt_comes_first(
-    (old @plows)[index],
-    @plows[index],
-    @roads,
-    @now >= crew.start,
-    offered,
-  )
-  proof plow.depot_trip_is_safe(
-    (old @plows)[index],
-    @plows[index],
-    @roads,
-    @now >= crew.start,
-    offered,
-  )
+  proof plow.turn_is_sound((old @plows)[index], @plows[index], @roads, @now >= crew.start, offered)
 }
 
 fn Night.held_by_others(self, index: Size) -> List<Lane> {

@@ -22,7 +22,7 @@ pub spec fn Night.after_turns(self, count: Size) -> Night? {
   if count == 0 { @after_weather() } else { (try @after_turns(count - 1)).after_turn(count - 1) }
 }
 
-// To a proof, these three are none if the call wouldn't return.
+// To a proof, these two are none if the call wouldn't return.
 fn Night.after_weather(self) -> Night? {
   var next = copy self
   next.weather()
@@ -32,12 +32,6 @@ fn Night.after_weather(self) -> Night? {
 fn Night.after_turn(self, index: Size) -> Night? {
   var next = copy self
   next.move_plow(index)
-  next
-}
-
-fn orders_after(before: Roster, due: [Order]) -> Roster? {
-  var next = copy before
-  next.carry_out_all(due)
   next
 }
 

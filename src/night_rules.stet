@@ -70,6 +70,45 @@ spec fn Night.moves_plow(self, next: Night, index: Int) -> Bool {
   }
 }
 
+// A plow that needs salt spends its turn on getting it.
+spec fn Night.nears_refill(self, next: Night, index: Size) -> Bool {
+  @plows[index].nears_refill(next.plows[index], @roads.town, @roster.crews[index].district)
+}
+
+// A plow never loses the way to its own depot by going for salt or being called in.
+spec fn Night.keeps_way_home(self, next: Night, index: Size) -> Bool {
+  crew = @roster.crews[index]
+  @plows[index].keeps_way_home(next.plows[index], @roads.town, @now >= crew.start, crew.district)
+}
+
+// A plow that's heading for work never enters, with its blade up, an uncleared lane of its district
+// that no other plow is heading for or plowing.
+spec fn Night.plows_on_the_way(self, next: Night, index: Size) -> Bool {
+  if @plows[index].place.junction(@roads.town) is not none
+      and next.plows[index].task is :heading(_)
+      and next.plows[index].place is :along(lane, _)
+      and @roster.duty(lane).district == @roster.crews[index].district
+      and @surfaces[lane].is_uncleared() {
+    @is_held_by_another(index, lane)
+  }
+}
+
+// A plow never heads for a lane while it could choose one of the same priority that has had fewer
+// passes.
+spec fn Night.takes_fewest_passes(self, next: Night, index: Size) -> Bool {
+  if @plows[index].place.junction(@roads.town) is not none
+      and next.plows[index].goal() is some(goal) {
+    every route: List<Lane> {
+      if is_legal(@roads.town, @plows[index].place.exits(@roads.town), all_lanes, route)
+          and @roster.duty(goal_of(route)) == @roster.duty(goal)
+          and @surfaces[goal_of(route)].is_uncleared()
+          and not @is_held_by_another(index, goal_of(route)) {
+        @surfaces[goal].passes <= @surfaces[goal_of(route)].passes
+      }
+    }
+  }
+}
+
 spec fn Night.is_held_by_another(self, index: Int, lane: Lane) -> Bool {
   any other, truck in @plows { other != index and truck.holds(lane) }
 }
@@ -105,4 +144,11 @@ spec fn Night.is_untended(self, lane: Lane, until: Int) -> Bool {
     and every crew in @roster.crews {
       crew.district != @roster.duty(lane).district or crew.start >= until
     }
+}
+
+// To a proof, this is none if carrying out the orders wouldn't return.
+fn roster_after(before: Roster, due: [Order]) -> Roster? {
+  var next = copy before
+  next.carry_out_all(due)
+  next
 }

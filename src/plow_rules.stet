@@ -164,14 +164,18 @@ pub spec fn Plow.nears_refill(self, next: Plow, town: Town, district: District) 
   }
 }
 
+// Any turn keeps both rules about going to a depot.
+pub proof fn turn_is_sound(truck: Plow, next: Plow, roads: Roads, is_on_duty: Bool, work: Work) {
+  require truck.place.is_in(roads.town) and truck.takes_turn(next, roads, is_on_duty, work)
+  claim truck.nears_refill(next, roads.town, work.district)
+  claim truck.keeps_way_home(next, roads.town, is_on_duty, work.district)
+
+  salt_comes_first(truck, next, roads, is_on_duty, work)
+  depot_trip_is_safe(truck, next, roads, is_on_duty, work)
+}
+
 // A plow that's sent to a depot keeps its way home, because the depot has one.
-pub proof fn depot_trip_is_safe(
-  truck: Plow,
-  next: Plow,
-  roads: Roads,
-  is_on_duty: Bool,
-  work: Work,
-) {
+proof fn depot_trip_is_safe(truck: Plow, next: Plow, roads: Roads, is_on_duty: Bool, work: Work) {
   require truck.place.is_in(roads.town) and truck.takes_turn(next, roads, is_on_duty, work)
   claim truck.keeps_way_home(next, roads.town, is_on_duty, work.district)
 
@@ -195,7 +199,7 @@ pub proof fn depot_trip_is_safe(
 }
 
 // No orders and no other work keep a plow from its salt.
-pub proof fn salt_comes_first(truck: Plow, next: Plow, roads: Roads, is_on_duty: Bool, work: Work) {
+proof fn salt_comes_first(truck: Plow, next: Plow, roads: Roads, is_on_duty: Bool, work: Work) {
   require truck.place.is_in(roads.town) and truck.takes_turn(next, roads, is_on_duty, work)
   claim truck.nears_refill(next, roads.town, work.district)
 
