@@ -1,7 +1,7 @@
 // Whether the school bus has a way round its route.
 part bus_proofs
 
-import ./grid { Lane, Link, lane_on, link_count, link_of }
+import ./grid { Lane, Link, lane_on, link_count, link_of, sides }
 import ./roads { Drive, LaneSet, Roads, goal_of, has_way, is_drivable, is_way }
 import ./town { Town }
 
@@ -52,5 +52,3 @@ fn serves_all(roads: Roads, open: LaneSet, hub: Lane, links: [Link]) -> Bool {
   onward = roads.beyond(hub, open)
   links.all(link => sides(link).any(lane => onward[lane] and roads.beyond(lane, open)[hub]))
 }
-
-fn sides(link: Link) -> [Lane; 2] { [lane_on(link, :forward), lane_on(link, :backward)] }

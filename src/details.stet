@@ -2,12 +2,12 @@
 import extra/term_ui as ui
 import extra/tui { Style }
 import ./app { App }
-import ./grid { Direction, Junction, Lane, Link }
+import ./grid { Junction, Lane, Link }
 import ./map
 import ./night { Night }
 import ./report { kilometers }
 import ./storm { depth_text, millimeter }
-import ./town { District, Town }
+import ./town { Town }
 
 const heading = Style { bold: true }
 
@@ -26,7 +26,7 @@ pub fn show(app: App) {
 
 fn show_junction(app: App, junction: Junction) {
   ui.label(junction.name(), style: heading)
-  depots = District.all.filter(district => app.plan.town.depots[Int(district)] == junction)
+  depots = app.plan.town.depots_at(junction)
   if depots.is_empty() {
     if app.night() is none { ui.text("A-D puts that district's depot here.") }
   } else {
@@ -48,7 +48,7 @@ fn show_link(app: App, link: Link) {
   ui.label(marks.join(" "))
 
   if app.night() is some(night) {
-    for side in Direction.all { show_lane(night, grid.lane_on(link, side)) }
+    for lane in grid.sides(link) { show_lane(night, lane) }
   }
 }
 

@@ -3,7 +3,6 @@
 
 pub const columns = 9
 pub const rows = 7
-pub const junction_count = columns * rows
 
 // The east-west links are numbered first, and then the north-south ones, both row by row.
 const east_west_count = (columns - 1) * rows
@@ -70,6 +69,8 @@ pub fn lane_on(link: Link, side: Direction) -> Lane {
 
   2 * link + if side is :forward { 0 } else { 1 }
 }
+
+pub fn sides(link: Link) -> [Lane; 2] { [lane_on(link, :forward), lane_on(link, :backward)] }
 
 // An array with a value for each lane.
 pub inline fn by_lane<T: Plain>(value_for: fn(Lane) -> T) -> [T; lane_count] {

@@ -106,9 +106,8 @@ fn draw_junction(edit frame: Frame, scale: Scale, drawn: Town, junction: Junctio
   meeting = [here.moved(-1, 0), here.moved(1, 0), here.moved(0, -1), here.moved(0, 1)].filter_map(
     side => drawn.streets[try side.link()]
   )
-  depots = District.all.filter(district => drawn.depots[Int(district)] == junction)
 
-  if depots.first() is some(district) {
+  if drawn.depots_at(junction).first() is some(district) {
     put(edit frame, area.left, area.top, "{district.letter}▲", district_style(district))
   } else if meeting.is_empty() {
     put(edit frame, area.left, area.top, "·", Style { color: asphalt, background: ground })

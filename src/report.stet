@@ -1,6 +1,6 @@
 // How the town stands: who can get out, whether the bus can run, and what it cost.
 import ./bus { is_bus_lane }
-import ./grid { Lane, Link, by_lane, lane_count, lane_on, link_count, link_of }
+import ./grid { Lane, Link, by_lane, lane_count, lane_on, link_count, link_of, sides }
 import ./night { Night }
 import ./roads { LaneSet, Ranks, Roads, goal_of, is_legal, lanes_where }
 import ./town { Town }
@@ -137,8 +137,7 @@ fn can_get_out(roads: Roads, passable: LaneSet, link: Link) -> Bool {
     if roads.town.streets[link_of(lane)]?.is_main == true { 0 } else { none }
   })
 
-  roads.best_route([lane_on(link, :forward), lane_on(link, :backward)], passable, main_roads)
-    is not none
+  roads.best_route(sides(link), passable, main_roads) is not none
 }
 
 // The share of the driving that cleared nothing, to the nearest percent.

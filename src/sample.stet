@@ -6,25 +6,25 @@ import ./spot { Spot }
 import ./storm { Storm, ticks_per_hour }
 
 // The links in the rectangle between two junctions, each given as its column and row.
-data Area { from: (Int, Int), to: (Int, Int) }
+data Span { from: (Int, Int), to: (Int, Int) }
 
-fn street(row: Int, from: Int, to: Int) -> Area { Area { from: (from, row), to: (to, row) } }
+fn street(row: Int, from: Int, to: Int) -> Span { Span { from: (from, row), to: (to, row) } }
 
-fn avenue(column: Int, from: Int, to: Int) -> Area {
-  Area { from: (column, from), to: (column, to) }
+fn avenue(column: Int, from: Int, to: Int) -> Span {
+  Span { from: (column, from), to: (column, to) }
 }
 
-fn links_in(areas: [Area]) -> List<Link> {
+fn links_in(spans: [Span]) -> List<Link> {
   List<Link>.filled_by(grid.link_count, link => link).filter(link => {
     middle = Spot.of_link(link)
-    areas.any(area => {
-      2 * area.from.0 <= middle.x <= 2 * area.to.0 and 2 * area.from.1 <= middle.y <= 2 * area.to.1
+    spans.any(span => {
+      2 * span.from.0 <= middle.x <= 2 * span.to.0 and 2 * span.from.1 <= middle.y <= 2 * span.to.1
     })
   })
 }
 
-fn paint(edit made: Plan, areas: [Area], changes: [Edit]) {
-  for link in links_in(areas) {
+fn paint(edit made: Plan, spans: [Span], changes: [Edit]) {
+  for link in links_in(spans) {
     for change in changes { made.apply(link, change) }
   }
 }
@@ -50,7 +50,7 @@ pub fn plan() -> Plan {
 
   for link in links_in(main_roads) { made.roster.duties[link].priority = 1 }
   for link in links_in(bus_loop) { made.roster.duties[link].priority = 2 }
-  for link in links_in([Area { from: (4, 0), to: (8, 6) }]) {
+  for link in links_in([Span { from: (4, 0), to: (8, 6) }]) {
     if made.town.streets[link] is not none { made.roster.duties[link].district = :b }
   }
 

@@ -68,6 +68,11 @@ pub fn Town.has_depot(self, junction: Junction) -> Bool {
   @depots.any(depot => depot == junction)
 }
 
+// The districts whose depots are at this junction.
+pub fn Town.depots_at(self, junction: Junction) -> List<District> {
+  District.all.filter(district => @depots[Int(district)] == junction)
+}
+
 // Where a district's plows start: at its own depot, or else at the town's first.
 pub fn Town.base(self, district: District) -> Junction? {
   claim if @depots[Int(district)] is some(own) { result == own }
