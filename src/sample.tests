@@ -1,5 +1,5 @@
 import ./report { Report }
-import ./screen { Screen, hours_on, sample_report }
+import ./screen { Screen, down, hours_on, sample_report }
 import ./sketch { night_at }
 
 test "every home could get out before the storm" {
@@ -12,6 +12,16 @@ test "the sample's own plan leaves homes cut off and the bus stuck" {
   expect screen.shows("133 homes cut off")
   screen.press("e")
   for text in sample_report { expect screen.shows(text) }
+}
+
+test "README.md's example: a second plow in district B lets the bus run" {
+  var screen = Screen()
+  screen.press("e")
+  expect screen.shows(" 40 homes cut off") and screen.shows("bus blocked")
+  screen.press("r\t\t" + down + "+")
+  expect screen.shows("2 B 23:00") and screen.shows("4 B 23:00")
+  screen.press("e")
+  expect screen.shows(" 12 homes cut off") and screen.shows("The school bus can run.")
 }
 
 test "the same three plows can get everyone out" {
