@@ -7,7 +7,7 @@ part app_clock, app_fleet, app_list, app_map, app_revisions, app_storm
 import ./grid { Link }
 import ./night { Night }
 import ./notice { Notice }
-import ./orders { Crew, Order, OrderTime, Roster, Priority, TimedOrder, max_plows }
+import ./orders { Crew, Order, OrderTime, Priority, Roster, TimedOrder, max_plows }
 import ./plan { Edit, Plan }
 import ./report { Report }
 import ./spot { Spot, Step }

@@ -116,6 +116,8 @@ fn Roads.search(self, starts: [Lane], open: LaneSet) -> Search {
       invariant queue.size == found.lanes_reached()
       invariant done < queue.size and queue[done] == from and found.arrivals[from] == arrival
       invariant found.is_sound(@town, starts, open)
+
+      // The queue still holds every lane reached, so none is left unexplored.
       invariant every other: Lane { found.reaches(other) == queue.has(other) }
       invariant found.reaches_all(starts, open, 0)
       invariant found.reaches_all(@exits[from][..index], open, arrival.blocks + 1)
